@@ -1,0 +1,133 @@
+// A snippet's text, cut into cells at each edge of a blank or a mirror.
+//
+// The cells never move or merge, however the text changes. So a blank is always the same run of
+// cells and a mirror the same single cell, and their order stays plain even when they're empty.
+
+// The cells from first up to but not including end.
+pub data Span { first: Size, end: Size }
+
+pub fn Span.has(self, cell: Int) -> Bool { @first <= cell < @end }
+
+// A cell that repeats the cells of the blank with this number.
+pub data Mirror { number: Int, cell: Size, source: Span }
+
+// Mirrors that depend on each other, so that no text can fill them. The number is that of a mirror
+// which is in the loop or waits for it.
+pub data Loop { number: Int }
+
+pub type Sheet { pub readonly cells: List<Text>, pub readonly mirrors: List<Mirror> }
+  claim all_fit(@mirrors, @cells.size) and is_in_refresh_order(@mirrors)
+  claim every mirror in @mirrors { matches_source(mirror, @cells) }
+
+// Fills in the mirrors, which may come in any order.
+pub fn Sheet.new(take cells: List<Text>, mirrors: [Mirror]) -> Sheet fails Loop {
+  require mirrors.all(mirror => {
+    mirror.cell < cells.size and mirror.source.first <= mirror.source.end <= cells.size
+  })
+
+  claim if succeeds { covers(result.mirrors, mirrors) }
+
+  ordered = refresh_order(mirrors, cells.size)
+  refresh(edit cells, ordered)
+  Sheet { cells, mirrors: ordered }
+}
+
+pub fn Sheet.text(self) -> Text { @cells.join("") }
+
+// Takes new contents for every cell, and then brings the mirrors up to date.
+pub fn Sheet.write(edit self, take cells: List<Text>) {
+  require cells.size == @cells.size
+  claim @mirrors == old @mirrors and @cells.size == old @cells.size
+  claim every at in 0..@cells.size { @cells[at] == (old cells)[at] or fills(@mirrors, at) }
+
+  refresh(edit cells, @mirrors)
+  @cells = cells
+}
+
+fn refresh(edit cells: List<Text>, mirrors: [Mirror]) {
+  proved require all_fit(mirrors, cells.size) and is_in_refresh_order(mirrors)
+  claim cells.size == (old cells).size
+  claim every mirror in mirrors { matches_source(mirror, cells) }
+  claim every at in 0..cells.size { cells[at] == (old cells)[at] or fills(mirrors, at) }
+
+  for done, mirror in mirrors {
+    invariant cells.size == (old cells).size
+    invariant every i in 0..done { matches_source(mirrors[i], cells) }
+    invariant every at in 0..cells.size { cells[at] == (old cells)[at] or fills(mirrors, at) }
+
+    cells[mirror.cell] = cells[mirror.source.first..mirror.source.end].join("")
+  }
+}
+
+// Puts each mirror after those inside its source, so that one pass can refresh them all.
+fn refresh_order(mirrors: [Mirror], cell_count: Size) -> List<Mirror> fails Loop {
+  proved require all_fit(mirrors, cell_count)
+  claim if succeeds { all_fit(result, cell_count) and is_in_refresh_order(result) }
+  claim if succeeds { covers(result, mirrors) }
+
+  var is_waiting = List.filled(cell_count, false), ordered = List<Mirror>()
+  for done, mirror in mirrors {
+    invariant every i in 0..done { is_waiting[mirrors[i].cell] }
+
+    is_waiting[mirror.cell] = true
+  }
+
+  while mirrors.first_where(mirror => is_waiting[mirror.cell]) is some(first_waiting) {
+    invariant is_in_refresh_order(ordered) and waits_for_nothing(ordered, is_waiting)
+    invariant every each in mirrors { is_waiting[each.cell] or fills(ordered, each.cell) }
+
+    placed = ordered.size
+    for mirror in mirrors {
+      invariant is_in_refresh_order(ordered) and waits_for_nothing(ordered, is_waiting)
+      invariant every each in mirrors { is_waiting[each.cell] or fills(ordered, each.cell) }
+
+      if not is_waiting[mirror.cell] { continue }
+      if is_waiting[mirror.source.first..mirror.source.end].has(true) { continue }
+      is_waiting[mirror.cell] = false
+      ordered.push(mirror)
+    }
+
+    if ordered.size == placed { fail Loop { number: first_waiting.number } }
+  }
+
+  ordered
+}
+
+pub spec fn matches_source(mirror: Mirror, cells: [Text]) -> Bool {
+  fits(mirror, cells.size)
+    and cells[mirror.cell].bytes == cells[mirror.source.first..mirror.source.end].join("")
+}
+
+pub spec fn fills(mirrors: [Mirror], cell: Int) -> Bool {
+  any mirror in mirrors { mirror.cell == cell }
+}
+
+pub spec fn covers(kept: [Mirror], given: [Mirror]) -> Bool {
+  every mirror in given { fills(kept, mirror.cell) }
+}
+
+spec fn fits(mirror: Mirror, cell_count: Int) -> Bool {
+  mirror.cell < cell_count and mirror.source.first <= mirror.source.end <= cell_count
+}
+
+spec fn all_fit(mirrors: [Mirror], cell_count: Int) -> Bool {
+  every mirror in mirrors { fits(mirror, cell_count) }
+}
+
+// Refreshing a mirror disturbs neither its own source, nor an earlier mirror or that one's source.
+spec fn is_in_refresh_order(mirrors: [Mirror]) -> Bool {
+  every later in 0..mirrors.size {
+    not mirrors[later].source.has(mirrors[later].cell) and every earlier in 0..later {
+      mirrors[earlier].cell != mirrors[later].cell
+        and not mirrors[earlier].source.has(mirrors[later].cell)
+    }
+  }
+}
+
+spec fn waits_for_nothing(mirrors: [Mirror], is_waiting: [Bool]) -> Bool {
+  every mirror in mirrors {
+    fits(mirror, is_waiting.size)
+      and not is_waiting[mirror.cell]
+      and every cell in mirror.source.first..mirror.source.end { not is_waiting[cell] }
+  }
+}
