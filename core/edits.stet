@@ -1,0 +1,16 @@
+// Ranges and edits in the caller's document.
+
+// The UTF-8 bytes from start up to but not including end. An empty range is a caret.
+pub data Range { start: Int, end: Int }
+
+pub fn Range.at(offset: Int) -> Range { Range { start: offset, end: offset } }
+
+pub fn Range.is_empty(self) -> Bool { @start == @end }
+
+// Replaces a range with some text. To insert, use an empty range, and to delete, an empty text.
+pub data Edit { range: Range, text: Text }
+
+// Makes the edit. The range has to be in the document, and mustn't split a character.
+pub fn Edit.apply(self, edit document: Text) {
+  document.replace_range(@range.start, @range.end, @text)
+}

@@ -1,0 +1,19 @@
+// Finds cells in the document.
+import ./edits { Range }
+import ./sheet { Span }
+
+// Holds the offset where each cell starts, and then the one where the last cell ends. It's out of
+// date as soon as any cell changes.
+pub type Ruler { edges: List<Int> }
+
+pub fn Ruler.new(cells: [Text], start: Int) -> Ruler {
+  var edges: List<Int> = [start]
+  for at, cell in cells { edges.push(edges[at] + cell.size) }
+  Ruler { edges }
+}
+
+pub fn Ruler.span(self, span: Span) -> Range {
+  Range { start: @edges[span.first], end: @edges[span.end] }
+}
+
+pub fn Ruler.cell(self, cell: Int) -> Range { Range { start: @edges[cell], end: @edges[cell + 1] } }

@@ -1,0 +1,83 @@
+// An editor for the tests to drive. It has its own copy of the document, which only the user's
+// edits and the session's updates change.
+import snippet { Highlight, Part, Range, Session, Template, Update }
+
+pub data Editor {
+  document: Text,
+  selection: Range,
+  session: Session = Session.new(),
+  highlights: List<Highlight> = [],
+}
+
+// Starts with the template between two angle brackets, which stand for the rest of the document.
+pub fn Editor.new(notation: Str) -> Editor {
+  var editor = Editor { document: "<>", selection: Range.at(1) }
+  editor.insert(notation)
+  editor
+}
+
+pub fn Editor.insert(edit self, notation: Str) {
+  @carry_out(@session.insert(template_of(notation), @selection))
+}
+
+pub fn Editor.tab(edit self) { @carry_out(@session.next()) }
+
+pub fn Editor.shift_tab(edit self) { @carry_out(@session.previous()) }
+
+pub fn Editor.carry_out(edit self, update: Update) {
+  for change in update.edits { change.apply(edit @document) }
+  @selection = update.selection else @selection
+  @highlights = update.highlights
+  if @session.range() is some(range) { expect @session.text() == @document[range.start..range.end] }
+}
+
+// The document, with a bar at the caret or brackets around the selection.
+pub fn Editor.screen(self) -> Text {
+  selected = @document[@selection.start..@selection.end]
+  marked = if selected.is_empty() { "|" } else { "[{selected}]" }
+  "{@document[..@selection.start]}{marked}{@document[@selection.end..]}"
+}
+
+// The highlights and their texts, such as "*1=Ann *$1=Ann 2=". A star marks those that are active.
+pub fn Editor.marks(self) -> Text {
+  @highlights
+    .map(each => {
+      state = match each.state {
+        :active => "*"
+        :waiting => ""
+      }
+
+      kind = if each.is_mirror { "$" } else { "" }
+      "{state}{kind}{each.number}={@document[each.range.start..each.range.end]}"
+    })
+    .join(" ")
+}
+
+// Reads a short notation, in which [1:text] is a blank, $1 is its mirror and $0 is the exit.
+pub fn template_of(notation: Str) -> Template {
+  var at = 0
+  Template(parts_of(notation.char_list(), edit at))
+}
+
+fn parts_of(chars: [Char], edit at: Int) -> List<Part> {
+  var parts = List<Part>()
+  while chars.get(at) is some(char) {
+    at += 1
+    match char {
+      ']' => break
+      '[' => {
+        number = Int(chars[at]) - '0'
+        at += 2
+        parts.push(:blank(number, parts_of(chars, edit at)))
+      }
+      '$' => {
+        number = Int(chars[at]) - '0'
+        at += 1
+        parts.push(if number == 0 { :exit } else { :mirror(number) })
+      }
+      else => parts.push(:text("{char}"))
+    }
+  }
+
+  parts
+}
