@@ -63,6 +63,18 @@ pub fn Session.insert(edit self, template: Template, range: Range) -> Update fai
   @update([Edit { range, text: template.text() }], selection)
 }
 
+// Reports an edit that the user has just made, whose range is in the document as it was before.
+// An edit outside the snippet ends the session.
+pub fn Session.edited(edit self, change: Edit) -> Update fails Refusal {
+  @check(change.range)
+  if change.range.is_empty() and change.text.is_empty() { return @update([], none) }
+  edit current = @form else return @update([], none)
+  place = current.place_of(change.range) else return @cancel()
+  follow_ups = current.write(place, change.text)
+  caret = current.caret()
+  @update(follow_ups, caret)
+}
+
 // Selects the next blank, as Tab does. After the last one, it finishes the template and puts the
 // caret at its exit.
 pub fn Session.next(edit self) -> Update {

@@ -7,6 +7,12 @@ pub fn Range.at(offset: Int) -> Range { Range { start: offset, end: offset } }
 
 pub fn Range.is_empty(self) -> Bool { @start == @end }
 
+// Whether the other range is within this one, edges included.
+pub fn Range.holds(self, other: Range) -> Bool { @start <= other.start and other.end <= @end }
+
+// Whether the two do more than touch. An empty range overlaps one that it's strictly inside.
+pub fn Range.overlaps(self, other: Range) -> Bool { @start < other.end and other.start < @end }
+
 // Replaces a range with some text. To insert, use an empty range, and to delete, an empty text.
 pub data Edit { range: Range, text: Text }
 

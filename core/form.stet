@@ -1,7 +1,9 @@
 // One template that's being filled in. Every range here is in the document's offsets.
-import ./edits { Range }
+import ./edits { Edit, Range }
+import ./placing { Place }
 import ./ruler { Ruler }
 import ./sheet { Sheet, Span }
+import ./splicing { edits_between, spliced }
 import ./template { Blank, Template }
 
 // Typing goes to the active blank, and Tab can reach those that are waiting.
@@ -17,7 +19,12 @@ pub type Form {
   exit: Size?,
   // The position in the tab order, which is 0 before the first blank.
   active: Int = 0,
+  // The text that the latest edit put in.
+  written: Excerpt = Excerpt { cell: 0, offset: 0, size: 0 },
 }
+
+// Some of a cell's text. Unlike a Range, it stays right when the mirrors before it change.
+data Excerpt { cell: Size, offset: Int, size: Size }
 
 pub fn Form.new(template: Template, start: Int) -> Form {
   Form { start, sheet: template.sheet, blanks: template.blanks, exit: template.exit }
@@ -25,7 +32,7 @@ pub fn Form.new(template: Template, start: Int) -> Form {
 
 pub fn Form.text(self) -> Text { @sheet.text() }
 
-pub fn Form.range(self) -> Range { @ruler().span(@all_cells()) }
+pub fn Form.range(self) -> Range { @ruler().whole() }
 
 // Activates the blank with the next higher number, and returns its range.
 pub fn Form.next(edit self) -> Range? {
@@ -43,6 +50,46 @@ pub fn Form.previous(edit self) -> Range? {
 
 pub fn Form.exit_range(self) -> Range {
   if @exit is some(cell) { @ruler().cell(cell) } else { Range.at(@range().end) }
+}
+
+// Decides where an edit of this range belongs. Returns none if it's outside the template.
+pub fn Form.place_of(self, range: Range) -> Place? {
+  placing.place_of(range, @blanks, @active, @ruler())
+}
+
+// Takes in an edit that the document already has, and returns the edits that update the mirrors.
+pub fn Form.write(edit self, place: Place, text: Str) -> List<Edit> {
+  ruler = @ruler()
+  owner = place.blank?.cells else @all_cells()
+  if place.blank is some(blank) { @active = blank.number }
+
+  cell = @cell_for(place.range, owner, ruler)
+  offset = max(place.range.start - ruler.cell(cell).start, 0)
+  @written = Excerpt { cell, offset, size: text.size }
+  shown = spliced(@sheet.cells, @start, place.range, cell, text)
+  @sheet.write(shown)
+  edits_between(shown, @sheet.cells, @start)
+}
+
+// Where the text that the latest edit put in is now.
+pub fn Form.written_range(self) -> Range {
+  start = @ruler().cell(@written.cell).start + @written.offset
+  Range { start, end: start + @written.size }
+}
+
+// Where the caret belongs after the latest edit and its follow-ups.
+pub fn Form.caret(self) -> Range { Range.at(@written_range().end) }
+
+// Finds the first cell that touches the range and is the owner's own, rather than part of something
+// nested in it.
+fn Form.cell_for(self, range: Range, owner: Span, ruler: Ruler) -> Size {
+  var cell = owner.first
+  while ruler.cell(cell).end < range.start { cell += 1 }
+  for blank in @blanks {
+    if owner.surrounds(blank.cells) and blank.cells.has(cell) { cell = blank.cells.end }
+  }
+
+  if @sheet.mirrors.any(mirror => mirror.cell == cell) { cell + 1 } else { cell }
 }
 
 // Lists the blanks and mirrors in the order that they start.

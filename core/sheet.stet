@@ -8,6 +8,9 @@ pub data Span { first: Size, end: Size }
 
 pub fn Span.has(self, cell: Int) -> Bool { @first <= cell < @end }
 
+// Whether a span is nested in this one, which it then shares neither end with.
+pub fn Span.surrounds(self, other: Span) -> Bool { @first < other.first and other.end < @end }
+
 // A cell that repeats the cells of the blank with this number.
 pub data Mirror { number: Int, cell: Size, source: Span }
 

@@ -1,6 +1,6 @@
 // An editor for the tests to drive. It has its own copy of the document, which only the user's
 // edits and the session's updates change.
-import snippet { Highlight, Part, Range, Session, Template, Update }
+import snippet { Edit, Highlight, Part, Range, Session, Template, Update }
 
 pub data Editor {
   document: Text,
@@ -19,6 +19,21 @@ pub fn Editor.new(notation: Str) -> Editor {
 pub fn Editor.insert(edit self, notation: Str) {
   @carry_out(@session.insert(template_of(notation), @selection))
 }
+
+// Makes an edit wherever the caret is, as a paste, a spelling fix or a collaborator might.
+pub fn Editor.replace(edit self, start: Int, end: Int, text: Str) {
+  change = Edit { range: Range { start, end }, text }
+  change.apply(edit @document)
+  @selection = Range.at(start + text.size)
+  @carry_out(@session.edited(change))
+}
+
+// Presses a key for each character.
+pub fn Editor.type_in(edit self, text: Str) {
+  for char in text.chars { @replace(@selection.start, @selection.end, "{char}") }
+}
+
+pub fn Editor.backspace(edit self) { @replace(@selection.end - 1, @selection.end, "") }
 
 pub fn Editor.tab(edit self) { @carry_out(@session.next()) }
 
