@@ -72,6 +72,7 @@ pub fn Session.edited(edit self, change: Edit) -> Update fails Refusal {
   place = current.place_of(change.range) else return @cancel()
   follow_ups = current.write(place, change.text)
   caret = current.caret()
+  if not current.has_blanks() { @form = none }
   @update(follow_ups, caret)
 }
 

@@ -17,7 +17,8 @@ pub type Form {
   sheet: Sheet,
   blanks: List<Blank>,
   exit: Size?,
-  // The position in the tab order, which is 0 before the first blank.
+  // The position in the tab order, which is 0 before the first blank. If the blank with this number
+  // has been removed, no blank is active, and Tab goes on from where it was.
   active: Int = 0,
   // The text that the latest edit put in.
   written: Excerpt = Excerpt { cell: 0, offset: 0, size: 0 },
@@ -33,6 +34,8 @@ pub fn Form.new(template: Template, start: Int) -> Form {
 pub fn Form.text(self) -> Text { @sheet.text() }
 
 pub fn Form.range(self) -> Range { @ruler().whole() }
+
+pub fn Form.has_blanks(self) -> Bool { not @blanks.is_empty() }
 
 // Activates the blank with the next higher number, and returns its range.
 pub fn Form.next(edit self) -> Range? {
@@ -62,6 +65,7 @@ pub fn Form.write(edit self, place: Place, text: Str) -> List<Edit> {
   ruler = @ruler()
   owner = place.blank?.cells else @all_cells()
   if place.blank is some(blank) { @active = blank.number }
+  @remove_overwritten(place.range, owner, ruler)
 
   cell = @cell_for(place.range, owner, ruler)
   offset = max(place.range.start - ruler.cell(cell).start, 0)
@@ -79,6 +83,41 @@ pub fn Form.written_range(self) -> Range {
 
 // Where the caret belongs after the latest edit and its follow-ups.
 pub fn Form.caret(self) -> Range { Range.at(@written_range().end) }
+
+// Removes what an edit destroys: the blanks that it swallows, their links, and the mirrors that it
+// cuts into. A blank that only loses one end survives.
+fn Form.remove_overwritten(edit self, range: Range, owner: Span, ruler: Ruler) {
+  var is_gone = overwritten_cells(range, owner, @blanks, ruler)
+  @blanks.retain(blank => not is_gone[blank.cells.first])
+  if @exit is some(cell) and (is_gone[cell] or range.overlaps(ruler.cell(cell))) { @exit = none }
+
+  for mirror in @sheet.mirrors {
+    if is_gone[mirror.source.first] or range.overlaps(ruler.cell(mirror.cell)) {
+      is_gone[mirror.cell] = true
+    }
+  }
+
+  @sheet.unlink(is_gone)
+}
+
+// Marks the cells of the nested blanks that a range swallows. If it's all of the owner's text, that
+// is everything nested there, even what's empty and at an edge.
+fn overwritten_cells(range: Range, owner: Span, blanks: [Blank], ruler: Ruler) -> List<Bool> {
+  if range == ruler.span(owner) {
+    return List.filled_by(ruler.cell_count(), cell => owner.first < cell < owner.end - 1)
+  }
+
+  var is_gone = List.filled(ruler.cell_count(), false)
+  for blank in blanks {
+    if not owner.surrounds(blank.cells) or is_gone[blank.cells.first] { continue }
+    nested = ruler.span(blank.cells)
+    if range.holds(nested) and range.overlaps(nested) {
+      for cell in blank.cells.first..blank.cells.end { is_gone[cell] = true }
+    }
+  }
+
+  is_gone
+}
 
 // Finds the first cell that touches the range and is the owner's own, rather than part of something
 // nested in it.

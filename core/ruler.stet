@@ -12,6 +12,8 @@ pub fn Ruler.new(cells: [Text], start: Int) -> Ruler {
   Ruler { edges }
 }
 
+pub fn Ruler.cell_count(self) -> Size { @edges.size - 1 }
+
 pub fn Ruler.whole(self) -> Range { Range { start: @edges[0], end: @edges[@edges.size - 1] } }
 
 pub fn Ruler.span(self, span: Span) -> Range {

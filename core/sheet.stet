@@ -47,6 +47,15 @@ pub fn Sheet.write(edit self, take cells: List<Text>) {
   @cells = cells
 }
 
+// Turns the mirrors that are marked, by their cells, into ordinary text.
+pub fn Sheet.unlink(edit self, is_marked: [Bool]) {
+  require is_marked.size == @cells.size
+  claim @cells == old @cells
+  claim @mirrors == (old @mirrors).filter(mirror => not is_marked[mirror.cell])
+
+  @mirrors.retain(mirror => not is_marked[mirror.cell])
+}
+
 fn refresh(edit cells: List<Text>, mirrors: [Mirror]) {
   proved require all_fit(mirrors, cells.size) and is_in_refresh_order(mirrors)
   claim cells.size == (old cells).size

@@ -1,0 +1,81 @@
+import ./editor { Editor }
+
+test "overwriting a default takes the blanks in it out of the tab order" {
+  var editor = Editor("[1:new [2:Map<[3:K]>]] [4:end]")
+  editor.type_in("x")
+  expect editor.marks() == "*1=x 4=end"
+  editor.tab()
+  expect editor.screen() == "<x [end]>"
+  editor.shift_tab()
+  expect editor.screen() == "<[x] end>"
+}
+
+test "that goes for blanks that are empty, at an edge, or as large as the default" {
+  var editor = Editor(each("[1:[2:]a[3:]]", "[1:[2:a]]", "[1:[2:[3:]]]"))
+  editor.replace(editor.selection.start, editor.selection.end, each("x", "longer"))
+  expect editor.highlights.map(each => each.number) == [1]
+}
+
+test "deleting a default overwrites it too" {
+  var editor = Editor("[1:a[2:b]] [3:c]")
+  editor.replace(1, 3, "")
+  expect editor.marks() == "*1= 3=c"
+}
+
+test "the mirrors of a removed blank keep their text" {
+  var editor = Editor("[1:int [2:i]]; $2++ $1")
+  editor.type_in("j")
+  expect editor.screen() == "<j|; i++ j>" and editor.marks() == "*1=j *$1=j"
+}
+
+test "a mirror in an overwritten default doesn't come back" {
+  var editor = Editor("[1:$2] [2:a]")
+  editor.type_in("x")
+  editor.tab()
+  editor.type_in("y")
+  expect editor.screen() == "<x y|>"
+}
+
+test "backspacing into a mirror in a default unlinks it, and spares its blank" {
+  var editor = Editor("[1:name] [2:get_$1]")
+  editor.tab()
+  editor.replace(13, 14, "")
+  expect editor.screen() == "<name get_nam|>" and editor.marks() == "1=name *2=get_nam"
+}
+
+test "adding to a default leaves the mirror in it linked" {
+  var editor = Editor("[1:a] [2:$1]")
+  editor.replace(4, 4, "s")
+  editor.shift_tab()
+  editor.type_in("cat")
+  expect editor.screen() == "<cat| cats>"
+}
+
+test "an edit of part of a default only removes the blanks that it swallows" {
+  var editor = Editor("[1:[2:ab]-[3:c[4:]]-[5:de]] $2 $5")
+  editor.replace(2, 7, "X")
+  expect editor.screen() == "<aX|e a e>"
+  expect editor.marks() == "*1=aXe 2=a 5=e $2=a $5=e"
+}
+
+test "if the active blank is removed, Tab goes on from where it was" {
+  var editor = Editor("[1:a] [2:b] [3:c]")
+  editor.tab()
+  editor.replace(2, 5, "-")
+  expect editor.marks() == "1=a 3=c"
+  editor.tab()
+  expect editor.screen() == "<a-[c]>"
+}
+
+test "an exit that's overwritten gives way to the snippet's end" {
+  var editor = Editor("([1:a$0b])")
+  editor.type_in("x")
+  editor.tab()
+  expect editor.screen() == "<(x)|>"
+}
+
+test "the session ends when no blank is left" {
+  var editor = Editor("[1:a] $1 [2:]")
+  editor.replace(1, 5, "")
+  expect editor.screen() == "<|>" and not editor.session.is_active()
+}
