@@ -71,7 +71,7 @@ pub fn Session.edited(edit self, change: Edit) -> Update fails Refusal {
   edit current = @form else return @update([], none)
   place = current.place_of(change.range) else return @cancel()
   follow_ups = current.write(place, change.text)
-  caret = current.caret()
+  caret = current.caret(place)
   if not current.has_blanks() { @form = none }
   @update(follow_ups, caret)
 }

@@ -7,6 +7,10 @@ pub fn Range.at(offset: Int) -> Range { Range { start: offset, end: offset } }
 
 pub fn Range.is_empty(self) -> Bool { @start == @end }
 
+pub fn Range.shifted(self, distance: Int) -> Range {
+  Range { start: @start + distance, end: @end + distance }
+}
+
 // Whether the other range is within this one, edges included.
 pub fn Range.holds(self, other: Range) -> Bool { @start <= other.start and other.end <= @end }
 

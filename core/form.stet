@@ -57,7 +57,7 @@ pub fn Form.exit_range(self) -> Range {
 
 // Decides where an edit of this range belongs. Returns none if it's outside the template.
 pub fn Form.place_of(self, range: Range) -> Place? {
-  placing.place_of(range, @blanks, @active, @ruler())
+  placing.place_of(range, @blanks, @sheet.mirrors, @active, @ruler())
 }
 
 // Takes in an edit that the document already has, and returns the edits that update the mirrors.
@@ -70,8 +70,18 @@ pub fn Form.write(edit self, place: Place, text: Str) -> List<Edit> {
   cell = @cell_for(place.range, owner, ruler)
   offset = max(place.range.start - ruler.cell(cell).start, 0)
   @written = Excerpt { cell, offset, size: text.size }
-  shown = spliced(@sheet.cells, @start, place.range, cell, text)
-  @sheet.write(shown)
+  cells = spliced(@sheet.cells, @start, place.range, cell, text)
+
+  // If the user typed in a mirror, then so far the document has the edit there, and not in the
+  // blank.
+  shown = if place.mirror is some(mirror) {
+    typed = place.range.shifted(-ruler.distance_to_source(mirror))
+    spliced(@sheet.cells, @start, typed, mirror.cell, text)
+  } else {
+    cells
+  }
+
+  @sheet.write(cells)
   edits_between(shown, @sheet.cells, @start)
 }
 
@@ -81,8 +91,12 @@ pub fn Form.written_range(self) -> Range {
   Range { start, end: start + @written.size }
 }
 
-// Where the caret belongs after the latest edit and its follow-ups.
-pub fn Form.caret(self) -> Range { Range.at(@written_range().end) }
+// Where the caret belongs after the latest edit, which was made at this place, and its follow-ups.
+pub fn Form.caret(self, place: Place) -> Range {
+  caret = Range.at(@written_range().end)
+  mirror = place.mirror else return caret
+  caret.shifted(-@ruler().distance_to_source(mirror))
+}
 
 // Removes what an edit destroys: the blanks that it swallows, their links, and the mirrors that it
 // cuts into. A blank that only loses one end survives.

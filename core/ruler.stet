@@ -1,6 +1,6 @@
 // Finds cells in the document.
 import ./edits { Range }
-import ./sheet { Span }
+import ./sheet { Mirror, Span }
 
 // Holds the offset where each cell starts, and then the one where the last cell ends. It's out of
 // date as soon as any cell changes.
@@ -21,3 +21,8 @@ pub fn Ruler.span(self, span: Span) -> Range {
 }
 
 pub fn Ruler.cell(self, cell: Int) -> Range { Range { start: @edges[cell], end: @edges[cell + 1] } }
+
+// This is negative if the source comes first.
+pub fn Ruler.distance_to_source(self, mirror: Mirror) -> Int {
+  @edges[mirror.source.first] - @edges[mirror.cell]
+}

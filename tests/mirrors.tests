@@ -1,0 +1,43 @@
+import ./editor { Editor }
+
+test "typing in a mirror changes its blank and the other copies, and the caret stays there" {
+  var editor = Editor("[1:a] [2:div] $2 $2")
+  editor.replace(8, 8, "x")
+  editor.type_in("y")
+  expect editor.screen() == "<a dxyiv dxy|iv dxyiv>"
+  expect editor.marks() == "1=a *2=dxyiv *$2=dxyiv *$2=dxyiv"
+}
+
+test "where a mirror and a blank touch, the active one gets the text" {
+  var editor = Editor("[1:a] $1[2:b]")
+  editor.replace(4, 4, "x")
+  expect editor.marks() == "*1=ax *$1=ax 2=b"
+  editor.tab()
+  editor.replace(6, 6, "y")
+  expect editor.marks() == "1=ax $1=ax *2=yb"
+}
+
+test "if neither is active, the blank gets it" {
+  var editor = Editor("[1:] [2:a] $2[3:b]")
+  editor.replace(5, 5, "x")
+  expect editor.marks() == "1= 2=a $2=a *3=xb"
+}
+
+test "overwriting a mirror overwrites its blank's default" {
+  var editor = Editor("[1:a[2:b]] $1")
+  editor.replace(4, 6, "x")
+  expect editor.screen() == "<x x|>" and editor.marks() == "*1=x *$1=x"
+}
+
+test "typing in a mirror can reach a blank nested in its source" {
+  var editor = Editor("[1:$2-[2:ab]] $1")
+  editor.replace(11, 12, "")
+  editor.type_in("xy")
+  expect editor.screen() == "<axy-axy axy-axy|>"
+}
+
+test "an edit across a mirror's edge unlinks only that mirror" {
+  var editor = Editor("[1:ab] $1 $1")
+  editor.replace(3, 5, "")
+  expect editor.screen() == "<ab|b ab>" and editor.marks() == "*1=ab *$1=ab"
+}
