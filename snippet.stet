@@ -76,6 +76,17 @@ pub fn Session.edited(edit self, change: Edit) -> Update fails Refusal {
   @update(follow_ups, caret)
 }
 
+// Reports that the caret or the selection has moved. If it's now in a blank or a mirror, that blank
+// becomes the active one. Only an edit ends the session, so the user can look elsewhere and return.
+pub fn Session.moved(edit self, selection: Range) -> Update fails Refusal {
+  @check(selection)
+  if edit @form is some(current) and current.place_of(selection) is some(place) {
+    current.enter(place)
+  }
+
+  @update([], none)
+}
+
 // Selects the next blank, as Tab does. After the last one, it finishes the template and puts the
 // caret at its exit.
 pub fn Session.next(edit self) -> Update {

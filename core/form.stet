@@ -60,11 +60,16 @@ pub fn Form.place_of(self, range: Range) -> Place? {
   placing.place_of(range, @blanks, @sheet.mirrors, @active, @ruler())
 }
 
+// Makes the place's blank the active one. Literal text leaves that as it is.
+pub fn Form.enter(edit self, place: Place) {
+  if place.blank is some(blank) { @active = blank.number }
+}
+
 // Takes in an edit that the document already has, and returns the edits that update the mirrors.
 pub fn Form.write(edit self, place: Place, text: Str) -> List<Edit> {
   ruler = @ruler()
   owner = place.blank?.cells else @all_cells()
-  if place.blank is some(blank) { @active = blank.number }
+  @enter(place)
   @remove_overwritten(place.range, owner, ruler)
 
   cell = @cell_for(place.range, owner, ruler)

@@ -35,6 +35,13 @@ pub fn Editor.type_in(edit self, text: Str) {
 
 pub fn Editor.backspace(edit self) { @replace(@selection.end - 1, @selection.end, "") }
 
+pub fn Editor.select(edit self, start: Int, end: Int) {
+  @selection = Range { start, end }
+  @carry_out(@session.moved(@selection))
+}
+
+pub fn Editor.click(edit self, offset: Int) { @select(offset, offset) }
+
 pub fn Editor.tab(edit self) { @carry_out(@session.next()) }
 
 pub fn Editor.shift_tab(edit self) { @carry_out(@session.previous()) }
