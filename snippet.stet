@@ -27,16 +27,19 @@ pub data Update {
   selection: Range?,
   // These replace all earlier highlights. There are none once the session has ended.
   highlights: List<Highlight>,
+  // The options to offer if the active blank is a choice. Pass the index of one to choose.
+  options: List<Text>,
 }
 
 // A call that's refused changes nothing.
-pub type Refusal = impossible_range(Range) | splits_character(Int)
+pub type Refusal = impossible_range(Range) | splits_character(Int) | no_such_option(Int)
 
 Refusal is Shown {
   fn text(self) -> Text {
     match self {
       :impossible_range(range) => "no document has a range from {range.start} to {range.end}"
       :splits_character(offset) => "offset {offset} is inside a character: count UTF-8 bytes"
+      :no_such_option(index) => "there's no option at index {index} to choose"
     }
   }
 }
@@ -100,6 +103,18 @@ pub fn Session.previous(edit self) -> Update {
   @update([], selection)
 }
 
+// Replaces the active choice's text with one of its options. The choice stays active, and the
+// replacement is the first of the edits that are returned.
+pub fn Session.choose(edit self, index: Int) -> Update fails Refusal {
+  current = @form else fail :no_such_option(index)
+  blank = current.active_blank() else fail :no_such_option(index)
+  text = blank.options.get(index) else fail :no_such_option(index)
+  change = Edit { range: current.range_of(blank), text }
+  var update = @edited(change)
+  update.edits.insert(0, change)
+  update
+}
+
 // Ends the session and leaves the text as it is, as Escape does.
 pub fn Session.cancel(edit self) -> Update {
   @form = none
@@ -130,5 +145,6 @@ fn Session.check(self, range: Range) fails Refusal {
 }
 
 fn Session.update(self, take edits: List<Edit>, selection: Range?) -> Update {
-  Update { edits, selection, highlights: @form?.highlights() else [] }
+  options = @form?.active_blank()?.options else []
+  Update { edits, selection, highlights: @form?.highlights() else [], options }
 }

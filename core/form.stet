@@ -37,18 +37,24 @@ pub fn Form.range(self) -> Range { @ruler().whole() }
 
 pub fn Form.has_blanks(self) -> Bool { not @blanks.is_empty() }
 
+pub fn Form.active_blank(self) -> read Blank? {
+  @blanks.first_where(blank => blank.number == @active)
+}
+
+pub fn Form.range_of(self, blank: Blank) -> Range { @ruler().span(blank.cells) }
+
 // Activates the blank with the next higher number, and returns its range.
 pub fn Form.next(edit self) -> Range? {
   blank = try @blanks.filter(blank => blank.number > @active).min_by(blank => blank.number)
   @active = blank.number
-  @ruler().span(blank.cells)
+  @range_of(blank)
 }
 
 // Activates the blank with the next lower number, and returns its range.
 pub fn Form.previous(edit self) -> Range? {
   blank = try @blanks.filter(blank => blank.number < @active).max_by(blank => blank.number)
   @active = blank.number
-  @ruler().span(blank.cells)
+  @range_of(blank)
 }
 
 pub fn Form.exit_range(self) -> Range {

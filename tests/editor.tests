@@ -7,6 +7,7 @@ pub data Editor {
   selection: Range,
   session: Session = Session.new(),
   highlights: List<Highlight> = [],
+  options: List<Text> = [],
 }
 
 // Starts with the template between two angle brackets, which stand for the rest of the document.
@@ -42,6 +43,8 @@ pub fn Editor.select(edit self, start: Int, end: Int) {
 
 pub fn Editor.click(edit self, offset: Int) { @select(offset, offset) }
 
+pub fn Editor.choose(edit self, index: Int) { @carry_out(@session.choose(index)) }
+
 pub fn Editor.tab(edit self) { @carry_out(@session.next()) }
 
 pub fn Editor.shift_tab(edit self) { @carry_out(@session.previous()) }
@@ -50,6 +53,7 @@ pub fn Editor.carry_out(edit self, update: Update) {
   for change in update.edits { change.apply(edit @document) }
   @selection = update.selection else @selection
   @highlights = update.highlights
+  @options = update.options
   if @session.range() is some(range) { expect @session.text() == @document[range.start..range.end] }
 }
 
@@ -75,7 +79,8 @@ pub fn Editor.marks(self) -> Text {
     .join(" ")
 }
 
-// Reads a short notation, in which [1:text] is a blank, $1 is its mirror and $0 is the exit.
+// Reads a short notation, in which [1:text] is a blank, (1?a,b) is a choice, $1 is a mirror and $0
+// is the exit.
 pub fn template_of(notation: Str) -> Template {
   var at = 0
   Template(parts_of(notation.char_list(), edit at))
@@ -91,6 +96,12 @@ fn parts_of(chars: [Char], edit at: Int) -> List<Part> {
         number = Int(chars[at]) - '0'
         at += 2
         parts.push(:blank(number, parts_of(chars, edit at)))
+      }
+      '(' if chars.get(at + 1) == '?' => {
+        end = at + (chars[at..].find(')') else panic("a choice has no end"))
+        options = Text.from_chars(chars[at + 2..end]).split(',').map(option => copy option)
+        parts.push(:choice(Int(chars[at]) - '0', options))
+        at = end + 1
       }
       '$' => {
         number = Int(chars[at]) - '0'

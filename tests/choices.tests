@@ -1,0 +1,33 @@
+import ./editor { Editor }
+
+test "a choice offers its options only while it's active" {
+  var editor = Editor("[1:a] (2?get,set)")
+  expect editor.options.is_empty()
+  editor.tab()
+  expect editor.options == ["get", "set"] and editor.screen() == "<a [get]>"
+  editor.tab()
+  expect editor.options.is_empty()
+}
+
+test "choosing replaces the blank and its mirrors, as often as the user likes" {
+  var editor = Editor("$1 (1?Hi,,Hello)[2:!]")
+  editor.choose(1)
+  expect editor.screen() == "< |!>"
+  editor.choose(1)
+  editor.choose(2)
+  expect editor.screen() == "<Hello Hello|!>" and editor.marks() == "*$1=Hello *1=Hello 2=!"
+}
+
+test "the user may type something else, and then choose after all" {
+  var editor = Editor("(1?a,b) $1")
+  editor.type_in("xy")
+  expect editor.screen() == "<xy| xy>"
+  editor.choose(0)
+  expect editor.screen() == "<a| a>"
+}
+
+test "an option that isn't on offer is refused" {
+  (notation, index) = each(("(1?a,b)", 2), ("(1?a,b)", -1), ("[1:a]", 0), ("a", 0))
+  var editor = Editor(notation)
+  expect editor.session.choose(index) fails :no_such_option(_)
+}
