@@ -8,6 +8,7 @@ pub module
 
 import ./core/edits
 import ./core/form { Form }
+import ./core/placing { Place }
 import ./core/template
 
 pub type Part = template.Part
@@ -25,7 +26,8 @@ pub data Update {
   edits: List<Edit>,
   // What to select once they're made, or none to leave the selection alone.
   selection: Range?,
-  // These replace all earlier highlights. There are none once the session has ended.
+  // These replace all earlier highlights. They go from the outermost template inward, and from left
+  // to right in each. There are none once the session has ended.
   highlights: List<Highlight>,
   // The options to offer if the active blank is a choice. Pass the index of one to choose.
   options: List<Text>,
@@ -44,69 +46,80 @@ Refusal is Shown {
   }
 }
 
-pub type Session { form: Form? }
+// Each form after the first is nested in the one before it, whose text includes its own. All but
+// the last are suspended.
+pub type Session { forms: List<Form> }
 
 // The session is idle until a template is inserted, and again once that's finished.
-pub fn Session.new() -> Session { Session { form: none } }
+pub fn Session.new() -> Session { Session { forms: [] } }
 
-pub fn Session.is_active(self) -> Bool { @form is not none }
+pub fn Session.is_active(self) -> Bool { not @forms.is_empty() }
 
-// Where the snippet is, or none if the session is idle.
-pub fn Session.range(self) -> Range? { @form?.range() }
+// Where the outermost snippet is, or none if the session is idle.
+pub fn Session.range(self) -> Range? { @forms.first()?.range() }
 
 // What the document should have in that range.
-pub fn Session.text(self) -> Text? { @form?.text() }
+pub fn Session.text(self) -> Text? { @forms.first()?.text() }
 
 // Replaces a range with a template, and selects its first blank. The insertion itself is the first
-// of the edits that are returned.
+// of the edits that are returned. Inside a running snippet, this suspends that snippet until the
+// new one is finished. Anywhere else, it ends it.
 pub fn Session.insert(edit self, template: Template, range: Range) -> Update fails Refusal {
   @check(range)
-  @form = Form(template, range.start)
+  text = template.text()
+  var changes: List<Edit> = [Edit { range, text }], start = range.start
+  if @resume_at(range) is some(place) {
+    changes.append(@write(place, text))
+    start = @forms[@forms.size - 1].written_range().start
+  }
+
+  @forms.push(Form(template, start))
   selection = @advance()
-  @update([Edit { range, text: template.text() }], selection)
+  @update(changes, selection)
 }
 
 // Reports an edit that the user has just made, whose range is in the document as it was before.
-// An edit outside the snippet ends the session.
+// An edit outside a snippet ends that snippet, and resumes the one around it if there is one.
 pub fn Session.edited(edit self, change: Edit) -> Update fails Refusal {
   @check(change.range)
   if change.range.is_empty() and change.text.is_empty() { return @update([], none) }
-  edit current = @form else return @update([], none)
-  place = current.place_of(change.range) else return @cancel()
-  follow_ups = current.write(place, change.text)
-  caret = current.caret(place)
-  if not current.has_blanks() { @form = none }
+  place = @resume_at(change.range) else return @update([], none)
+  follow_ups = @write(place, change.text)
+  caret = @forms[@forms.size - 1].caret(place)
+  @drop_forms_without_blanks()
   @update(follow_ups, caret)
 }
 
 // Reports that the caret or the selection has moved. If it's now in a blank or a mirror, that blank
-// becomes the active one. Only an edit ends the session, so the user can look elsewhere and return.
+// becomes the active one, and its template resumes if it was suspended. A move never ends the
+// session, so the user can look elsewhere and return.
 pub fn Session.moved(edit self, selection: Range) -> Update fails Refusal {
   @check(selection)
-  if edit @form is some(current) and current.place_of(selection) is some(place) {
-    current.enter(place)
+  if @find(selection) is some((depth, place)) and place.blank is not none {
+    @forms.truncate(depth + 1)
+    @forms[depth].enter(place)
   }
 
   @update([], none)
 }
 
-// Selects the next blank, as Tab does. After the last one, it finishes the template and puts the
-// caret at its exit.
+// Selects the next blank, as Tab does. After the last one, it finishes the innermost template and
+// puts the caret at its exit. The blank that it was inserted in is then active again.
 pub fn Session.next(edit self) -> Update {
   selection = @advance()
   @update([], selection)
 }
 
-// Selects the previous blank, as Shift-Tab does. At the first one, it does nothing.
+// Selects the previous blank, as Shift-Tab does. At a template's first, it does nothing.
 pub fn Session.previous(edit self) -> Update {
-  selection = if edit @form is some(current) { current.previous() } else { none }
+  selection = if edit @forms.last() is some(current) { current.previous() } else { none }
   @update([], selection)
 }
 
 // Replaces the active choice's text with one of its options. The choice stays active, and the
 // replacement is the first of the edits that are returned.
 pub fn Session.choose(edit self, index: Int) -> Update fails Refusal {
-  current = @form else fail :no_such_option(index)
+  current = @forms.last() else fail :no_such_option(index)
   blank = current.active_blank() else fail :no_such_option(index)
   text = blank.options.get(index) else fail :no_such_option(index)
   change = Edit { range: current.range_of(blank), text }
@@ -115,18 +128,60 @@ pub fn Session.choose(edit self, index: Int) -> Update fails Refusal {
   update
 }
 
-// Ends the session and leaves the text as it is, as Escape does.
+// Ends every template and leaves the text as it is, as Escape does.
 pub fn Session.cancel(edit self) -> Update {
-  @form = none
+  @forms.clear()
   @update([], none)
 }
 
 fn Session.advance(edit self) -> Range? {
-  edit current = try @form
+  edit current = try @forms.last()
   if current.next() is some(blank) { return blank }
   exit = current.exit_range()
-  @form = none
+  _ = @forms.pop()
+  @drop_forms_without_blanks()
   exit
+}
+
+// Finds the innermost form that a range is in, and its place there.
+fn Session.find(self, range: Range) -> (Size, Place)? {
+  for depth, each in reverse @forms {
+    if each.place_of(range) is some(place) { return (depth, place) }
+  }
+
+  none
+}
+
+// Ends the forms that a range is outside of, and returns its place in the last one that's left.
+fn Session.resume_at(edit self, range: Range) -> Place? {
+  (depth, place) = @find(range) else {
+    @forms.clear()
+    return none
+  }
+
+  @forms.truncate(depth + 1)
+  place
+}
+
+// Gives an edit to the last form, and then that form's new text to each one around it, so that
+// their mirrors keep up while they're suspended.
+fn Session.write(edit self, place: Place, text: Str) -> List<Edit> {
+  last = @forms.size - 1
+  var follow_ups = @forms[last].write(place, text)
+  for depth in reverse 0..last {
+    follow_ups.append(@forms[depth].rewrite(@forms[depth + 1].text()))
+  }
+
+  // Those mirrors may have pushed the nested forms along.
+  for depth in 0..last {
+    @forms[depth + 1].move_to(@forms[depth].written_range().start)
+  }
+
+  follow_ups
+}
+
+fn Session.drop_forms_without_blanks(edit self) {
+  while @forms.last() is some(current) and not current.has_blanks() { _ = @forms.pop() }
 }
 
 fn Session.check(self, range: Range) fails Refusal {
@@ -134,9 +189,9 @@ fn Session.check(self, range: Range) fails Refusal {
     fail :impossible_range(range)
   }
 
-  current = @form else return
-  text = current.text()
-  start = current.range().start
+  outermost = @forms.first() else return
+  text = outermost.text()
+  start = outermost.range().start
   for offset in [range.start, range.end] {
     if 0 < offset - start < text.size and not text.is_boundary(offset - start) {
       fail :splits_character(offset)
@@ -145,6 +200,10 @@ fn Session.check(self, range: Range) fails Refusal {
 }
 
 fn Session.update(self, take edits: List<Edit>, selection: Range?) -> Update {
-  options = @form?.active_blank()?.options else []
-  Update { edits, selection, highlights: @form?.highlights() else [], options }
+  var highlights = List<Highlight>()
+  for depth, each in @forms {
+    highlights.append(each.highlights(depth, is_suspended: depth < @forms.size - 1))
+  }
+
+  Update { edits, selection, highlights, options: @forms.last()?.active_blank()?.options else [] }
 }

@@ -6,11 +6,13 @@ import ./sheet { Sheet, Span }
 import ./splicing { edits_between, spliced }
 import ./template { Blank, Template }
 
-// Typing goes to the active blank, and Tab can reach those that are waiting.
-pub type State = active | waiting
+// Typing goes to the active blank, and Tab can reach those that are waiting. The blanks of a
+// template are suspended while another is nested in it.
+pub type State = active | waiting | suspended
 
-// A range for the editor to mark. A mirror has the number and the state of its blank.
-pub data Highlight { range: Range, number: Int, is_mirror: Bool, state: State }
+// A range for the editor to mark. A mirror has the number and the state of its blank. The depth
+// counts the templates around the one that it belongs to.
+pub data Highlight { range: Range, depth: Int, number: Int, is_mirror: Bool, state: State }
 
 pub type Form {
   start: Int,
@@ -20,7 +22,7 @@ pub type Form {
   // The position in the tab order, which is 0 before the first blank. If the blank with this number
   // has been removed, no blank is active, and Tab goes on from where it was.
   active: Int = 0,
-  // The text that the latest edit put in.
+  // The text that the latest edit put in. While the form is suspended, that's the nested template.
   written: Excerpt = Excerpt { cell: 0, offset: 0, size: 0 },
 }
 
@@ -96,6 +98,17 @@ pub fn Form.write(edit self, place: Place, text: Str) -> List<Edit> {
   edits_between(shown, @sheet.cells, @start)
 }
 
+// Takes in a change to the text that the latest edit put in, and returns the edits that update the
+// mirrors.
+pub fn Form.rewrite(edit self, text: Str) -> List<Edit> {
+  shown = spliced(@sheet.cells, @start, @written_range(), @written.cell, text)
+  @written.size = text.size
+  @sheet.write(shown)
+  edits_between(shown, @sheet.cells, @start)
+}
+
+pub fn Form.move_to(edit self, start: Int) { @start = start }
+
 // Where the text that the latest edit put in is now.
 pub fn Form.written_range(self) -> Range {
   start = @ruler().cell(@written.cell).start + @written.offset
@@ -157,26 +170,25 @@ fn Form.cell_for(self, range: Range, owner: Span, ruler: Ruler) -> Size {
 }
 
 // Lists the blanks and mirrors in the order that they start.
-pub fn Form.highlights(self) -> List<Highlight> {
-  ruler = @ruler()
-  var found = List<(Size, Highlight)>()
-  for Blank { number, cells, .. } in @blanks {
-    range = ruler.span(cells)
-    found.push((cells.first, Highlight { range, number, is_mirror: false, state: @state(number) }))
-  }
-
+pub fn Form.highlights(self, depth: Int, is_suspended: Bool) -> List<Highlight> {
+  var marked = @blanks.map(blank => (blank.cells, blank.number, false))
   for mirror in @sheet.mirrors {
-    range = ruler.cell(mirror.cell)
-    number = mirror.number
-    found.push((mirror.cell, Highlight { range, number, is_mirror: true, state: @state(number) }))
+    marked.push((Span { first: mirror.cell, end: mirror.cell + 1 }, mirror.number, true))
   }
 
-  found.sort_by(((cell, _)) => cell)
-  found.map(((_, highlight)) => highlight)
-}
+  marked.sort_by(((cells, _, _)) => cells.first)
+  ruler = @ruler()
+  marked.map(((cells, number, is_mirror)) => {
+    state: State = if is_suspended {
+      :suspended
+    } else if number == @active {
+      :active
+    } else {
+      :waiting
+    }
 
-fn Form.state(self, number: Int) -> State {
-  if number == @active { :active } else { :waiting }
+    Highlight { range: ruler.span(cells), depth, number, is_mirror, state }
+  })
 }
 
 fn Form.ruler(self) -> Ruler { Ruler(@sheet.cells, @start) }

@@ -64,13 +64,15 @@ pub fn Editor.screen(self) -> Text {
   "{@document[..@selection.start]}{marked}{@document[@selection.end..]}"
 }
 
-// The highlights and their texts, such as "*1=Ann *$1=Ann 2=". A star marks those that are active.
+// The highlights and their texts, such as "*1=Ann *$1=Ann 2=". A star marks those that are active,
+// and a tilde those that are suspended.
 pub fn Editor.marks(self) -> Text {
   @highlights
     .map(each => {
       state = match each.state {
         :active => "*"
         :waiting => ""
+        :suspended => "~"
       }
 
       kind = if each.is_mirror { "$" } else { "" }
