@@ -49,17 +49,26 @@ pub fn Editor.tab(edit self) { @carry_out(@session.next()) }
 
 pub fn Editor.shift_tab(edit self) { @carry_out(@session.previous()) }
 
+// After every update, the document has to agree with the session, and each mirror with its blank.
 pub fn Editor.carry_out(edit self, update: Update) {
   for change in update.edits { change.apply(edit @document) }
   @selection = update.selection else @selection
   @highlights = update.highlights
   @options = update.options
-  if @session.range() is some(range) { expect @session.text() == @document[range.start..range.end] }
+  if @session.range() is some(range) { expect @session.text() == @text_in(range) }
+
+  for mirror in @highlights.filter(each => each.is_mirror) {
+    blanks = @highlights.filter(each => not each.is_mirror and each.depth == mirror.depth)
+    blank = blanks.first_where(each => each.number == mirror.number) else panic("it has no blank")
+    expect @text_in(mirror.range) == @text_in(blank.range)
+  }
 }
+
+fn Editor.text_in(self, range: Range) -> Str { @document[range.start..range.end] }
 
 // The document, with a bar at the caret or brackets around the selection.
 pub fn Editor.screen(self) -> Text {
-  selected = @document[@selection.start..@selection.end]
+  selected = @text_in(@selection)
   marked = if selected.is_empty() { "|" } else { "[{selected}]" }
   "{@document[..@selection.start]}{marked}{@document[@selection.end..]}"
 }
@@ -76,7 +85,7 @@ pub fn Editor.marks(self) -> Text {
       }
 
       kind = if each.is_mirror { "$" } else { "" }
-      "{state}{kind}{each.number}={@document[each.range.start..each.range.end]}"
+      "{state}{kind}{each.number}={@text_in(each.range)}"
     })
     .join(" ")
 }

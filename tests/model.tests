@@ -1,0 +1,289 @@
+// A slow, plain session, written from the rules in README.md and NOTES.md. It keeps the whole
+// document as a list of bytes with brackets among them, and searches that for everything.
+import snippet { Highlight, Part, Range, State }
+
+type Kind = template | blank | mirror | exit
+
+data Field { id: Int, depth: Int, kind: Kind, number: Int = 0, options: List<Text> = [] }
+
+type Token = byte(u8) | open(Field) | close(Int) | caret
+
+// A field, with the positions of its two brackets and its range in the document.
+data Found { field: Field, open: Int, close: Int, range: Range }
+
+// The field that takes an edit, the range there, and the mirror that it was typed in.
+data Target { owner: Found, range: Range, via: Found? = none }
+
+pub type Model {
+  tokens: List<Token>,
+  // The active number of each running template, outermost first.
+  active: List<Int> = [],
+  ids_used: Int = 0,
+  pub readonly selection: Range = Range { start: 0, end: 0 },
+}
+
+pub fn Model.new(document: Str) -> Model { Model { tokens: tokens_of(document.bytes) } }
+
+pub fn Model.document(self) -> List<u8> { bytes_of(@tokens) }
+
+pub fn Model.highlights(self) -> List<Highlight> {
+  shown = @fields().filter(each => each.field.kind is :blank | :mirror)
+  shown.sorted_by(each => each.field.depth).map(each => {
+    Field { depth, number, kind, .. } = each.field
+    var state: State = if number == @active[depth] { :active } else { :waiting }
+    if depth < @top() { state = :suspended }
+    Highlight { range: each.range, depth, number, is_mirror: kind == :mirror, state }
+  })
+}
+
+pub fn Model.options(self) -> List<Text> { @active_blank(@top())?.field.options else [] }
+
+pub fn Model.replace(edit self, range: Range, text: Str) {
+  @selection = Range { start: range.start + text.size, end: range.start + text.size }
+  if range.start == range.end and text.is_empty() { return }
+  via = @splice(range, tokens_of(text.bytes) + [Token.caret])
+  at = @tokens.find(:caret) else panic("the caret was lost")
+  var caret = bytes_of(@tokens[..at]).size
+  _ = @tokens.remove(at)
+  if via is some(id) {
+    mirror = @fields().first_where(each => each.field.id == id) else panic("the mirror was lost")
+    caret += mirror.range.start - @source(mirror).range.start
+  }
+
+  @selection = Range { start: caret, end: caret }
+  @end_empty_templates()
+}
+
+pub fn Model.insert(edit self, parts: [Part], range: Range) {
+  depth = if @target(range) is some(target) { target.owner.field.depth + 1 } else { 0 }
+  var tokens = List<Token>()
+  @lay_out(Field { id: 0, depth, kind: :template }, parts, edit tokens)
+  _ = @splice(range, tokens)
+  @active.push(0)
+  @next()
+}
+
+pub fn Model.select(edit self, range: Range) {
+  @selection = range
+  target = @target(range) else return
+  if target.owner.field.kind == :blank { @enter(target.owner.field) }
+}
+
+pub fn Model.next(edit self) {
+  if @active.is_empty() { return }
+  later = @of_kind(:blank, @top()).filter(each => each.field.number > @active[@top()])
+  if later.min_by(each => each.field.number) is some(blank) { return @select_blank(blank) }
+  end = @of_kind(:template, @top())[0].range.end
+  @selection = @of_kind(:exit, @top()).first()?.range else Range { start: end, end }
+  @end_from(@top())
+  @end_empty_templates()
+}
+
+pub fn Model.previous(edit self) {
+  earlier = @of_kind(:blank, @top()).filter(each => each.field.number < @active[@top()])
+  if earlier.max_by(each => each.field.number) is some(blank) { @select_blank(blank) }
+}
+
+pub fn Model.choose(edit self, index: Int) {
+  blank = @active_blank(@top()) else panic("no choice is active")
+  selection = @selection
+  @replace(blank.range, blank.field.options[index])
+  if blank.range.start == blank.range.end and blank.field.options[index].is_empty() {
+    @selection = selection
+  }
+}
+
+pub fn Model.cancel(edit self) { @end_from(0) }
+
+fn Model.target(self, range: Range) -> Target? {
+  for depth in reverse 0..@active.size {
+    whole = @of_kind(:template, depth)[0]
+    blanks = @of_kind(:blank, depth)
+    in_mirrors = @of_kind(:mirror, depth)
+      .filter(mirror => within(range, mirror.range) and not blanks.any(b => nested(mirror, b)))
+      .map(mirror => {
+        owner = @source(mirror)
+        shift = owner.range.start - mirror.range.start
+        Target {
+          owner,
+          range: Range { start: range.start + shift, end: range.end + shift },
+          via: mirror,
+        }
+      })
+
+    if @active_blank(depth) is some(active) {
+      if within(range, active.range) { return deepest(Target { owner: active, range }, blanks) }
+      for target in in_mirrors {
+        shows_active = target.owner == active or nested(active, target.owner)
+        if shows_active and within(target.range, active.range) {
+          return deepest(Target { ..target, owner: active }, blanks)
+        }
+      }
+    }
+
+    holders = blanks.filter(blank => within(range, blank.range))
+    if holders.min_by(blank => blank.close) is some(owner) { return Target { owner, range } }
+    if in_mirrors.first() is some(target) { return deepest(target, blanks) }
+    if inside(range, whole.range) { return Target { owner: whole, range } }
+  }
+
+  none
+}
+
+fn deepest(target: Target, blanks: [Found]) -> Target {
+  if target.range == target.owner.range { return target }
+  owner = blanks.first_where(b => nested(b, target.owner) and inside(target.range, b.range))
+    else return target
+  deepest(Target { ..target, owner }, blanks)
+}
+
+// Returns the id of the mirror that the edit was made in, if any.
+fn Model.splice(edit self, typed: Range, inserted: [Token]) -> Int? {
+  found = @target(typed)
+  range = found?.range else typed
+  if found is some(target) {
+    @enter(target.owner.field)
+    @remove_overwritten(target.owner.field.id, range)
+  } else {
+    @end_from(0)
+  }
+
+  var kept = List<Token>(), offset = 0, around = List<Int>(), is_placed = false
+  for token in @tokens + [Token.byte(0)] {
+    if not is_placed and offset >= range.start and around.last() == found?.owner.field.id {
+      kept.extend(inserted)
+      is_placed = true
+    }
+
+    if token is not :byte(_) or not (range.start <= offset < range.end) { kept.push(token) }
+    match token {
+      :byte(_) => offset += 1
+      :open(field) => around.push(field.id)
+      :close(_) => _ = around.pop()
+      :caret => {}
+    }
+  }
+
+  _ = kept.pop()
+  @tokens = kept
+  while @fields().first_where(each => @is_stale(each)) is some(mirror) {
+    copied = tokens_of(@text_of(@source(mirror)))
+    @tokens = @tokens[..=mirror.open] + copied + @tokens[mirror.close..]
+  }
+
+  found?.via?.field.id
+}
+
+fn Model.remove_overwritten(edit self, owner_id: Int, range: Range) {
+  fields = @fields()
+  owner = fields.first_where(each => each.field.id == owner_id) else panic("no such owner")
+  hit = fields.filter(each => {
+    is_cut = range.start < each.range.end and each.range.start < range.end
+    is_destroyed = is_cut and (each.field.kind != :blank or within(each.range, range))
+    nested(each, owner) and (range == owner.range or is_destroyed)
+  })
+
+  gone = fields.filter(each => hit.any(outer => each == outer or nested(each, outer)))
+  orphans = fields.filter(each => each.field.kind == :mirror and gone.has(@source(each)))
+  @remove_brackets(gone + orphans)
+}
+
+fn Model.lay_out(edit self, field: Field, parts: [Part], edit tokens: List<Token>) {
+  @ids_used += 1
+  id = @ids_used
+  tokens.push(:open(Field { ..field, id }))
+  for part in parts {
+    blank = Field { id: 0, depth: field.depth, kind: :blank }
+    match part {
+      :text(text) => tokens.append(tokens_of(text.bytes))
+      :blank(number, default) => @lay_out(Field { ..blank, number }, default, edit tokens)
+      :choice(number, options) => {
+        @lay_out(Field { ..blank, number, options }, [:text(options[0])], edit tokens)
+      }
+      :mirror(number) => @lay_out(Field { ..blank, kind: :mirror, number }, [], edit tokens)
+      :exit => @lay_out(Field { ..blank, kind: :exit }, [], edit tokens)
+    }
+  }
+
+  tokens.push(:close(id))
+}
+
+fn Model.enter(edit self, field: Field) {
+  @end_from(field.depth + 1)
+  if field.kind == :blank { @active[field.depth] = field.number }
+}
+
+fn Model.select_blank(edit self, blank: Found) {
+  @enter(blank.field)
+  @selection = blank.range
+}
+
+fn Model.end_from(edit self, depth: Int) {
+  @remove_brackets(@fields().filter(each => each.field.depth >= depth))
+  @active.truncate(depth)
+}
+
+fn Model.end_empty_templates(edit self) {
+  while @top() >= 0 and @of_kind(:blank, @top()).is_empty() { @end_from(@top()) }
+}
+
+fn Model.remove_brackets(edit self, fields: [Found]) {
+  for at in reverse 0..@tokens.size {
+    if fields.any(each => each.open == at or each.close == at) { _ = @tokens.remove(at) }
+  }
+}
+
+fn Model.fields(self) -> List<Found> {
+  var fields = List<Found>(), offset = 0
+  for at, token in @tokens {
+    if token is :byte(_) { offset += 1 }
+    if token is :open(field) {
+      fields.push(Found { field, open: at, close: at, range: Range { start: offset, end: offset } })
+    }
+
+    if token is :close(id) and edit fields.first_where(each => each.field.id == id) is some(found) {
+      found.close = at
+      found.range.end = offset
+    }
+  }
+
+  fields
+}
+
+fn Model.top(self) -> Int { @active.size - 1 }
+
+fn Model.of_kind(self, kind: Kind, depth: Int) -> List<Found> {
+  @fields().filter(each => each.field.kind == kind and each.field.depth == depth)
+}
+
+fn Model.active_blank(self, depth: Int) -> Found? {
+  @of_kind(:blank, depth).first_where(each => each.field.number == @active[depth])
+}
+
+fn Model.source(self, mirror: Found) -> Found {
+  blanks = @of_kind(:blank, mirror.field.depth)
+  blanks.first_where(each => each.field.number == mirror.field.number) else panic("no source")
+}
+
+fn Model.is_stale(self, found: Found) -> Bool {
+  found.field.kind == :mirror and @text_of(found) != @text_of(@source(found))
+}
+
+fn Model.text_of(self, found: Found) -> List<u8> { bytes_of(@tokens[found.open..found.close]) }
+
+fn nested(inner: Found, outer: Found) -> Bool { outer.open < inner.open < outer.close }
+
+fn within(inner: Range, outer: Range) -> Bool {
+  outer.start <= inner.start and inner.end <= outer.end
+}
+
+// Within, and not just a caret at one edge.
+fn inside(inner: Range, outer: Range) -> Bool {
+  within(inner, outer) and (inner.start < inner.end or outer.start < inner.start < outer.end)
+}
+
+fn tokens_of(bytes: [u8]) -> List<Token> { bytes.map(byte => Token.byte(byte)) }
+
+fn bytes_of(tokens: [Token]) -> List<u8> {
+  tokens.filter_map(token => if token is :byte(byte) { some(byte) } else { none })
+}

@@ -1,0 +1,114 @@
+// Drives the package and the model through the same random sessions. The templates are small and
+// full of empty and touching blanks, since that's where the rules meet.
+import random { Rng }
+import snippet { Part, Range, Template }
+import ./editor { Editor }
+import ./model { Model }
+
+const texts: List<Text> = ["", "", "a", "b", "é", "xy", "🙂z"]
+
+// Nested mirrors multiply the text, and the model is slow.
+const largest_document = 150
+
+test "a session agrees with the model" (seed: u64) { run_session(seed) }
+
+fn run_session(seed: u64) {
+  var rng = random.new(seed)
+  var editor = Editor { document: "<>", selection: Range.at(0) }, model = Model("<>")
+  for _ in 0..25 {
+    take_step(edit editor, edit model, edit rng)
+    expect editor.document == model.document().utf8_lossy()
+    expect editor.selection == model.selection
+    expect editor.highlights == model.highlights()
+    expect editor.options == model.options()
+    expect editor.session.is_active() == not editor.highlights.is_empty()
+    if editor.document.size > largest_document { return }
+  }
+}
+
+fn take_step(edit editor: Editor, edit model: Model, edit rng: Rng) {
+  range = some_range(editor, edit rng)
+  match if editor.session.is_active() { rng.below(40) } else { 0 } {
+    0..=4 => {
+      parts = some_parts(edit rng)
+      editor.carry_out(editor.session.insert(Template(parts), range))
+      model.insert(parts, range)
+    }
+    5..=9 => {
+      editor.select(range.start, range.end)
+      model.select(range)
+    }
+    10..=13 => {
+      editor.tab()
+      model.next()
+    }
+    14..=15 => {
+      editor.shift_tab()
+      model.previous()
+    }
+    16 => {
+      editor.carry_out(editor.session.cancel())
+      model.cancel()
+    }
+    17..=24 if not editor.options.is_empty() => {
+      index = rng.below(editor.options.size)
+      editor.choose(index)
+      model.choose(index)
+    }
+    else => {
+      text = some_text(edit rng)
+      editor.replace(range.start, range.end, text)
+      model.replace(range, text)
+    }
+  }
+}
+
+// The selection, a highlight, a caret, or any other range, mostly within the snippet.
+fn some_range(editor: Editor, edit rng: Rng) -> Range {
+  kind = rng.below(10)
+  if kind < 2 { return editor.selection }
+  if kind < 4 and rng.choice(editor.highlights) is some(highlight) { return highlight.range }
+
+  var area = Range { start: 0, end: editor.document.size }
+  if rng.below(10) > 0 { area = editor.session.range() else area }
+  var offsets = List<Int>()
+  for offset in area.start..=area.end {
+    if editor.document.is_boundary(offset) { offsets.push(offset) }
+  }
+
+  first = rng.below(offsets.size)
+  length = if kind < 7 { 0 } else { rng.below(min(offsets.size - first, 7)) }
+  Range { start: offsets[first], end: offsets[first + length] }
+}
+
+fn some_parts(edit rng: Rng) -> List<Part> {
+  loop {
+    var numbers: List<Int> = [1, 2, 3, 5]
+    rng.shuffle(edit numbers)
+    parts = parts_from(edit numbers, 7, edit rng)
+    _ = Template(parts) catch _ { continue }
+    if parts.size > 1 or rng.below(10) == 0 { return parts }
+  }
+}
+
+fn parts_from(edit numbers: List<Int>, most: Int, edit rng: Rng) -> List<Part> {
+  var parts = List<Part>()
+  for _ in 0..rng.below(most + 1) {
+    kind = rng.below(16)
+    if kind < 6 and numbers.pop() is some(number) {
+      if kind == 0 {
+        parts.push(:choice(number, [some_text(edit rng), some_text(edit rng)]))
+      } else {
+        parts.push(:blank(number, parts_from(edit numbers, 3, edit rng)))
+      }
+    } else if 6 <= kind < 11 {
+      parts.push(:mirror(1 + rng.below(3)))
+    } else {
+      parts.push(if kind == 11 { :exit } else { :text(some_text(edit rng)) })
+    }
+  }
+
+  parts
+}
+
+fn some_text(edit rng: Rng) -> Text { texts[rng.below(texts.size)] }
