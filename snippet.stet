@@ -65,6 +65,9 @@ pub fn Session.text(self) -> Text? { @forms.first()?.text() }
 // of the edits that are returned. Inside a running snippet, this suspends that snippet until the
 // new one is finished. Anywhere else, it ends it.
 pub fn Session.insert(edit self, template: Template, range: Range) -> Update fails Refusal {
+  claim succeeds == (old self).accepts(range)
+  claim if fails { identical(self, old self) }
+
   @check(range)
   text = template.text()
   var changes: List<Edit> = [Edit { range, text }], start = range.start
@@ -81,6 +84,14 @@ pub fn Session.insert(edit self, template: Template, range: Range) -> Update fai
 // Reports an edit that the user has just made, whose range is in the document as it was before.
 // An edit outside a snippet ends that snippet, and resumes the one around it if there is one.
 pub fn Session.edited(edit self, change: Edit) -> Update fails Refusal {
+  claim succeeds == (old self).accepts(change.range)
+  claim if fails { identical(self, old self) }
+  claim if succeeds and (old self).is_outside(change.range) {
+    result.edits.is_empty()
+      and result.selection is none
+      and (not @is_active() or change.range.is_empty() and change.text.is_empty())
+  }
+
   @check(change.range)
   if change.range.is_empty() and change.text.is_empty() { return @update([], none) }
   place = @resume_at(change.range) else return @update([], none)
@@ -94,6 +105,9 @@ pub fn Session.edited(edit self, change: Edit) -> Update fails Refusal {
 // becomes the active one, and its template resumes if it was suspended. A move never ends the
 // session, so the user can look elsewhere and return.
 pub fn Session.moved(edit self, selection: Range) -> Update fails Refusal {
+  claim succeeds == (old self).accepts(selection)
+  claim if fails { identical(self, old self) }
+
   @check(selection)
   if @find(selection) is some((depth, place)) and place.blank is not none {
     @forms.truncate(depth + 1)
@@ -119,6 +133,8 @@ pub fn Session.previous(edit self) -> Update {
 // Replaces the active choice's text with one of its options. The choice stays active, and the
 // replacement is the first of the edits that are returned.
 pub fn Session.choose(edit self, index: Int) -> Update fails Refusal {
+  claim if fails { identical(self, old self) }
+
   current = @forms.last() else fail :no_such_option(index)
   blank = current.active_blank() else fail :no_such_option(index)
   text = blank.options.get(index) else fail :no_such_option(index)
@@ -185,6 +201,8 @@ fn Session.drop_forms_without_blanks(edit self) {
 }
 
 fn Session.check(self, range: Range) fails Refusal {
+  claim succeeds == @accepts(range)
+
   if range.start < 0 or range.end < range.start or Size.of(range.end) is none {
     fail :impossible_range(range)
   }
@@ -206,4 +224,21 @@ fn Session.update(self, take edits: List<Edit>, selection: Range?) -> Update {
   }
 
   Update { edits, selection, highlights, options: @forms.last()?.active_blank()?.options else [] }
+}
+
+// Whether a range runs forward, could be in a document, and splits no character of the snippet.
+pub spec fn Session.accepts(self, range: Range) -> Bool {
+  0 <= range.start <= range.end <= 1 << 56 and not @splits(range.start) and not @splits(range.end)
+}
+
+pub spec fn Session.splits(self, offset: Int) -> Bool {
+  outermost = @forms.first() else return false
+  text = outermost.text()
+  at = offset - outermost.range().start
+  0 < at < text.size and not text.is_boundary(at)
+}
+
+// Whether a range is at least partly outside every template that's running.
+pub spec fn Session.is_outside(self, range: Range) -> Bool {
+  every each in @forms { not each.range().holds(range) }
 }

@@ -47,6 +47,13 @@ pub fn Form.range_of(self, blank: Blank) -> Range { @ruler().span(blank.cells) }
 
 // Activates the blank with the next higher number, and returns its range.
 pub fn Form.next(edit self) -> Range? {
+  claim (result is none) == every blank in @blanks { blank.number <= old @active }
+  claim if result is not none {
+    @active > old @active and any blank in @blanks { blank.number == @active }
+  }
+
+  claim every blank in @blanks { not (old @active < blank.number < @active) }
+
   blank = try @blanks.filter(blank => blank.number > @active).min_by(blank => blank.number)
   @active = blank.number
   @range_of(blank)
@@ -54,6 +61,13 @@ pub fn Form.next(edit self) -> Range? {
 
 // Activates the blank with the next lower number, and returns its range.
 pub fn Form.previous(edit self) -> Range? {
+  claim (result is none) == every blank in @blanks { blank.number >= old @active }
+  claim if result is not none {
+    @active < old @active and any blank in @blanks { blank.number == @active }
+  }
+
+  claim every blank in @blanks { not (@active < blank.number < old @active) }
+
   blank = try @blanks.filter(blank => blank.number < @active).max_by(blank => blank.number)
   @active = blank.number
   @range_of(blank)
@@ -75,6 +89,13 @@ pub fn Form.enter(edit self, place: Place) {
 
 // Takes in an edit that the document already has, and returns the edits that update the mirrors.
 pub fn Form.write(edit self, place: Place, text: Str) -> List<Edit> {
+  // Overwriting a blank removes every blank that's nested in it, and no other.
+  claim if place.blank is some(owner) and place.range == (old self).range_of(owner) {
+    @blanks == (old @blanks).filter(
+      blank => not (owner.cells.first < blank.cells.first < owner.cells.end - 1)
+    )
+  }
+
   ruler = @ruler()
   owner = place.blank?.cells else @all_cells()
   @enter(place)

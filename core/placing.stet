@@ -16,6 +16,15 @@ pub fn place_of(
   active_number: Int,
   ruler: Ruler,
 ) -> Place? {
+  claim if not ruler.whole().holds(range) { result is none }
+
+  // The active blank gets what's typed at its edges or over all of it, whatever else is there.
+  claim if blanks.first_where(blank => blank.number == active_number) is some(active) {
+    if ruler.whole().holds(range) and is_edge_or_all(range, ruler.span(active.cells)) {
+      result == Place { blank: active, range }
+    }
+  }
+
   whole = ruler.whole()
   if not whole.holds(range) { return none }
 
@@ -59,8 +68,12 @@ fn in_source(range: Range, mirror: Mirror, ruler: Ruler) -> Range {
 // A blank that holds a range only gives it up to a nested one that the range is really inside. It
 // keeps a caret at that one's edge, and a range that covers the whole of its own text.
 fn narrowed(outer: Blank, range: Range, blanks: [Blank], ruler: Ruler) -> Blank {
+  claim if is_edge_or_all(range, ruler.span(outer.cells)) { result == outer }
+
   var found = outer
   for blank in blanks {
+    invariant if is_edge_or_all(range, ruler.span(outer.cells)) { found == outer }
+
     if not found.cells.surrounds(blank.cells) or range == ruler.span(found.cells) { continue }
     inner = ruler.span(blank.cells)
     if inner.holds(range) and inner.overlaps(range) { found = blank }
@@ -78,4 +91,10 @@ fn innermost(range: Range, blanks: [Blank], ruler: Ruler) -> Blank? {
   }
 
   found
+}
+
+spec fn is_edge_or_all(range: Range, blank: Range) -> Bool {
+  blank.start <= blank.end
+    and (range == blank
+      or range.start == range.end and (range.start == blank.start or range.start == blank.end))
 }

@@ -4,11 +4,21 @@ import ./sheet { Mirror, Span }
 
 // Holds the offset where each cell starts, and then the one where the last cell ends. It's out of
 // date as soon as any cell changes.
-pub type Ruler { edges: List<Int> }
+pub type Ruler { pub readonly edges: List<Int> }
+  claim @edges.is_sorted()
 
 pub fn Ruler.new(cells: [Text], start: Int) -> Ruler {
+  claim result.edges.size == cells.size + 1
+  claim every at, edge in result.edges { edge == start + cells[..at].join("").size }
+
   var edges: List<Int> = [start]
-  for at, cell in cells { edges.push(edges[at] + cell.size) }
+  for at, cell in cells {
+    invariant edges.size == at + 1
+    invariant every i, edge in edges { edge == start + cells[..i].join("").size }
+
+    edges.push(edges[at] + cell.size)
+  }
+
   Ruler { edges }
 }
 

@@ -20,15 +20,73 @@ pub fn spliced(cells: [Text], start: Int, range: Range, target: Size, text: Str)
 // Returns an edit for each cell that differs, to be made in order.
 pub fn edits_between(shown: [Text], wanted: [Text], start: Int) -> List<Edit> {
   require shown.size == wanted.size
+  claim turns(result, start, shown.join(""), wanted.join(""))
+  claim if shown == wanted { result.is_empty() }
 
   var edits = List<Edit>(), offset = start
   for at, text in wanted {
+    invariant offset == start + wanted[..at].join("").size
+    invariant turns(edits, start, shown.join(""), wanted[..at].join("") + shown[at..].join(""))
+    invariant if shown == wanted { edits.is_empty() }
+
+    proof join_from(shown, at)
+    prove wanted[..at + 1].join("") == wanted[..at].join("") + text.bytes
     if shown[at] != text {
-      edits.push(Edit { range: Range { start: offset, end: offset + shown[at].size }, text })
+      change = Edit { range: Range { start: offset, end: offset + shown[at].size }, text }
+      proof one_more_edit(
+        edits,
+        change,
+        start,
+        shown.join(""),
+        wanted[..at].join(""),
+        shown[at].bytes,
+        shown[at + 1..].join(""),
+      )
+      edits.push(change)
     }
 
     offset += text.size
   }
 
   edits
+}
+
+// In any document that has the first text at this offset, the edits put the second in its place,
+// and change nothing around it.
+pub spec fn turns(edits: [Edit], start: Int, from: [u8], to: [u8]) -> Bool {
+  every before: List<u8> {
+    every after: List<u8> {
+      if before.size == start { applied(edits, before + from + after) == before + to + after }
+    }
+  }
+}
+
+pub spec fn applied(edits: [Edit], document: [u8]) -> [u8] {
+  last = edits.last() else return document
+  so_far = applied(edits[..edits.size - 1], document)
+  if not (0 <= last.range.start <= last.range.end <= so_far.size) { return [] }
+  so_far[..last.range.start] + last.text.bytes + so_far[last.range.end..]
+}
+
+proof fn join_from(cells: [Text], at: Int) {
+  require 0 <= at < cells.size
+  claim cells[at..].join("") == cells[at].bytes + cells[at + 1..].join("")
+  decreases cells.size
+
+  if at < cells.size - 1 { join_from(cells[..cells.size - 1], at) }
+}
+
+proof fn one_more_edit(
+  edits: [Edit],
+  change: Edit,
+  start: Int,
+  from: [u8],
+  done: [u8],
+  cell: [u8],
+  rest: [u8],
+) {
+  require turns(edits, start, from, done + (cell + rest))
+  require change.range.start == start + done.size,
+    change.range.end == change.range.start + cell.size
+  claim turns(edits + [change], start, from, done + change.text.bytes + rest)
 }

@@ -70,13 +70,23 @@ type Draft {
 }
 
 fn Draft.add(edit self, parts: [Part]) fails TemplateError {
+  claim terminates
+
   for part in parts {
     match part {
-      :text(text) => @cells[@cells.size - 1].add(text)
-      :blank(number, default) => @add_blank(number, default, [])
+      :text(text) => @add_text(text)
+      :blank(number, default) => {
+        index = @open_blank(number, [])
+
+        // allow(deep-input): this only goes as deep as the parts that the caller has built.
+        @add(default)
+        @close_blank(index)
+      }
       :choice(number, options) => {
         first = options.first() else fail TemplateError.choice_without_options(number)
-        @add_blank(number, [:text(first)], options)
+        index = @open_blank(number, options)
+        @add_text(first)
+        @close_blank(index)
       }
       :mirror(number) => @mirrors.push((number, @add_lone_cell()))
       :exit => {
@@ -87,7 +97,10 @@ fn Draft.add(edit self, parts: [Part]) fails TemplateError {
   }
 }
 
-fn Draft.add_blank(edit self, number: Int, default: [Part], options: [Text]) fails TemplateError {
+fn Draft.add_text(edit self, text: Str) { @cells[@cells.size - 1].add(text) }
+
+// Returns the blank's index.
+fn Draft.open_blank(edit self, number: Int, options: [Text]) -> Size fails TemplateError {
   if number < 1 { fail TemplateError.number_below_one(number) }
   if @index_of.has(number) { fail TemplateError.number_used_twice(number) }
 
@@ -95,9 +108,10 @@ fn Draft.add_blank(edit self, number: Int, default: [Part], options: [Text]) fai
   first = @start_cell()
   @index_of[number] = index
   @blanks.push(Blank { number, cells: Span { first, end: first }, options: copy options })
-  @add(default)
-  @blanks[index].cells.end = @start_cell()
+  index
 }
+
+fn Draft.close_blank(edit self, index: Size) { @blanks[index].cells.end = @start_cell() }
 
 // Adds a cell that the text after it won't join.
 fn Draft.add_lone_cell(edit self) -> Size {
