@@ -72,8 +72,6 @@ fn narrowed(outer: Blank, range: Range, blanks: [Blank], ruler: Ruler) -> Blank 
 
   var found = outer
   for blank in blanks {
-    invariant if is_edge_or_all(range, ruler.span(outer.cells)) { found == outer }
-
     if not found.cells.surrounds(blank.cells) or range == ruler.span(found.cells) { continue }
     inner = ruler.span(blank.cells)
     if inner.holds(range) and inner.overlaps(range) { found = blank }

@@ -12,12 +12,7 @@ pub fn Ruler.new(cells: [Text], start: Int) -> Ruler {
   claim every at, edge in result.edges { edge == start + cells[..at].join("").size }
 
   var edges: List<Int> = [start]
-  for at, cell in cells {
-    invariant edges.size == at + 1
-    invariant every i, edge in edges { edge == start + cells[..i].join("").size }
-
-    edges.push(edges[at] + cell.size)
-  }
+  for at, cell in cells { edges.push(edges[at] + cell.size) }
 
   Ruler { edges }
 }

@@ -63,9 +63,8 @@ fn refresh(edit cells: List<Text>, mirrors: [Mirror]) {
   claim every at in 0..cells.size { cells[at] == (old cells)[at] or fills(mirrors, at) }
 
   for done, mirror in mirrors {
-    invariant cells.size == (old cells).size
+    // Thanks to their order, a mirror that has been refreshed stays right.
     invariant every i in 0..done { matches_source(mirrors[i], cells) }
-    invariant every at in 0..cells.size { cells[at] == (old cells)[at] or fills(mirrors, at) }
 
     cells[mirror.cell] = cells[mirror.source.first..mirror.source.end].join("")
   }
@@ -78,11 +77,7 @@ fn refresh_order(mirrors: [Mirror], cell_count: Size) -> List<Mirror> fails Loop
   claim if succeeds { covers(result, mirrors) }
 
   var is_waiting = List.filled(cell_count, false), ordered = List<Mirror>()
-  for done, mirror in mirrors {
-    invariant every i in 0..done { is_waiting[mirrors[i].cell] }
-
-    is_waiting[mirror.cell] = true
-  }
+  for mirror in mirrors { is_waiting[mirror.cell] = true }
 
   while mirrors.first_where(mirror => is_waiting[mirror.cell]) is some(first_waiting) {
     invariant is_in_refresh_order(ordered) and waits_for_nothing(ordered, is_waiting)

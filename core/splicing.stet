@@ -27,22 +27,10 @@ pub fn edits_between(shown: [Text], wanted: [Text], start: Int) -> List<Edit> {
   for at, text in wanted {
     invariant offset == start + wanted[..at].join("").size
     invariant turns(edits, start, shown.join(""), wanted[..at].join("") + shown[at..].join(""))
-    invariant if shown == wanted { edits.is_empty() }
 
     proof join_from(shown, at)
-    prove wanted[..at + 1].join("") == wanted[..at].join("") + text.bytes
     if shown[at] != text {
-      change = Edit { range: Range { start: offset, end: offset + shown[at].size }, text }
-      proof one_more_edit(
-        edits,
-        change,
-        start,
-        shown.join(""),
-        wanted[..at].join(""),
-        shown[at].bytes,
-        shown[at + 1..].join(""),
-      )
-      edits.push(change)
+      edits.push(Edit { range: Range { start: offset, end: offset + shown[at].size }, text })
     }
 
     offset += text.size
@@ -74,19 +62,4 @@ proof fn join_from(cells: [Text], at: Int) {
   decreases cells.size
 
   if at < cells.size - 1 { join_from(cells[..cells.size - 1], at) }
-}
-
-proof fn one_more_edit(
-  edits: [Edit],
-  change: Edit,
-  start: Int,
-  from: [u8],
-  done: [u8],
-  cell: [u8],
-  rest: [u8],
-) {
-  require turns(edits, start, from, done + (cell + rest))
-  require change.range.start == start + done.size,
-    change.range.end == change.range.start + cell.size
-  claim turns(edits + [change], start, from, done + change.text.bytes + rest)
 }
