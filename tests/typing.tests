@@ -106,3 +106,13 @@ test "a range that splits a character is refused, and the session carries on" {
   editor.type_in("e")
   expect editor.screen() == "<e| e>"
 }
+
+test "a copy of the session can be restored along with the text, for undo" {
+  var editor = Editor("[1:a[2:b]] $1")
+  saved = editor
+  editor.type_in("x")
+  editor = copy saved
+  editor.tab()
+  editor.type_in("c")
+  expect editor.screen() == "<ac| ac>"
+}
