@@ -47,6 +47,7 @@ pub fn Form.range_of(self, blank: Blank) -> Range { @ruler().span(blank.cells) }
 
 // Activates the blank with the next higher number, and returns its range.
 pub fn Form.next(edit self) -> Range? {
+  claim @blanks == old @blanks
   claim (result is none) == every blank in @blanks { blank.number <= old @active }
   claim if result is not none {
     @active > old @active and any blank in @blanks { blank.number == @active }
@@ -61,6 +62,7 @@ pub fn Form.next(edit self) -> Range? {
 
 // Activates the blank with the next lower number, and returns its range.
 pub fn Form.previous(edit self) -> Range? {
+  claim @blanks == old @blanks
   claim (result is none) == every blank in @blanks { blank.number >= old @active }
   claim if result is not none {
     @active < old @active and any blank in @blanks { blank.number == @active }

@@ -75,16 +75,21 @@ fn refresh_order(mirrors: [Mirror], cell_count: Size) -> List<Mirror> fails Loop
   proved require all_fit(mirrors, cell_count)
   claim if succeeds { all_fit(result, cell_count) and is_in_refresh_order(result) }
   claim if succeeds { covers(result, mirrors) }
+  claim terminates
 
   var is_waiting = List.filled(cell_count, false), ordered = List<Mirror>()
   for mirror in mirrors { is_waiting[mirror.cell] = true }
 
   while mirrors.first_where(mirror => is_waiting[mirror.cell]) is some(first_waiting) {
+    decreases is_waiting.count(waits => waits)
     invariant is_in_refresh_order(ordered) and waits_for_nothing(ordered, is_waiting)
     invariant every each in mirrors { is_waiting[each.cell] or fills(ordered, each.cell) }
 
     placed = ordered.size
+    spec waiting = is_waiting.count(waits => waits)
     for mirror in mirrors {
+      invariant ordered.size >= placed
+      invariant is_waiting.count(waits => waits) == waiting - (ordered.size - placed)
       invariant is_in_refresh_order(ordered) and waits_for_nothing(ordered, is_waiting)
       invariant every each in mirrors { is_waiting[each.cell] or fills(ordered, each.cell) }
 
