@@ -16,3 +16,22 @@
 4. An edit outside the snippet ends the session, and my text stays as I left it.
 5. Follow-up edits only change linked copies. Nothing else that I wrote is lost or moved.
 6. When I finish a nested template, the outer one carries on where I left it.
+
+## Other rules
+- A blank or a mirror includes both of its edges, even at the very start or end of the snippet.
+  Typing just before or after the snippet's literal text is outside it.
+- An edit or a caret goes to the first of these that holds all of it: the active blank, a mirror
+  that shows the active blank there, the innermost other blank, another mirror, the literal text.
+  Between neighbors it goes to the left one. The blank that gets it becomes active.
+- The active blank gives up an edit or a caret that's really inside a blank nested in it, but keeps
+  one at that blank's edge, and one that covers all of its own text.
+- An edit across a blank's edge trims that blank, and the new text goes outside it. A blank that the
+  edit swallows whole is removed, and a mirror that it cuts into becomes ordinary text.
+- If the active blank is removed, none is active, and Tab goes on from its number. A template with
+  no blanks left is finished. If its exit is overwritten, the caret finishes at its end.
+- A caret move never ends the session. One into an outer blank or mirror finishes the nested
+  templates, and so does an edit outside them.
+- Tab after a nested template's last blank stops at its exit, with the blank that it was inserted
+  in active again. Shift-Tab never leaves a template.
+- A template that's inserted in a mirror is filled in at that mirror's blank.
+- An edit that replaces nothing with nothing is ignored.
