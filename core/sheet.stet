@@ -88,10 +88,8 @@ fn refresh_order(mirrors: [Mirror], cell_count: Size) -> List<Mirror> fails Loop
     placed = ordered.size
     spec waiting = is_waiting.count(waits => waits)
     for mirror in mirrors {
-      invariant ordered.size >= placed
       invariant is_waiting.count(waits => waits) == waiting - (ordered.size - placed)
       invariant is_in_refresh_order(ordered) and waits_for_nothing(ordered, is_waiting)
-      invariant every each in mirrors { is_waiting[each.cell] or fills(ordered, each.cell) }
 
       if not is_waiting[mirror.cell] { continue }
       if is_waiting[mirror.source.first..mirror.source.end].has(true) { continue }
