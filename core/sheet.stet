@@ -28,7 +28,15 @@ pub fn Sheet.new(take cells: List<Text>, mirrors: [Mirror]) -> Sheet fails Loop 
     mirror.cell < cells.size and mirror.source.first <= mirror.source.end <= cells.size
   })
 
-  claim if succeeds { covers(result.mirrors, mirrors) }
+  claim if succeeds {
+    covers(result.mirrors, mirrors) and result.cells.size == cells.size
+  }
+
+  claim if succeeds {
+    every kept in result.mirrors { mirrors.has(kept) }
+  }
+
+  claim if succeeds and are_apart(mirrors) { result.mirrors.size == mirrors.size }
 
   ordered = refresh_order(mirrors, cells.size)
   refresh(edit cells, ordered)
@@ -74,16 +82,32 @@ fn refresh(edit cells: List<Text>, mirrors: [Mirror]) {
 fn refresh_order(mirrors: [Mirror], cell_count: Size) -> List<Mirror> fails Loop {
   proved require all_fit(mirrors, cell_count)
   claim if succeeds { all_fit(result, cell_count) and is_in_refresh_order(result) }
-  claim if succeeds { covers(result, mirrors) }
+  claim if succeeds {
+    covers(result, mirrors) and every kept in result { mirrors.has(kept) }
+  }
+
+  claim if succeeds and are_apart(mirrors) { result.size == mirrors.size }
   claim terminates
 
   var is_waiting = List.filled(cell_count, false), ordered = List<Mirror>()
-  for mirror in mirrors { is_waiting[mirror.cell] = true }
+  for done, mirror in mirrors {
+    invariant every cell, waits in is_waiting { waits == fills(mirrors[..done], cell) }
+    invariant if are_apart(mirrors) { is_waiting.count(waits => waits) == done }
+
+    is_waiting[mirror.cell] = true
+  }
 
   while mirrors.first_where(mirror => is_waiting[mirror.cell]) is some(first_waiting) {
     decreases is_waiting.count(waits => waits)
     invariant is_in_refresh_order(ordered) and waits_for_nothing(ordered, is_waiting)
     invariant every each in mirrors { is_waiting[each.cell] or fills(ordered, each.cell) }
+    invariant every cell, waits in is_waiting {
+      if waits { fills(mirrors, cell) }
+    }
+
+    invariant if are_apart(mirrors) {
+      ordered.size + is_waiting.count(waits => waits) == mirrors.size
+    }
 
     placed = ordered.size
     spec waiting = is_waiting.count(waits => waits)
@@ -114,6 +138,12 @@ pub spec fn fills(mirrors: [Mirror], cell: Int) -> Bool {
 
 pub spec fn covers(kept: [Mirror], given: [Mirror]) -> Bool {
   every mirror in given { fills(kept, mirror.cell) }
+}
+
+pub spec fn are_apart(mirrors: [Mirror]) -> Bool {
+  every later in 0..mirrors.size {
+    every earlier in 0..later { mirrors[earlier].cell != mirrors[later].cell }
+  }
 }
 
 spec fn fits(mirror: Mirror, cell_count: Int) -> Bool {

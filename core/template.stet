@@ -1,4 +1,5 @@
 // Checks the parts of a template, and lays them out in cells.
+import ./layout { has_its_blank, is_laid_out, is_lone }
 import ./sheet { Loop, Mirror, Sheet, Span }
 
 pub type Part =
@@ -39,14 +40,36 @@ pub data Blank { number: Int, cells: Span, options: List<Text> }
 
 // The blanks are in the order that they open, so each comes before those nested in it. The exit is
 // a cell that stays empty.
-pub type Template { internal sheet: Sheet, internal blanks: List<Blank>, internal exit: Size? }
+pub type Template {
+  internal readonly sheet: Sheet,
+  internal readonly blanks: List<Blank>,
+  internal readonly exit: Size?,
+}
+  claim is_laid_out(@blanks, @sheet.mirrors, @sheet.cells.size)
+  claim if @exit is some(cell) { cell < @sheet.cells.size }
 
 pub fn Template.new(parts: [Part]) -> Template fails TemplateError {
+  // The template has each blank of the parts, and each of their mirrors is linked.
+  claim if succeeds {
+    result.blanks.map(blank => blank.number) == blank_numbers(parts)
+  }
+
+  claim if succeeds {
+    result.sheet.mirrors.size == mirror_numbers(parts).size
+      and every number in mirror_numbers(parts) {
+        any mirror in result.sheet.mirrors { mirror.number == number }
+      }
+  }
+
   var draft = Draft {}
   draft.add(parts)
 
   var mirrors = List<Mirror>()
-  for (number, cell) in draft.mirrors {
+  for done, (number, cell) in draft.mirrors {
+    invariant mirrors.size == done and every at, mirror in mirrors {
+      (mirror.number, mirror.cell) == draft.mirrors[at] and has_its_blank(mirror, draft.blanks)
+    }
+
     index = draft.index_of.get(number) else fail TemplateError.mirror_without_blank(number)
     mirrors.push(Mirror { number, cell, source: draft.blanks[index].cells })
   }
@@ -61,6 +84,24 @@ pub fn Template.new(parts: [Part]) -> Template fails TemplateError {
 // The text that the template inserts, with every blank at its default.
 pub fn Template.text(self) -> Text { @sheet.text() }
 
+// The numbers of the blanks and choices among some parts, however deep, from left to right.
+pub spec fn blank_numbers(parts: [Part]) -> [Int] {
+  parts.flat_map(part => match part {
+    :blank(number, default) => [number] + blank_numbers(default)
+    :choice(number, _) => [number]
+    :text(_) | :mirror(_) | :exit => []
+  })
+}
+
+pub spec fn mirror_numbers(parts: [Part]) -> [Int] {
+  parts.flat_map(part => match part {
+    :blank(_, default) => mirror_numbers(default)
+    :mirror(number) => [number]
+    :text(_) | :choice(_, _) | :exit => []
+  })
+}
+
+// A blank that's still open ends where it starts.
 type Draft {
   cells: List<Text> = [""],
   blanks: List<Blank> = [],
@@ -68,11 +109,53 @@ type Draft {
   mirrors: List<(Int, Size)> = [],
   exit: Size? = none,
 }
+  claim @cells.size > 0 and if @exit is some(cell) { cell < @cells.size }
+  claim every blank in @blanks {
+    blank.number > 0 and 0 < blank.cells.first <= blank.cells.end < @cells.size
+  }
+
+  claim every j, later in @blanks {
+    every i in 0..j {
+      earlier = @blanks[i]
+      earlier.cells.first < later.cells.first
+        and (earlier.cells.end < later.cells.first
+          or is_closed(later) and later.cells.end < earlier.cells.end)
+    }
+  }
+
+  claim every index, blank in @blanks { @index_of.get(blank.number) == index }
+  claim every number, index in @index_of {
+    index < @blanks.size and @blanks[index].number == number
+  }
+  claim every j, later in @mirrors {
+    is_lone(later.1, @blanks, @cells.size) and every i in 0..j { @mirrors[i].1 + 1 < later.1 }
+  }
+
+// Whether this is the earlier draft with the blanks and mirrors of these parts added.
+spec fn Draft.adds(self, earlier: Draft, parts: [Part]) -> Bool {
+  adds_closed(@blanks, earlier.blanks)
+    and @blanks.map(blank => blank.number)
+      == earlier.blanks.map(blank => blank.number) + blank_numbers(parts)
+    and @mirrors.map(mirror => mirror.0)
+      == earlier.mirrors.map(mirror => mirror.0) + mirror_numbers(parts)
+}
+
+spec fn is_closed(blank: Blank) -> Bool { blank.cells.first < blank.cells.end }
+
+// The blanks that were there are as they were, and those that came after them are closed.
+spec fn adds_closed(blanks: [Blank], before: [Blank]) -> Bool {
+  before.size <= blanks.size and every at, blank in blanks {
+    if at < before.size { blank == before[at] } else { is_closed(blank) }
+  }
+}
 
 fn Draft.add(edit self, parts: [Part]) fails TemplateError {
+  claim if succeeds { @adds(old self, parts) }
   claim terminates
 
-  for part in parts {
+  for done, part in parts {
+    invariant @adds(old self, parts[..done])
+
     match part {
       :text(text) => @add_text(text)
       :blank(number, default) => {
@@ -111,7 +194,12 @@ fn Draft.open_blank(edit self, number: Int, options: [Text]) -> Size fails Templ
   index
 }
 
-fn Draft.close_blank(edit self, index: Size) { @blanks[index].cells.end = @start_cell() }
+fn Draft.close_blank(edit self, index: Size) {
+  proved require index < @blanks.size and not is_closed(@blanks[index])
+  proved require every later in index + 1..@blanks.size { is_closed(@blanks[later]) }
+
+  @blanks[index].cells.end = @start_cell()
+}
 
 // Adds a cell that the text after it won't join.
 fn Draft.add_lone_cell(edit self) -> Size {
