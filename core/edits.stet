@@ -22,5 +22,61 @@ pub data Edit { range: Range, text: Text }
 
 // Makes the edit. The range has to be in the document, and mustn't split a character.
 pub fn Edit.apply(self, edit document: Text) {
+  claim turns([self], 0, (old document).bytes, document.bytes)
+
   document.replace_range(@range.start, @range.end, @text)
+}
+
+// In the terms below, a text is a part of the document, and start is the offset where it begins.
+
+// Whether the edits can be made one after another, each within the text and between its characters,
+// and then leave the second text in place of the first.
+pub spec fn turns(edits: [Edit], start: Int, from: [u8], to: [u8]) -> Bool {
+  applied(edits, start, from) is some(text) and text == to
+}
+
+pub spec fn applied(edits: [Edit], start: Int, text: [u8]) -> [u8]? {
+  last = edits.last() else return text
+  so_far = try applied(edits[..edits.size - 1], start, text)
+  if not last.range.fits(start, so_far) { return none }
+  replaced(so_far, start, last.range, last.text.bytes)
+}
+
+// Whether this range runs forward, lies within a text, and splits none of its characters.
+pub spec fn Range.fits(self, start: Int, text: [u8]) -> Bool {
+  start <= @start <= @end <= start + text.size
+    and not splits(text, @start - start)
+    and not splits(text, @end - start)
+}
+
+pub spec fn replaced(text: [u8], start: Int, range: Range, by: [u8]) -> [u8] {
+  if not (start <= range.start <= range.end <= start + text.size) { return text }
+  text[..range.start - start] + by + text[range.end - start..]
+}
+
+// Whether an index is inside a character, as it is if it has one of UTF-8's continuation bytes.
+pub spec fn splits(text: [u8], at: Int) -> Bool { 0 <= at < text.size and 0x80 <= text[at] < 0xC0 }
+
+pub proof fn turns_twice(first: [Edit], second: [Edit], start: Int, from: [u8], between: [u8]) {
+  require turns(first, start, from, between)
+  claim applied(first + second, start, from) == applied(second, start, between)
+  decreases second.size
+
+  if second.size > 0 {
+    turns_twice(first, second[..second.size - 1], start, from, between)
+  }
+}
+
+// Edits that turn one text into another do so whatever is around it, and change none of that.
+pub proof fn turns_within(edits: [Edit], start: Int, from: [u8], before: [u8], after: [u8]) {
+  require not splits(after, 0)
+  claim if applied(edits, start, from) is some(to) {
+    turns(edits, start - before.size, before + from + after, before + to + after)
+  }
+
+  decreases edits.size
+
+  if edits.size > 0 {
+    turns_within(edits[..edits.size - 1], start, from, before, after)
+  }
 }

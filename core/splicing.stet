@@ -1,11 +1,46 @@
 // Turns an edit of the document into new cells, and new cells into edits of the document.
-import ./edits { Edit, Range }
+import ./cells { edge_is_between_characters, run_in_whole, runs_join, size_before, text_of }
+import ./edits { Edit, Range, replaced, splits, turns }
 
 // Cuts a range out of the cells, which begin at start, and puts the text in the target cell. That
 // cell has to touch the range.
 pub fn spliced(cells: [Text], start: Int, range: Range, target: Size, text: Str) -> List<Text> {
+  spec whole = cells.join("")
+  spec cut_start = range.start - start
+  spec cut_end = range.end - start
+
+  claim result.size == cells.size
+  claim if range.fits(start, whole) and touches(cells, target, cut_start, cut_end) {
+    result.join("") == replaced(whole, start, range, text.bytes)
+  }
+
+  // Each cell loses its share of the range, and only the target gains anything.
+  claim every at, cell in result {
+    cell.bytes
+      == with_cut(cells, at, cut_start, cut_end, if at == target { text.bytes } else { [] })
+  }
+
   var changed = List<Text>(), offset = start
   for at, cell in cells {
+    invariant changed.size == at and offset == start + size_before(cells, at)
+    invariant size_before(cells, at) <= whole.size
+    invariant every i, each in changed {
+      each.bytes
+        == with_cut(cells, i, cut_start, cut_end, if i == target { text.bytes } else { [] })
+    }
+
+    invariant if range.fits(start, whole) and touches(cells, target, cut_start, cut_end) {
+      changed.join("")
+        == if at <= target {
+          whole[..min(offset - start, cut_start)]
+        } else {
+          whole[..cut_start] + text.bytes + whole[cut_end..max(offset - start, cut_end)]
+        }
+    }
+
+    proof run_in_whole(cells, at, at + 1)
+    proof if at < target < cells.size { run_in_whole(cells, at + 1, target) }
+    proof if target < at { run_in_whole(cells, target + 1, at) }
     from = (range.start - offset).clamp(0, cell.size)
     to = (range.end - offset).clamp(0, cell.size)
     var kept = copy cell
@@ -25,10 +60,20 @@ pub fn edits_between(shown: [Text], wanted: [Text], start: Int) -> List<Edit> {
 
   var edits = List<Edit>(), offset = start
   for at, text in wanted {
-    invariant offset == start + wanted[..at].join("").size
-    invariant turns(edits, start, shown.join(""), wanted[..at].join("") + shown[at..].join(""))
+    invariant offset == start + size_before(wanted, at)
+    invariant turns(
+      edits,
+      start,
+      shown.join(""),
+      text_of(wanted, 0, at) + text_of(shown, at, shown.size),
+    )
 
-    proof join_from(shown, at)
+    proof {
+      runs_join(shown, at, at + 1, shown.size)
+      edge_is_between_characters(shown[at..], 0)
+      edge_is_between_characters(shown[at + 1..], 0)
+    }
+
     if shown[at] != text {
       edits.push(Edit { range: Range { start: offset, end: offset + shown[at].size }, text })
     }
@@ -39,27 +84,15 @@ pub fn edits_between(shown: [Text], wanted: [Text], start: Int) -> List<Edit> {
   edits
 }
 
-// In any document that has the first text at this offset, the edits put the second in its place,
-// and change nothing around it.
-pub spec fn turns(edits: [Edit], start: Int, from: [u8], to: [u8]) -> Bool {
-  every before: List<u8> {
-    every after: List<u8> {
-      if before.size == start { applied(edits, before + from + after) == before + to + after }
-    }
-  }
+// Whether a cell touches the bytes between two indexes of the whole text, if only at an edge.
+pub spec fn touches(cells: [Text], at: Int, from: Int, to: Int) -> Bool {
+  0 <= at < cells.size and size_before(cells, at) <= to and from <= size_before(cells, at + 1)
 }
 
-pub spec fn applied(edits: [Edit], document: [u8]) -> [u8] {
-  last = edits.last() else return document
-  so_far = applied(edits[..edits.size - 1], document)
-  if not (0 <= last.range.start <= last.range.end <= so_far.size) { return [] }
-  so_far[..last.range.start] + last.text.bytes + so_far[last.range.end..]
-}
-
-proof fn join_from(cells: [Text], at: Int) {
-  require 0 <= at < cells.size
-  claim cells[at..].join("") == cells[at].bytes + cells[at + 1..].join("")
-  decreases cells.size
-
-  if at < cells.size - 1 { join_from(cells[..cells.size - 1], at) }
+// A cell, with some text in place of what it has between two indexes of the whole text.
+pub spec fn with_cut(cells: [Text], at: Int, from: Int, to: Int, text: [u8]) -> [u8] {
+  if not (0 <= at < cells.size) { return [] }
+  cell = cells[at].bytes
+  offset = size_before(cells, at)
+  cell[..min(max(from - offset, 0), cell.size)] + text + cell[min(max(to - offset, 0), cell.size)..]
 }
