@@ -185,7 +185,7 @@ fn Session.write(edit self, place: Place, text: Str) -> List<Edit> {
   last = @forms.size - 1
   var follow_ups = @forms[last].write(place, text)
   for depth in reverse 0..last {
-    follow_ups.append(@forms[depth].rewrite(@forms[depth + 1].text()))
+    follow_ups.append(@forms[depth].rewrite(copy @forms[depth + 1].text()))
   }
 
   // Those mirrors may have pushed the nested forms along.

@@ -1,7 +1,7 @@
 // One template that's being filled in. Every range here is in the document's offsets.
 import ./edits { Edit, Range }
 import ./placing { Place }
-import ./ruler { Ruler }
+import ./ruler { Ruler, Scale, Start, scale_of }
 import ./sheet { Sheet, Span }
 import ./splicing { edits_between, spliced }
 import ./template { Blank, Template }
@@ -15,7 +15,7 @@ pub type State = active | waiting | suspended
 pub data Highlight { range: Range, depth: Int, number: Int, is_mirror: Bool, state: State }
 
 pub type Form {
-  start: Int,
+  start: Start,
   sheet: Sheet,
   blanks: List<Blank>,
   exit: Size?,
@@ -29,13 +29,13 @@ pub type Form {
 // Some of a cell's text. Unlike a Range, it stays right when the mirrors before it change.
 data Excerpt { cell: Size, offset: Int, size: Size }
 
-pub fn Form.new(template: Template, start: Int) -> Form {
+pub fn Form.new(template: Template, start: Start) -> Form {
   Form { start, sheet: template.sheet, blanks: template.blanks, exit: template.exit }
 }
 
-pub fn Form.text(self) -> Text { @sheet.text() }
+pub fn Form.text(self) -> Str { @sheet.text }
 
-pub fn Form.range(self) -> Range { @ruler().whole() }
+pub fn Form.range(self) -> Range { Range { start: @start, end: @start + @sheet.text.size } }
 
 pub fn Form.has_blanks(self) -> Bool { not @blanks.is_empty() }
 
@@ -43,7 +43,11 @@ pub fn Form.active_blank(self) -> read Blank? {
   @blanks.first_where(blank => blank.number == @active)
 }
 
-pub fn Form.range_of(self, blank: Blank) -> Range { @ruler().span(blank.cells) }
+pub fn Form.range_of(self, blank: Blank) -> Range {
+  claim result == @scale().span(blank.cells)
+
+  @ruler().span(blank.cells)
+}
 
 // Activates the blank with the next higher number, and returns its range.
 pub fn Form.next(edit self) -> Range? {
@@ -92,7 +96,7 @@ pub fn Form.enter(edit self, place: Place) {
 // Takes in an edit that the document already has, and returns the edits that update the mirrors.
 pub fn Form.write(edit self, place: Place, text: Str) -> List<Edit> {
   // Overwriting a blank removes every blank that's nested in it, and no other.
-  claim if place.blank is some(owner) and place.range == (old self).range_of(owner) {
+  claim if place.blank is some(owner) and place.range == (old self).scale().span(owner.cells) {
     @blanks == (old @blanks).filter(
       blank => not (owner.cells.first < blank.cells.first < owner.cells.end - 1)
     )
@@ -130,7 +134,7 @@ pub fn Form.rewrite(edit self, text: Str) -> List<Edit> {
   edits_between(shown, @sheet.cells, @start)
 }
 
-pub fn Form.move_to(edit self, start: Int) { @start = start }
+pub fn Form.move_to(edit self, start: Start) { @start = start }
 
 // Where the text that the latest edit put in is now.
 pub fn Form.written_range(self) -> Range {
@@ -214,6 +218,8 @@ pub fn Form.highlights(self, depth: Int, is_suspended: Bool) -> List<Highlight> 
   })
 }
 
-fn Form.ruler(self) -> Ruler { Ruler(@sheet.cells, @start) }
+fn Form.ruler(self) -> Ruler { Ruler(@sheet, @start) }
+
+pub spec fn Form.scale(self) -> Scale { scale_of(@sheet, @start) }
 
 fn Form.all_cells(self) -> Span { Span { first: 0, end: @sheet.cells.size } }

@@ -18,7 +18,14 @@ pub data Mirror { number: Int, cell: Size, source: Span }
 // which is in the loop or waits for it.
 pub data Loop { number: Int }
 
-pub type Sheet { pub readonly cells: List<Text>, pub readonly mirrors: List<Mirror> }
+// Keeping the whole text saves joining the cells on every call, and shows that their sizes add up
+// to something that fits in memory.
+pub type Sheet {
+  pub readonly cells: List<Text>,
+  pub readonly mirrors: List<Mirror>,
+  pub readonly text: Text,
+}
+  claim @text.bytes == @cells.join("")
   claim all_fit(@mirrors, @cells.size) and is_in_refresh_order(@mirrors)
   claim every mirror in @mirrors { matches_source(mirror, @cells) }
 
@@ -40,10 +47,8 @@ pub fn Sheet.new(take cells: List<Text>, mirrors: [Mirror]) -> Sheet fails Loop 
 
   ordered = refresh_order(mirrors, cells.size)
   refresh(edit cells, ordered)
-  Sheet { cells, mirrors: ordered }
+  Sheet { text: cells.join(""), cells, mirrors: ordered }
 }
-
-pub fn Sheet.text(self) -> Text { @cells.join("") }
 
 // Takes new contents for every cell, and then brings the mirrors up to date.
 pub fn Sheet.write(edit self, take cells: List<Text>) {
@@ -52,6 +57,7 @@ pub fn Sheet.write(edit self, take cells: List<Text>) {
   claim every at in 0..@cells.size { @cells[at] == (old cells)[at] or fills(@mirrors, at) }
 
   refresh(edit cells, @mirrors)
+  @text = cells.join("")
   @cells = cells
 }
 

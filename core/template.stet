@@ -82,7 +82,7 @@ pub fn Template.new(parts: [Part]) -> Template fails TemplateError {
 }
 
 // The text that the template inserts, with every blank at its default.
-pub fn Template.text(self) -> Text { @sheet.text() }
+pub fn Template.text(self) -> Text { @sheet.text }
 
 // The numbers of the blanks and choices among some parts, however deep, from left to right.
 pub spec fn blank_numbers(parts: [Part]) -> [Int] {
