@@ -1,8 +1,11 @@
 // One template that's being filled in. Every range here is in the document's offsets.
+part form_terms
+
 import ./edits { Edit, Range }
+import ./layout { are_nested, is_laid_out }
 import ./placing { Place }
 import ./ruler { Ruler, Scale, Start, scale_of }
-import ./sheet { Sheet, Span }
+import ./sheet { Mirror, Sheet, Span }
 import ./splicing { edits_between, spliced }
 import ./template { Blank, Template }
 
@@ -25,6 +28,8 @@ pub type Form {
   // The text that the latest edit put in. While the form is suspended, that's the nested template.
   written: Excerpt = Excerpt { cell: 0, offset: 0, size: 0 },
 }
+  claim is_laid_out(@blanks, @sheet.mirrors, @sheet.cells.size)
+  claim if @exit is some(cell) { cell < @sheet.cells.size }
 
 // Some of a cell's text. Unlike a Range, it stays right when the mirrors before it change.
 data Excerpt { cell: Size, offset: Int, size: Size }
@@ -102,6 +107,8 @@ pub fn Form.write(edit self, place: Place, text: Str) -> List<Edit> {
     )
   }
 
+  claim @keeps_survivors(old self, place.range, place.blank?.cells else (old self).all_cells())
+
   ruler = @ruler()
   owner = place.blank?.cells else @all_cells()
   @enter(place)
@@ -152,11 +159,23 @@ pub fn Form.caret(self, place: Place) -> Range {
 // Removes what an edit destroys: the blanks that it swallows, their links, and the mirrors that it
 // cuts into. A blank that only loses one end survives.
 fn Form.remove_overwritten(edit self, range: Range, owner: Span, ruler: Ruler) {
+  proved require ruler.scale() == @scale()
+  claim @keeps_survivors(old self, range, owner) and @sheet.cells == old @sheet.cells
+
+  spec blanks = @blanks
   var is_gone = overwritten_cells(range, owner, @blanks, ruler)
   @blanks.retain(blank => not is_gone[blank.cells.first])
   if @exit is some(cell) and (is_gone[cell] or range.overlaps(ruler.cell(cell))) { @exit = none }
 
-  for mirror in @sheet.mirrors {
+  for done, mirror in @sheet.mirrors {
+    invariant is_gone.size == @sheet.cells.size and every cell, is_marked in is_gone {
+      is_marked
+        == (is_overwritten(cell, range, owner, blanks, ruler.scale())
+          or any each in @sheet.mirrors[..done] {
+            each.cell == cell and is_unlinked(each, range, owner, blanks, ruler.scale())
+          })
+    }
+
     if is_gone[mirror.source.first] or range.overlaps(ruler.cell(mirror.cell)) {
       is_gone[mirror.cell] = true
     }
@@ -168,12 +187,22 @@ fn Form.remove_overwritten(edit self, range: Range, owner: Span, ruler: Ruler) {
 // Marks the cells of the nested blanks that a range swallows. If it's all of the owner's text, that
 // is everything nested there, even what's empty and at an edge.
 fn overwritten_cells(range: Range, owner: Span, blanks: [Blank], ruler: Ruler) -> List<Bool> {
+  proved require are_nested(blanks, ruler.scale().cell_count())
+  claim result.size == ruler.scale().cell_count()
+  claim every cell, is_marked in result {
+    is_marked == is_overwritten(cell, range, owner, blanks, ruler.scale())
+  }
+
   if range == ruler.span(owner) {
     return List.filled_by(ruler.cell_count(), cell => owner.first < cell < owner.end - 1)
   }
 
   var is_gone = List.filled(ruler.cell_count(), false)
-  for blank in blanks {
+  for done, blank in blanks {
+    invariant is_gone.size == ruler.scale().cell_count() and every cell, is_marked in is_gone {
+      is_marked == is_overwritten(cell, range, owner, blanks[..done], ruler.scale())
+    }
+
     if not owner.surrounds(blank.cells) or is_gone[blank.cells.first] { continue }
     nested = ruler.span(blank.cells)
     if range.holds(nested) and range.overlaps(nested) {
@@ -219,7 +248,5 @@ pub fn Form.highlights(self, depth: Int, is_suspended: Bool) -> List<Highlight> 
 }
 
 fn Form.ruler(self) -> Ruler { Ruler(@sheet, @start) }
-
-pub spec fn Form.scale(self) -> Scale { scale_of(@sheet, @start) }
 
 fn Form.all_cells(self) -> Span { Span { first: 0, end: @sheet.cells.size } }
