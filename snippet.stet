@@ -161,6 +161,8 @@ fn Session.advance(edit self) -> Range? {
 
 // Finds the innermost form that a range is in, and its place there.
 fn Session.find(self, range: Range) -> (Size, Place)? {
+  proved require range.start <= range.end
+
   for depth, each in reverse @forms {
     if each.place_of(range) is some(place) { return (depth, place) }
   }
@@ -170,6 +172,8 @@ fn Session.find(self, range: Range) -> (Size, Place)? {
 
 // Ends the forms that a range is outside of, and returns its place in the last one that's left.
 fn Session.resume_at(edit self, range: Range) -> Place? {
+  proved require range.start <= range.end
+
   (depth, place) = @find(range) else {
     @forms.clear()
     return none

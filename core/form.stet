@@ -1,9 +1,10 @@
 // One template that's being filled in. Every range here is in the document's offsets.
 part form_terms
 
+import ./cells { run_in_whole }
 import ./edits { Edit, Range }
 import ./layout { are_nested, is_laid_out }
-import ./placing { Place }
+import ./placing { Place, are_as_long, has_place }
 import ./ruler { Ruler, Scale, Start, scale_of }
 import ./sheet { Mirror, Sheet, Span }
 import ./splicing { edits_between, spliced }
@@ -90,6 +91,11 @@ pub fn Form.exit_range(self) -> Range {
 
 // Decides where an edit of this range belongs. Returns none if it's outside the template.
 pub fn Form.place_of(self, range: Range) -> Place? {
+  proved require range.start <= range.end
+  claim (result is not none) == @takes(range)
+  claim if result is some(place) { place.typed == range and @has(place) }
+
+  proof mirrors_are_as_long(self)
   placing.place_of(range, @blanks, @sheet.mirrors, @active, @ruler())
 }
 
@@ -122,8 +128,7 @@ pub fn Form.write(edit self, place: Place, text: Str) -> List<Edit> {
   // If the user typed in a mirror, then so far the document has the edit there, and not in the
   // blank.
   shown = if place.mirror is some(mirror) {
-    typed = place.range.shifted(-ruler.distance_to_source(mirror))
-    spliced(@sheet.cells, @start, typed, mirror.cell, text)
+    spliced(@sheet.cells, @start, place.typed, mirror.cell, text)
   } else {
     cells
   }

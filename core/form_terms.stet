@@ -44,3 +44,22 @@ pub spec fn is_unlinked(
     or is_overwritten(mirror.source.first, range, owner, blanks, scale)
     or range.overlaps(scale.cell(mirror.cell))
 }
+
+// Whether an edit of this range is inside the template.
+pub spec fn Form.takes(self, range: Range) -> Bool {
+  has_place(range, @blanks, @sheet.mirrors, @scale())
+}
+
+pub spec fn Form.has(self, place: Place) -> Bool {
+  place.is_among(@blanks, @sheet.mirrors, @scale())
+}
+
+proof fn mirrors_are_as_long(form: Form) {
+  claim are_as_long(form.sheet.mirrors, form.scale())
+
+  cells = form.sheet.cells
+  prove every mirror in form.sheet.mirrors { are_as_long([mirror], form.scale()) } by {
+    run_in_whole(cells, mirror.cell, mirror.cell + 1)
+    run_in_whole(cells, mirror.source.first, mirror.source.end)
+  }
+}

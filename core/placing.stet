@@ -1,12 +1,13 @@
 // Decides which blank an edit or a caret belongs to.
 import ./edits { Range }
-import ./ruler { Ruler }
-import ./sheet { Mirror }
+import ./layout { are_nested, is_laid_out }
+import ./ruler { Ruler, Scale }
+import ./sheet { Mirror, Span }
 import ./template { Blank }
 
 // A range in a blank or, if there's no blank, in the template's literal text. If the user is
-// really in a mirror, this is the matching range of its source.
-pub data Place { blank: Blank?, range: Range, mirror: Mirror? = none }
+// really in a mirror, the range is the matching one of its source, and so isn't where they typed.
+pub data Place { blank: Blank?, range: Range, typed: Range, mirror: Mirror? = none }
 
 // Returns none for a range that's outside the template, even partly.
 pub fn place_of(
@@ -16,12 +17,19 @@ pub fn place_of(
   active_number: Int,
   ruler: Ruler,
 ) -> Place? {
-  claim if not ruler.whole().holds(range) { result is none }
+  spec scale = ruler.scale()
+
+  proved require range.start <= range.end
+  proved require is_laid_out(blanks, mirrors, scale.cell_count()) and are_as_long(mirrors, scale)
+  claim (result is not none) == has_place(range, blanks, mirrors, scale)
+  claim if result is some(place) {
+    place.typed == range and place.is_among(blanks, mirrors, scale)
+  }
 
   // The active blank gets what's typed at its edges or over all of it, whatever else is there.
   claim if blanks.first_where(blank => blank.number == active_number) is some(active) {
-    if ruler.whole().holds(range) and is_edge_or_all(range, ruler.span(active.cells)) {
-      result == Place { blank: active, range }
+    if is_edge_or_all(range, scale.span(active.cells)) {
+      result == Place { blank: active, range, typed: range }
     }
   }
 
@@ -37,28 +45,30 @@ pub fn place_of(
 
   if blanks.first_where(blank => blank.number == active_number) is some(active) {
     if ruler.span(active.cells).holds(range) {
-      return Place { blank: narrowed(active, range, blanks, ruler), range }
+      return Place { blank: narrowed(active, range, blanks, ruler), range, typed: range }
     }
 
     for mirror in touched {
       original = in_source(range, mirror, ruler)
       if mirror.source.has(active.cells.first) and ruler.span(active.cells).holds(original) {
-        return Place { blank: narrowed(active, original, blanks, ruler), range: original, mirror }
+        blank = narrowed(active, original, blanks, ruler)
+        return Place { blank, range: original, typed: range, mirror }
       }
     }
   }
 
-  if innermost(range, blanks, ruler) is some(blank) { return Place { blank, range } }
+  if innermost(range, blanks, ruler) is some(blank) { return Place { blank, range, typed: range } }
 
   if touched.first() is some(mirror) {
     original = in_source(range, mirror, ruler)
     source = blanks.first_where(blank => blank.number == mirror.number)
       else panic("a mirror is unlinked when its blank is removed")
-    return Place { blank: narrowed(source, original, blanks, ruler), range: original, mirror }
+    blank = narrowed(source, original, blanks, ruler)
+    return Place { blank, range: original, typed: range, mirror }
   }
 
   // Typing just before or after the template's literal text is outside it.
-  if whole.overlaps(range) { Place { blank: none, range } } else { none }
+  if whole.overlaps(range) { Place { blank: none, range, typed: range } } else { none }
 }
 
 fn in_source(range: Range, mirror: Mirror, ruler: Ruler) -> Range {
@@ -68,10 +78,19 @@ fn in_source(range: Range, mirror: Mirror, ruler: Ruler) -> Range {
 // A blank that holds a range only gives it up to a nested one that the range is really inside. It
 // keeps a caret at that one's edge, and a range that covers the whole of its own text.
 fn narrowed(outer: Blank, range: Range, blanks: [Blank], ruler: Ruler) -> Blank {
-  claim if is_edge_or_all(range, ruler.span(outer.cells)) { result == outer }
+  spec scale = ruler.scale()
+
+  proved require are_nested(blanks, scale.cell_count()) and blanks.has(outer)
+  proved require scale.span(outer.cells).holds(range)
+  claim if is_edge_or_all(range, scale.span(outer.cells)) { result == outer }
+  claim blanks.has(result) and (result == outer or outer.cells.surrounds(result.cells))
+  claim owns(result.cells, range, blanks, scale)
 
   var found = outer
-  for blank in blanks {
+  for done, blank in blanks {
+    invariant found == outer or blanks[..done].has(found) and outer.cells.surrounds(found.cells)
+    invariant owns(found.cells, range, blanks[..done], scale)
+
     if not found.cells.surrounds(blank.cells) or range == ruler.span(found.cells) { continue }
     inner = ruler.span(blank.cells)
     if inner.holds(range) and inner.overlaps(range) { found = blank }
@@ -82,8 +101,22 @@ fn narrowed(outer: Blank, range: Range, blanks: [Blank], ruler: Ruler) -> Blank 
 
 // Where two blanks touch, this picks the one on the left.
 fn innermost(range: Range, blanks: [Blank], ruler: Ruler) -> Blank? {
+  spec scale = ruler.scale()
+
+  proved require are_nested(blanks, scale.cell_count())
+  claim (result is not none) == any blank in blanks { scale.span(blank.cells).holds(range) }
+  claim if result is some(blank) {
+    blanks.has(blank) and owns(blank.cells, range, blanks, scale)
+  }
+
   var found: Blank? = none
-  for blank in blanks {
+  for done, blank in blanks {
+    invariant if found is some(outer) {
+      blanks[..done].has(outer) and owns(outer.cells, range, blanks[..done], scale)
+    } else {
+      every each in blanks[..done] { not scale.span(each.cells).holds(range) }
+    }
+
     if found is some(outer) and not outer.cells.surrounds(blank.cells) { break }
     if ruler.span(blank.cells).holds(range) { found = blank }
   }
@@ -91,8 +124,56 @@ fn innermost(range: Range, blanks: [Blank], ruler: Ruler) -> Blank? {
   found
 }
 
-spec fn is_edge_or_all(range: Range, blank: Range) -> Bool {
+pub spec fn is_edge_or_all(range: Range, blank: Range) -> Bool {
   blank.start <= blank.end
     and (range == blank
       or range.start == range.end and (range.start == blank.start or range.start == blank.end))
+}
+
+// Whether a range is inside a template, or at one of its edges where there's a blank or a mirror.
+pub spec fn has_place(range: Range, blanks: [Blank], mirrors: [Mirror], scale: Scale) -> Bool {
+  scale.whole().holds(range)
+    and (scale.whole().overlaps(range)
+      or (any blank in blanks { scale.span(blank.cells).holds(range) })
+      or any mirror in mirrors { scale.cell(mirror.cell).holds(range) })
+}
+
+// The cells of the place's blank, or else all of them.
+pub spec fn Place.owner(self, scale: Scale) -> Span {
+  @blank?.cells else Span { first: 0, end: Size.of(scale.cell_count()) else 0 }
+}
+
+// Whether this place can take what's typed in a template with these blanks and mirrors.
+pub spec fn Place.is_among(self, blanks: [Blank], mirrors: [Mirror], scale: Scale) -> Bool {
+  owner = @owner(scale)
+  @range.start <= @range.end
+    and owns(owner, @range, blanks, scale)
+    and (if @blank is some(blank) { blanks.has(blank) })
+    and if @mirror is some(mirror) {
+      distance = scale.edge(mirror.source.first) - scale.edge(mirror.cell)
+      mirrors.has(mirror)
+        and mirror.source.first <= owner.first
+        and owner.end <= mirror.source.end
+        and @range.start == @typed.start + distance
+        and @range.end == @typed.end + distance
+    } else {
+      @range == @typed
+    }
+}
+
+// Whether a range is in these cells, and isn't really inside a blank that's nested in them.
+pub spec fn owns(owner: Span, range: Range, blanks: [Blank], scale: Scale) -> Bool {
+  scale.span(owner).holds(range)
+    and (range == scale.span(owner) or every blank in blanks {
+      nested = scale.span(blank.cells)
+      not (owner.surrounds(blank.cells) and nested.holds(range) and nested.overlaps(range))
+    })
+}
+
+// Whether each mirror has as many bytes as its source.
+pub spec fn are_as_long(mirrors: [Mirror], scale: Scale) -> Bool {
+  every mirror in mirrors {
+    scale.edge(mirror.cell + 1) - scale.edge(mirror.cell)
+      == scale.edge(mirror.source.end) - scale.edge(mirror.source.first)
+  }
 }
