@@ -6,8 +6,11 @@
 
 pub module
 
-import ./core/edits
-import ./core/form { Form }
+part core/session_terms
+
+import ./core/edits { replaced, turns, turns_twice, turns_within }
+import ./core/cells { edge_is_between_characters }
+import ./core/form { Form, written_is_in_text }
 import ./core/placing { Place }
 import ./core/template
 
@@ -49,6 +52,7 @@ Refusal is Shown {
 // Each form after the first is nested in the one before it, whose text includes its own. All but
 // the last are suspended.
 pub type Session { forms: List<Form> }
+  claim are_nested(@forms)
 
 // The session is idle until a template is inserted, and again once that's finished.
 pub fn Session.new() -> Session { Session { forms: [] } }
@@ -161,9 +165,14 @@ fn Session.advance(edit self) -> Range? {
 
 // Finds the innermost form that a range is in, and its place there.
 fn Session.find(self, range: Range) -> (Size, Place)? {
-  proved require range.start <= range.end
+  proved require @accepts(range)
+  claim (result is none) == every each in @forms { not each.takes(range) }
+  claim if result is some((depth, place)) {
+    @is_innermost(depth, range) and place.typed == range and @forms[depth].has(place)
+  }
 
   for depth, each in reverse @forms {
+    proof fits_if_accepted(self, depth, range)
     if each.place_of(range) is some(place) { return (depth, place) }
   }
 
@@ -172,7 +181,15 @@ fn Session.find(self, range: Range) -> (Size, Place)? {
 
 // Ends the forms that a range is outside of, and returns its place in the last one that's left.
 fn Session.resume_at(edit self, range: Range) -> Place? {
-  proved require range.start <= range.end
+  proved require @accepts(range)
+  claim @forms.is_prefix_of(old @forms) and (result is none) == @forms.is_empty()
+  claim if result is some(place) {
+    (old self).is_innermost(@forms.size - 1, range)
+      and place.typed == range
+      and @forms[@forms.size - 1].has(place)
+  } else {
+    every each in old @forms { not each.takes(range) }
+  }
 
   (depth, place) = @find(range) else {
     @forms.clear()
@@ -186,14 +203,52 @@ fn Session.resume_at(edit self, range: Range) -> Place? {
 // Gives an edit to the last form, and then that form's new text to each one around it, so that
 // their mirrors keep up while they're suspended.
 fn Session.write(edit self, place: Place, text: Str) -> List<Edit> {
+  spec before = old @forms
+
+  proved require before.size > 0 and before[before.size - 1].has(place)
+  claim @forms.size == before.size and @forms[0].start == before[0].start
+  claim are_written(@forms, before, place, text.bytes)
+  claim follows_up(result, before[0], @forms[0], place.typed, text.bytes)
+  claim if every each in @forms { each.blanks.is_empty() } { result.is_empty() }
+
   last = @forms.size - 1
   var follow_ups = @forms[last].write(place, text)
   for depth in reverse 0..last {
-    follow_ups.append(@forms[depth].rewrite(copy @forms[depth + 1].text()))
+    invariant @forms.size == before.size
+      and @forms[last].is_written(before[last], place, text.bytes)
+    invariant every at in 0..=last { @forms[at].start == before[at].start }
+    invariant every at in 0..depth { @forms[at] == before[at] }
+    invariant every at in depth..last {
+      @forms[at].is_rewritten(before[at])
+        and @forms[at].written_text() == @forms[at + 1].sheet.text.bytes
+    }
+
+    invariant place.typed.fits(before[depth].start, before[depth].sheet.text.bytes)
+    invariant follows_up(follow_ups, before[depth], @forms[depth], place.typed, text.bytes)
+    invariant if every at in depth..=last { @forms[at].blanks.is_empty() } { follow_ups.is_empty() }
+
+    outer_edits = @forms[depth].rewrite(copy @forms[depth + 1].text())
+    proof follows_up_outward(
+      follow_ups,
+      outer_edits,
+      before[depth + 1],
+      @forms[depth + 1],
+      before[depth],
+      @forms[depth],
+      place.typed,
+      text.bytes,
+    )
+    follow_ups.append(outer_edits)
   }
 
   // Those mirrors may have pushed the nested forms along.
+  spec unmoved = @forms
   for depth in 0..last {
+    invariant @forms.size == before.size and @forms[0] == unmoved[0]
+    invariant every at in 0..=last { @forms[at].is_moved(unmoved[at]) }
+    invariant every at in 0..last { @forms[at].written_text() == @forms[at + 1].sheet.text.bytes }
+    invariant every at in 0..depth { @forms[at].surrounds(@forms[at + 1]) }
+
     @forms[depth + 1].move_to(@forms[depth].written_range().start)
   }
 
@@ -222,27 +277,12 @@ fn Session.check(self, range: Range) fails Refusal {
 }
 
 fn Session.update(self, take edits: List<Edit>, selection: Range?) -> Update {
+  claim result.edits == edits and result.selection == selection
+
   var highlights = List<Highlight>()
   for depth, each in @forms {
     highlights.append(each.highlights(depth, is_suspended: depth < @forms.size - 1))
   }
 
   Update { edits, selection, highlights, options: @forms.last()?.active_blank()?.options else [] }
-}
-
-// Whether a range runs forward, could be in a document, and splits no character of the snippet.
-pub spec fn Session.accepts(self, range: Range) -> Bool {
-  0 <= range.start <= range.end <= 1 << 56 and not @splits(range.start) and not @splits(range.end)
-}
-
-pub spec fn Session.splits(self, offset: Int) -> Bool {
-  outermost = @forms.first() else return false
-  text = outermost.text()
-  at = offset - outermost.range().start
-  0 < at < text.size and not text.is_boundary(at)
-}
-
-// Whether a range is at least partly outside every template that's running.
-pub spec fn Session.is_outside(self, range: Range) -> Bool {
-  every each in @forms { not each.range().holds(range) }
 }

@@ -1,13 +1,13 @@
 // One template that's being filled in. Every range here is in the document's offsets.
 part form_terms
 
-import ./cells { run_in_whole }
-import ./edits { Edit, Range }
-import ./layout { are_nested, is_laid_out }
-import ./placing { Place, are_as_long, has_place }
+import ./cells { edge_is_between_characters, run_in_whole, size_before, text_of }
+import ./edits { Edit, Range, replaced, splits, turns }
+import ./layout { are_nested, has_its_blank, is_laid_out }
+import ./placing { Place, are_as_long, has_place, owns }
 import ./ruler { Ruler, Scale, Start, scale_of }
-import ./sheet { Mirror, Sheet, Span }
-import ./splicing { edits_between, spliced }
+import ./sheet { Mirror, Sheet, Span, fills }
+import ./splicing { edits_between, spliced, touches, with_cut }
 import ./template { Blank, Template }
 
 // Typing goes to the active blank, and Tab can reach those that are waiting. The blanks of a
@@ -19,18 +19,19 @@ pub type State = active | waiting | suspended
 pub data Highlight { range: Range, depth: Int, number: Int, is_mirror: Bool, state: State }
 
 pub type Form {
-  start: Start,
-  sheet: Sheet,
-  blanks: List<Blank>,
+  pub readonly start: Start,
+  pub readonly sheet: Sheet,
+  pub readonly blanks: List<Blank>,
   exit: Size?,
   // The position in the tab order, which is 0 before the first blank. If the blank with this number
   // has been removed, no blank is active, and Tab goes on from where it was.
-  active: Int = 0,
+  pub readonly active: Int = 0,
   // The text that the latest edit put in. While the form is suspended, that's the nested template.
   written: Excerpt = Excerpt { cell: 0, offset: 0, size: 0 },
 }
   claim is_laid_out(@blanks, @sheet.mirrors, @sheet.cells.size)
   claim if @exit is some(cell) { cell < @sheet.cells.size }
+  claim @written.is_in(@sheet.cells) and not fills(@sheet.mirrors, @written.cell)
 
 // Some of a cell's text. Unlike a Range, it stays right when the mirrors before it change.
 data Excerpt { cell: Size, offset: Int, size: Size }
@@ -93,7 +94,11 @@ pub fn Form.exit_range(self) -> Range {
 pub fn Form.place_of(self, range: Range) -> Place? {
   proved require range.start <= range.end
   claim (result is not none) == @takes(range)
-  claim if result is some(place) { place.typed == range and @has(place) }
+  claim if result is some(place) {
+    place.typed == range
+      and @range().holds(range)
+      and if range.fits(@start, @sheet.text.bytes) { @has(place) }
+  }
 
   proof mirrors_are_as_long(self)
   placing.place_of(range, @blanks, @sheet.mirrors, @active, @ruler())
@@ -106,6 +111,16 @@ pub fn Form.enter(edit self, place: Place) {
 
 // Takes in an edit that the document already has, and returns the edits that update the mirrors.
 pub fn Form.write(edit self, place: Place, text: Str) -> List<Edit> {
+  proved require @has(place)
+  claim @start == old @start and @is_written(old self, place, text.bytes)
+  claim turns(
+    result,
+    @start,
+    replaced(old @sheet.text.bytes, @start, place.typed, text.bytes),
+    @sheet.text.bytes,
+  )
+  claim if @blanks.is_empty() { result.is_empty() }
+
   // Overwriting a blank removes every blank that's nested in it, and no other.
   claim if place.blank is some(owner) and place.range == (old self).scale().span(owner.cells) {
     @blanks == (old @blanks).filter(
@@ -113,16 +128,19 @@ pub fn Form.write(edit self, place: Place, text: Str) -> List<Edit> {
     )
   }
 
-  claim @keeps_survivors(old self, place.range, place.blank?.cells else (old self).all_cells())
-
+  proof place_fits(self, place)
+  proof mirrors_need_blanks(self)
   ruler = @ruler()
   owner = place.blank?.cells else @all_cells()
   @enter(place)
   @remove_overwritten(place.range, owner, ruler)
+  proof mirrors_need_blanks(self)
+  prove if place.blank is some(blank) { @blanks.has(blank) }
 
   cell = @cell_for(place.range, owner, ruler)
   offset = max(place.range.start - ruler.cell(cell).start, 0)
   @written = Excerpt { cell, offset, size: text.size }
+  proof run_in_whole(@sheet.cells, cell, cell + 1)
   cells = spliced(@sheet.cells, @start, place.range, cell, text)
 
   // If the user typed in a mirror, then so far the document has the edit there, and not in the
@@ -133,6 +151,8 @@ pub fn Form.write(edit self, place: Place, text: Str) -> List<Edit> {
     cells
   }
 
+  prove shown.join("") == replaced(@sheet.text.bytes, @start, place.typed, text.bytes)
+  prove if @blanks.is_empty() { place.blank is none and place.mirror is none }
   @sheet.write(cells)
   edits_between(shown, @sheet.cells, @start)
 }
@@ -140,6 +160,20 @@ pub fn Form.write(edit self, place: Place, text: Str) -> List<Edit> {
 // Takes in a change to the text that the latest edit put in, and returns the edits that update the
 // mirrors.
 pub fn Form.rewrite(edit self, text: Str) -> List<Edit> {
+  spec before = old self
+
+  claim @start == before.start and @is_rewritten(before) and @written_text() == text.bytes
+  claim turns(
+    result,
+    @start,
+    replaced(before.sheet.text.bytes, @start, before.written_span(), text.bytes),
+    @sheet.text.bytes,
+  )
+  claim if @blanks.is_empty() { result.is_empty() }
+
+  proof written_is_in_text(self)
+  proof only_one_cell_is_cut(self)
+  proof mirrors_need_blanks(self)
   shown = spliced(@sheet.cells, @start, @written_range(), @written.cell, text)
   @written.size = text.size
   @sheet.write(shown)
@@ -150,6 +184,8 @@ pub fn Form.move_to(edit self, start: Start) { @start = start }
 
 // Where the text that the latest edit put in is now.
 pub fn Form.written_range(self) -> Range {
+  claim result == @written_span()
+
   start = @ruler().cell(@written.cell).start + @written.offset
   Range { start, end: start + @written.size }
 }
@@ -221,9 +257,39 @@ fn overwritten_cells(range: Range, owner: Span, blanks: [Blank], ruler: Ruler) -
 // Finds the first cell that touches the range and is the owner's own, rather than part of something
 // nested in it.
 fn Form.cell_for(self, range: Range, owner: Span, ruler: Ruler) -> Size {
+  spec scale = @scale()
+
+  proved require ruler.scale() == scale and range.start <= range.end
+  proved require owner == @all_cells() or any blank in @blanks { blank.cells == owner }
+  proved require scale.span(owner).holds(range)
+  proved require every blank in @blanks {
+    nested = scale.span(blank.cells)
+    not (owner.surrounds(blank.cells) and nested.holds(range) and nested.overlaps(range))
+  }
+
+  proved require every mirror in @sheet.mirrors { not range.overlaps(scale.cell(mirror.cell)) }
+  claim @is_own_cell(result, owner)
+  claim scale.edge(result) <= range.end and range.start <= scale.edge(result + 1)
+
   var cell = owner.first
-  while ruler.cell(cell).end < range.start { cell += 1 }
-  for blank in @blanks {
+  while ruler.cell(cell).end < range.start {
+    invariant owner.has(cell) and (cell == owner.first or scale.edge(cell) < range.start)
+    decreases owner.end - cell
+
+    cell += 1
+  }
+
+  for done, blank in @blanks {
+    invariant owner.has(cell)
+      and scale.edge(cell) <= range.end
+      and range.start <= scale.edge(cell + 1)
+    invariant cell == owner.first
+      or scale.edge(cell) < range.start
+      or any each in @blanks[..done] { each.cells.end == cell }
+    invariant every each in @blanks[..done] {
+      not (owner.surrounds(each.cells) and each.cells.has(cell))
+    }
+
     if owner.surrounds(blank.cells) and blank.cells.has(cell) { cell = blank.cells.end }
   }
 

@@ -50,8 +50,133 @@ pub spec fn Form.takes(self, range: Range) -> Bool {
   has_place(range, @blanks, @sheet.mirrors, @scale())
 }
 
+// Whether this form can take an edit at a place.
 pub spec fn Form.has(self, place: Place) -> Bool {
-  place.is_among(@blanks, @sheet.mirrors, @scale())
+  place.is_among(@blanks, @sheet.mirrors, @scale()) and place.typed.fits(@start, @sheet.text.bytes)
+}
+
+// Whether this form is an earlier one after an edit. The text is in a cell of the place's own, and
+// apart from linked mirrors, the cells have lost just what was in the range.
+pub spec fn Form.is_written(self, before: Form, place: Place, text: [u8]) -> Bool {
+  owner = place.owner(before.scale())
+  from = place.range.start - before.start
+  to = place.range.end - before.start
+  @keeps_survivors(before, place.range, owner)
+    and @active == (place.blank?.number else before.active)
+    and @is_own_cell(@written.cell, owner)
+    and @written_text() == text
+    and @sheet.cells.size == before.sheet.cells.size
+    and every at, cell in @sheet.cells {
+      added = if at == @written.cell { text } else { [] }
+      fills(@sheet.mirrors, at) or cell.bytes == with_cut(before.sheet.cells, at, from, to, added)
+    }
+}
+
+// Whether this form only differs from an earlier one in its start, in the text that the latest edit
+// put in, and in what its linked mirrors show.
+pub spec fn Form.is_rewritten(self, before: Form) -> Bool {
+  @blanks == before.blanks
+    and @sheet.mirrors == before.sheet.mirrors
+    and @active == before.active
+    and @exit == before.exit
+    and @written.cell == before.written.cell
+    and @written.offset == before.written.offset
+    and @sheet.cells.size == before.sheet.cells.size
+    and every at, cell in @sheet.cells {
+      was = before.sheet.cells[at].bytes
+      if at == @written.cell {
+        cell.bytes == was[..@written.offset] + @written_text() + was[before.written.end()..]
+      } else {
+        fills(@sheet.mirrors, at) or cell.bytes == was
+      }
+    }
+}
+
+// Whether a cell is one of these, and is neither a mirror nor in a blank that's nested in them.
+pub spec fn Form.is_own_cell(self, cell: Size, owner: Span) -> Bool {
+  owner.has(cell)
+    and not fills(@sheet.mirrors, cell)
+    and every blank in @blanks { not (owner.surrounds(blank.cells) and blank.cells.has(cell)) }
+}
+
+pub spec fn Form.written_text(self) -> [u8] {
+  @sheet.cells[@written.cell].bytes[@written.offset..@written.end()]
+}
+
+pub spec fn Form.written_span(self) -> Range {
+  start = @scale().edge(@written.cell)
+  Range { start: start + @written.offset, end: start + @written.end() }
+}
+
+// Whether the text that the latest edit put in is that of another form, and is where that one is.
+pub spec fn Form.surrounds(self, inner: Form) -> Bool {
+  @written_span() == inner.range() and @written_text() == inner.sheet.text.bytes
+}
+
+// Whether a text that begins at this offset has the form's text at the form's range.
+pub spec fn Form.is_in(self, start: Int, text: [u8]) -> Bool {
+  @range().fits(start, text) and text[@start - start..@range().end - start] == @sheet.text.bytes
+}
+
+pub spec fn Form.is_moved(self, before: Form) -> Bool { self == Form { ..before, start: @start } }
+
+spec fn Excerpt.end(self) -> Int { @offset + @size }
+
+spec fn Excerpt.is_in(self, cells: [Text]) -> Bool {
+  @cell < cells.size
+    and 0 <= @offset
+    and @end() <= cells[@cell].size
+    and not splits(cells[@cell].bytes, @offset)
+    and not splits(cells[@cell].bytes, @end())
+}
+
+pub proof fn written_is_in_text(form: Form) {
+  spec span = form.written_span()
+  claim span.fits(form.start, form.sheet.text.bytes)
+  claim form.sheet.text.bytes[span.start - form.start..span.end - form.start] == form.written_text()
+
+  run_in_whole(form.sheet.cells, form.written.cell, form.written.cell + 1)
+  edge_is_between_characters(form.sheet.cells, form.written.cell + 1)
+}
+
+proof fn only_one_cell_is_cut(form: Form) {
+  spec from = form.written_span().start - form.start
+  spec to = form.written_span().end - form.start
+  claim every at, cell in form.sheet.cells {
+    at == form.written.cell or with_cut(form.sheet.cells, at, from, to, []) == cell.bytes
+  } by {
+    run_in_whole(form.sheet.cells, at, at + 1)
+    run_in_whole(form.sheet.cells, form.written.cell, form.written.cell + 1)
+    if at < form.written.cell { run_in_whole(form.sheet.cells, at + 1, form.written.cell) }
+    if at > form.written.cell { run_in_whole(form.sheet.cells, form.written.cell + 1, at) }
+  }
+}
+
+// A mirror has its source's characters, so a range that splits none there splits none in the
+// source.
+proof fn place_fits(form: Form, place: Place) {
+  require form.has(place)
+  claim place.range.fits(form.start, form.sheet.text.bytes)
+  claim if place.mirror is some(mirror) {
+    touches(
+      form.sheet.cells,
+      mirror.cell,
+      place.typed.start - form.start,
+      place.typed.end - form.start,
+    )
+  }
+
+  if place.mirror is some(mirror) {
+    run_in_whole(form.sheet.cells, mirror.cell, mirror.cell + 1)
+    run_in_whole(form.sheet.cells, mirror.source.first, mirror.source.end)
+    edge_is_between_characters(form.sheet.cells, mirror.source.end)
+  }
+}
+
+proof fn mirrors_need_blanks(form: Form) {
+  claim if form.blanks.is_empty() { form.sheet.mirrors.is_empty() }
+
+  if form.sheet.mirrors.first() is some(mirror) { prove has_its_blank(mirror, form.blanks) }
 }
 
 proof fn mirrors_are_as_long(form: Form) {

@@ -152,6 +152,7 @@ pub spec fn Place.is_among(self, blanks: [Blank], mirrors: [Mirror], scale: Scal
     and if @mirror is some(mirror) {
       distance = scale.edge(mirror.source.first) - scale.edge(mirror.cell)
       mirrors.has(mirror)
+        and scale.cell(mirror.cell).holds(@typed)
         and mirror.source.first <= owner.first
         and owner.end <= mirror.source.end
         and @range.start == @typed.start + distance

@@ -1,0 +1,102 @@
+// The terms that the claims about a session use.
+part of snippet
+
+// Whether a range runs forward, could be in a document, and splits no character of the snippet.
+pub spec fn Session.accepts(self, range: Range) -> Bool {
+  0 <= range.start <= range.end <= 1 << 56 and not @splits(range.start) and not @splits(range.end)
+}
+
+pub spec fn Session.splits(self, offset: Int) -> Bool {
+  outermost = @forms.first() else return false
+  text = outermost.text()
+  at = offset - outermost.range().start
+  0 < at < text.size and not text.is_boundary(at)
+}
+
+// Whether a range is at least partly outside every template that's running.
+pub spec fn Session.is_outside(self, range: Range) -> Bool {
+  every each in @forms { not each.range().holds(range) }
+}
+
+// Whether the form at this depth takes an edit of this range, and none that's nested in it does.
+pub spec fn Session.is_innermost(self, depth: Int, range: Range) -> Bool {
+  0 <= depth < @forms.size
+    and @forms[depth].takes(range)
+    and every inner in depth + 1..@forms.size { not @forms[inner].takes(range) }
+}
+
+spec fn are_nested(forms: [Form]) -> Bool {
+  every depth in 1..forms.size { forms[depth - 1].surrounds(forms[depth]) }
+}
+
+// Whether the last form took an edit, and those around it only passed it on.
+spec fn are_written(forms: [Form], before: [Form], place: Place, text: [u8]) -> Bool {
+  forms.size == before.size and every depth, each in forms {
+    if depth < forms.size - 1 {
+      each.is_rewritten(before[depth])
+    } else {
+      each.is_written(before[depth], place, text)
+    }
+  }
+}
+
+// Whether these edits, after the user's own, turn a form's earlier text into its later one.
+spec fn follows_up(edits: [Edit], before: Form, after: Form, typed: Range, text: [u8]) -> Bool {
+  edited = replaced(before.sheet.text.bytes, before.start, typed, text)
+  turns(edits, before.start, edited, after.sheet.text.bytes)
+}
+
+proof fn is_in_outermost(forms: [Form], depth: Int) {
+  require are_nested(forms) and 0 <= depth < forms.size
+  claim forms[depth].is_in(forms[0].start, forms[0].sheet.text.bytes)
+  decreases depth
+
+  if depth > 0 {
+    is_in_outermost(forms, depth - 1)
+    written_is_in_text(forms[depth - 1])
+  } else {
+    edge_is_between_characters(forms[0].sheet.cells, 0)
+  }
+}
+
+proof fn fits_if_accepted(session: Session, depth: Int, range: Range) {
+  require session.accepts(range) and 0 <= depth < session.forms.size
+
+  spec each = session.forms[depth]
+  claim if each.range().holds(range) { range.fits(each.start, each.sheet.text.bytes) }
+
+  is_in_outermost(session.forms, depth)
+  is_in_outermost(session.forms, 0)
+}
+
+proof fn follows_up_outward(
+  inner_edits: [Edit],
+  outer_edits: [Edit],
+  inner: Form,
+  new_inner: Form,
+  outer: Form,
+  new_outer: Form,
+  typed: Range,
+  text: [u8],
+) {
+  require outer.surrounds(inner) and typed.fits(inner.start, inner.sheet.text.bytes)
+  require follows_up(inner_edits, inner, new_inner, typed, text)
+  require follows_up(outer_edits, outer, new_outer, inner.range(), new_inner.sheet.text.bytes)
+  claim typed.fits(outer.start, outer.sheet.text.bytes)
+  claim follows_up(inner_edits + outer_edits, outer, new_outer, typed, text)
+
+  written_is_in_text(outer)
+  whole = outer.sheet.text.bytes
+  before = whole[..inner.start - outer.start]
+  after = whole[inner.range().end - outer.start..]
+  edited = replaced(inner.sheet.text.bytes, inner.start, typed, text)
+  prove replaced(whole, outer.start, typed, text) == before + edited + after
+  turns_within(inner_edits, inner.start, edited, before, after)
+  turns_twice(
+    inner_edits,
+    outer_edits,
+    outer.start,
+    before + edited + after,
+    before + new_inner.sheet.text.bytes + after,
+  )
+}
