@@ -9,10 +9,10 @@ pub module
 part core/session_terms
 
 import ./core/edits { replaced, turns, turns_twice, turns_within }
-import ./core/cells { edge_is_between_characters }
+import ./core/cells { edge_is_between_characters, run_in_whole }
 import ./core/form { Form, written_is_in_text }
 import ./core/placing { Place }
-import ./core/template
+import ./core/template { Blank }
 
 pub type Part = template.Part
 pub type Template = template.Template
@@ -71,6 +71,7 @@ pub fn Session.text(self) -> Text? { @forms.first()?.text() }
 pub fn Session.insert(edit self, template: Template, range: Range) -> Update fails Refusal {
   claim succeeds == (old self).accepts(range)
   claim if fails { identical(self, old self) }
+  claim if succeeds { @is_shown_by(result) }
 
   @check(range)
   text = template.text()
@@ -90,6 +91,7 @@ pub fn Session.insert(edit self, template: Template, range: Range) -> Update fai
 pub fn Session.edited(edit self, change: Edit) -> Update fails Refusal {
   claim succeeds == (old self).accepts(change.range)
   claim if fails { identical(self, old self) }
+  claim if succeeds { @is_shown_by(result) }
   claim if succeeds and (old self).is_outside(change.range) {
     result.edits.is_empty()
       and result.selection is none
@@ -97,12 +99,7 @@ pub fn Session.edited(edit self, change: Edit) -> Update fails Refusal {
   }
 
   @check(change.range)
-  if change.range.is_empty() and change.text.is_empty() { return @update([], none) }
-  place = @resume_at(change.range) else return @update([], none)
-  follow_ups = @write(place, change.text)
-  caret = @forms[@forms.size - 1].caret(place)
-  @drop_forms_without_blanks()
-  @update(follow_ups, caret)
+  @take_in(change)
 }
 
 // Reports that the caret or the selection has moved. If it's now in a blank or a mirror, that blank
@@ -111,6 +108,7 @@ pub fn Session.edited(edit self, change: Edit) -> Update fails Refusal {
 pub fn Session.moved(edit self, selection: Range) -> Update fails Refusal {
   claim succeeds == (old self).accepts(selection)
   claim if fails { identical(self, old self) }
+  claim if succeeds { @is_shown_by(result) }
 
   @check(selection)
   if @find(selection) is some((depth, place)) and place.blank is not none {
@@ -124,12 +122,16 @@ pub fn Session.moved(edit self, selection: Range) -> Update fails Refusal {
 // Selects the next blank, as Tab does. After the last one, it finishes the innermost template and
 // puts the caret at its exit. The blank that it was inserted in is then active again.
 pub fn Session.next(edit self) -> Update {
+  claim @is_shown_by(result)
+
   selection = @advance()
   @update([], selection)
 }
 
 // Selects the previous blank, as Shift-Tab does. At a template's first, it does nothing.
 pub fn Session.previous(edit self) -> Update {
+  claim @is_shown_by(result)
+
   selection = if edit @forms.last() is some(current) { current.previous() } else { none }
   @update([], selection)
 }
@@ -137,21 +139,37 @@ pub fn Session.previous(edit self) -> Update {
 // Replaces the active choice's text with one of its options. The choice stays active, and the
 // replacement is the first of the edits that are returned.
 pub fn Session.choose(edit self, index: Int) -> Update fails Refusal {
+  claim succeeds == (0 <= index < (old self).options().size)
   claim if fails { identical(self, old self) }
+  claim if succeeds { @is_shown_by(result) }
 
   current = @forms.last() else fail :no_such_option(index)
   blank = current.active_blank() else fail :no_such_option(index)
   text = blank.options.get(index) else fail :no_such_option(index)
   change = Edit { range: current.range_of(blank), text }
-  var update = @edited(change)
+  proof blank_is_between_characters(self, blank)
+  var update = @take_in(change)
   update.edits.insert(0, change)
   update
 }
 
 // Ends every template and leaves the text as it is, as Escape does.
 pub fn Session.cancel(edit self) -> Update {
+  claim @is_shown_by(result)
+
   @forms.clear()
   @update([], none)
+}
+
+fn Session.take_in(edit self, change: Edit) -> Update {
+  proved require @is_between_characters(change.range)
+
+  if change.range.is_empty() and change.text.is_empty() { return @update([], none) }
+  place = @resume_at(change.range) else return @update([], none)
+  follow_ups = @write(place, change.text)
+  caret = @forms[@forms.size - 1].caret(place)
+  @drop_forms_without_blanks()
+  @update(follow_ups, caret)
 }
 
 fn Session.advance(edit self) -> Range? {
@@ -165,14 +183,14 @@ fn Session.advance(edit self) -> Range? {
 
 // Finds the innermost form that a range is in, and its place there.
 fn Session.find(self, range: Range) -> (Size, Place)? {
-  proved require @accepts(range)
+  proved require @is_between_characters(range)
   claim (result is none) == every each in @forms { not each.takes(range) }
   claim if result is some((depth, place)) {
     @is_innermost(depth, range) and place.typed == range and @forms[depth].has(place)
   }
 
   for depth, each in reverse @forms {
-    proof fits_if_accepted(self, depth, range)
+    proof fits_if_held(self, depth, range)
     if each.place_of(range) is some(place) { return (depth, place) }
   }
 
@@ -181,7 +199,7 @@ fn Session.find(self, range: Range) -> (Size, Place)? {
 
 // Ends the forms that a range is outside of, and returns its place in the last one that's left.
 fn Session.resume_at(edit self, range: Range) -> Place? {
-  proved require @accepts(range)
+  proved require @is_between_characters(range)
   claim @forms.is_prefix_of(old @forms) and (result is none) == @forms.is_empty()
   claim if result is some(place) {
     (old self).is_innermost(@forms.size - 1, range)
@@ -277,7 +295,7 @@ fn Session.check(self, range: Range) fails Refusal {
 }
 
 fn Session.update(self, take edits: List<Edit>, selection: Range?) -> Update {
-  claim result.edits == edits and result.selection == selection
+  claim result.edits == edits and result.selection == selection and @is_shown_by(result)
 
   var highlights = List<Highlight>()
   for depth, each in @forms {

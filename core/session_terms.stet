@@ -3,7 +3,11 @@ part of snippet
 
 // Whether a range runs forward, could be in a document, and splits no character of the snippet.
 pub spec fn Session.accepts(self, range: Range) -> Bool {
-  0 <= range.start <= range.end <= 1 << 56 and not @splits(range.start) and not @splits(range.end)
+  0 <= range.start and range.end <= 1 << 56 and @is_between_characters(range)
+}
+
+pub spec fn Session.is_between_characters(self, range: Range) -> Bool {
+  range.start <= range.end and not @splits(range.start) and not @splits(range.end)
 }
 
 pub spec fn Session.splits(self, offset: Int) -> Bool {
@@ -24,6 +28,17 @@ pub spec fn Session.is_innermost(self, depth: Int, range: Range) -> Bool {
     and @forms[depth].takes(range)
     and every inner in depth + 1..@forms.size { not @forms[inner].takes(range) }
 }
+
+// The innermost template's active blank, unless that has been removed.
+spec fn Session.active_blank(self) -> Blank? {
+  current = try @forms.last()
+  current.blanks.first_where(blank => blank.number == current.active)
+}
+
+pub spec fn Session.options(self) -> [Text] { @active_blank()?.options else [] }
+
+// Whether an update offers the options that choose accepts.
+pub spec fn Session.is_shown_by(self, update: Update) -> Bool { update.options == @options() }
 
 spec fn are_nested(forms: [Form]) -> Bool {
   every depth in 1..forms.size { forms[depth - 1].surrounds(forms[depth]) }
@@ -59,14 +74,29 @@ proof fn is_in_outermost(forms: [Form], depth: Int) {
   }
 }
 
-proof fn fits_if_accepted(session: Session, depth: Int, range: Range) {
-  require session.accepts(range) and 0 <= depth < session.forms.size
+proof fn fits_if_held(session: Session, depth: Int, range: Range) {
+  require session.is_between_characters(range) and 0 <= depth < session.forms.size
 
   spec each = session.forms[depth]
   claim if each.range().holds(range) { range.fits(each.start, each.sheet.text.bytes) }
 
   is_in_outermost(session.forms, depth)
   is_in_outermost(session.forms, 0)
+}
+
+proof fn blank_is_between_characters(session: Session, blank: Blank) {
+  require session.forms.size > 0
+
+  spec current = session.forms[session.forms.size - 1]
+
+  require current.blanks.has(blank)
+
+  claim session.is_between_characters(current.scale().span(blank.cells))
+
+  is_in_outermost(session.forms, session.forms.size - 1)
+  run_in_whole(current.sheet.cells, blank.cells.first, blank.cells.end)
+  edge_is_between_characters(current.sheet.cells, blank.cells.first)
+  edge_is_between_characters(current.sheet.cells, blank.cells.end)
 }
 
 proof fn follows_up_outward(

@@ -1,4 +1,5 @@
-import ./editor { Editor }
+import snippet { Edit, Range, Session }
+import ./editor { Editor, template_of }
 
 test "a choice offers its options only while it's active" {
   var editor = Editor("[1:a] (2?get,set)")
@@ -30,4 +31,18 @@ test "an option that isn't on offer is refused" {
   (notation, index) = each(("(1?a,b)", 2), ("(1?a,b)", -1), ("[1:a]", 0), ("a", 0))
   var editor = Editor(notation)
   expect editor.session.choose(index) fails :no_such_option(_)
+}
+
+test "a choice that runs past the largest offset that a caller may give can still be chosen" {
+  var session = Session()
+  start = 1 << 56
+  expect session.insert(template_of("(1?a,bc)"), Range.at(start)).options == ["a", "bc"]
+  expect session.choose(1).edits == [Edit { range: Range { start, end: start + 1 }, text: "bc" }]
+}
+
+test "there's nothing to choose once the active choice has been removed" {
+  var editor = Editor("[2:x] (1?a,b) [3:y]")
+  editor.replace(2, 5, "-")
+  expect editor.marks() == "2=x 3=y" and editor.options.is_empty()
+  expect editor.session.choose(0) fails :no_such_option(0)
 }
