@@ -8,7 +8,7 @@ pub module
 
 part core/session_terms
 
-import ./core/edits { replaced, turns, turns_twice, turns_within }
+import ./core/edits { applied, replaced, turns, turns_twice, turns_within }
 import ./core/cells { edge_is_between_characters, run_in_whole }
 import ./core/form { Form, written_is_in_text }
 import ./core/placing { Place }
@@ -53,6 +53,8 @@ Refusal is Shown {
 // the last are suspended.
 pub type Session { forms: List<Form> }
   claim are_nested(@forms)
+  // The calls that return no edits leave the text as it is, and where it is.
+  claim every pub method except [insert, edited, choose] { @keeps_up(old self, []) }
 
 // The session is idle until a template is inserted, and again once that's finished.
 pub fn Session.new() -> Session { Session { forms: [] } }
@@ -71,18 +73,25 @@ pub fn Session.text(self) -> Text? { @forms.first()?.text() }
 pub fn Session.insert(edit self, template: Template, range: Range) -> Update fails Refusal {
   claim succeeds == (old self).accepts(range)
   claim if fails { identical(self, old self) }
-  claim if succeeds { @is_shown_by(result) }
+  claim if succeeds { @is_shown_by(result) and @keeps_up(old self, result.edits) }
+  claim if succeeds {
+    result.edits.first() == Edit { range, text: template.text() }
+  }
 
   @check(range)
   text = template.text()
   var changes: List<Edit> = [Edit { range, text }], start = range.start
   if @resume_at(range) is some(place) {
-    changes.append(@write(place, text))
+    spec outermost = @forms[0]
+    follow_ups = @write(place, text)
+    proof follows_edit(changes[0], follow_ups, outermost, @forms[0])
+    changes.append(follow_ups)
     start = @forms[@forms.size - 1].written_range().start
   }
 
   @forms.push(Form(template, start))
   selection = @advance()
+  proof keeps_up_with(self, old self, changes)
   @update(changes, selection)
 }
 
@@ -91,7 +100,10 @@ pub fn Session.insert(edit self, template: Template, range: Range) -> Update fai
 pub fn Session.edited(edit self, change: Edit) -> Update fails Refusal {
   claim succeeds == (old self).accepts(change.range)
   claim if fails { identical(self, old self) }
-  claim if succeeds { @is_shown_by(result) }
+  claim if succeeds {
+    @is_shown_by(result) and @keeps_up(old self, [change] + result.edits)
+  }
+
   claim if succeeds and (old self).is_outside(change.range) {
     result.edits.is_empty()
       and result.selection is none
@@ -108,7 +120,7 @@ pub fn Session.edited(edit self, change: Edit) -> Update fails Refusal {
 pub fn Session.moved(edit self, selection: Range) -> Update fails Refusal {
   claim succeeds == (old self).accepts(selection)
   claim if fails { identical(self, old self) }
-  claim if succeeds { @is_shown_by(result) }
+  claim if succeeds { @is_shown_by(result) and result.edits.is_empty() }
 
   @check(selection)
   if @find(selection) is some((depth, place)) and place.blank is not none {
@@ -122,7 +134,7 @@ pub fn Session.moved(edit self, selection: Range) -> Update fails Refusal {
 // Selects the next blank, as Tab does. After the last one, it finishes the innermost template and
 // puts the caret at its exit. The blank that it was inserted in is then active again.
 pub fn Session.next(edit self) -> Update {
-  claim @is_shown_by(result)
+  claim @is_shown_by(result) and result.edits.is_empty()
 
   selection = @advance()
   @update([], selection)
@@ -130,7 +142,7 @@ pub fn Session.next(edit self) -> Update {
 
 // Selects the previous blank, as Shift-Tab does. At a template's first, it does nothing.
 pub fn Session.previous(edit self) -> Update {
-  claim @is_shown_by(result)
+  claim @is_shown_by(result) and result.edits.is_empty()
 
   selection = if edit @forms.last() is some(current) { current.previous() } else { none }
   @update([], selection)
@@ -141,7 +153,7 @@ pub fn Session.previous(edit self) -> Update {
 pub fn Session.choose(edit self, index: Int) -> Update fails Refusal {
   claim succeeds == (0 <= index < (old self).options().size)
   claim if fails { identical(self, old self) }
-  claim if succeeds { @is_shown_by(result) }
+  claim if succeeds { @is_shown_by(result) and @keeps_up(old self, result.edits) }
 
   current = @forms.last() else fail :no_such_option(index)
   blank = current.active_blank() else fail :no_such_option(index)
@@ -155,7 +167,7 @@ pub fn Session.choose(edit self, index: Int) -> Update fails Refusal {
 
 // Ends every template and leaves the text as it is, as Escape does.
 pub fn Session.cancel(edit self) -> Update {
-  claim @is_shown_by(result)
+  claim @is_shown_by(result) and result.edits.is_empty()
 
   @forms.clear()
   @update([], none)
@@ -163,10 +175,15 @@ pub fn Session.cancel(edit self) -> Update {
 
 fn Session.take_in(edit self, change: Edit) -> Update {
   proved require @is_between_characters(change.range)
+  claim @is_shown_by(result) and @keeps_up(old self, [change] + result.edits) by {
+    keeps_up_with(self, old self, [change] + result.edits)
+  }
 
   if change.range.is_empty() and change.text.is_empty() { return @update([], none) }
   place = @resume_at(change.range) else return @update([], none)
+  spec outermost = @forms[0]
   follow_ups = @write(place, change.text)
+  proof follows_edit(change, follow_ups, outermost, @forms[0])
   caret = @forms[@forms.size - 1].caret(place)
   @drop_forms_without_blanks()
   @update(follow_ups, caret)
@@ -226,6 +243,7 @@ fn Session.write(edit self, place: Place, text: Str) -> List<Edit> {
   proved require before.size > 0 and before[before.size - 1].has(place)
   claim @forms.size == before.size and @forms[0].start == before[0].start
   claim are_written(@forms, before, place, text.bytes)
+  claim place.typed.fits(before[0].start, before[0].sheet.text.bytes)
   claim follows_up(result, before[0], @forms[0], place.typed, text.bytes)
   claim if every each in @forms { each.blanks.is_empty() } { result.is_empty() }
 
@@ -274,6 +292,8 @@ fn Session.write(edit self, place: Place, text: Str) -> List<Edit> {
 }
 
 fn Session.drop_forms_without_blanks(edit self) {
+  claim @forms == without_finished(old @forms)
+
   while @forms.last() is some(current) and not current.has_blanks() { _ = @forms.pop() }
 }
 

@@ -40,6 +40,39 @@ pub spec fn Session.options(self) -> [Text] { @active_blank()?.options else [] }
 // Whether an update offers the options that choose accepts.
 pub spec fn Session.is_shown_by(self, update: Update) -> Bool { update.options == @options() }
 
+// Whether a document has the session's text at the session's range.
+pub spec fn Session.agrees_with(self, document: [u8]) -> Bool {
+  if @forms.first() is some(outermost) { outermost.is_in(0, document) }
+}
+
+// Whether these edits take any document that agreed with the earlier session to one that agrees
+// with this one. The first edit is the user's or the insertion, and has to be in the document. The
+// others are follow-ups, which can always be made, and only touch a snippet that's still running.
+pub spec fn Session.keeps_up(self, before: Session, edits: [Edit]) -> Bool {
+  (edits.size <= 1 or @is_edited_from(before, edits)) and every document: List<u8> {
+    if before.agrees_with(document) and (edits.is_empty() or edits[0].range.fits(0, document)) {
+      applied(edits, 0, document) is some(after) and @agrees_with(after)
+    }
+  }
+}
+
+// Whether these edits lie within the snippet, and turn its earlier text into its present one.
+pub spec fn Session.is_edited_from(self, before: Session, edits: [Edit]) -> Bool {
+  before.forms.first() is some(was)
+    and @forms.first() is some(now)
+    and now.start == was.start
+    and turns(edits, was.start, was.sheet.text.bytes, now.sheet.text.bytes)
+}
+
+// What's left once the innermost forms that have no blanks are finished.
+spec fn without_finished(forms: [Form]) -> [Form] {
+  claim result.is_prefix_of(forms) and (result.is_empty() or result[result.size - 1].has_blanks())
+  claim every depth in result.size..forms.size { not forms[depth].has_blanks() }
+
+  last = forms.last() else return forms
+  if last.has_blanks() { forms } else { without_finished(forms[..forms.size - 1]) }
+}
+
 spec fn are_nested(forms: [Form]) -> Bool {
   every depth in 1..forms.size { forms[depth - 1].surrounds(forms[depth]) }
 }
@@ -97,6 +130,55 @@ proof fn blank_is_between_characters(session: Session, blank: Blank) {
   run_in_whole(current.sheet.cells, blank.cells.first, blank.cells.end)
   edge_is_between_characters(current.sheet.cells, blank.cells.first)
   edge_is_between_characters(current.sheet.cells, blank.cells.end)
+}
+
+proof fn follows_edit(change: Edit, follow_ups: [Edit], before: Form, after: Form) {
+  require change.range.fits(before.start, before.sheet.text.bytes)
+  require follows_up(follow_ups, before, after, change.range, change.text.bytes)
+  claim turns([change] + follow_ups, before.start, before.sheet.text.bytes, after.sheet.text.bytes)
+
+  text = before.sheet.text.bytes
+  turns_twice(
+    [change],
+    follow_ups,
+    before.start,
+    text,
+    replaced(text, before.start, change.range, change.text.bytes),
+  )
+}
+
+// A call's edits are within the snippet, or else its one edit ends it, starts another or is empty.
+proof fn keeps_up_with(session: Session, before: Session, edits: [Edit]) {
+  require edits.size > 0
+
+  spec first = edits[0]
+
+  require session.is_edited_from(before, edits)
+    or edits.size == 1
+      and if session.forms.first() is some(now) {
+        (now.start == first.range.start and now.sheet.text == first.text)
+          or (session == before and first.range.is_empty() and first.text.is_empty())
+      }
+
+  claim session.keeps_up(before, edits)
+
+  prove every document: List<u8> {
+    if before.agrees_with(document) and first.range.fits(0, document) {
+      applied(edits, 0, document) is some(after) and session.agrees_with(after)
+    }
+  } by {
+    if session.is_edited_from(before, edits) {
+      was = before.forms[0]
+      turns_within(
+        edits,
+        was.start,
+        was.sheet.text.bytes,
+        document[..was.start],
+        document[was.range().end..],
+      )
+      prove document == document[..was.start] + was.sheet.text.bytes + document[was.range().end..]
+    }
+  }
 }
 
 proof fn follows_up_outward(
