@@ -6,12 +6,12 @@
 
 pub module
 
-part core/session_terms
+part core/session_terms, core/session_lemmas
 
 import ./core/edits { applied, replaced, turns, turns_twice, turns_within }
 import ./core/cells { edge_is_between_characters, run_in_whole }
-import ./core/form { Form, written_is_in_text }
-import ./core/placing { Place }
+import ./core/form { Form, typed_text_is_in_blank, written_is_in_text }
+import ./core/placing { Place, is_edge_or_all }
 import ./core/template { Blank }
 
 pub type Part = template.Part
@@ -104,6 +104,7 @@ pub fn Session.edited(edit self, change: Edit) -> Update fails Refusal {
     @is_shown_by(result) and @keeps_up(old self, [change] + result.edits)
   }
 
+  claim if succeeds { @gives_to_active(old self, change) }
   claim if succeeds and (old self).is_outside(change.range) {
     result.edits.is_empty()
       and result.selection is none
@@ -154,12 +155,14 @@ pub fn Session.choose(edit self, index: Int) -> Update fails Refusal {
   claim succeeds == (0 <= index < (old self).options().size)
   claim if fails { identical(self, old self) }
   claim if succeeds { @is_shown_by(result) and @keeps_up(old self, result.edits) }
+  claim if succeeds { @has_in_active(old self, (old self).options()[index]) }
 
   current = @forms.last() else fail :no_such_option(index)
   blank = current.active_blank() else fail :no_such_option(index)
   text = blank.options.get(index) else fail :no_such_option(index)
   change = Edit { range: current.range_of(blank), text }
   proof blank_is_between_characters(self, blank)
+  proof run_in_whole(current.sheet.cells, blank.cells.first, blank.cells.end)
   var update = @take_in(change)
   update.edits.insert(0, change)
   update
@@ -175,15 +178,23 @@ pub fn Session.cancel(edit self) -> Update {
 
 fn Session.take_in(edit self, change: Edit) -> Update {
   proved require @is_between_characters(change.range)
+  claim @gives_to_active(old self, change)
   claim @is_shown_by(result) and @keeps_up(old self, [change] + result.edits) by {
     keeps_up_with(self, old self, [change] + result.edits)
   }
 
   if change.range.is_empty() and change.text.is_empty() { return @update([], none) }
   place = @resume_at(change.range) else return @update([], none)
-  spec outermost = @forms[0]
+  spec before = @forms
   follow_ups = @write(place, change.text)
-  proof follows_edit(change, follow_ups, outermost, @forms[0])
+  proof {
+    follows_edit(change, follow_ups, before[0], @forms[0])
+    if (old self).active_at(change.range) is some(blank) {
+      last = before.size - 1
+      typed_text_is_in_blank(@forms[last], before[last], blank, change.range, change.text.bytes)
+    }
+  }
+
   caret = @forms[@forms.size - 1].caret(place)
   @drop_forms_without_blanks()
   @update(follow_ups, caret)
@@ -206,7 +217,13 @@ fn Session.find(self, range: Range) -> (Size, Place)? {
     @is_innermost(depth, range) and place.typed == range and @forms[depth].has(place)
   }
 
+  claim if @active_at(range) is some(blank) {
+    result == (@forms.size - 1, Place { blank, range, typed: range })
+  }
+
   for depth, each in reverse @forms {
+    invariant depth == @forms.size or @active_at(range) is none
+
     proof fits_if_held(self, depth, range)
     if each.place_of(range) is some(place) { return (depth, place) }
   }
@@ -224,6 +241,10 @@ fn Session.resume_at(edit self, range: Range) -> Place? {
       and @forms[@forms.size - 1].has(place)
   } else {
     every each in old @forms { not each.takes(range) }
+  }
+
+  claim if (old self).active_at(range) is some(blank) {
+    @forms == old @forms and result == Place { blank, range, typed: range }
   }
 
   (depth, place) = @find(range) else {

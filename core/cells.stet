@@ -42,3 +42,28 @@ pub proof fn edge_is_between_characters(cells: [Text], at: Int) {
     prove text_of(cells, 0, at) == cells.join("")
   }
 }
+
+pub proof fn run_of_empty_cells(cells: [Text], first: Int, end: Int) {
+  require 0 <= first <= end <= cells.size and every at in first..end { cells[at].is_empty() }
+  claim text_of(cells, first, end).is_empty()
+  decreases end
+
+  if first < end { run_of_empty_cells(cells, first, end - 1) }
+}
+
+pub proof fn equal_runs(cells: [Text], others: [Text], first: Int, end: Int) {
+  require 0 <= first <= end <= cells.size and cells.size == others.size
+  require every at in first..end { cells[at] == others[at] }
+  claim text_of(cells, first, end) == text_of(others, first, end)
+
+  prove cells[first..end] == others[first..end]
+}
+
+pub proof fn runs_around(cells: [Text], first: Int, at: Int, end: Int) {
+  require 0 <= first <= at < end <= cells.size
+  claim text_of(cells, first, end)
+    == text_of(cells, first, at) + cells[at].bytes + text_of(cells, at + 1, end)
+
+  runs_join(cells, first, at, end)
+  runs_join(cells, at, at + 1, end)
+}

@@ -1,12 +1,14 @@
 // One template that's being filled in. Every range here is in the document's offsets.
-part form_terms
+part form_terms, form_lemmas
 
-import ./cells { edge_is_between_characters, run_in_whole, size_before, text_of }
+import ./cells {
+  edge_is_between_characters, equal_runs, run_in_whole, run_of_empty_cells, runs_around, text_of,
+}
 import ./edits { Edit, Range, replaced, splits, turns }
 import ./layout { are_nested, has_its_blank, is_laid_out }
-import ./placing { Place, are_as_long, has_place, owns }
+import ./placing { Place, are_as_long, has_place, is_edge_or_all }
 import ./ruler { Ruler, Scale, Start, scale_of }
-import ./sheet { Mirror, Sheet, Span, fills }
+import ./sheet { Mirror, Sheet, Span, fills, is_unaffected }
 import ./splicing { edits_between, spliced, touches, with_cut }
 import ./template { Blank, Template }
 

@@ -64,6 +64,7 @@ pub spec fn Form.is_written(self, before: Form, place: Place, text: [u8]) -> Boo
   @keeps_survivors(before, place.range, owner)
     and @active == (place.blank?.number else before.active)
     and @is_own_cell(@written.cell, owner)
+    and touches(before.sheet.cells, @written.cell, from, to)
     and @written_text() == text
     and @sheet.cells.size == before.sheet.cells.size
     and every at, cell in @sheet.cells {
@@ -130,61 +131,32 @@ spec fn Excerpt.is_in(self, cells: [Text]) -> Bool {
     and not splits(cells[@cell].bytes, @end())
 }
 
-pub proof fn written_is_in_text(form: Form) {
-  spec span = form.written_span()
-  claim span.fits(form.start, form.sheet.text.bytes)
-  claim form.sheet.text.bytes[span.start - form.start..span.end - form.start] == form.written_text()
-
-  run_in_whole(form.sheet.cells, form.written.cell, form.written.cell + 1)
-  edge_is_between_characters(form.sheet.cells, form.written.cell + 1)
+pub spec fn Form.text_in(self, blank: Blank) -> [u8] {
+  text_of(@sheet.cells, blank.cells.first, blank.cells.end)
 }
 
-proof fn only_one_cell_is_cut(form: Form) {
-  spec from = form.written_span().start - form.start
-  spec to = form.written_span().end - form.start
-  claim every at, cell in form.sheet.cells {
-    at == form.written.cell or with_cut(form.sheet.cells, at, from, to, []) == cell.bytes
-  } by {
-    run_in_whole(form.sheet.cells, at, at + 1)
-    run_in_whole(form.sheet.cells, form.written.cell, form.written.cell + 1)
-    if at < form.written.cell { run_in_whole(form.sheet.cells, at + 1, form.written.cell) }
-    if at > form.written.cell { run_in_whole(form.sheet.cells, form.written.cell + 1, at) }
-  }
+// Whether an edit went to a blank, which is still active, and left its neighbors alone. The only
+// text outside it that has changed is in linked mirrors.
+pub spec fn Form.is_typed_in(self, before: Form, blank: Blank, range: Range, text: [u8]) -> Bool {
+  start = before.scale().edge(blank.cells.first)
+  @active == blank.number
+    and @text_in(blank) == replaced(before.text_in(blank), start, range, text)
+    and @sheet.cells.size == before.sheet.cells.size
+    and (every at, cell in @sheet.cells {
+      blank.cells.has(at) or fills(@sheet.mirrors, at) or cell == before.sheet.cells[at]
+    })
+    and every other in before.blanks {
+      (blank.cells.surrounds(other.cells) or @blanks.has(other))
+        and if are_neighbors(blank, other) and not @has_mirror_in(other) {
+          @text_in(other) == before.text_in(other)
+        }
+    }
 }
 
-// A mirror has its source's characters, so a range that splits none there splits none in the
-// source.
-proof fn place_fits(form: Form, place: Place) {
-  require form.has(place)
-  claim place.range.fits(form.start, form.sheet.text.bytes)
-  claim if place.mirror is some(mirror) {
-    touches(
-      form.sheet.cells,
-      mirror.cell,
-      place.typed.start - form.start,
-      place.typed.end - form.start,
-    )
-  }
-
-  if place.mirror is some(mirror) {
-    run_in_whole(form.sheet.cells, mirror.cell, mirror.cell + 1)
-    run_in_whole(form.sheet.cells, mirror.source.first, mirror.source.end)
-    edge_is_between_characters(form.sheet.cells, mirror.source.end)
-  }
+pub spec fn Form.has_mirror_in(self, blank: Blank) -> Bool {
+  any mirror in @sheet.mirrors { blank.cells.has(mirror.cell) }
 }
 
-proof fn mirrors_need_blanks(form: Form) {
-  claim if form.blanks.is_empty() { form.sheet.mirrors.is_empty() }
-
-  if form.sheet.mirrors.first() is some(mirror) { prove has_its_blank(mirror, form.blanks) }
-}
-
-proof fn mirrors_are_as_long(form: Form) {
-  claim are_as_long(form.sheet.mirrors, form.scale())
-
-  cells = form.sheet.cells
-  prove every mirror in form.sheet.mirrors { are_as_long([mirror], form.scale()) } by {
-    run_in_whole(cells, mirror.cell, mirror.cell + 1)
-    run_in_whole(cells, mirror.source.first, mirror.source.end)
-  }
+spec fn are_neighbors(a: Blank, b: Blank) -> Bool {
+  a.cells.end <= b.cells.first or b.cells.end <= a.cells.first
 }

@@ -35,6 +35,13 @@ spec fn Session.active_blank(self) -> Blank? {
   current.blanks.first_where(blank => blank.number == current.active)
 }
 
+// The active blank, if this range is a caret at either of its edges, or is all of it.
+spec fn Session.active_at(self, range: Range) -> Blank? {
+  blank = try @active_blank()
+  span = @forms[@forms.size - 1].scale().span(blank.cells)
+  if is_edge_or_all(range, span) { blank } else { none }
+}
+
 pub spec fn Session.options(self) -> [Text] { @active_blank()?.options else [] }
 
 // Whether an update offers the options that choose accepts.
@@ -62,6 +69,22 @@ pub spec fn Session.is_edited_from(self, before: Session, edits: [Edit]) -> Bool
     and @forms.first() is some(now)
     and now.start == was.start
     and turns(edits, was.start, was.sheet.text.bytes, now.sheet.text.bytes)
+}
+
+// Whether an edit at either edge of the active blank, or over all of it, went to that blank.
+pub spec fn Session.gives_to_active(self, before: Session, change: Edit) -> Bool {
+  blank = before.active_at(change.range) else return true
+  last = before.forms.size - 1
+  @forms.size == before.forms.size
+    and @forms[last].is_typed_in(before.forms[last], blank, change.range, change.text.bytes)
+}
+
+// Whether the active blank is the one that it was, and has this text.
+pub spec fn Session.has_in_active(self, before: Session, text: Str) -> Bool {
+  before.active_blank() is some(blank)
+    and @forms.size == before.forms.size
+    and @active_blank() == blank
+    and @forms[@forms.size - 1].text_in(blank) == text.bytes
 }
 
 // What's left once the innermost forms that have no blanks are finished.
@@ -92,123 +115,4 @@ spec fn are_written(forms: [Form], before: [Form], place: Place, text: [u8]) -> 
 spec fn follows_up(edits: [Edit], before: Form, after: Form, typed: Range, text: [u8]) -> Bool {
   edited = replaced(before.sheet.text.bytes, before.start, typed, text)
   turns(edits, before.start, edited, after.sheet.text.bytes)
-}
-
-proof fn is_in_outermost(forms: [Form], depth: Int) {
-  require are_nested(forms) and 0 <= depth < forms.size
-  claim forms[depth].is_in(forms[0].start, forms[0].sheet.text.bytes)
-  decreases depth
-
-  if depth > 0 {
-    is_in_outermost(forms, depth - 1)
-    written_is_in_text(forms[depth - 1])
-  } else {
-    edge_is_between_characters(forms[0].sheet.cells, 0)
-  }
-}
-
-proof fn fits_if_held(session: Session, depth: Int, range: Range) {
-  require session.is_between_characters(range) and 0 <= depth < session.forms.size
-
-  spec each = session.forms[depth]
-  claim if each.range().holds(range) { range.fits(each.start, each.sheet.text.bytes) }
-
-  is_in_outermost(session.forms, depth)
-  is_in_outermost(session.forms, 0)
-}
-
-proof fn blank_is_between_characters(session: Session, blank: Blank) {
-  require session.forms.size > 0
-
-  spec current = session.forms[session.forms.size - 1]
-
-  require current.blanks.has(blank)
-
-  claim session.is_between_characters(current.scale().span(blank.cells))
-
-  is_in_outermost(session.forms, session.forms.size - 1)
-  run_in_whole(current.sheet.cells, blank.cells.first, blank.cells.end)
-  edge_is_between_characters(current.sheet.cells, blank.cells.first)
-  edge_is_between_characters(current.sheet.cells, blank.cells.end)
-}
-
-proof fn follows_edit(change: Edit, follow_ups: [Edit], before: Form, after: Form) {
-  require change.range.fits(before.start, before.sheet.text.bytes)
-  require follows_up(follow_ups, before, after, change.range, change.text.bytes)
-  claim turns([change] + follow_ups, before.start, before.sheet.text.bytes, after.sheet.text.bytes)
-
-  text = before.sheet.text.bytes
-  turns_twice(
-    [change],
-    follow_ups,
-    before.start,
-    text,
-    replaced(text, before.start, change.range, change.text.bytes),
-  )
-}
-
-// A call's edits are within the snippet, or else its one edit ends it, starts another or is empty.
-proof fn keeps_up_with(session: Session, before: Session, edits: [Edit]) {
-  require edits.size > 0
-
-  spec first = edits[0]
-
-  require session.is_edited_from(before, edits)
-    or edits.size == 1
-      and if session.forms.first() is some(now) {
-        (now.start == first.range.start and now.sheet.text == first.text)
-          or (session == before and first.range.is_empty() and first.text.is_empty())
-      }
-
-  claim session.keeps_up(before, edits)
-
-  prove every document: List<u8> {
-    if before.agrees_with(document) and first.range.fits(0, document) {
-      applied(edits, 0, document) is some(after) and session.agrees_with(after)
-    }
-  } by {
-    if session.is_edited_from(before, edits) {
-      was = before.forms[0]
-      turns_within(
-        edits,
-        was.start,
-        was.sheet.text.bytes,
-        document[..was.start],
-        document[was.range().end..],
-      )
-      prove document == document[..was.start] + was.sheet.text.bytes + document[was.range().end..]
-    }
-  }
-}
-
-proof fn follows_up_outward(
-  inner_edits: [Edit],
-  outer_edits: [Edit],
-  inner: Form,
-  new_inner: Form,
-  outer: Form,
-  new_outer: Form,
-  typed: Range,
-  text: [u8],
-) {
-  require outer.surrounds(inner) and typed.fits(inner.start, inner.sheet.text.bytes)
-  require follows_up(inner_edits, inner, new_inner, typed, text)
-  require follows_up(outer_edits, outer, new_outer, inner.range(), new_inner.sheet.text.bytes)
-  claim typed.fits(outer.start, outer.sheet.text.bytes)
-  claim follows_up(inner_edits + outer_edits, outer, new_outer, typed, text)
-
-  written_is_in_text(outer)
-  whole = outer.sheet.text.bytes
-  before = whole[..inner.start - outer.start]
-  after = whole[inner.range().end - outer.start..]
-  edited = replaced(inner.sheet.text.bytes, inner.start, typed, text)
-  prove replaced(whole, outer.start, typed, text) == before + edited + after
-  turns_within(inner_edits, inner.start, edited, before, after)
-  turns_twice(
-    inner_edits,
-    outer_edits,
-    outer.start,
-    before + edited + after,
-    before + new_inner.sheet.text.bytes + after,
-  )
 }

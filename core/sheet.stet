@@ -2,6 +2,7 @@
 //
 // The cells never move or merge, however the text changes. So a blank is always the same run of
 // cells and a mirror the same single cell, and their order stays plain even when they're empty.
+import ./cells { equal_runs }
 
 // The cells from first up to but not including end.
 pub data Span { first: Size, end: Size }
@@ -131,6 +132,32 @@ fn refresh_order(mirrors: [Mirror], cell_count: Size) -> List<Mirror> fails Loop
   }
 
   ordered
+}
+
+// If one cell is edited, the mirrors that are refreshed before any that repeats it stay as they
+// were.
+pub proof fn is_unaffected(sheet: Sheet, before: [Text], edited: Int, count: Int) {
+  require before.size == sheet.cells.size and 0 <= count <= sheet.mirrors.size
+  require every mirror in sheet.mirrors { matches_source(mirror, before) }
+  require every at, cell in sheet.cells {
+    at == edited or fills(sheet.mirrors, at) or cell == before[at]
+  }
+
+  require every i in 0..count {
+    not (sheet.mirrors[i].source.first <= edited < sheet.mirrors[i].source.end)
+  }
+
+  claim every i in 0..count {
+    sheet.cells[sheet.mirrors[i].cell] == before[sheet.mirrors[i].cell]
+  }
+
+  decreases count
+
+  if count > 0 {
+    is_unaffected(sheet, before, edited, count - 1)
+    source = sheet.mirrors[count - 1].source
+    equal_runs(sheet.cells, before, source.first, source.end)
+  }
 }
 
 pub spec fn matches_source(mirror: Mirror, cells: [Text]) -> Bool {

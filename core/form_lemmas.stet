@@ -1,0 +1,166 @@
+// The lemmas that the proofs about a form use.
+part of form
+
+pub proof fn written_is_in_text(form: Form) {
+  spec span = form.written_span()
+  claim span.fits(form.start, form.sheet.text.bytes)
+  claim form.sheet.text.bytes[span.start - form.start..span.end - form.start] == form.written_text()
+
+  run_in_whole(form.sheet.cells, form.written.cell, form.written.cell + 1)
+  edge_is_between_characters(form.sheet.cells, form.written.cell + 1)
+}
+
+proof fn only_one_cell_is_cut(form: Form) {
+  spec from = form.written_span().start - form.start
+  spec to = form.written_span().end - form.start
+  claim every at, cell in form.sheet.cells {
+    at == form.written.cell or with_cut(form.sheet.cells, at, from, to, []) == cell.bytes
+  } by {
+    run_in_whole(form.sheet.cells, at, at + 1)
+    run_in_whole(form.sheet.cells, form.written.cell, form.written.cell + 1)
+    if at < form.written.cell { run_in_whole(form.sheet.cells, at + 1, form.written.cell) }
+    if at > form.written.cell { run_in_whole(form.sheet.cells, form.written.cell + 1, at) }
+  }
+}
+
+// A mirror has its source's characters, so a range that splits none there splits none in the
+// source.
+proof fn place_fits(form: Form, place: Place) {
+  require form.has(place)
+  claim place.range.fits(form.start, form.sheet.text.bytes)
+  claim if place.mirror is some(mirror) {
+    touches(
+      form.sheet.cells,
+      mirror.cell,
+      place.typed.start - form.start,
+      place.typed.end - form.start,
+    )
+  }
+
+  if place.mirror is some(mirror) {
+    run_in_whole(form.sheet.cells, mirror.cell, mirror.cell + 1)
+    run_in_whole(form.sheet.cells, mirror.source.first, mirror.source.end)
+    edge_is_between_characters(form.sheet.cells, mirror.source.end)
+  }
+}
+
+proof fn mirrors_need_blanks(form: Form) {
+  claim if form.blanks.is_empty() { form.sheet.mirrors.is_empty() }
+
+  if form.sheet.mirrors.first() is some(mirror) { prove has_its_blank(mirror, form.blanks) }
+}
+
+proof fn mirrors_are_as_long(form: Form) {
+  claim are_as_long(form.sheet.mirrors, form.scale())
+
+  cells = form.sheet.cells
+  prove every mirror in form.sheet.mirrors { are_as_long([mirror], form.scale()) } by {
+    run_in_whole(cells, mirror.cell, mirror.cell + 1)
+    run_in_whole(cells, mirror.source.first, mirror.source.end)
+  }
+}
+
+pub proof fn typed_text_is_in_blank(
+  form: Form,
+  before: Form,
+  blank: Blank,
+  range: Range,
+  text: [u8],
+) {
+  require before.blanks.has(blank) and is_edge_or_all(range, before.scale().span(blank.cells))
+  require form.is_written(before, Place { blank, range, typed: range }, text)
+  claim form.is_typed_in(before, blank, range, text)
+
+  cells = before.sheet.cells
+  from = range.start - before.start
+  to = range.end - before.start
+  prove every at, cell in form.sheet.cells {
+    blank.cells.has(at) or fills(form.sheet.mirrors, at) or cell == cells[at]
+  } by {
+    misses_cell(before, at, range)
+  }
+
+  prove every other in before.blanks {
+    if are_neighbors(blank, other) and not form.has_mirror_in(other) {
+      form.text_in(other) == before.text_in(other)
+    }
+  } by {
+    equal_runs(form.sheet.cells, cells, other.cells.first, other.cells.end)
+  }
+
+  if range == before.scale().span(blank.cells) {
+    overwritten_blank_has_text(form, before, blank, text)
+  } else {
+    blank_gains_text(form, before, blank, range, text)
+  }
+}
+
+// A cell loses nothing to a range that doesn't overlap it.
+proof fn misses_cell(form: Form, at: Int, range: Range) {
+  require 0 <= at < form.sheet.cells.size and range.start <= range.end
+  claim if range.is_empty() or not range.overlaps(form.scale().cell(at)) {
+    with_cut(form.sheet.cells, at, range.start - form.start, range.end - form.start, [])
+      == form.sheet.cells[at].bytes
+  }
+
+  run_in_whole(form.sheet.cells, at, at + 1)
+}
+
+proof fn overwritten_blank_has_text(form: Form, before: Form, blank: Blank, text: [u8]) {
+  spec range = before.scale().span(blank.cells)
+
+  require before.blanks.has(blank)
+  require form.is_written(before, Place { blank, range, typed: range }, text)
+
+  claim form.text_in(blank) == replaced(before.text_in(blank), range.start, range, text)
+
+  Span { first, end } = blank.cells
+  target = form.written.cell
+  prove not form.has_mirror_in(blank)
+  prove every at in first..end {
+    form.sheet.cells[at].bytes == if at == target { text } else { [] }
+  } by {
+    run_in_whole(before.sheet.cells, at, at + 1)
+  }
+
+  run_of_empty_cells(form.sheet.cells, first, target)
+  run_of_empty_cells(form.sheet.cells, target + 1, end)
+  runs_around(form.sheet.cells, first, target, end)
+  run_in_whole(before.sheet.cells, first, end)
+}
+
+proof fn blank_gains_text(form: Form, before: Form, blank: Blank, range: Range, text: [u8]) {
+  spec span = before.scale().span(blank.cells)
+
+  require before.blanks.has(blank) and range.is_empty() and span.holds(range)
+  require form.is_written(before, Place { blank, range, typed: range }, text)
+
+  claim form.text_in(blank) == replaced(before.text_in(blank), span.start, range, text)
+
+  Span { first, end } = blank.cells
+  target = form.written.cell
+  cells = before.sheet.cells
+  prove every at, cell in form.sheet.cells {
+    at == target or fills(form.sheet.mirrors, at) or cell == cells[at]
+  } by {
+    misses_cell(before, at, range)
+  }
+
+  // A mirror in the blank can't depend on the blank's own text, since it would then repeat itself.
+  prove every i, mirror in form.sheet.mirrors {
+    if blank.cells.has(mirror.cell) { form.sheet.cells[mirror.cell] == cells[mirror.cell] }
+  } by {
+    prove every earlier in 0..=i { not form.sheet.mirrors[earlier].source.has(target) } by {
+      prove has_its_blank(form.sheet.mirrors[earlier], form.blanks)
+    }
+
+    is_unaffected(form.sheet, cells, target, i + 1)
+  }
+
+  equal_runs(form.sheet.cells, cells, first, target)
+  equal_runs(form.sheet.cells, cells, target + 1, end)
+  runs_around(form.sheet.cells, first, target, end)
+  runs_around(cells, first, target, end)
+  run_in_whole(cells, first, target)
+  run_in_whole(cells, target, target + 1)
+}
