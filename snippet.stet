@@ -10,7 +10,7 @@ part core/session_terms, core/session_lemmas
 
 import ./core/edits { applied, replaced, turns, turns_twice, turns_within }
 import ./core/cells { edge_is_between_characters, run_in_whole }
-import ./core/form { Form, typed_text_is_in_blank, written_is_in_text }
+import ./core/form { Form, has_blanks, typed_text_is_in_blank, written_is_in_text }
 import ./core/placing { Place, is_edge_or_all }
 import ./core/template { Blank }
 
@@ -74,6 +74,7 @@ pub fn Session.insert(edit self, template: Template, range: Range) -> Update fai
   claim succeeds == (old self).accepts(range)
   claim if fails { identical(self, old self) }
   claim if succeeds { @is_shown_by(result) and @keeps_up(old self, result.edits) }
+  claim if succeeds { @has_begun(template, result.selection) }
   claim if succeeds {
     result.edits.first() == Edit { range, text: template.text() }
   }
@@ -135,6 +136,7 @@ pub fn Session.moved(edit self, selection: Range) -> Update fails Refusal {
 // Selects the next blank, as Tab does. After the last one, it finishes the innermost template and
 // puts the caret at its exit. The blank that it was inserted in is then active again.
 pub fn Session.next(edit self) -> Update {
+  claim @has_tabbed(old self, result.selection)
   claim @is_shown_by(result) and result.edits.is_empty()
 
   selection = @advance()
@@ -143,6 +145,7 @@ pub fn Session.next(edit self) -> Update {
 
 // Selects the previous blank, as Shift-Tab does. At a template's first, it does nothing.
 pub fn Session.previous(edit self) -> Update {
+  claim @has_tabbed_back(old self, result.selection)
   claim @is_shown_by(result) and result.edits.is_empty()
 
   selection = if edit @forms.last() is some(current) { current.previous() } else { none }
@@ -170,6 +173,7 @@ pub fn Session.choose(edit self, index: Int) -> Update fails Refusal {
 
 // Ends every template and leaves the text as it is, as Escape does.
 pub fn Session.cancel(edit self) -> Update {
+  claim not @is_active() and result.selection is none
   claim @is_shown_by(result) and result.edits.is_empty()
 
   @forms.clear()
@@ -201,6 +205,8 @@ fn Session.take_in(edit self, change: Edit) -> Update {
 }
 
 fn Session.advance(edit self) -> Range? {
+  claim @has_tabbed(old self, result)
+
   edit current = try @forms.last()
   if current.next() is some(blank) { return blank }
   exit = current.exit_range()

@@ -67,6 +67,7 @@ pub fn Form.next(edit self) -> Range? {
   }
 
   claim every blank in @blanks { not (old @active < blank.number < @active) }
+  claim if result is some(range) { @has_stepped(old self, range) } else { self == old self }
 
   blank = try @blanks.filter(blank => blank.number > @active).min_by(blank => blank.number)
   @active = blank.number
@@ -82,6 +83,7 @@ pub fn Form.previous(edit self) -> Range? {
   }
 
   claim every blank in @blanks { not (@active < blank.number < old @active) }
+  claim if result is some(range) { @has_stepped(old self, range) } else { self == old self }
 
   blank = try @blanks.filter(blank => blank.number < @active).max_by(blank => blank.number)
   @active = blank.number
@@ -89,6 +91,8 @@ pub fn Form.previous(edit self) -> Range? {
 }
 
 pub fn Form.exit_range(self) -> Range {
+  claim result == @exit_span()
+
   if @exit is some(cell) { @ruler().cell(cell) } else { Range.at(@range().end) }
 }
 

@@ -160,3 +160,28 @@ pub spec fn Form.has_mirror_in(self, blank: Blank) -> Bool {
 spec fn are_neighbors(a: Blank, b: Blank) -> Bool {
   a.cells.end <= b.cells.first or b.cells.end <= a.cells.first
 }
+
+// Whether this form only differs from an earlier one in which blank is active.
+pub spec fn Form.is_entered(self, before: Form) -> Bool {
+  self == Form { ..before, active: @active } and any blank in @blanks { blank.number == @active }
+}
+
+// Whether the active blank has changed with none skipped, and this is the new one's range.
+pub spec fn Form.has_stepped(self, before: Form, selection: Range) -> Bool {
+  @is_entered(before) and every blank in @blanks {
+    not (min(before.active, @active) < blank.number < max(before.active, @active))
+      and if blank.number == @active { selection == @scale().span(blank.cells) }
+  }
+}
+
+pub spec fn Form.exit_span(self) -> Range {
+  if @exit is some(cell) { @scale().cell(cell) } else { Range.at(@range().end) }
+}
+
+// Whether this form is a template as it was built, and this is the range of its lowest blank, which
+// is active.
+pub spec fn Form.has_begun(self, template: Template, selection: Range) -> Bool {
+  @has_stepped(Form(template, @start), selection) and @active > 0
+}
+
+pub spec fn has_blanks(template: Template) -> Bool { not template.blanks.is_empty() }

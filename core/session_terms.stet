@@ -87,6 +87,46 @@ pub spec fn Session.has_in_active(self, before: Session, text: Str) -> Bool {
     and @forms[@forms.size - 1].text_in(blank) == text.bytes
 }
 
+// Whether Tab went to the innermost template's next blank and selected it. If there's none, it has
+// to select the exit, and leave the templates around that one exactly as they were.
+pub spec fn Session.has_tabbed(self, before: Session, selection: Range?) -> Bool {
+  was = before.forms.last() else return self == before and selection is none
+  last = before.forms.size - 1
+  if any blank in was.blanks { blank.number > was.active } {
+    @has_stepped(before, selection) and @forms[last].active > was.active
+  } else {
+    @forms == without_finished(before.forms[..last]) and selection == was.exit_span()
+  }
+}
+
+// Whether Shift-Tab went to the innermost template's previous blank and selected it, or did nothing
+// because there's none.
+pub spec fn Session.has_tabbed_back(self, before: Session, selection: Range?) -> Bool {
+  if before.forms.last() is some(was) and any blank in was.blanks { blank.number < was.active } {
+    @has_stepped(before, selection) and @forms[@forms.size - 1].active < was.active
+  } else {
+    self == before and selection is none
+  }
+}
+
+spec fn Session.has_stepped(self, before: Session, selection: Range?) -> Bool {
+  last = before.forms.size - 1
+  @forms.size == before.forms.size
+    and last >= 0
+    and @forms[..last] == before.forms[..last]
+    and selection is some(range)
+    and @forms[last].has_stepped(before.forms[last], range)
+}
+
+// Whether a template that has blanks is now the innermost one, with its first blank selected.
+pub spec fn Session.has_begun(self, template: Template, selection: Range?) -> Bool {
+  if has_blanks(template) {
+    @forms.last() is some(current)
+      and selection is some(range)
+      and current.has_begun(template, range)
+  }
+}
+
 // What's left once the innermost forms that have no blanks are finished.
 spec fn without_finished(forms: [Form]) -> [Form] {
   claim result.is_prefix_of(forms) and (result.is_empty() or result[result.size - 1].has_blanks())
