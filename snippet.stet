@@ -75,6 +75,16 @@ pub fn Session.insert(edit self, template: Template, range: Range) -> Update fai
   claim if fails { identical(self, old self) }
   claim if succeeds { @is_shown_by(result) and @keeps_up(old self, result.edits) }
   claim if succeeds { @has_begun(template, result.selection) }
+  claim if succeeds { @has_taken(old self, range, template.text()) }
+  claim if succeeds {
+    @gives_to_active(old self, Edit { range, text: template.text() })
+  }
+
+  claim if succeeds {
+    around = (old self).reach(range)
+    if has_blanks(template) { @depth() == around + 1 } else { @depth() <= around }
+  }
+
   claim if succeeds {
     result.edits.first() == Edit { range, text: template.text() }
   }
@@ -83,9 +93,13 @@ pub fn Session.insert(edit self, template: Template, range: Range) -> Update fai
   text = template.text()
   var changes: List<Edit> = [Edit { range, text }], start = range.start
   if @resume_at(range) is some(place) {
-    spec outermost = @forms[0]
+    spec before = @forms
     follow_ups = @write(place, text)
-    proof follows_edit(changes[0], follow_ups, outermost, @forms[0])
+    proof {
+      follows_edit(changes[0], follow_ups, before[0], @forms[0])
+      goes_to_active(self, old self, place, changes[0])
+    }
+
     changes.append(follow_ups)
     start = @forms[@forms.size - 1].written_range().start
   }
@@ -105,7 +119,10 @@ pub fn Session.edited(edit self, change: Edit) -> Update fails Refusal {
     @is_shown_by(result) and @keeps_up(old self, [change] + result.edits)
   }
 
-  claim if succeeds { @gives_to_active(old self, change) }
+  claim if succeeds {
+    @has_taken_in(old self, change) and @gives_to_active(old self, change)
+  }
+
   claim if succeeds and (old self).is_outside(change.range) {
     result.edits.is_empty()
       and result.selection is none
@@ -122,7 +139,11 @@ pub fn Session.edited(edit self, change: Edit) -> Update fails Refusal {
 pub fn Session.moved(edit self, selection: Range) -> Update fails Refusal {
   claim succeeds == (old self).accepts(selection)
   claim if fails { identical(self, old self) }
-  claim if succeeds { @is_shown_by(result) and result.edits.is_empty() }
+  claim if succeeds {
+    @is_shown_by(result) and result.edits.is_empty() and result.selection is none
+  }
+
+  claim @has_moved(old self, selection)
 
   @check(selection)
   if @find(selection) is some((depth, place)) and place.blank is not none {
@@ -159,6 +180,9 @@ pub fn Session.choose(edit self, index: Int) -> Update fails Refusal {
   claim if fails { identical(self, old self) }
   claim if succeeds { @is_shown_by(result) and @keeps_up(old self, result.edits) }
   claim if succeeds { @has_in_active(old self, (old self).options()[index]) }
+  claim if succeeds {
+    result.edits.first() is some(change) and @has_taken_in(old self, change)
+  }
 
   current = @forms.last() else fail :no_such_option(index)
   blank = current.active_blank() else fail :no_such_option(index)
@@ -182,7 +206,7 @@ pub fn Session.cancel(edit self) -> Update {
 
 fn Session.take_in(edit self, change: Edit) -> Update {
   proved require @is_between_characters(change.range)
-  claim @gives_to_active(old self, change)
+  claim @has_taken_in(old self, change) and @gives_to_active(old self, change)
   claim @is_shown_by(result) and @keeps_up(old self, [change] + result.edits) by {
     keeps_up_with(self, old self, [change] + result.edits)
   }
@@ -193,10 +217,7 @@ fn Session.take_in(edit self, change: Edit) -> Update {
   follow_ups = @write(place, change.text)
   proof {
     follows_edit(change, follow_ups, before[0], @forms[0])
-    if (old self).active_at(change.range) is some(blank) {
-      last = before.size - 1
-      typed_text_is_in_blank(@forms[last], before[last], blank, change.range, change.text.bytes)
-    }
+    goes_to_active(self, old self, place, change)
   }
 
   caret = @forms[@forms.size - 1].caret(place)
@@ -218,9 +239,9 @@ fn Session.advance(edit self) -> Range? {
 // Finds the innermost form that a range is in, and its place there.
 fn Session.find(self, range: Range) -> (Size, Place)? {
   proved require @is_between_characters(range)
-  claim (result is none) == every each in @forms { not each.takes(range) }
+  claim (result is none) == (@reach(range) == 0)
   claim if result is some((depth, place)) {
-    @is_innermost(depth, range) and place.typed == range and @forms[depth].has(place)
+    depth == @reach(range) - 1 and place.typed == range and @forms[depth].has(place)
   }
 
   claim if @active_at(range) is some(blank) {
@@ -240,14 +261,8 @@ fn Session.find(self, range: Range) -> (Size, Place)? {
 // Ends the forms that a range is outside of, and returns its place in the last one that's left.
 fn Session.resume_at(edit self, range: Range) -> Place? {
   proved require @is_between_characters(range)
-  claim @forms.is_prefix_of(old @forms) and (result is none) == @forms.is_empty()
-  claim if result is some(place) {
-    (old self).is_innermost(@forms.size - 1, range)
-      and place.typed == range
-      and @forms[@forms.size - 1].has(place)
-  } else {
-    every each in old @forms { not each.takes(range) }
-  }
+  claim @forms == (old @forms)[..(old self).reach(range)] and (result is none) == @forms.is_empty()
+  claim if result is some(place) { place.typed == range and @forms[@forms.size - 1].has(place) }
 
   claim if (old self).active_at(range) is some(blank) {
     @forms == old @forms and result == Place { blank, range, typed: range }

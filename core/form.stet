@@ -2,7 +2,8 @@
 part form_terms, form_lemmas
 
 import ./cells {
-  edge_is_between_characters, equal_runs, run_in_whole, run_of_empty_cells, runs_around, text_of,
+  edge_is_between_characters, equal_runs, run_in_whole, run_of_empty_cells, runs_around,
+  size_before, text_of,
 }
 import ./edits { Edit, Range, replaced, splits, turns }
 import ./layout { are_nested, has_its_blank, is_laid_out }
@@ -127,6 +128,10 @@ pub fn Form.write(edit self, place: Place, text: Str) -> List<Edit> {
   )
   claim if @blanks.is_empty() { result.is_empty() }
 
+  // An edit costs the user no blank or link elsewhere, nor the mirror that they're typing in.
+  claim @spares_the_rest(old self, place.range)
+  claim if place.mirror is some(mirror) { @sheet.mirrors.has(mirror) }
+
   // Overwriting a blank removes every blank that's nested in it, and no other.
   claim if place.blank is some(owner) and place.range == (old self).scale().span(owner.cells) {
     @blanks == (old @blanks).filter(
@@ -141,12 +146,13 @@ pub fn Form.write(edit self, place: Place, text: Str) -> List<Edit> {
   @enter(place)
   @remove_overwritten(place.range, owner, ruler)
   proof mirrors_need_blanks(self)
+  proof edit_spares_the_rest(self, old self, place)
   prove if place.blank is some(blank) { @blanks.has(blank) }
 
   cell = @cell_for(place.range, owner, ruler)
+  proof cut_has_text(self, cell, place.range, text)
   offset = max(place.range.start - ruler.cell(cell).start, 0)
   @written = Excerpt { cell, offset, size: text.size }
-  proof run_in_whole(@sheet.cells, cell, cell + 1)
   cells = spliced(@sheet.cells, @start, place.range, cell, text)
 
   // If the user typed in a mirror, then so far the document has the edit there, and not in the

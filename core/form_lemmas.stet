@@ -164,3 +164,48 @@ proof fn blank_gains_text(form: Form, before: Form, blank: Blank, range: Range, 
   run_in_whole(cells, first, target)
   run_in_whole(cells, target, target + 1)
 }
+
+// The text that a cell gains is where the range began, and splits none of the cell's characters.
+proof fn cut_has_text(form: Form, at: Int, range: Range, text: Str) {
+  spec from = range.start - form.start
+  spec to = range.end - form.start
+
+  require range.fits(form.start, form.sheet.text.bytes) and touches(form.sheet.cells, at, from, to)
+
+  spec cell = with_cut(form.sheet.cells, at, from, to, text.bytes)
+  spec offset = max(range.start - form.scale().edge(at), 0)
+  claim offset + text.size <= cell.size and cell[offset..offset + text.size] == text.bytes
+  claim not splits(cell, offset) and not splits(cell, offset + text.size)
+
+  run_in_whole(form.sheet.cells, at, at + 1)
+  was = form.sheet.cells[at].bytes
+  end = min(to - size_before(form.sheet.cells, at), was.size)
+  prove not splits(was, end) and not splits(text.bytes, 0)
+  prove cell == was[..offset] + text.bytes + was[end..]
+}
+
+proof fn edit_spares_the_rest(form: Form, before: Form, place: Place) {
+  spec scale = before.scale()
+  spec owner = place.owner(scale)
+
+  require before.has(place) and form.keeps_survivors(before, place.range, owner)
+
+  claim form.spares_the_rest(before, place.range)
+  claim if place.mirror is some(mirror) { form.sheet.mirrors.has(mirror) }
+
+  prove every blank in before.blanks {
+    meet(place.range, scale.span(blank.cells))
+      or not is_overwritten(blank.cells.first, place.range, owner, before.blanks, scale)
+  }
+
+  prove every mirror in before.sheet.mirrors {
+    meet(place.range, scale.cell(mirror.cell))
+      or not has_its_blank(mirror, form.blanks)
+      or not is_unlinked(mirror, place.range, owner, before.blanks, scale)
+  }
+
+  if place.mirror is some(mirror) {
+    prove not mirror.source.has(mirror.cell)
+    prove not is_unlinked(mirror, place.range, owner, before.blanks, scale)
+  }
+}

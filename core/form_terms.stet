@@ -5,14 +5,29 @@ pub spec fn Form.scale(self) -> Scale { scale_of(@sheet, @start) }
 
 // Whether this form has just those of an earlier one's blanks and mirrors that survive an edit.
 pub spec fn Form.keeps_survivors(self, before: Form, range: Range, owner: Span) -> Bool {
-  scale = before.scale()
-  @blanks == before.blanks.filter(blank => {
-    not is_overwritten(blank.cells.first, range, owner, before.blanks, scale)
-  })
+  @blanks == before.surviving_blanks(range, owner)
     and @sheet.mirrors == before.sheet.mirrors.filter(mirror => {
-      not is_unlinked(mirror, range, owner, before.blanks, scale)
+      not is_unlinked(mirror, range, owner, before.blanks, before.scale())
     })
 }
+
+pub spec fn Form.surviving_blanks(self, range: Range, owner: Span) -> [Blank] {
+  @blanks.filter(blank => not is_overwritten(blank.cells.first, range, owner, @blanks, @scale()))
+}
+
+// Whether this form still has each blank that an edit didn't reach, and each mirror of a remaining
+// blank that it didn't reach either.
+pub spec fn Form.spares_the_rest(self, before: Form, range: Range) -> Bool {
+  scale = before.scale()
+  (every blank in before.blanks { meet(range, scale.span(blank.cells)) or @blanks.has(blank) })
+    and every mirror in before.sheet.mirrors {
+      meet(range, scale.cell(mirror.cell))
+        or not has_its_blank(mirror, @blanks)
+        or @sheet.mirrors.has(mirror)
+    }
+}
+
+spec fn meet(a: Range, b: Range) -> Bool { a.start <= b.end and b.start <= a.end }
 
 // Whether a cell is in a default that an edit replaces, or in a nested blank that it swallows.
 pub spec fn is_overwritten(

@@ -119,3 +119,19 @@ proof fn follows_up_outward(
     before + new_inner.sheet.text.bytes + after,
   )
 }
+
+proof fn goes_to_active(session: Session, before: Session, place: Place, change: Edit) {
+  spec range = change.range
+
+  require if before.active_at(range) is some(blank) {
+    place == Place { blank, range, typed: range }
+      and are_written(session.forms, before.forms, place, change.text.bytes)
+  }
+
+  claim session.gives_to_active(before, change)
+
+  if before.active_at(range) is some(blank) {
+    last = before.forms.size - 1
+    typed_text_is_in_blank(session.forms[last], before.forms[last], blank, range, change.text.bytes)
+  }
+}

@@ -22,11 +22,58 @@ pub spec fn Session.is_outside(self, range: Range) -> Bool {
   every each in @forms { not each.range().holds(range) }
 }
 
-// Whether the form at this depth takes an edit of this range, and none that's nested in it does.
-pub spec fn Session.is_innermost(self, depth: Int, range: Range) -> Bool {
-  0 <= depth < @forms.size
-    and @forms[depth].takes(range)
-    and every inner in depth + 1..@forms.size { not @forms[inner].takes(range) }
+// How many templates there are, from the outermost to the innermost one that a range is inside.
+pub spec fn Session.reach(self, range: Range) -> Int {
+  claim 0 <= result <= @forms.size and (result == 0 or @forms[result - 1].takes(range))
+  claim every depth in result..@forms.size { not @forms[depth].takes(range) }
+
+  if @forms.find_last_where(each => each.takes(range)) is some(depth) { depth + 1 } else { 0 }
+}
+
+// How many templates are running.
+pub spec fn Session.depth(self) -> Int { @forms.size }
+
+// Whether the innermost template that a range is inside has taken an edit there, and those around
+// it are as they were left. Any of them may have finished, but only if it has no blank left.
+pub spec fn Session.has_taken(self, before: Session, range: Range, text: Str) -> Bool {
+  every depth in 0..before.reach(range) {
+    was = before.forms[depth]
+    if depth < before.reach(range) - 1 {
+      if depth < @forms.size { @forms[depth].is_rewritten(was) } else { not was.has_blanks() }
+    } else {
+      any place: Place {
+        place.typed == range and @has_written(depth, was, place, text)
+      }
+    }
+  }
+}
+
+// The same, of an edit that ends the templates it's outside of, unless it replaces nothing with
+// nothing.
+pub spec fn Session.has_taken_in(self, before: Session, change: Edit) -> Bool {
+  if change.range.is_empty() and change.text.is_empty() { return self == before }
+  @depth() <= before.reach(change.range) and @has_taken(before, change.range, change.text)
+}
+
+spec fn Session.has_written(self, depth: Int, was: Form, place: Place, text: Str) -> Bool {
+  was.has(place)
+    and if 0 <= depth < @forms.size {
+      @forms[depth].is_written(was, place, text.bytes)
+    } else {
+      was.surviving_blanks(place.range, place.owner(was.scale())).is_empty()
+    }
+}
+
+// Whether a move changed nothing, or else only finished the templates that it left, and made one of
+// the next one's blanks active.
+pub spec fn Session.has_moved(self, before: Session, selection: Range) -> Bool {
+  last = before.reach(selection) - 1
+  self == before
+    or (before.active_at(selection) is none
+      and last >= 0
+      and @forms.size == last + 1
+      and @forms[..last] == before.forms[..last]
+      and @forms[last].is_entered(before.forms[last]))
 }
 
 // The innermost template's active blank, unless that has been removed.
@@ -75,7 +122,7 @@ pub spec fn Session.is_edited_from(self, before: Session, edits: [Edit]) -> Bool
 pub spec fn Session.gives_to_active(self, before: Session, change: Edit) -> Bool {
   blank = before.active_at(change.range) else return true
   last = before.forms.size - 1
-  @forms.size == before.forms.size
+  @forms.size >= before.forms.size
     and @forms[last].is_typed_in(before.forms[last], blank, change.range, change.text.bytes)
 }
 
