@@ -10,7 +10,10 @@ part core/session_terms, core/session_lemmas
 
 import ./core/edits { applied, replaced, turns, turns_twice, turns_within }
 import ./core/cells { edge_is_between_characters, run_in_whole }
-import ./core/form { Form, has_blanks, typed_text_is_in_blank, written_is_in_text }
+import ./core/form {
+  Form, has_blanks, span_in_document, typed_text_is_in_blank, written_is_in_text,
+}
+import ./core/layout { has_its_blank }
 import ./core/placing { Place, is_edge_or_all }
 import ./core/template { Blank }
 
@@ -204,6 +207,26 @@ pub fn Session.cancel(edit self) -> Update {
   @update([], none)
 }
 
+// Once a call's edits are made, each mirror that it highlights reads exactly like its blank in the
+// caller's own document. The calls' claims give the two conditions.
+pub proof fn mirrors_match_in_document(session: Session, update: Update, document: [u8]) {
+  require session.is_shown_by(update) and session.agrees_with(document)
+  claim every each in update.highlights { each.range.fits(0, document) }
+  claim every mirror in update.highlights {
+    any blank in update.highlights {
+      not blank.is_mirror
+        and (blank.depth, blank.number) == (mirror.depth, mirror.number)
+        and blank.range.text_in(document) == mirror.range.text_in(document)
+    }
+  } by {
+    highlight_has_its_blank(session, update, document, mirror)
+  }
+
+  prove every each in update.highlights { each.range.fits(0, document) } by {
+    highlight_has_its_blank(session, update, document, each)
+  }
+}
+
 fn Session.take_in(edit self, change: Edit) -> Update {
   proved require @is_between_characters(change.range)
   claim @has_taken_in(old self, change) and @gives_to_active(old self, change)
@@ -361,6 +384,8 @@ fn Session.update(self, take edits: List<Edit>, selection: Range?) -> Update {
 
   var highlights = List<Highlight>()
   for depth, each in @forms {
+    invariant @are_marked(highlights, depth)
+
     highlights.append(each.highlights(depth, is_suspended: depth < @forms.size - 1))
   }
 

@@ -49,6 +49,10 @@ pub spec fn Range.fits(self, start: Int, text: [u8]) -> Bool {
     and not splits(text, @end - start)
 }
 
+pub spec fn Range.text_in(self, document: [u8]) -> [u8] {
+  if 0 <= @start <= @end <= document.size { document[@start..@end] } else { [] }
+}
+
 pub spec fn replaced(text: [u8], start: Int, range: Range, by: [u8]) -> [u8] {
   if not (start <= range.start <= range.end <= start + text.size) { return text }
   text[..range.start - start] + by + text[range.end - start..]

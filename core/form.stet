@@ -310,6 +310,10 @@ fn Form.cell_for(self, range: Range, owner: Span, ruler: Ruler) -> Size {
 
 // Lists the blanks and mirrors in the order that they start.
 pub fn Form.highlights(self, depth: Int, is_suspended: Bool) -> List<Highlight> {
+  claim every each in result { each.depth == depth }
+  claim result.size == @blanks.size + @sheet.mirrors.size
+  claim @is_marked_by(result, depth, is_suspended)
+
   var marked = @blanks.map(blank => (blank.cells, blank.number, false))
   for mirror in @sheet.mirrors {
     marked.push((Span { first: mirror.cell, end: mirror.cell + 1 }, mirror.number, true))

@@ -209,3 +209,14 @@ proof fn edit_spares_the_rest(form: Form, before: Form, place: Place) {
     prove not is_unlinked(mirror, place.range, owner, before.blanks, scale)
   }
 }
+
+pub proof fn span_in_document(form: Form, first: Size, end: Size, document: [u8]) {
+  require form.is_in(0, document) and first <= end <= form.sheet.cells.size
+
+  spec range = form.scale().span(Span { first, end })
+  claim range.fits(0, document) and range.text_in(document) == text_of(form.sheet.cells, first, end)
+
+  run_in_whole(form.sheet.cells, first, end)
+  edge_is_between_characters(form.sheet.cells, first)
+  edge_is_between_characters(form.sheet.cells, end)
+}

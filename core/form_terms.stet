@@ -200,3 +200,40 @@ pub spec fn Form.has_begun(self, template: Template, selection: Range) -> Bool {
 }
 
 pub spec fn has_blanks(template: Template) -> Bool { not template.blanks.is_empty() }
+
+// Whether the highlights at this depth are just those of the form's blanks and linked mirrors.
+pub spec fn Form.is_marked_by(
+  self,
+  highlights: [Highlight],
+  depth: Int,
+  is_suspended: Bool,
+) -> Bool {
+  (every blank in @blanks {
+    any each in highlights { each.depth == depth and @marks_blank(each, blank) }
+  })
+    and (every mirror in @sheet.mirrors {
+      any each in highlights { each.depth == depth and @marks_mirror(each, mirror) }
+    })
+    and every each in highlights {
+      if each.depth == depth { @is_mark(each, is_suspended) }
+    }
+}
+
+pub spec fn Form.is_mark(self, highlight: Highlight, is_suspended: Bool) -> Bool {
+  (highlight.state == :suspended) == is_suspended
+    and (is_suspended or (highlight.state == :active) == (highlight.number == @active))
+    and ((any blank in @blanks { @marks_blank(highlight, blank) })
+      or any mirror in @sheet.mirrors { @marks_mirror(highlight, mirror) })
+}
+
+pub spec fn Form.marks_blank(self, highlight: Highlight, blank: Blank) -> Bool {
+  not highlight.is_mirror
+    and highlight.number == blank.number
+    and highlight.range == @scale().span(blank.cells)
+}
+
+pub spec fn Form.marks_mirror(self, highlight: Highlight, mirror: Mirror) -> Bool {
+  highlight.is_mirror
+    and highlight.number == mirror.number
+    and highlight.range == @scale().cell(mirror.cell)
+}

@@ -135,3 +135,33 @@ proof fn goes_to_active(session: Session, before: Session, place: Place, change:
     typed_text_is_in_blank(session.forms[last], before.forms[last], blank, range, change.text.bytes)
   }
 }
+
+proof fn highlight_has_its_blank(
+  session: Session,
+  update: Update,
+  document: [u8],
+  highlight: Highlight,
+) {
+  require session.is_shown_by(update) and session.agrees_with(document)
+  require update.highlights.has(highlight)
+  claim highlight.range.fits(0, document)
+  claim any blank in update.highlights {
+    not blank.is_mirror
+      and (blank.depth, blank.number) == (highlight.depth, highlight.number)
+      and blank.range.text_in(document) == highlight.range.text_in(document)
+  }
+
+  each = session.forms[highlight.depth]
+  is_in_outermost(session.forms, highlight.depth)
+  prove each.is_in(0, document)
+  if each.blanks.first_where(blank => each.marks_blank(highlight, blank)) is some(blank) {
+    span_in_document(each, blank.cells.first, blank.cells.end, document)
+  }
+
+  if each.sheet.mirrors.first_where(mirror => each.marks_mirror(highlight, mirror))
+      is some(mirror) {
+    prove has_its_blank(mirror, each.blanks)
+    span_in_document(each, mirror.cell, mirror.cell + 1, document)
+    span_in_document(each, mirror.source.first, mirror.source.end, document)
+  }
+}

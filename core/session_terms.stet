@@ -91,8 +91,19 @@ spec fn Session.active_at(self, range: Range) -> Blank? {
 
 pub spec fn Session.options(self) -> [Text] { @active_blank()?.options else [] }
 
-// Whether an update offers the options that choose accepts.
-pub spec fn Session.is_shown_by(self, update: Update) -> Bool { update.options == @options() }
+// Whether an update offers the options that choose accepts, and highlights each blank and linked
+// mirror of the running templates, and nothing else.
+pub spec fn Session.is_shown_by(self, update: Update) -> Bool {
+  update.options == @options() and @are_marked(update.highlights, @forms.size)
+}
+
+spec fn Session.are_marked(self, highlights: [Highlight], count: Int) -> Bool {
+  (every each in highlights { 0 <= each.depth < count }) and every depth, each in @forms {
+    if depth < count {
+      each.is_marked_by(highlights, depth, depth < @forms.size - 1)
+    }
+  }
+}
 
 // Whether a document has the session's text at the session's range.
 pub spec fn Session.agrees_with(self, document: [u8]) -> Bool {
