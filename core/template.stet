@@ -61,9 +61,7 @@ pub fn Template.new(parts: [Part]) -> Template fails TemplateError {
       }
   }
 
-  var draft = Draft {}
-  draft.add(parts)
-
+  draft = Draft.of(parts)
   var mirrors = List<Mirror>()
   for done, (number, cell) in draft.mirrors {
     invariant mirrors.size == done and every at, mirror in mirrors {
@@ -131,50 +129,46 @@ type Draft {
     is_lone(later.1, @blanks, @cells.size) and every i in 0..j { @mirrors[i].1 + 1 < later.1 }
   }
 
-// Whether this is the earlier draft with the blanks and mirrors of these parts added.
-spec fn Draft.adds(self, earlier: Draft, parts: [Part]) -> Bool {
-  adds_closed(@blanks, earlier.blanks)
-    and @blanks.map(blank => blank.number)
-      == earlier.blanks.map(blank => blank.number) + blank_numbers(parts)
-    and @mirrors.map(mirror => mirror.0)
-      == earlier.mirrors.map(mirror => mirror.0) + mirror_numbers(parts)
-}
-
 spec fn is_closed(blank: Blank) -> Bool { blank.cells.first < blank.cells.end }
 
-// The blanks that were there are as they were, and those that came after them are closed.
-spec fn adds_closed(blanks: [Blank], before: [Blank]) -> Bool {
-  before.size <= blanks.size and every at, blank in blanks {
-    if at < before.size { blank == before[at] } else { is_closed(blank) }
-  }
-}
+// A blank whose default is being laid out, and the parts that come after it.
+data OpenBlank { index: Size, after: [Part] }
 
-fn Draft.add(edit self, parts: [Part]) fails TemplateError {
-  claim if succeeds { @adds(old self, parts) }
+// This keeps its own stack, since a recursion would overflow on defaults that are nested deeply.
+fn Draft.of(parts: [Part]) -> Draft fails TemplateError {
+  claim if succeeds { result.has_open([]) and result.leaves([], [], parts) }
   claim terminates
 
-  for done, part in parts {
-    invariant @adds(old self, parts[..done])
+  var draft = Draft {}, rest = parts, open = List<OpenBlank>()
+  loop {
+    invariant draft.has_open(open) and draft.leaves(rest, open, parts)
+    decreases 2 * part_count(rest) + open.sum(each => 1 + 2 * part_count(each.after))
 
+    part = rest.first() else {
+      finished = open.pop() else return draft
+      draft.close_blank(finished.index)
+      rest = finished.after
+      continue
+    }
+
+    proof first_part(rest)
+    rest = rest[1..]
     match part {
-      :text(text) => @add_text(text)
+      :text(text) => draft.add_text(text)
       :blank(number, default) => {
-        index = @open_blank(number, [])
-
-        // allow(deep-input): this only goes as deep as the parts that the caller has built.
-        @add(default)
-        @close_blank(index)
+        open.push(OpenBlank { index: draft.open_blank(number, []), after: rest })
+        rest = default
       }
       :choice(number, options) => {
         first = options.first() else fail TemplateError.choice_without_options(number)
-        index = @open_blank(number, options)
-        @add_text(first)
-        @close_blank(index)
+        index = draft.open_blank(number, options)
+        draft.add_text(first)
+        draft.close_blank(index)
       }
-      :mirror(number) => @mirrors.push((number, @add_lone_cell()))
+      :mirror(number) => draft.mirrors.push((number, draft.add_lone_cell()))
       :exit => {
-        if @exit is not none { fail TemplateError.second_exit }
-        @exit = @add_lone_cell()
+        if draft.exit is not none { fail TemplateError.second_exit }
+        draft.exit = draft.add_lone_cell()
       }
     }
   }
@@ -211,4 +205,48 @@ fn Draft.add_lone_cell(edit self) -> Size {
 fn Draft.start_cell(edit self) -> Size {
   @cells.push("")
   @cells.size - 1
+}
+
+// Whether these are just the blanks that aren't closed, from the outermost inward.
+spec fn Draft.has_open(self, open: [OpenBlank]) -> Bool {
+  (every j, each in open {
+    each.index < @blanks.size
+      and not is_closed(@blanks[each.index])
+      and every i in 0..j { open[i].index < each.index }
+  })
+    and every index, blank in @blanks {
+      is_closed(blank) or any each in open { each.index == index }
+    }
+}
+
+// Whether the draft has all the blanks and mirrors of some parts, but for those that are still to
+// come.
+spec fn Draft.leaves(self, rest: [Part], open: [OpenBlank], parts: [Part]) -> Bool {
+  @blanks.map(blank => blank.number) + blank_numbers(rest) + later_blanks(open)
+      == blank_numbers(parts)
+    and @mirrors.map(mirror => mirror.0) + mirror_numbers(rest) + later_mirrors(open)
+      == mirror_numbers(parts)
+}
+
+spec fn later_blanks(open: [OpenBlank]) -> [Int] {
+  innermost = open.last() else return []
+  blank_numbers(innermost.after) + later_blanks(open[..open.size - 1])
+}
+
+spec fn later_mirrors(open: [OpenBlank]) -> [Int] {
+  innermost = open.last() else return []
+  mirror_numbers(innermost.after) + later_mirrors(open[..open.size - 1])
+}
+
+spec fn part_count(parts: [Part]) -> Int {
+  claim result >= 0
+
+  parts.sum(part => if part is :blank(_, default) { 1 + part_count(default) } else { 1 })
+}
+
+proof fn first_part(parts: [Part]) {
+  require parts.size > 0
+  claim blank_numbers(parts) == blank_numbers(parts[..1]) + blank_numbers(parts[1..])
+  claim mirror_numbers(parts) == mirror_numbers(parts[..1]) + mirror_numbers(parts[1..])
+  claim part_count(parts) == part_count(parts[..1]) + part_count(parts[1..])
 }
