@@ -6,6 +6,9 @@
 
 pub module
 
+// A panic here would take the caller's editor down.
+must not panic
+
 part core/session_terms, core/session_lemmas
 
 import ./core/edits { applied, replaced, turns, turns_twice, turns_within }
@@ -55,7 +58,7 @@ Refusal is Shown {
 // Each form after the first is nested in the one before it, whose text includes its own. All but
 // the last are suspended.
 pub type Session { forms: List<Form> }
-  claim are_nested(@forms)
+  claim are_nested(@forms) and if @forms.first() is some(outermost) { outermost.start <= 1 << 56 }
   // The calls that return no edits leave the text as it is, and where it is.
   claim every pub method except [insert, edited, choose] { @keeps_up(old self, []) }
 
@@ -74,6 +77,7 @@ pub fn Session.text(self) -> Text? { @forms.first()?.text() }
 // of the edits that are returned. Inside a running snippet, this suspends that snippet until the
 // new one is finished. Anywhere else, it ends it.
 pub fn Session.insert(edit self, template: Template, range: Range) -> Update fails Refusal {
+  claim terminates
   claim succeeds == (old self).accepts(range)
   claim if fails { identical(self, old self) }
   claim if succeeds { @is_shown_by(result) and @keeps_up(old self, result.edits) }
@@ -101,6 +105,8 @@ pub fn Session.insert(edit self, template: Template, range: Range) -> Update fai
     proof {
       follows_edit(changes[0], follow_ups, before[0], @forms[0])
       goes_to_active(self, old self, place, changes[0])
+      is_in_outermost(@forms, @forms.size - 1)
+      written_is_in_text(@forms[@forms.size - 1])
     }
 
     changes.append(follow_ups)
@@ -116,6 +122,7 @@ pub fn Session.insert(edit self, template: Template, range: Range) -> Update fai
 // Reports an edit that the user has just made, whose range is in the document as it was before.
 // An edit outside a snippet ends that snippet, and resumes the one around it if there is one.
 pub fn Session.edited(edit self, change: Edit) -> Update fails Refusal {
+  claim terminates
   claim succeeds == (old self).accepts(change.range)
   claim if fails { identical(self, old self) }
   claim if succeeds {
@@ -140,6 +147,7 @@ pub fn Session.edited(edit self, change: Edit) -> Update fails Refusal {
 // becomes the active one, and its template resumes if it was suspended. A move never ends the
 // session, so the user can look elsewhere and return.
 pub fn Session.moved(edit self, selection: Range) -> Update fails Refusal {
+  claim terminates
   claim succeeds == (old self).accepts(selection)
   claim if fails { identical(self, old self) }
   claim if succeeds {
@@ -160,6 +168,7 @@ pub fn Session.moved(edit self, selection: Range) -> Update fails Refusal {
 // Selects the next blank, as Tab does. After the last one, it finishes the innermost template and
 // puts the caret at its exit. The blank that it was inserted in is then active again.
 pub fn Session.next(edit self) -> Update {
+  claim terminates
   claim @has_tabbed(old self, result.selection)
   claim @is_shown_by(result) and result.edits.is_empty()
 
@@ -169,6 +178,7 @@ pub fn Session.next(edit self) -> Update {
 
 // Selects the previous blank, as Shift-Tab does. At a template's first, it does nothing.
 pub fn Session.previous(edit self) -> Update {
+  claim terminates
   claim @has_tabbed_back(old self, result.selection)
   claim @is_shown_by(result) and result.edits.is_empty()
 
@@ -179,6 +189,7 @@ pub fn Session.previous(edit self) -> Update {
 // Replaces the active choice's text with one of its options. The choice stays active, and the
 // replacement is the first of the edits that are returned.
 pub fn Session.choose(edit self, index: Int) -> Update fails Refusal {
+  claim terminates
   claim succeeds == (0 <= index < (old self).options().size)
   claim if fails { identical(self, old self) }
   claim if succeeds { @is_shown_by(result) and @keeps_up(old self, result.edits) }
@@ -200,6 +211,7 @@ pub fn Session.choose(edit self, index: Int) -> Update fails Refusal {
 
 // Ends every template and leaves the text as it is, as Escape does.
 pub fn Session.cancel(edit self) -> Update {
+  claim terminates
   claim not @is_active() and result.selection is none
   claim @is_shown_by(result) and result.edits.is_empty()
 
@@ -349,7 +361,9 @@ fn Session.write(edit self, place: Place, text: Str) -> List<Edit> {
     invariant every at in 0..=last { @forms[at].is_moved(unmoved[at]) }
     invariant every at in 0..last { @forms[at].written_text() == @forms[at + 1].sheet.text.bytes }
     invariant every at in 0..depth { @forms[at].surrounds(@forms[at + 1]) }
+    invariant @forms[depth].range().end <= @forms[0].range().end
 
+    proof written_is_in_text(@forms[depth])
     @forms[depth + 1].move_to(@forms[depth].written_range().start)
   }
 

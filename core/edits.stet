@@ -8,6 +8,9 @@ pub fn Range.at(offset: Int) -> Range { Range { start: offset, end: offset } }
 pub fn Range.is_empty(self) -> Bool { @start == @end }
 
 pub fn Range.shifted(self, distance: Int) -> Range {
+  require Int.min_value() <= min(@start, @end) + distance
+  require max(@start, @end) + distance <= Int.max_value()
+
   Range { start: @start + distance, end: @end + distance }
 }
 
@@ -22,6 +25,8 @@ pub data Edit { range: Range, text: Text }
 
 // Makes the edit. The range has to be in the document, and mustn't split a character.
 pub fn Edit.apply(self, edit document: Text) {
+  require @range.start <= @range.end
+  require document.is_boundary(@range.start) and document.is_boundary(@range.end)
   claim turns([self], 0, (old document).bytes, document.bytes)
 
   document.replace_range(@range.start, @range.end, @text)

@@ -54,6 +54,7 @@ pub fn Form.active_blank(self) -> read Blank? {
 }
 
 pub fn Form.range_of(self, blank: Blank) -> Range {
+  proved require @blanks.has(blank)
   claim result == @scale().span(blank.cells)
 
   @ruler().span(blank.cells)
@@ -204,6 +205,8 @@ pub fn Form.written_range(self) -> Range {
 
 // Where the caret belongs after the latest edit, which was made at this place, and its follow-ups.
 pub fn Form.caret(self, place: Place) -> Range {
+  proved require if place.mirror is some(mirror) { @sheet.mirrors.has(mirror) }
+
   caret = Range.at(@written_range().end)
   mirror = place.mirror else return caret
   caret.shifted(-@ruler().distance_to_source(mirror))
@@ -212,7 +215,7 @@ pub fn Form.caret(self, place: Place) -> Range {
 // Removes what an edit destroys: the blanks that it swallows, their links, and the mirrors that it
 // cuts into. A blank that only loses one end survives.
 fn Form.remove_overwritten(edit self, range: Range, owner: Span, ruler: Ruler) {
-  proved require ruler.scale() == @scale()
+  proved require ruler.scale() == @scale() and owner.first <= owner.end <= @sheet.cells.size
   claim @keeps_survivors(old self, range, owner) and @sheet.cells == old @sheet.cells
 
   spec blanks = @blanks
@@ -241,6 +244,7 @@ fn Form.remove_overwritten(edit self, range: Range, owner: Span, ruler: Ruler) {
 // is everything nested there, even what's empty and at an edge.
 fn overwritten_cells(range: Range, owner: Span, blanks: [Blank], ruler: Ruler) -> List<Bool> {
   proved require are_nested(blanks, ruler.scale().cell_count())
+  proved require owner.first <= owner.end <= ruler.scale().cell_count()
   claim result.size == ruler.scale().cell_count()
   claim every cell, is_marked in result {
     is_marked == is_overwritten(cell, range, owner, blanks, ruler.scale())

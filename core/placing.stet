@@ -2,7 +2,7 @@
 import ./edits { Range }
 import ./layout { are_nested, is_laid_out }
 import ./ruler { Ruler, Scale }
-import ./sheet { Mirror, Span }
+import ./sheet { Mirror, Span, fits }
 import ./template { Blank }
 
 // A range in a blank or, if there's no blank, in the template's literal text. If the user is
@@ -72,6 +72,9 @@ pub fn place_of(
 }
 
 fn in_source(range: Range, mirror: Mirror, ruler: Ruler) -> Range {
+  proved require fits(mirror, ruler.scale().cell_count())
+  proved require range.start <= range.end and ruler.scale().whole().holds(range)
+
   range.shifted(ruler.distance_to_source(mirror))
 }
 

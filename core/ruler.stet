@@ -33,13 +33,21 @@ pub fn Ruler.cell_count(self) -> Size { @edges.size - 1 }
 pub fn Ruler.whole(self) -> Range { Range { start: @edges[0], end: @edges[@edges.size - 1] } }
 
 pub fn Ruler.span(self, span: Span) -> Range {
+  require span.first < @edges.size and span.end < @edges.size
+
   Range { start: @edges[span.first], end: @edges[span.end] }
 }
 
-pub fn Ruler.cell(self, cell: Int) -> Range { Range { start: @edges[cell], end: @edges[cell + 1] } }
+pub fn Ruler.cell(self, cell: Int) -> Range {
+  require 0 <= cell < @edges.size - 1
+
+  Range { start: @edges[cell], end: @edges[cell + 1] }
+}
 
 // This is negative if the source comes first.
 pub fn Ruler.distance_to_source(self, mirror: Mirror) -> Int {
+  require mirror.source.first < @edges.size and mirror.cell < @edges.size
+
   @edges[mirror.source.first] - @edges[mirror.cell]
 }
 

@@ -32,10 +32,7 @@ pub type Sheet {
 
 // Fills in the mirrors, which may come in any order.
 pub fn Sheet.new(take cells: List<Text>, mirrors: [Mirror]) -> Sheet fails Loop {
-  require mirrors.all(mirror => {
-    mirror.cell < cells.size and mirror.source.first <= mirror.source.end <= cells.size
-  })
-
+  proved require all_fit(mirrors, cells.size)
   claim if succeeds {
     covers(result.mirrors, mirrors) and result.cells.size == cells.size
   }
@@ -179,11 +176,11 @@ pub spec fn are_apart(mirrors: [Mirror]) -> Bool {
   }
 }
 
-spec fn fits(mirror: Mirror, cell_count: Int) -> Bool {
+pub spec fn fits(mirror: Mirror, cell_count: Int) -> Bool {
   mirror.cell < cell_count and mirror.source.first <= mirror.source.end <= cell_count
 }
 
-spec fn all_fit(mirrors: [Mirror], cell_count: Int) -> Bool {
+pub spec fn all_fit(mirrors: [Mirror], cell_count: Int) -> Bool {
   every mirror in mirrors { fits(mirror, cell_count) }
 }
 

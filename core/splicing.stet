@@ -1,18 +1,18 @@
 // Turns an edit of the document into new cells, and new cells into edits of the document.
 import ./cells { edge_is_between_characters, run_in_whole, runs_join, size_before, text_of }
-import ./edits { Edit, Range, replaced, splits, turns }
+import ./edits { Edit, Range, replaced, turns }
+import ./ruler { Start }
 
 // Cuts a range out of the cells, which begin at start, and puts the text in the target cell. That
 // cell has to touch the range.
-pub fn spliced(cells: [Text], start: Int, range: Range, target: Size, text: Str) -> List<Text> {
+pub fn spliced(cells: [Text], start: Start, range: Range, target: Size, text: Str) -> List<Text> {
   spec whole = cells.join("")
   spec cut_start = range.start - start
   spec cut_end = range.end - start
 
-  claim result.size == cells.size
-  claim if range.fits(start, whole) and touches(cells, target, cut_start, cut_end) {
-    result.join("") == replaced(whole, start, range, text.bytes)
-  }
+  proved require Size.of(whole.size) is not none
+  proved require range.fits(start, whole) and touches(cells, target, cut_start, cut_end)
+  claim result.size == cells.size and result.join("") == replaced(whole, start, range, text.bytes)
 
   // Each cell loses its share of the range, and only the target gains anything.
   claim every at, cell in result {
@@ -29,14 +29,12 @@ pub fn spliced(cells: [Text], start: Int, range: Range, target: Size, text: Str)
         == with_cut(cells, i, cut_start, cut_end, if i == target { text.bytes } else { [] })
     }
 
-    invariant if range.fits(start, whole) and touches(cells, target, cut_start, cut_end) {
-      changed.join("")
-        == if at <= target {
-          whole[..min(offset - start, cut_start)]
-        } else {
-          whole[..cut_start] + text.bytes + whole[cut_end..max(offset - start, cut_end)]
-        }
-    }
+    invariant changed.join("")
+      == if at <= target {
+        whole[..min(offset - start, cut_start)]
+      } else {
+        whole[..cut_start] + text.bytes + whole[cut_end..max(offset - start, cut_end)]
+      }
 
     proof run_in_whole(cells, at, at + 1)
     proof if at < target < cells.size { run_in_whole(cells, at + 1, target) }
@@ -53,8 +51,9 @@ pub fn spliced(cells: [Text], start: Int, range: Range, target: Size, text: Str)
 }
 
 // Returns an edit for each cell that differs, to be made in order.
-pub fn edits_between(shown: [Text], wanted: [Text], start: Int) -> List<Edit> {
+pub fn edits_between(shown: [Text], wanted: [Text], start: Start) -> List<Edit> {
   require shown.size == wanted.size
+  proved require Size.of(wanted.join("").size) is not none
   claim turns(result, start, shown.join(""), wanted.join(""))
   claim if shown == wanted { result.is_empty() }
 
@@ -69,6 +68,7 @@ pub fn edits_between(shown: [Text], wanted: [Text], start: Int) -> List<Edit> {
     )
 
     proof {
+      run_in_whole(wanted, at, at + 1)
       runs_join(shown, at, at + 1, shown.size)
       edge_is_between_characters(shown[at..], 0)
       edge_is_between_characters(shown[at + 1..], 0)

@@ -49,6 +49,8 @@ pub type Template {
   claim if @exit is some(cell) { cell < @sheet.cells.size }
 
 pub fn Template.new(parts: [Part]) -> Template fails TemplateError {
+  claim terminates
+
   // The template has each blank of the parts, and each of their mirrors is linked.
   claim if succeeds {
     result.blanks.map(blank => blank.number) == blank_numbers(parts)
