@@ -6,8 +6,9 @@
 
 pub module
 
-// A panic here would take the caller's editor down.
+// A panic or an endless loop here would take the caller's editor down.
 must not panic
+must terminate
 
 part core/session_terms, core/session_lemmas
 
@@ -71,13 +72,24 @@ pub fn Session.is_active(self) -> Bool { not @forms.is_empty() }
 pub fn Session.range(self) -> Range? { @forms.first()?.range() }
 
 // What the document should have in that range.
-pub fn Session.text(self) -> Text? { @forms.first()?.text() }
+pub fn Session.text(self) -> Text? {
+  claim (result is not none) == @is_active() and (@range() is not none) == @is_active()
+  claim every document: List<u8> {
+    @agrees_with(document)
+      == if result is some(text) and @range() is some(range) {
+        range.fits(0, document) and range.text_in(document) == text.bytes
+      } else {
+        true
+      }
+  }
+
+  @forms.first()?.text()
+}
 
 // Replaces a range with a template, and selects its first blank. The insertion itself is the first
 // of the edits that are returned. Inside a running snippet, this suspends that snippet until the
 // new one is finished. Anywhere else, it ends it.
 pub fn Session.insert(edit self, template: Template, range: Range) -> Update fails Refusal {
-  claim terminates
   claim succeeds == (old self).accepts(range)
   claim if fails { identical(self, old self) }
   claim if succeeds { @is_shown_by(result) and @keeps_up(old self, result.edits) }
@@ -122,7 +134,6 @@ pub fn Session.insert(edit self, template: Template, range: Range) -> Update fai
 // Reports an edit that the user has just made, whose range is in the document as it was before.
 // An edit outside a snippet ends that snippet, and resumes the one around it if there is one.
 pub fn Session.edited(edit self, change: Edit) -> Update fails Refusal {
-  claim terminates
   claim succeeds == (old self).accepts(change.range)
   claim if fails { identical(self, old self) }
   claim if succeeds {
@@ -147,7 +158,6 @@ pub fn Session.edited(edit self, change: Edit) -> Update fails Refusal {
 // becomes the active one, and its template resumes if it was suspended. A move never ends the
 // session, so the user can look elsewhere and return.
 pub fn Session.moved(edit self, selection: Range) -> Update fails Refusal {
-  claim terminates
   claim succeeds == (old self).accepts(selection)
   claim if fails { identical(self, old self) }
   claim if succeeds {
@@ -168,7 +178,6 @@ pub fn Session.moved(edit self, selection: Range) -> Update fails Refusal {
 // Selects the next blank, as Tab does. After the last one, it finishes the innermost template and
 // puts the caret at its exit. The blank that it was inserted in is then active again.
 pub fn Session.next(edit self) -> Update {
-  claim terminates
   claim @has_tabbed(old self, result.selection)
   claim @is_shown_by(result) and result.edits.is_empty()
 
@@ -178,7 +187,6 @@ pub fn Session.next(edit self) -> Update {
 
 // Selects the previous blank, as Shift-Tab does. At a template's first, it does nothing.
 pub fn Session.previous(edit self) -> Update {
-  claim terminates
   claim @has_tabbed_back(old self, result.selection)
   claim @is_shown_by(result) and result.edits.is_empty()
 
@@ -189,10 +197,10 @@ pub fn Session.previous(edit self) -> Update {
 // Replaces the active choice's text with one of its options. The choice stays active, and the
 // replacement is the first of the edits that are returned.
 pub fn Session.choose(edit self, index: Int) -> Update fails Refusal {
-  claim terminates
   claim succeeds == (0 <= index < (old self).options().size)
   claim if fails { identical(self, old self) }
   claim if succeeds { @is_shown_by(result) and @keeps_up(old self, result.edits) }
+  claim if succeeds { @is_edited_from(old self, result.edits) }
   claim if succeeds { @has_in_active(old self, (old self).options()[index]) }
   claim if succeeds {
     result.edits.first() is some(change) and @has_taken_in(old self, change)
@@ -211,7 +219,6 @@ pub fn Session.choose(edit self, index: Int) -> Update fails Refusal {
 
 // Ends every template and leaves the text as it is, as Escape does.
 pub fn Session.cancel(edit self) -> Update {
-  claim terminates
   claim not @is_active() and result.selection is none
   claim @is_shown_by(result) and result.edits.is_empty()
 
@@ -239,9 +246,22 @@ pub proof fn mirrors_match_in_document(session: Session, update: Update, documen
   }
 }
 
+// A range that's really in the caller's document is never refused.
+pub proof fn accepts_any_range_in(session: Session, document: List<u8>, range: Range) {
+  require session.agrees_with(document) and range.fits(0, document) and document.size <= 1 << 56
+  claim session.accepts(range)
+}
+
 fn Session.take_in(edit self, change: Edit) -> Update {
   proved require @is_between_characters(change.range)
   claim @has_taken_in(old self, change) and @gives_to_active(old self, change)
+  claim if (old self).active_at(change.range) is not none {
+    @is_edited_from(old self, [change] + result.edits)
+  } by {
+    fits_if_held(old self, 0, change.range)
+    is_in_outermost(old @forms, (old @forms).size - 1)
+  }
+
   claim @is_shown_by(result) and @keeps_up(old self, [change] + result.edits) by {
     keeps_up_with(self, old self, [change] + result.edits)
   }

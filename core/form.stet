@@ -40,6 +40,9 @@ pub type Form {
 data Excerpt { cell: Size, offset: Int, size: Size }
 
 pub fn Form.new(template: Template, start: Start) -> Form {
+  claim result.start == start and result.active == 0 and result.sheet == template.sheet
+  claim result.blanks == template.blanks and result.exit == template.exit
+
   Form { start, sheet: template.sheet, blanks: template.blanks, exit: template.exit }
 }
 

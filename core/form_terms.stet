@@ -151,17 +151,20 @@ pub spec fn Form.text_in(self, blank: Blank) -> [u8] {
 }
 
 // Whether an edit went to a blank, which is still active, and left its neighbors alone. The only
-// text outside it that has changed is in linked mirrors.
+// text outside it that has changed is in linked mirrors. If the edit was over all of it, the blanks
+// in it are gone, unless it replaced nothing with nothing. No other blank is.
 pub spec fn Form.is_typed_in(self, before: Form, blank: Blank, range: Range, text: [u8]) -> Bool {
-  start = before.scale().edge(blank.cells.first)
+  span = before.scale().span(blank.cells)
   @active == blank.number
-    and @text_in(blank) == replaced(before.text_in(blank), start, range, text)
+    and @text_in(blank) == replaced(before.text_in(blank), span.start, range, text)
     and @sheet.cells.size == before.sheet.cells.size
     and (every at, cell in @sheet.cells {
       blank.cells.has(at) or fills(@sheet.mirrors, at) or cell == before.sheet.cells[at]
     })
     and every other in before.blanks {
-      (blank.cells.surrounds(other.cells) or @blanks.has(other))
+      is_replaced = range == span and blank.cells.surrounds(other.cells)
+      (@blanks.has(other) == not is_replaced
+          or is_replaced and range.is_empty() and text.is_empty())
         and if are_neighbors(blank, other) and not @has_mirror_in(other) {
           @text_in(other) == before.text_in(other)
         }

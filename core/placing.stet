@@ -61,8 +61,9 @@ pub fn place_of(
 
   if touched.first() is some(mirror) {
     original = in_source(range, mirror, ruler)
-    source = blanks.first_where(blank => blank.number == mirror.number)
-      else panic("a mirror is unlinked when its blank is removed")
+
+    // A mirror is unlinked when its blank is removed.
+    source = blanks.first_where(blank => blank.number == mirror.number) else never
     blank = narrowed(source, original, blanks, ruler)
     return Place { blank, range: original, typed: range, mirror }
   }

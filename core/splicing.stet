@@ -10,7 +10,7 @@ pub fn spliced(cells: [Text], start: Start, range: Range, target: Size, text: St
   spec cut_start = range.start - start
   spec cut_end = range.end - start
 
-  proved require Size.of(whole.size) is not none
+  proved require whole.size <= 1 << 56
   proved require range.fits(start, whole) and touches(cells, target, cut_start, cut_end)
   claim result.size == cells.size and result.join("") == replaced(whole, start, range, text.bytes)
 
@@ -53,7 +53,7 @@ pub fn spliced(cells: [Text], start: Start, range: Range, target: Size, text: St
 // Returns an edit for each cell that differs, to be made in order.
 pub fn edits_between(shown: [Text], wanted: [Text], start: Start) -> List<Edit> {
   require shown.size == wanted.size
-  proved require Size.of(wanted.join("").size) is not none
+  proved require wanted.join("").size <= 1 << 56
   claim turns(result, start, shown.join(""), wanted.join(""))
   claim if shown == wanted { result.is_empty() }
 
