@@ -30,7 +30,7 @@ test "the user may type something else, and then choose after all" {
 test "an option that isn't on offer is refused" {
   (notation, index) = each(("(1?a,b)", 2), ("(1?a,b)", -1), ("[1:a]", 0), ("a", 0))
   var editor = Editor(notation)
-  expect editor.session.choose(index) fails :no_such_option(_)
+  expect editor.session.choose(index) fails :no_such_option(index)
 }
 
 test "a choice that runs past the largest offset that a caller may give can still be chosen" {

@@ -41,3 +41,9 @@ test "an edit across a mirror's edge unlinks only that mirror" {
   editor.replace(3, 5, "")
   expect editor.screen() == "<ab|b ab>" and editor.marks() == "*1=ab *$1=ab"
 }
+
+test "where two mirrors touch and neither is active, the left one gets the text" {
+  var editor = Editor("[1:] [2:a] [3:b] $3$2")
+  editor.replace(7, 7, "x")
+  expect editor.marks() == "1= 2=a *3=bx *$3=bx $2=a"
+}

@@ -74,6 +74,14 @@ test "an exit that's overwritten gives way to the snippet's end" {
   expect editor.screen() == "<(x)|>"
 }
 
+test "so does one in the literal text, but not one that an edit only touches" {
+  var editor = Editor("[1:]ab$0cd")
+  (start, end, screen) = each((2, 4, "<axd|>"), (2, 3, "<ax|cd>"), (3, 4, "<abx|d>"))
+  editor.replace(start, end, "x")
+  editor.tab()
+  expect editor.screen() == screen
+}
+
 test "the session ends when no blank is left" {
   var editor = Editor("[1:a] $1 [2:]")
   editor.replace(1, 5, "")
