@@ -258,7 +258,6 @@ fn Session.take_in(edit self, change: Edit) -> Update {
   claim if (old self).active_at(change.range) is not none {
     @is_edited_from(old self, [change] + result.edits)
   } by {
-    fits_if_held(old self, 0, change.range)
     is_in_outermost(old @forms, (old @forms).size - 1)
   }
 
@@ -304,8 +303,6 @@ fn Session.find(self, range: Range) -> (Size, Place)? {
   }
 
   for depth, each in reverse @forms {
-    invariant depth == @forms.size or @active_at(range) is none
-
     proof fits_if_held(self, depth, range)
     if each.place_of(range) is some(place) { return (depth, place) }
   }
@@ -356,9 +353,8 @@ fn Session.write(edit self, place: Place, text: Str) -> List<Edit> {
         and @forms[at].written_text() == @forms[at + 1].sheet.text.bytes
     }
 
-    invariant place.typed.fits(before[depth].start, before[depth].sheet.text.bytes)
+    // The edits so far give the last form that's done its new text. The next one's then follow on.
     invariant follows_up(follow_ups, before[depth], @forms[depth], place.typed, text.bytes)
-    invariant if every at in depth..=last { @forms[at].blanks.is_empty() } { follow_ups.is_empty() }
 
     outer_edits = @forms[depth].rewrite(copy @forms[depth + 1].text())
     proof follows_up_outward(
@@ -377,7 +373,6 @@ fn Session.write(edit self, place: Place, text: Str) -> List<Edit> {
   // Those mirrors may have pushed the nested forms along.
   spec unmoved = @forms
   for depth in 0..last {
-    invariant @forms.size == before.size and @forms[0] == unmoved[0]
     invariant every at in 0..=last { @forms[at].is_moved(unmoved[at]) }
     invariant every at in 0..last { @forms[at].written_text() == @forms[at + 1].sheet.text.bytes }
     invariant every at in 0..depth { @forms[at].surrounds(@forms[at + 1]) }

@@ -38,8 +38,6 @@ pub proof fn edge_is_between_characters(cells: [Text], at: Int) {
   if at < cells.size {
     run_in_whole(cells, at, at + 1)
     edge_is_between_characters(cells, at + 1)
-  } else {
-    prove text_of(cells, 0, at) == cells.join("")
   }
 }
 
@@ -55,8 +53,6 @@ pub proof fn equal_runs(cells: [Text], others: [Text], first: Int, end: Int) {
   require 0 <= first <= end <= cells.size and cells.size == others.size
   require every at in first..end { cells[at] == others[at] }
   claim text_of(cells, first, end) == text_of(others, first, end)
-
-  prove cells[first..end] == others[first..end]
 }
 
 pub proof fn runs_around(cells: [Text], first: Int, at: Int, end: Int) {

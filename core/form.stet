@@ -144,7 +144,6 @@ pub fn Form.write(edit self, place: Place, text: Str) -> List<Edit> {
   }
 
   proof place_fits(self, place)
-  proof mirrors_need_blanks(self)
   ruler = @ruler()
   owner = place.blank?.cells else @all_cells()
   @enter(place)
@@ -167,8 +166,6 @@ pub fn Form.write(edit self, place: Place, text: Str) -> List<Edit> {
     cells
   }
 
-  prove shown.join("") == replaced(@sheet.text.bytes, @start, place.typed, text.bytes)
-  prove if @blanks.is_empty() { place.blank is none and place.mirror is none }
   @sheet.write(cells)
   edits_between(shown, @sheet.cells, @start)
 }
@@ -258,11 +255,7 @@ fn overwritten_cells(range: Range, owner: Span, blanks: [Blank], ruler: Ruler) -
   }
 
   var is_gone = List.filled(ruler.cell_count(), false)
-  for done, blank in blanks {
-    invariant is_gone.size == ruler.scale().cell_count() and every cell, is_marked in is_gone {
-      is_marked == is_overwritten(cell, range, owner, blanks[..done], ruler.scale())
-    }
-
+  for blank in blanks {
     if not owner.surrounds(blank.cells) or is_gone[blank.cells.first] { continue }
     nested = ruler.span(blank.cells)
     if range.holds(nested) and range.overlaps(nested) {

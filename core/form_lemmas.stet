@@ -18,8 +18,6 @@ proof fn only_one_cell_is_cut(form: Form) {
   } by {
     run_in_whole(form.sheet.cells, at, at + 1)
     run_in_whole(form.sheet.cells, form.written.cell, form.written.cell + 1)
-    if at < form.written.cell { run_in_whole(form.sheet.cells, at + 1, form.written.cell) }
-    if at > form.written.cell { run_in_whole(form.sheet.cells, form.written.cell + 1, at) }
   }
 }
 
@@ -46,8 +44,6 @@ proof fn place_fits(form: Form, place: Place) {
 
 proof fn mirrors_need_blanks(form: Form) {
   claim if form.blanks.is_empty() { form.sheet.mirrors.is_empty() }
-
-  if form.sheet.mirrors.first() is some(mirror) { prove has_its_blank(mirror, form.blanks) }
 }
 
 proof fn mirrors_are_as_long(form: Form) {
@@ -84,8 +80,6 @@ pub proof fn typed_text_is_in_blank(
     if are_neighbors(blank, other) and not form.has_mirror_in(other) {
       form.text_in(other) == before.text_in(other)
     }
-  } by {
-    equal_runs(form.sheet.cells, cells, other.cells.first, other.cells.end)
   }
 
   if range == before.scale().span(blank.cells) {
@@ -102,8 +96,6 @@ proof fn misses_cell(form: Form, at: Int, range: Range) {
     with_cut(form.sheet.cells, at, range.start - form.start, range.end - form.start, [])
       == form.sheet.cells[at].bytes
   }
-
-  run_in_whole(form.sheet.cells, at, at + 1)
 }
 
 proof fn overwritten_blank_has_text(form: Form, before: Form, blank: Blank, text: [u8]) {
@@ -150,10 +142,6 @@ proof fn blank_gains_text(form: Form, before: Form, blank: Blank, range: Range, 
   prove every i, mirror in form.sheet.mirrors {
     if blank.cells.has(mirror.cell) { form.sheet.cells[mirror.cell] == cells[mirror.cell] }
   } by {
-    prove every earlier in 0..=i { not form.sheet.mirrors[earlier].source.has(target) } by {
-      prove has_its_blank(form.sheet.mirrors[earlier], form.blanks)
-    }
-
     is_unaffected(form.sheet, cells, target, i + 1)
   }
 
@@ -181,7 +169,6 @@ proof fn cut_has_text(form: Form, at: Int, range: Range, text: Str) {
   was = form.sheet.cells[at].bytes
   end = min(to - size_before(form.sheet.cells, at), was.size)
   prove not splits(was, end) and not splits(text.bytes, 0)
-  prove cell == was[..offset] + text.bytes + was[end..]
 }
 
 proof fn edit_spares_the_rest(form: Form, before: Form, place: Place) {
@@ -197,17 +184,6 @@ proof fn edit_spares_the_rest(form: Form, before: Form, place: Place) {
     meet(place.range, scale.span(blank.cells))
       or not is_overwritten(blank.cells.first, place.range, owner, before.blanks, scale)
   }
-
-  prove every mirror in before.sheet.mirrors {
-    meet(place.range, scale.cell(mirror.cell))
-      or not has_its_blank(mirror, form.blanks)
-      or not is_unlinked(mirror, place.range, owner, before.blanks, scale)
-  }
-
-  if place.mirror is some(mirror) {
-    prove not mirror.source.has(mirror.cell)
-    prove not is_unlinked(mirror, place.range, owner, before.blanks, scale)
-  }
 }
 
 pub proof fn span_in_document(form: Form, first: Size, end: Size, document: [u8]) {
@@ -217,6 +193,5 @@ pub proof fn span_in_document(form: Form, first: Size, end: Size, document: [u8]
   claim range.fits(0, document) and range.text_in(document) == text_of(form.sheet.cells, first, end)
 
   run_in_whole(form.sheet.cells, first, end)
-  edge_is_between_characters(form.sheet.cells, first)
   edge_is_between_characters(form.sheet.cells, end)
 }

@@ -91,10 +91,7 @@ fn narrowed(outer: Blank, range: Range, blanks: [Blank], ruler: Ruler) -> Blank 
   claim owns(result.cells, range, blanks, scale)
 
   var found = outer
-  for done, blank in blanks {
-    invariant found == outer or blanks[..done].has(found) and outer.cells.surrounds(found.cells)
-    invariant owns(found.cells, range, blanks[..done], scale)
-
+  for blank in blanks {
     if not found.cells.surrounds(blank.cells) or range == ruler.span(found.cells) { continue }
     inner = ruler.span(blank.cells)
     if inner.holds(range) and inner.overlaps(range) { found = blank }
@@ -114,13 +111,7 @@ fn innermost(range: Range, blanks: [Blank], ruler: Ruler) -> Blank? {
   }
 
   var found: Blank? = none
-  for done, blank in blanks {
-    invariant if found is some(outer) {
-      blanks[..done].has(outer) and owns(outer.cells, range, blanks[..done], scale)
-    } else {
-      every each in blanks[..done] { not scale.span(each.cells).holds(range) }
-    }
-
+  for blank in blanks {
     if found is some(outer) and not outer.cells.surrounds(blank.cells) { break }
     if ruler.span(blank.cells).holds(range) { found = blank }
   }

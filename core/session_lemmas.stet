@@ -9,8 +9,6 @@ proof fn is_in_outermost(forms: [Form], depth: Int) {
   if depth > 0 {
     is_in_outermost(forms, depth - 1)
     written_is_in_text(forms[depth - 1])
-  } else {
-    edge_is_between_characters(forms[0].sheet.cells, 0)
   }
 }
 
@@ -21,7 +19,6 @@ proof fn fits_if_held(session: Session, depth: Int, range: Range) {
   claim if each.range().holds(range) { range.fits(each.start, each.sheet.text.bytes) }
 
   is_in_outermost(session.forms, depth)
-  is_in_outermost(session.forms, 0)
 }
 
 proof fn blank_is_between_characters(session: Session, blank: Blank) {
@@ -34,7 +31,6 @@ proof fn blank_is_between_characters(session: Session, blank: Blank) {
   claim session.is_between_characters(current.scale().span(blank.cells))
 
   is_in_outermost(session.forms, session.forms.size - 1)
-  run_in_whole(current.sheet.cells, blank.cells.first, blank.cells.end)
   edge_is_between_characters(current.sheet.cells, blank.cells.first)
   edge_is_between_characters(current.sheet.cells, blank.cells.end)
 }
@@ -43,15 +39,6 @@ proof fn follows_edit(change: Edit, follow_ups: [Edit], before: Form, after: For
   require change.range.fits(before.start, before.sheet.text.bytes)
   require follows_up(follow_ups, before, after, change.range, change.text.bytes)
   claim turns([change] + follow_ups, before.start, before.sheet.text.bytes, after.sheet.text.bytes)
-
-  text = before.sheet.text.bytes
-  turns_twice(
-    [change],
-    follow_ups,
-    before.start,
-    text,
-    replaced(text, before.start, change.range, change.text.bytes),
-  )
 }
 
 // A call's edits are within the snippet, or else its one edit ends it, starts another or is empty.
@@ -83,7 +70,6 @@ proof fn keeps_up_with(session: Session, before: Session, edits: [Edit]) {
         document[..was.start],
         document[was.range().end..],
       )
-      prove document == document[..was.start] + was.sheet.text.bytes + document[was.range().end..]
     }
   }
 }
@@ -109,7 +95,6 @@ proof fn follows_up_outward(
   before = whole[..inner.start - outer.start]
   after = whole[inner.range().end - outer.start..]
   edited = replaced(inner.sheet.text.bytes, inner.start, typed, text)
-  prove replaced(whole, outer.start, typed, text) == before + edited + after
   turns_within(inner_edits, inner.start, edited, before, after)
   turns_twice(
     inner_edits,

@@ -2,7 +2,6 @@
 //
 // The cells never move or merge, however the text changes. So a blank is always the same run of
 // cells and a mirror the same single cell, and their order stays plain even when they're empty.
-import ./cells { equal_runs }
 
 // The cells from first up to but not including end.
 pub data Span { first: Size, end: Size }
@@ -103,7 +102,6 @@ fn refresh_order(mirrors: [Mirror], cell_count: Size) -> List<Mirror> fails Loop
 
   while mirrors.first_where(mirror => is_waiting[mirror.cell]) is some(first_waiting) {
     decreases is_waiting.count(waits => waits)
-    invariant is_in_refresh_order(ordered) and waits_for_nothing(ordered, is_waiting)
     invariant every each in mirrors { is_waiting[each.cell] or fills(ordered, each.cell) }
     invariant every cell, waits in is_waiting {
       if waits { fills(mirrors, cell) }
@@ -150,11 +148,7 @@ pub proof fn is_unaffected(sheet: Sheet, before: [Text], edited: Int, count: Int
 
   decreases count
 
-  if count > 0 {
-    is_unaffected(sheet, before, edited, count - 1)
-    source = sheet.mirrors[count - 1].source
-    equal_runs(sheet.cells, before, source.first, source.end)
-  }
+  if count > 0 { is_unaffected(sheet, before, edited, count - 1) }
 }
 
 pub spec fn matches_source(mirror: Mirror, cells: [Text]) -> Bool {

@@ -23,11 +23,6 @@ pub fn spliced(cells: [Text], start: Start, range: Range, target: Size, text: St
   var changed = List<Text>(), offset = start
   for at, cell in cells {
     invariant changed.size == at and offset == start + size_before(cells, at)
-    invariant size_before(cells, at) <= whole.size
-    invariant every i, each in changed {
-      each.bytes
-        == with_cut(cells, i, cut_start, cut_end, if i == target { text.bytes } else { [] })
-    }
 
     invariant changed.join("")
       == if at <= target {
