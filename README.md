@@ -66,19 +66,49 @@ limited, and blanks that each mirror the last one twice will double the text at 
 check templates that come from strangers.
 
 ## What's proved, and what's tested
-These are proved, for calls that return:
-- In the session's own copy of the text, every linked mirror always equals its blank, even in a
-  suspended template or through other mirrors. Bringing them up to date changes no other text.
-- A template's follow-up edits turn the text that the session believes the document has into the
-  updated text, and change nothing before or after it.
-- Within one template, typing at either edge of the active blank, or over all of it, goes to it.
-- When a blank is overwritten, the blanks nested in it are removed, and no others. Tab and Shift-Tab
-  only stop at blanks that remain, and skip none.
-- An edit that's even partly outside every running template is followed by no edits, and it ends
-  the session, unless it replaces nothing with nothing.
-- `insert`, `edited` and `moved` only refuse a bad range, and a refused call changes nothing.
+These are proved of the session's own calls, at any depth of nesting. They suppose that you report
+every edit, and make the ones that you're given.
 
-The rest is only tested: laying out a template, fitting an edit into the session's copy, which
-mirrors get unlinked, the other rules for assigning edits and carets, choices, passing text between
-nested templates, the highlights and the selection, and that nothing panics. The tests drive an
-editor with its own document, and compare random sessions with a plain model.
+- **Your document keeps up.** Once a call's edits are made, it has `text()` at `range()`. Follow-up
+  edits stay within the snippet, and never split a character.
+- **Mirrors match.** The highlights are exactly the blanks and linked mirrors of the running
+  templates, with their states. In your document, each mirror reads like the blank with its number.
+- **Links last.** Every blank in the parts is in the template, and every mirror starts out linked.
+  An edit only removes the blanks that it overwrites. It only unlinks a mirror that it overwrites or
+  cuts into, or whose blank it removes.
+- **Nothing else changes.** Apart from linked mirrors, the snippet loses just what an edit replaced,
+  and gains just what was typed. For an edit in a mirror, that happens in its blank.
+- **The active blank gets what's typed** at either of its edges, or over all of it, and stays
+  active. Outside it, only linked mirrors change. Overwriting it removes the blanks nested in it,
+  and no others.
+- **Tab goes in order.** `insert` selects the lowest blank. `next` and `previous` select the nearest
+  remaining one by number, and skip none.
+- **An outer template carries on.** While it's suspended, it keeps its blanks, its links and its
+  active blank. Tab after the nested template's last blank resumes it as it is, unless it has no
+  blank left. Inserting at the active blank's edge, or over it, leaves that blank active.
+- **An edit outside ends the session.** If it's even partly outside every running template, no edits
+  follow it. One that's inside only finishes a template that has no blank left, or that it's outside
+  of. An edit that replaces nothing with nothing is ignored.
+- **Only bad calls are refused,** and they change nothing. `insert`, `edited` and `moved` take any
+  range that's really in your document. `choose` takes every option on offer, and the blank then has
+  that text.
+- **No call panics or runs forever,** whatever the template, the offsets or the order of the calls.
+
+That last proof doesn't cover running out of memory, or say how long a call takes. Two helpers test
+their arguments at run time, and panic on a caller's mistake: `Edit.apply`, if the range isn't in
+the document or splits a character, and `Range.shifted`, if an offset would overflow. `stet add`
+counts two loops that may not end, since it doesn't run their proofs. `stet prove deps` does.
+
+The rest is only tested:
+- That a template has its parts' text, options and nesting, in their order, and which templates are
+  refused.
+- Which blank gets an edit anywhere but at the active one's edges or over all of it, and that an
+  edit in a mirror goes to its blank at all.
+- Which blank a caret move makes active, and where the caret goes after an edit.
+- Where the exit is, and when it's overwritten.
+- That a template with no blanks left is finished by the edit that removed them.
+- The order of the highlights, and the reason that a refusal gives.
+
+The tests drive an editor with its own document, and compare random sessions with a plain model.
+The claims are in snippet.stet, and the terms that they use are in core/session_terms.stet and
+core/form_terms.stet.
