@@ -77,7 +77,7 @@ every edit, and make the ones that you're given.
   An edit only removes the blanks that it overwrites. It only unlinks a mirror that it overwrites or
   cuts into, or whose blank it removes.
 - **Nothing else changes.** Apart from linked mirrors, the snippet loses just what an edit replaced,
-  and gains just what was typed. For an edit in a mirror, that happens in its blank.
+  and gains just what was typed. If a mirror passes the edit on, that happens in its blank.
 - **The active blank gets what's typed** at either of its edges, or over all of it, and stays
   active. Outside it, only linked mirrors change. Overwriting it removes the blanks nested in it,
   and no others.
