@@ -76,7 +76,7 @@ test "an exit that's overwritten gives way to the snippet's end" {
 
 test "so does one in the literal text, but not one that an edit only touches" {
   var editor = Editor("[1:]ab$0cd")
-  (start, end, screen) = each((2, 4, "<axd|>"), (2, 3, "<ax|cd>"), (3, 4, "<abx|d>"))
+  (start, end, screen) = each((2, 4, "<axd|>"), (2, 3, "<ax|cd>"), (3, 4, "<ab|xd>"))
   editor.replace(start, end, "x")
   editor.tab()
   expect editor.screen() == screen

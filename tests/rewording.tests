@@ -1,0 +1,43 @@
+// What's empty takes up no room, but it's still on one side of the text that it touches.
+import ./editor { Editor }
+
+test "rewording what follows an empty blank leaves the blank in front of it" {
+  var editor = Editor("[1:a] Dear [2:], thanks")
+  editor.replace(8, 9, ":")
+  editor.tab()
+  editor.type_in("Ann")
+  expect editor.screen() == "<a Dear Ann|: thanks>"
+}
+
+test "rewording what follows an empty mirror leaves the mirror in front of it" {
+  var editor = Editor(each("[1:] Bye $1.", "[1:] [2:Bye $1.]"))
+  editor.replace(6, 7, "!")
+  editor.replace(1, 1, "Ann")
+  expect editor.screen() == "<Ann| Bye Ann!>"
+}
+
+test "so does an edit that goes on to swallow or trim another blank" {
+  var editor = Editor(each("[1:a] [2:][3:bc]d.", "[1:a] [2:]b[3:cd.]"))
+  editor.replace(3, 6, "!")
+  editor.tab()
+  editor.type_in("x")
+  expect editor.screen() == "<a x|!.>"
+}
+
+test "so does a template that replaces the text" {
+  var editor = Editor("[1:a] [2:], thanks")
+  editor.select(3, 4)
+  editor.insert("([1:b])")
+  editor.tab()
+  editor.tab()
+  editor.type_in("Ann")
+  expect editor.screen() == "<a Ann|(b) thanks>"
+}
+
+test "rewording what comes before an empty blank leaves the blank after it" {
+  var editor = Editor("[1:a] Dear [2:], thanks")
+  editor.replace(3, 8, "Hi ")
+  editor.tab()
+  editor.type_in("Ann")
+  expect editor.screen() == "<a Hi Ann|, thanks>"
+}
