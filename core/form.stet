@@ -282,6 +282,7 @@ fn Form.cell_for(self, range: Range, owner: Span, ruler: Ruler) -> Size {
   proved require every mirror in @sheet.mirrors { not range.overlaps(scale.cell(mirror.cell)) }
   claim @is_own_cell(result, owner)
   claim scale.edge(result) <= range.end and range.start <= scale.edge(result + 1)
+  claim keeps_sides(scale, range, result)
 
   var cell = owner.first
   while ruler.cell(cell).end < range.start {

@@ -70,8 +70,8 @@ pub spec fn Form.has(self, place: Place) -> Bool {
   place.is_among(@blanks, @sheet.mirrors, @scale()) and place.typed.fits(@start, @sheet.text.bytes)
 }
 
-// Whether this form is an earlier one after an edit. The text is in a cell of the place's own, and
-// apart from linked mirrors, the cells have lost just what was in the range.
+// Whether this form is an earlier one after an edit. The text is in a cell of the place's own,
+// where the range was, and apart from linked mirrors, the cells have lost just what was in it.
 pub spec fn Form.is_written(self, before: Form, place: Place, text: [u8]) -> Bool {
   owner = place.owner(before.scale())
   from = place.range.start - before.start
@@ -80,12 +80,22 @@ pub spec fn Form.is_written(self, before: Form, place: Place, text: [u8]) -> Boo
     and @active == (place.blank?.number else before.active)
     and @is_own_cell(@written.cell, owner)
     and touches(before.sheet.cells, @written.cell, from, to)
+    and keeps_sides(before.scale(), place.range, @written.cell)
     and @written_text() == text
     and @sheet.cells.size == before.sheet.cells.size
     and every at, cell in @sheet.cells {
       added = if at == @written.cell { text } else { [] }
       fills(@sheet.mirrors, at) or cell.bytes == with_cut(before.sheet.cells, at, from, to, added)
     }
+}
+
+// Whether all that was before some replaced text is before the cell that gets the new text, and all
+// that was after it is after that cell. This includes the blanks and mirrors that are empty.
+pub spec fn keeps_sides(scale: Scale, range: Range, written: Size) -> Bool {
+  range.is_empty() or every at in 0..scale.cell_count() {
+    (if scale.cell(at).end <= range.start { at < written })
+      and if range.end <= scale.cell(at).start { written < at }
+  }
 }
 
 // Whether this form only differs from an earlier one in its start, in the text that the latest edit

@@ -150,7 +150,10 @@ fn Model.splice(edit self, typed: Range, inserted: [Token]) -> Int? {
 
   var kept = List<Token>(), offset = 0, around = List<Int>(), is_placed = false
   for token in @tokens + [Token.byte(0)] {
-    if not is_placed and offset >= range.start and around.last() == found?.owner.field.id {
+    // A bracket that's in front of the replaced text stays in front of the new text.
+    is_in_front = token is not :byte(_) and offset == range.start and offset < range.end
+    is_reached = offset >= range.start and not is_in_front
+    if not is_placed and is_reached and around.last() == found?.owner.field.id {
       kept.extend(inserted)
       is_placed = true
     }
