@@ -266,8 +266,8 @@ fn overwritten_cells(range: Range, owner: Span, blanks: [Blank], ruler: Ruler) -
   is_gone
 }
 
-// Finds the first cell that touches the range and is the owner's own, rather than part of something
-// nested in it.
+// Finds the first cell that overlaps the range, or touches it if it's a caret, and is the owner's
+// own, rather than part of something nested in it.
 fn Form.cell_for(self, range: Range, owner: Span, ruler: Ruler) -> Size {
   spec scale = @scale()
 
@@ -284,9 +284,11 @@ fn Form.cell_for(self, range: Range, owner: Span, ruler: Ruler) -> Size {
   claim scale.edge(result) <= range.end and range.start <= scale.edge(result + 1)
   claim keeps_sides(scale, range, result)
 
+  // A cell that only touches replaced text won't do, as an empty blank may lie between the two.
+  least_end = if range.is_empty() { range.start } else { range.start + 1 }
   var cell = owner.first
-  while ruler.cell(cell).end < range.start {
-    invariant owner.has(cell) and (cell == owner.first or scale.edge(cell) < range.start)
+  while ruler.cell(cell).end < least_end {
+    invariant owner.has(cell) and (cell == owner.first or scale.edge(cell) < least_end)
     decreases owner.end - cell
 
     cell += 1
@@ -295,9 +297,10 @@ fn Form.cell_for(self, range: Range, owner: Span, ruler: Ruler) -> Size {
   for done, blank in @blanks {
     invariant owner.has(cell)
       and scale.edge(cell) <= range.end
-      and range.start <= scale.edge(cell + 1)
+      and least_end <= scale.edge(cell + 1)
+    invariant range.is_empty() or scale.edge(cell) < range.end
     invariant cell == owner.first
-      or scale.edge(cell) < range.start
+      or scale.edge(cell) < least_end
       or any each in @blanks[..done] { each.cells.end == cell }
     invariant every each in @blanks[..done] {
       not (owner.surrounds(each.cells) and each.cells.has(cell))
