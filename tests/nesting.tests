@@ -1,3 +1,4 @@
+import snippet { Edit, Range }
 import ./editor { Editor }
 
 test "a nested template suspends the outer one, which then carries on" {
@@ -21,6 +22,16 @@ test "the mirrors of every suspended template keep up" {
   editor.insert("([1:z]$1)")
   editor.type_in("ab")
   expect editor.screen() == "<(abab)+(abab) (abab)+(ab|ab) (abab)+(abab)>"
+}
+
+test "a key in a nested template brings edits of the mirrors, and of no text around them" {
+  var editor = Editor("$1; [1:x];")
+  editor.insert("([1:a], $1)")
+  update = editor.session.edited(Edit { range: Range.at(11), text: "b" })
+  expect update.edits == [
+    Edit { range: Range { start: 14, end: 15 }, text: "ab" },
+    Edit { range: Range { start: 1, end: 7 }, text: "(ab, ab)" },
+  ]
 }
 
 test "inserting over a default removes the blanks in it, and inserting beside them doesn't" {
