@@ -47,3 +47,19 @@ test "where two mirrors touch and neither is active, the left one gets the text"
   editor.replace(7, 7, "x")
   expect editor.marks() == "1= 2=a *3=bx *$3=bx $2=a"
 }
+
+test "keys stay in order in a mirror that touches its own blank" {
+  var editor = Editor("$1[1:ab]")
+  editor.select(1, 3)
+  editor.type_in("hello")
+  expect editor.document == "<hellohello>"
+}
+
+test "a key takes the place of the one just deleted, in a mirror that touches another copy" {
+  (notation, caret, document) = each(("[1:ab]$1", 4, "<xbxb>"), ("[1:ab] $1$1", 7, "<xb xbxb>"))
+  var editor = Editor(notation)
+  editor.click(caret)
+  editor.backspace()
+  editor.type_in("x")
+  expect editor.document == document
+}
