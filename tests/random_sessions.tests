@@ -26,6 +26,26 @@ fn run_session(seed: u64) {
   }
 }
 
+test "in a blank or a mirror, the next key carries on from the last edit" (seed: u64) {
+  var rng = random.new(seed)
+  var editor = Editor { document: "<>", selection: Range.at(0) }, model = Model("<>")
+  for _ in 0..10 {
+    take_step(edit editor, edit model, edit rng)
+    if editor.document.size > largest_document { return }
+    for highlight in editor.highlights.filter(each => each.state != :suspended) {
+      range = some_range_in(highlight.range, editor.document, 6, edit rng)
+      text = some_text(edit rng)
+      if range.is_empty() and text.is_empty() { continue }
+
+      var one_by_one = copy editor, together = copy editor
+      one_by_one.replace(range.start, range.end, text)
+      one_by_one.type_in("!")
+      together.replace(range.start, range.end, "{text}!")
+      expect one_by_one.document == together.document
+    }
+  }
+}
+
 fn take_step(edit editor: Editor, edit model: Model, edit rng: Rng) {
   range = some_range(editor, edit rng)
   match if editor.session.is_active() { rng.below(40) } else { 0 } {
@@ -71,13 +91,17 @@ fn some_range(editor: Editor, edit rng: Rng) -> Range {
 
   var area = Range { start: 0, end: editor.document.size }
   if rng.below(10) > 0 { area = editor.session.range() else area }
+  some_range_in(area, editor.document, if kind < 7 { 0 } else { 6 }, edit rng)
+}
+
+fn some_range_in(area: Range, document: Str, most_chars: Int, edit rng: Rng) -> Range {
   var offsets = List<Int>()
   for offset in area.start..=area.end {
-    if editor.document.is_boundary(offset) { offsets.push(offset) }
+    if document.is_boundary(offset) { offsets.push(offset) }
   }
 
   first = rng.below(offsets.size)
-  length = if kind < 7 { 0 } else { rng.below(min(offsets.size - first, 7)) }
+  length = rng.below(min(offsets.size - first, most_chars + 1))
   Range { start: offsets[first], end: offsets[first + length] }
 }
 
