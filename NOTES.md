@@ -33,5 +33,7 @@
   templates, and so does an edit outside them.
 - Tab after a nested template's last blank stops at its exit, with the blank that it was inserted
   in active again. Shift-Tab never leaves a template.
+- After an edit in a mirror the caret stays there. But if the next key would go to the other end of
+  a copy that touches it, the caret moves to the same spot in the blank.
 - A template that's inserted in a mirror is filled in at that mirror's blank.
 - An edit that replaces nothing with nothing is ignored.

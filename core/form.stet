@@ -209,7 +209,10 @@ pub fn Form.caret(self, place: Place) -> Range {
 
   caret = Range.at(@written_range().end)
   mirror = place.mirror else return caret
-  caret.shifted(-@ruler().distance_to_source(mirror))
+  in_mirror = caret.shifted(-@ruler().distance_to_source(mirror))
+
+  // Where the mirror touches its blank or another copy, a key may go to that one's other end.
+  if @place_of(in_mirror)?.range == caret { in_mirror } else { caret }
 }
 
 // Removes what an edit destroys: the blanks that it swallows, their links, and the mirrors that it

@@ -47,7 +47,8 @@ pub fn Model.replace(edit self, range: Range, text: Str) {
   _ = @tokens.remove(at)
   if via is some(id) {
     mirror = @fields().first_where(each => each.field.id == id) else panic("the mirror was lost")
-    caret += mirror.range.start - @source(mirror).range.start
+    in_mirror = caret + mirror.range.start - @source(mirror).range.start
+    if @target(Range.at(in_mirror))?.range.start == caret { caret = in_mirror }
   }
 
   @selection = Range { start: caret, end: caret }
