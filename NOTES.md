@@ -1,10 +1,25 @@
 # Notes
 
 ## Open questions
+- **Should a blank or a mirror get what's typed at its edge when the user is rewording the text
+  beside it?** It does. In "Hi Ann. Bye Ann", typing "Ciao " over "Bye " gives "Hi iao Ann. Ciao
+  Ann", since the second key is at the mirror's edge. The session could instead keep to the literal
+  text until the caret moves.
+- **Should a template's size be limited?** It isn't, as SPEC.md gives no size. So 25 blanks that
+  each mirror the last one twice turn a key into 32 MB, and 40 would use up the editor's memory. The
+  caller could instead give a limit, past which a template or an edit is refused.
+- **Should an edit away from the caret move it?** It does: every edit in the snippet puts the caret
+  after its text, and activates its blank, even a spelling fix or a collaborator's edit. The caller
+  could instead say which edits aren't typing.
+- **Is erasing a default key by key the same as overwriting it?** Only if the outer blank gets the
+  last key. If a nested blank does, the nested ones stay, empty, and Tab stops at them. They could
+  instead go whenever the outer blank becomes empty.
 - **What becomes of a mirror whose blank is removed?** It keeps its last text, as ordinary text.
   Emptying it would delete words that the user never touched.
 - **Does an edit to the template's literal text end the session?** No. SPEC.md only ends it for an
   edit outside the snippet, and people often reword boilerplate before they have filled it in.
+  But replacing all of the snippet's text does, even if it's all literal, as "Dear " is before an
+  empty blank. That can't be told from deleting the snippet.
 - **What does typing in a mirror do?** It changes the blank that the mirror repeats, and so all the
   other copies. A mirror in another blank's default is the exception: editing it turns it into
   ordinary text, so that backspacing through one blank can't eat into another.
@@ -27,6 +42,8 @@
   one at that blank's edge, and one that covers all of its own text.
 - An edit across a blank's edge trims that blank, and the new text goes outside it. A blank that the
   edit swallows whole is removed, and a mirror that it cuts into becomes ordinary text.
+- An empty blank, mirror or exit stays on its own side of the text that an edit replaces. If the
+  blank or the literal text around it gets a key that's typed right there, the key goes in front.
 - If the active blank is removed, none is active, and Tab goes on from its number. A template with
   no blanks left is finished. If its exit is overwritten, the caret finishes at its end.
 - A caret move never ends the session. One into an outer blank or mirror finishes the nested

@@ -61,9 +61,14 @@ A session is a plain value, so for undo, save a copy with each version of the te
 Otherwise call `cancel()` before an undo. NOTES.md has the finer rules, such as who gets an edit
 that crosses a blank's edge.
 
-A key takes well under a millisecond in a template with 1,000 blanks and as many mirrors. Nothing is
-limited, and blanks that each mirror the last one twice will double the text at every step, so
-check templates that come from strangers.
+With 1,000 blanks side by side and as many mirrors, a key takes about 0.3 ms. If the mirrors repeat
+blanks with hundreds of others nested in them, or hundreds of empty ones touch, it can take 10 ms,
+and that grows with the square of their number. Building a template with a long chain of mirrors of
+mirrors can take seconds, once it has many thousands of blanks.
+
+Nothing is limited, and blanks that each mirror the last one twice will double the text at every
+step, in `Template(parts)` or at the first key. So if a template comes from a stranger, limit its
+parts before you build it, and refuse any mirror that's in a default.
 
 ## What's proved, and what's tested
 These are proved of the session's own calls, at any depth of nesting. They suppose that you report
@@ -77,7 +82,9 @@ every edit, and make the ones that you're given.
   An edit only removes the blanks that it overwrites. It only unlinks a mirror that it overwrites or
   cuts into, or whose blank it removes.
 - **Nothing else changes.** Apart from linked mirrors, the snippet loses just what an edit replaced,
-  and gains just what was typed. If a mirror passes the edit on, that happens in its blank.
+  and gains just what was typed. A blank or a mirror that was before or after the replaced text is
+  on that side of the new text, even if it's empty. If a mirror passes the edit on, all that happens
+  in its blank.
 - **The active blank gets what's typed** at either of its edges, or over all of it, and stays
   active. Outside it, only linked mirrors change. Overwriting it removes the blanks nested in it,
   and no others.
@@ -105,9 +112,10 @@ The rest is only tested:
 - Which blank gets an edit anywhere but at the active one's edges or over all of it, and that an
   edit in a mirror goes to its blank at all.
 - Which blank a caret move makes active, and where the caret goes after an edit.
+- That follow-up edits leave the text around the mirrors alone, and don't just rewrite it as it was.
 - Where the exit is, and when it's overwritten.
 - That a template with no blanks left is finished by the edit that removed them.
-- The order of the highlights, and the reason that a refusal gives.
+- The order of the highlights, that none comes twice, and the reason that a refusal gives.
 
 The tests drive an editor with its own document, and compare random sessions with a plain model.
 The claims are in snippet.stet, and the terms that they use are in core/session_terms.stet and
