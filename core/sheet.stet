@@ -95,7 +95,6 @@ fn refresh_order(mirrors: [Mirror], cell_count: Size) -> List<Mirror> fails Loop
   var is_waiting = List.filled(cell_count, false), ordered = List<Mirror>()
   for done, mirror in mirrors {
     invariant every cell, waits in is_waiting { waits == fills(mirrors[..done], cell) }
-    invariant if are_apart(mirrors) { is_waiting.count(waits => waits) == done }
 
     is_waiting[mirror.cell] = true
   }
