@@ -6,6 +6,7 @@ type Kind = template | blank | mirror | exit
 
 data Field { id: Int, depth: Int, kind: Kind, number: Int = 0, options: List<Text> = [] }
 
+// The caret only stays among the tokens during a rewording.
 type Token = byte(u8) | open(Field) | close(Int) | caret
 
 // A field, with the positions of its two brackets and its range in the document.
@@ -41,10 +42,12 @@ pub fn Model.options(self) -> List<Text> { @active_blank(@top())?.field.options 
 pub fn Model.replace(edit self, range: Range, text: Str) {
   @selection = Range { start: range.start + text.size, end: range.start + text.size }
   if range.start == range.end and text.is_empty() { return }
+  if @caret() == range and not @blanks_touch(range) { return @carry_on(text) }
+
+  @end_rewording()
+  owner = @target(range)?.owner.field
   via = @splice(range, tokens_of(text.bytes) + [Token.caret])
-  at = @tokens.find(:caret) else panic("the caret was lost")
-  var caret = bytes_of(@tokens[..at]).size
-  _ = @tokens.remove(at)
+  var caret = @caret()?.start else panic("the caret was lost")
   if via is some(id) {
     mirror = @fields().first_where(each => each.field.id == id) else panic("the mirror was lost")
     in_mirror = caret + mirror.range.start - @source(mirror).range.start
@@ -53,9 +56,11 @@ pub fn Model.replace(edit self, range: Range, text: Str) {
 
   @selection = Range { start: caret, end: caret }
   @end_empty_templates()
+  if owner?.kind != :template or owner?.depth != @top() { @end_rewording() }
 }
 
 pub fn Model.insert(edit self, parts: [Part], range: Range) {
+  @end_rewording()
   depth = if @target(range) is some(target) { target.owner.field.depth + 1 } else { 0 }
   var tokens = List<Token>()
   @lay_out(Field { id: 0, depth, kind: :template }, parts, edit tokens)
@@ -66,11 +71,14 @@ pub fn Model.insert(edit self, parts: [Part], range: Range) {
 
 pub fn Model.select(edit self, range: Range) {
   @selection = range
+  if @caret() == range { return }
+  @end_rewording()
   target = @target(range) else return
   if target.owner.field.kind == :blank { @enter(target.owner.field) }
 }
 
 pub fn Model.next(edit self) {
+  @end_rewording()
   if @active.is_empty() { return }
   later = @of_kind(:blank, @top()).filter(each => each.field.number > @active[@top()])
   if later.min_by(each => each.field.number) is some(blank) { return @select_blank(blank) }
@@ -81,11 +89,13 @@ pub fn Model.next(edit self) {
 }
 
 pub fn Model.previous(edit self) {
+  @end_rewording()
   earlier = @of_kind(:blank, @top()).filter(each => each.field.number < @active[@top()])
   if earlier.max_by(each => each.field.number) is some(blank) { @select_blank(blank) }
 }
 
 pub fn Model.choose(edit self, index: Int) {
+  @end_rewording()
   blank = @active_blank(@top()) else panic("no choice is active")
   selection = @selection
   @replace(blank.range, blank.field.options[index])
@@ -94,7 +104,26 @@ pub fn Model.choose(edit self, index: Int) {
   }
 }
 
-pub fn Model.cancel(edit self) { @end_from(0) }
+pub fn Model.cancel(edit self) {
+  @end_rewording()
+  @end_from(0)
+}
+
+fn Model.caret(self) -> Range? { Range.at(bytes_of(@tokens[..try @tokens.find(:caret)]).size) }
+
+fn Model.end_rewording(edit self) { @tokens.retain(token => token is not :caret) }
+
+fn Model.carry_on(edit self, text: Str) {
+  at = @tokens.find(:caret) else panic("there's no rewording")
+  @tokens = @tokens[..at] + tokens_of(text.bytes) + @tokens[at..]
+  @refresh_mirrors()
+  @selection = @caret() else panic("the caret was lost")
+}
+
+fn Model.blanks_touch(self, caret: Range) -> Bool {
+  there = @of_kind(:blank, @top()).filter(blank => within(caret, blank.range))
+  there.any(left => there.any(right => left.close < right.open))
+}
 
 fn Model.target(self, range: Range) -> Target? {
   for depth in reverse 0..@active.size {
@@ -170,12 +199,15 @@ fn Model.splice(edit self, typed: Range, inserted: [Token]) -> Int? {
 
   _ = kept.pop()
   @tokens = kept
+  @refresh_mirrors()
+  found?.via?.field.id
+}
+
+fn Model.refresh_mirrors(edit self) {
   while @fields().first_where(each => @is_stale(each)) is some(mirror) {
     copied = tokens_of(@text_of(@source(mirror)))
     @tokens = @tokens[..=mirror.open] + copied + @tokens[mirror.close..]
   }
-
-  found?.via?.field.id
 }
 
 fn Model.remove_overwritten(edit self, owner_id: Int, range: Range) {

@@ -1,7 +1,7 @@
 // Drives the package and the model through the same random sessions. The templates are small and
 // full of empty and touching blanks, since that's where the rules meet.
 import random { Rng }
-import snippet { Part, Range, Template }
+import snippet { Highlight, Part, Range, Template }
 import ./editor { Editor }
 import ./model { Model }
 
@@ -44,6 +44,56 @@ test "in a blank or a mirror, the next key carries on from the last edit" (seed:
       expect one_by_one.document == together.document
     }
   }
+}
+
+test "so it does in the literal text, whether or not the caret is reported" (seed: u64) {
+  var rng = random.new(seed)
+  var editor = Editor { document: "<>", selection: Range.at(0) }, model = Model("<>")
+  for _ in 0..10 {
+    take_step(edit editor, edit model, edit rng)
+    if editor.document.size > largest_document { return }
+    whole = editor.session.range() else continue
+    for _ in 0..5 {
+      range = some_range_in(whole, editor.document, 3, edit rng)
+      text = some_text(edit rng)
+      if range.is_empty() and text.is_empty() { continue }
+      if not innermost_at(editor, range).is_empty() { continue }
+
+      var one_by_one = copy editor, together = copy editor
+      one_by_one.replace(range.start, range.end, text)
+      if depth_of(one_by_one) != depth_of(editor) { continue }
+
+      // Two blanks that touch get the key instead. The model tells those from nested ones.
+      if innermost_at(one_by_one, one_by_one.selection).count(each => not each.is_mirror) > 1 {
+        continue
+      }
+
+      for key in ["!", "é"] {
+        if rng.below(2) == 0 { one_by_one.click(one_by_one.selection.end) }
+        one_by_one.type_in(key)
+      }
+
+      together.replace(range.start, range.end, "{text}!é")
+      expect_alike(one_by_one, together)
+    }
+  }
+}
+
+// Tabs to the end, so as to compare the exits too.
+fn expect_alike(take left: Editor, take right: Editor) {
+  loop {
+    expect left.screen() == right.screen() and left.highlights == right.highlights
+    if not left.session.is_active() { return }
+    left.tab()
+    right.tab()
+  }
+}
+
+fn depth_of(editor: Editor) -> Int? { editor.highlights.last()?.depth }
+
+// The innermost template's blanks and mirrors that hold a range.
+fn innermost_at(editor: Editor, range: Range) -> List<Highlight> {
+  editor.highlights.filter(each => each.state != :suspended and each.range.holds(range))
 }
 
 fn take_step(edit editor: Editor, edit model: Model, edit rng: Rng) {
