@@ -58,7 +58,11 @@ Refusal is Shown {
 
 // Each form after the first is nested in the one before it, whose text includes its own. All but
 // the last are suspended.
-pub type Session { forms: List<Form> }
+pub type Session {
+  forms: List<Form>,
+  // Whether the latest edit went to the last form's literal text, and the user is still there.
+  is_rewording: Bool = false,
+}
   claim are_nested(@forms) and if @forms.first() is some(outermost) { outermost.start <= 1 << 56 }
   // The calls that return no edits leave the text as it is, and where it is.
   claim every pub method except [insert, edited, choose] { @keeps_up(old self, []) }
@@ -109,6 +113,7 @@ pub fn Session.insert(edit self, template: Template, range: Range) -> Update fai
   }
 
   @check(range)
+  @is_rewording = false
   text = template.text()
   var changes: List<Edit> = [Edit { range, text }], start = range.start
   if @resume_at(range) is some(place) {
@@ -133,6 +138,8 @@ pub fn Session.insert(edit self, template: Template, range: Range) -> Update fai
 
 // Reports an edit that the user has just made, whose range is in the document as it was before.
 // An edit outside a snippet ends that snippet, and resumes the one around it if there is one.
+// An edit of the literal text starts a rewording: what's typed next at the caret goes there too,
+// even at the edge of a blank, a mirror or the snippet.
 pub fn Session.edited(edit self, change: Edit) -> Update fails Refusal {
   claim succeeds == (old self).accepts(change.range)
   claim if fails { identical(self, old self) }
@@ -156,7 +163,8 @@ pub fn Session.edited(edit self, change: Edit) -> Update fails Refusal {
 
 // Reports that the caret or the selection has moved. If it's now in a blank or a mirror, that blank
 // becomes the active one, and its template resumes if it was suspended. A move never ends the
-// session, so the user can look elsewhere and return.
+// session, so the user can look elsewhere and return. During a rewording, a move to where the caret
+// already is changes nothing.
 pub fn Session.moved(edit self, selection: Range) -> Update fails Refusal {
   claim succeeds == (old self).accepts(selection)
   claim if fails { identical(self, old self) }
@@ -167,6 +175,8 @@ pub fn Session.moved(edit self, selection: Range) -> Update fails Refusal {
   claim @has_moved(old self, selection)
 
   @check(selection)
+  if @rewording_caret() == selection { return @update([], none) }
+  @is_rewording = false
   if @find(selection) is some((depth, place)) and place.blank is not none {
     @forms.truncate(depth + 1)
     @forms[depth].enter(place)
@@ -181,15 +191,17 @@ pub fn Session.next(edit self) -> Update {
   claim @has_tabbed(old self, result.selection)
   claim @is_shown_by(result) and result.edits.is_empty()
 
+  @is_rewording = false
   selection = @advance()
   @update([], selection)
 }
 
-// Selects the previous blank, as Shift-Tab does. At a template's first, it does nothing.
+// Selects the previous blank, as Shift-Tab does. At a template's first, it stays there.
 pub fn Session.previous(edit self) -> Update {
   claim @has_tabbed_back(old self, result.selection)
   claim @is_shown_by(result) and result.edits.is_empty()
 
+  @is_rewording = false
   selection = if edit @forms.last() is some(current) { current.previous() } else { none }
   @update([], selection)
 }
@@ -212,6 +224,7 @@ pub fn Session.choose(edit self, index: Int) -> Update fails Refusal {
   change = Edit { range: current.range_of(blank), text }
   proof blank_is_between_characters(self, blank)
   proof run_in_whole(current.sheet.cells, blank.cells.first, blank.cells.end)
+  @is_rewording = false
   var update = @take_in(change)
   update.edits.insert(0, change)
   update
@@ -222,6 +235,7 @@ pub fn Session.cancel(edit self) -> Update {
   claim not @is_active() and result.selection is none
   claim @is_shown_by(result) and result.edits.is_empty()
 
+  @is_rewording = false
   @forms.clear()
   @update([], none)
 }
@@ -266,7 +280,9 @@ fn Session.take_in(edit self, change: Edit) -> Update {
   }
 
   if change.range.is_empty() and change.text.is_empty() { return @update([], none) }
-  place = @resume_at(change.range) else return @update([], none)
+  carried = @place_to_carry_on(change.range)
+  @is_rewording = false
+  place = carried else @resume_at(change.range) else return @update([], none)
   spec before = @forms
   follow_ups = @write(place, change.text)
   proof {
@@ -275,8 +291,20 @@ fn Session.take_in(edit self, change: Edit) -> Update {
   }
 
   caret = @forms[@forms.size - 1].caret(place)
+  @is_rewording = place.blank is none and @forms[@forms.size - 1].has_blanks()
   @drop_forms_without_blanks()
   @update(follow_ups, caret)
+}
+
+// Where the latest edit left the caret, if the user is rewording.
+fn Session.rewording_caret(self) -> Range? {
+  if @is_rewording { Range.at(@forms[@forms.size - 1].written_range().end) } else { none }
+}
+
+// A key at that caret goes to the literal text too, unless two blanks touch there.
+fn Session.place_to_carry_on(self, range: Range) -> Place? {
+  if @rewording_caret() != range or @forms[@forms.size - 1].blanks_touch(range) { return none }
+  Place { blank: none, range, typed: range, carries_on: true }
 }
 
 fn Session.advance(edit self) -> Range? {

@@ -115,6 +115,10 @@ pub fn Form.place_of(self, range: Range) -> Place? {
   placing.place_of(range, @blanks, @sheet.mirrors, @active, @ruler())
 }
 
+pub fn Form.blanks_touch(self, caret: Range) -> Bool {
+  placing.blanks_touch(caret, @blanks, @ruler())
+}
+
 // Makes the place's blank the active one. Literal text leaves that as it is.
 pub fn Form.enter(edit self, place: Place) {
   if place.blank is some(blank) { @active = blank.number }
@@ -147,12 +151,12 @@ pub fn Form.write(edit self, place: Place, text: Str) -> List<Edit> {
   ruler = @ruler()
   owner = place.blank?.cells else @all_cells()
   @enter(place)
-  @remove_overwritten(place.range, owner, ruler)
+  if not place.carries_on { @remove_overwritten(place.range, owner, ruler) }
   proof mirrors_need_blanks(self)
   proof edit_spares_the_rest(self, old self, place)
   prove if place.blank is some(blank) { @blanks.has(blank) }
 
-  cell = @cell_for(place.range, owner, ruler)
+  cell = if place.carries_on { @written.cell } else { @cell_for(place.range, owner, ruler) }
   proof cut_has_text(self, cell, place.range, text)
   offset = max(place.range.start - ruler.cell(cell).start, 0)
   @written = Excerpt { cell, offset, size: text.size }

@@ -7,7 +7,15 @@ import ./template { Blank }
 
 // A range in a blank or, if there's no blank, in the template's literal text. If the user is
 // really in a mirror, the range is the matching one of its source, and so isn't where they typed.
-pub data Place { blank: Blank?, range: Range, typed: Range, mirror: Mirror? = none }
+pub data Place {
+  blank: Blank?,
+  range: Range,
+  typed: Range,
+  mirror: Mirror? = none,
+  // Whether this is right after the literal text that the latest edit put in. The range alone can't
+  // say that, since empty blanks, mirrors and the exit may share its offset.
+  carries_on: Bool = false,
+}
 
 // Returns none for a range that's outside the template, even partly.
 pub fn place_of(
@@ -70,6 +78,15 @@ pub fn place_of(
 
   // Typing just before or after the template's literal text is outside it.
   if whole.overlaps(range) { Place { blank: none, range, typed: range } } else { none }
+}
+
+// Whether two blanks that are side by side meet at a caret.
+pub fn blanks_touch(caret: Range, blanks: [Blank], ruler: Ruler) -> Bool {
+  proved require are_nested(blanks, ruler.scale().cell_count())
+
+  there = blanks.filter(blank => ruler.span(blank.cells).holds(caret))
+  left = there.min_by(blank => blank.cells.end) else return false
+  there.any(right => left.cells.end <= right.cells.first)
 }
 
 fn in_source(range: Range, mirror: Mirror, ruler: Ruler) -> Range {

@@ -1,6 +1,6 @@
 // Rewording the literal text carries on where it was, though the next key is at an edge.
-import snippet { Range }
-import ./editor { Editor }
+import snippet { Edit, Range }
+import ./editor { Editor, template_of }
 
 fn alone(notation: Str) -> Editor {
   var editor = Editor { document: "", selection: Range.at(0) }
@@ -97,4 +97,98 @@ test "where two blanks touch, the active one still gets the key" {
   editor.backspace()
   editor.type_in("-")
   expect editor.document == "a-b a-" and editor.marks() == "*1=a- 2=b *$1=a-"
+}
+
+test "a blank and one inside it don't count as touching" {
+  var editor = alone(each("[1:a[2:b]], $1", "[1:[2:ab]], $1", "[1:ab[2:]], $1"))
+  editor.replace(2, 3, "")
+  editor.type_in(":")
+  expect editor.document == "ab: ab"
+}
+
+test "nor do the blanks of a suspended template" {
+  var editor = alone("[1:x][2:y]")
+  editor.insert("[1:a].")
+  editor.select(1, 2)
+  editor.type_in("?!")
+  expect editor.marks() == "~1=a?! ~2=y *1=a"
+}
+
+test "an empty mirror and the exit stay on their own sides" {
+  (notation, screen) = each(("[1:] $1$0x.", "A A|yz."), ("[1:] x$0$1.", "A yz|A."))
+  var editor = alone(notation)
+  editor.select(1, 2)
+  editor.backspace()
+  editor.type_in("yz")
+  editor.replace(0, 0, "A")
+  editor.tab()
+  expect editor.screen() == screen
+}
+
+test "backspacing out of a blank starts a rewording" {
+  var editor = alone("Hi [1:A]. $1")
+  editor.click(4)
+  editor.backspace()
+  editor.backspace()
+  editor.type_in(" Bo")
+  expect editor.document == "Hi Bo. " and editor.marks() == "*1= *$1="
+}
+
+test "editing a default doesn't, so the next key goes in front of an empty blank there" {
+  var editor = alone("[1:a[2:]b]")
+  editor.replace(1, 2, "")
+  editor.type_in("x")
+  editor.tab()
+  expect editor.screen() == "ax|" and editor.marks() == "1=ax *2="
+}
+
+// The user is rewording, with the caret at the edge of an empty choice that's active.
+fn after_choice() -> Editor {
+  var editor = alone("(1?,b), é $1")
+  editor.replace(0, 1, "")
+  editor
+}
+
+test "a refused call or an ignored edit leaves the rewording as it was" {
+  var editor = after_choice()
+  inside = Range.at(2)
+  expect editor.session.moved(inside) fails :splits_character(2)
+  expect editor.session.edited(Edit { range: inside, text: "x" }) fails :splits_character(2)
+  expect editor.session.insert(template_of("x"), inside) fails :splits_character(2)
+  expect editor.session.choose(2) fails :no_such_option(2)
+  editor.replace(3, 3, "")
+  editor.replace(0, 0, ":")
+  expect editor.document == ": é " and editor.marks() == "*1= *$1="
+}
+
+test "Shift-Tab, a choice, a template or a move ends it, even if the caret ends up where it was" {
+  var editor = after_choice()
+  match each(0..4) {
+    0 => editor.shift_tab()
+    1 => editor.choose(0)
+    2 => editor.insert("")
+    else => {
+      editor.click(1)
+      editor.click(0)
+    }
+  }
+
+  editor.type_in("x")
+  expect editor.document == "x é x"
+}
+
+test "an option or a template goes in the blank at the caret, and not in the literal text" {
+  var editor = after_choice()
+  if each(false, true) { editor.choose(1) } else { editor.insert("b") }
+  expect editor.document == "b é b"
+}
+
+test "a rewording ends with its template, and doesn't pass to the one around it" {
+  var editor = alone("[1:a] x")
+  editor.select(2, 3)
+  editor.insert("([1:b])")
+  editor.replace(2, 5, "c")
+  expect editor.marks() == "*1=a"
+  editor.type_in("d")
+  expect editor.document == "a cd" and not editor.session.is_active()
 }
