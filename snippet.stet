@@ -15,7 +15,8 @@ part core/session_terms, core/session_lemmas
 import ./core/edits { applied, replaced, turns, turns_twice, turns_within }
 import ./core/cells { edge_is_between_characters, run_in_whole }
 import ./core/form {
-  Form, has_blanks, span_in_document, typed_text_is_in_blank, written_is_in_text,
+  Form, can_carry_on, has_blanks, only_literal_text_grows, span_in_document, typed_text_is_in_blank,
+  written_is_in_text,
 }
 import ./core/layout { has_its_blank }
 import ./core/placing { Place, is_edge_or_all }
@@ -64,6 +65,7 @@ pub type Session {
   is_rewording: Bool = false,
 }
   claim are_nested(@forms) and if @forms.first() is some(outermost) { outermost.start <= 1 << 56 }
+  claim if @is_rewording { ends_in_literal_text(@forms) }
   // The calls that return no edits leave the text as it is, and where it is.
   claim every pub method except [insert, edited, choose] { @keeps_up(old self, []) }
 
@@ -97,7 +99,7 @@ pub fn Session.insert(edit self, template: Template, range: Range) -> Update fai
   claim succeeds == (old self).accepts(range)
   claim if fails { identical(self, old self) }
   claim if succeeds { @is_shown_by(result) and @keeps_up(old self, result.edits) }
-  claim if succeeds { @has_begun(template, result.selection) }
+  claim if succeeds { @has_begun(template, result.selection) and not @is_rewording }
   claim if succeeds { @has_taken(old self, range, template.text()) }
   claim if succeeds {
     @gives_to_active(old self, Edit { range, text: template.text() })
@@ -147,9 +149,8 @@ pub fn Session.edited(edit self, change: Edit) -> Update fails Refusal {
     @is_shown_by(result) and @keeps_up(old self, [change] + result.edits)
   }
 
-  claim if succeeds {
-    @has_taken_in(old self, change) and @gives_to_active(old self, change)
-  }
+  claim if succeeds { @has_placed(old self, change) }
+  claim if succeeds { @rewords_at_caret(old self, result.selection) }
 
   claim if succeeds and (old self).is_outside(change.range) {
     result.edits.is_empty()
@@ -173,6 +174,11 @@ pub fn Session.moved(edit self, selection: Range) -> Update fails Refusal {
   }
 
   claim @has_moved(old self, selection)
+  claim if (old self).is_rewording_at(selection) {
+    identical(self, old self)
+  } else {
+    fails or not @is_rewording
+  }
 
   @check(selection)
   if @rewording_caret() == selection { return @update([], none) }
@@ -188,7 +194,7 @@ pub fn Session.moved(edit self, selection: Range) -> Update fails Refusal {
 // Selects the next blank, as Tab does. After the last one, it finishes the innermost template and
 // puts the caret at its exit. The blank that it was inserted in is then active again.
 pub fn Session.next(edit self) -> Update {
-  claim @has_tabbed(old self, result.selection)
+  claim @has_tabbed(old self, result.selection) and not @is_rewording
   claim @is_shown_by(result) and result.edits.is_empty()
 
   @is_rewording = false
@@ -198,7 +204,7 @@ pub fn Session.next(edit self) -> Update {
 
 // Selects the previous blank, as Shift-Tab does. At a template's first, it stays there.
 pub fn Session.previous(edit self) -> Update {
-  claim @has_tabbed_back(old self, result.selection)
+  claim @has_tabbed_back(old self, result.selection) and not @is_rewording
   claim @is_shown_by(result) and result.edits.is_empty()
 
   @is_rewording = false
@@ -213,7 +219,10 @@ pub fn Session.choose(edit self, index: Int) -> Update fails Refusal {
   claim if fails { identical(self, old self) }
   claim if succeeds { @is_shown_by(result) and @keeps_up(old self, result.edits) }
   claim if succeeds { @is_edited_from(old self, result.edits) }
-  claim if succeeds { @has_in_active(old self, (old self).options()[index]) }
+  claim if succeeds {
+    @has_in_active(old self, (old self).options()[index]) and not @is_rewording
+  }
+
   claim if succeeds {
     result.edits.first() is some(change) and @has_taken_in(old self, change)
   }
@@ -268,7 +277,7 @@ pub proof fn accepts_any_range_in(session: Session, document: List<u8>, range: R
 
 fn Session.take_in(edit self, change: Edit) -> Update {
   proved require @is_between_characters(change.range)
-  claim @has_taken_in(old self, change) and @gives_to_active(old self, change)
+  claim @has_placed(old self, change) and @rewords_at_caret(old self, result.selection)
   claim if (old self).active_at(change.range) is not none {
     @is_edited_from(old self, [change] + result.edits)
   } by {
@@ -287,7 +296,12 @@ fn Session.take_in(edit self, change: Edit) -> Update {
   follow_ups = @write(place, change.text)
   proof {
     follows_edit(change, follow_ups, before[0], @forms[0])
-    goes_to_active(self, old self, place, change)
+    last = before.size - 1
+    if place.carries_on {
+      only_literal_text_grows(@forms[last], before[last], change.text.bytes)
+    } else {
+      goes_to_active(self, old self, place, change)
+    }
   }
 
   caret = @forms[@forms.size - 1].caret(place)
@@ -303,11 +317,19 @@ fn Session.rewording_caret(self) -> Range? {
 
 // A key at that caret goes to the literal text too, unless two blanks touch there.
 fn Session.place_to_carry_on(self, range: Range) -> Place? {
+  claim (result is not none)
+    == (@is_rewording_at(range) and not @forms[@forms.size - 1].has_two_blanks_at(range))
+  claim if result is some(place) {
+    place.carries_on and place.typed == range and @forms[@forms.size - 1].has(place)
+  }
+
+  proof if @is_rewording { can_carry_on(@forms[@forms.size - 1]) }
   if @rewording_caret() != range or @forms[@forms.size - 1].blanks_touch(range) { return none }
   Place { blank: none, range, typed: range, carries_on: true }
 }
 
 fn Session.advance(edit self) -> Range? {
+  proved require not @is_rewording
   claim @has_tabbed(old self, result)
 
   edit current = try @forms.last()
@@ -323,7 +345,10 @@ fn Session.find(self, range: Range) -> (Size, Place)? {
   proved require @is_between_characters(range)
   claim (result is none) == (@reach(range) == 0)
   claim if result is some((depth, place)) {
-    depth == @reach(range) - 1 and place.typed == range and @forms[depth].has(place)
+    depth == @reach(range) - 1
+      and place.typed == range
+      and not place.carries_on
+      and @forms[depth].has(place)
   }
 
   claim if @active_at(range) is some(blank) {
@@ -340,9 +365,11 @@ fn Session.find(self, range: Range) -> (Size, Place)? {
 
 // Ends the forms that a range is outside of, and returns its place in the last one that's left.
 fn Session.resume_at(edit self, range: Range) -> Place? {
-  proved require @is_between_characters(range)
+  proved require @is_between_characters(range) and not @is_rewording
   claim @forms == (old @forms)[..(old self).reach(range)] and (result is none) == @forms.is_empty()
-  claim if result is some(place) { place.typed == range and @forms[@forms.size - 1].has(place) }
+  claim if result is some(place) {
+    place.typed == range and not place.carries_on and @forms[@forms.size - 1].has(place)
+  }
 
   claim if (old self).active_at(range) is some(blank) {
     @forms == old @forms and result == Place { blank, range, typed: range }
@@ -362,7 +389,7 @@ fn Session.resume_at(edit self, range: Range) -> Place? {
 fn Session.write(edit self, place: Place, text: Str) -> List<Edit> {
   spec before = old @forms
 
-  proved require before.size > 0 and before[before.size - 1].has(place)
+  proved require before.size > 0 and before[before.size - 1].has(place) and not @is_rewording
   claim @forms.size == before.size and @forms[0].start == before[0].start
   claim are_written(@forms, before, place, text.bytes)
   claim place.typed.fits(before[0].start, before[0].sheet.text.bytes)

@@ -107,6 +107,7 @@ pub fn Form.place_of(self, range: Range) -> Place? {
   claim (result is not none) == @takes(range)
   claim if result is some(place) {
     place.typed == range
+      and not place.carries_on
       and @range().holds(range)
       and if range.fits(@start, @sheet.text.bytes) { @has(place) }
   }
@@ -116,6 +117,8 @@ pub fn Form.place_of(self, range: Range) -> Place? {
 }
 
 pub fn Form.blanks_touch(self, caret: Range) -> Bool {
+  claim result == @has_two_blanks_at(caret)
+
   placing.blanks_touch(caret, @blanks, @ruler())
 }
 
@@ -153,7 +156,7 @@ pub fn Form.write(edit self, place: Place, text: Str) -> List<Edit> {
   @enter(place)
   if not place.carries_on { @remove_overwritten(place.range, owner, ruler) }
   proof mirrors_need_blanks(self)
-  proof edit_spares_the_rest(self, old self, place)
+  proof if not place.carries_on { edit_spares_the_rest(self, old self, place) }
   prove if place.blank is some(blank) { @blanks.has(blank) }
 
   cell = if place.carries_on { @written.cell } else { @cell_for(place.range, owner, ruler) }
@@ -210,6 +213,7 @@ pub fn Form.written_range(self) -> Range {
 // Where the caret belongs after the latest edit, which was made at this place, and its follow-ups.
 pub fn Form.caret(self, place: Place) -> Range {
   proved require if place.mirror is some(mirror) { @sheet.mirrors.has(mirror) }
+  claim if place.mirror is none { result == @after_written() }
 
   caret = Range.at(@written_range().end)
   mirror = place.mirror else return caret

@@ -67,7 +67,54 @@ pub spec fn Form.takes(self, range: Range) -> Bool {
 
 // Whether this form can take an edit at a place.
 pub spec fn Form.has(self, place: Place) -> Bool {
-  place.is_among(@blanks, @sheet.mirrors, @scale()) and place.typed.fits(@start, @sheet.text.bytes)
+  place.is_among(@blanks, @sheet.mirrors, @scale())
+    and place.typed.fits(@start, @sheet.text.bytes)
+    and if place.carries_on { @wrote_literal_text() and place == @place_after_written() }
+}
+
+// Whether the latest edit went to the literal text, and so is in no blank or mirror.
+pub spec fn Form.wrote_literal_text(self) -> Bool {
+  not fills(@sheet.mirrors, @written.cell)
+    and every blank in @blanks { not blank.cells.has(@written.cell) }
+}
+
+pub spec fn Form.after_written(self) -> Range { Range.at(@written_span().end) }
+
+pub spec fn Form.place_after_written(self) -> Place {
+  Place { blank: none, range: @after_written(), typed: @after_written(), carries_on: true }
+}
+
+// Whether a caret is at the edges of two blanks, neither of which is inside the other.
+pub spec fn Form.has_two_blanks_at(self, caret: Range) -> Bool {
+  any one in @blanks {
+    any other in @blanks {
+      are_neighbors(one, other)
+        and @scale().span(one.cells).holds(caret)
+        and @scale().span(other.cells).holds(caret)
+    }
+  }
+}
+
+// Whether this form has gained some literal text, right after what an earlier one's latest edit put
+// in. No other cell has changed, so nor has any blank or mirror, and each is on the same side.
+pub spec fn Form.has_carried_on(self, before: Form, text: [u8]) -> Bool {
+  @has_fields_of(before)
+    and @active == before.active
+    and @written.cell == before.written.cell
+    and @written.offset == before.written.end()
+    and @written_text() == text
+    and @sheet.cells.size == before.sheet.cells.size
+    and (every at, cell in @sheet.cells {
+      was = before.sheet.cells[at].bytes
+      end = before.written.end()
+      cell.bytes == if at == @written.cell { was[..end] + text + was[end..] } else { was }
+    })
+    and every blank in @blanks { @text_in(blank) == before.text_in(blank) }
+}
+
+// Whether this form has the same blanks, links and exit as an earlier one.
+spec fn Form.has_fields_of(self, before: Form) -> Bool {
+  @blanks == before.blanks and @sheet.mirrors == before.sheet.mirrors and @exit == before.exit
 }
 
 // Whether this form is an earlier one after an edit. The text is in a cell of the place's own,
@@ -76,7 +123,13 @@ pub spec fn Form.is_written(self, before: Form, place: Place, text: [u8]) -> Boo
   owner = place.owner(before.scale())
   from = place.range.start - before.start
   to = place.range.end - before.start
-  @keeps_survivors(before, place.range, owner)
+  (if place.carries_on {
+    @has_fields_of(before)
+      and @written.cell == before.written.cell
+      and @written.offset == before.written.end()
+  } else {
+    @keeps_survivors(before, place.range, owner)
+  })
     and @active == (place.blank?.number else before.active)
     and @is_own_cell(@written.cell, owner)
     and touches(before.sheet.cells, @written.cell, from, to)

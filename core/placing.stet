@@ -31,7 +31,7 @@ pub fn place_of(
   proved require is_laid_out(blanks, mirrors, scale.cell_count()) and are_as_long(mirrors, scale)
   claim (result is not none) == has_place(range, blanks, mirrors, scale)
   claim if result is some(place) {
-    place.typed == range and place.is_among(blanks, mirrors, scale)
+    place.typed == range and place.is_among(blanks, mirrors, scale) and not place.carries_on
   }
 
   // The active blank gets what's typed at its edges or over all of it, whatever else is there.
@@ -83,6 +83,13 @@ pub fn place_of(
 // Whether two blanks that are side by side meet at a caret.
 pub fn blanks_touch(caret: Range, blanks: [Blank], ruler: Ruler) -> Bool {
   proved require are_nested(blanks, ruler.scale().cell_count())
+  claim result == any left in blanks {
+    any right in blanks {
+      left.cells.end < right.cells.first
+        and ruler.scale().span(left.cells).holds(caret)
+        and ruler.scale().span(right.cells).holds(caret)
+    }
+  }
 
   there = blanks.filter(blank => ruler.span(blank.cells).holds(caret))
   left = there.min_by(blank => blank.cells.end) else return false

@@ -42,7 +42,7 @@ pub spec fn Session.has_taken(self, before: Session, range: Range, text: Str) ->
       if depth < @forms.size { @forms[depth].is_rewritten(was) } else { not was.has_blanks() }
     } else {
       any place: Place {
-        place.typed == range and @has_written(depth, was, place, text)
+        place.typed == range and not place.carries_on and @has_written(depth, was, place, text)
       }
     }
   }
@@ -51,8 +51,58 @@ pub spec fn Session.has_taken(self, before: Session, range: Range, text: Str) ->
 // The same, of an edit that ends the templates it's outside of, unless it replaces nothing with
 // nothing.
 pub spec fn Session.has_taken_in(self, before: Session, change: Edit) -> Bool {
-  if change.range.is_empty() and change.text.is_empty() { return self == before }
+  if change.range.is_empty() and change.text.is_empty() { return @forms == before.forms }
   @depth() <= before.reach(change.range) and @has_taken(before, change.range, change.text)
+}
+
+// Whether the user is rewording, and this is the caret that their latest edit left.
+pub spec fn Session.is_rewording_at(self, caret: Range) -> Bool {
+  @is_rewording and @forms.last() is some(current) and caret == current.after_written()
+}
+
+// Whether any rewording goes on at the caret that an edit has selected. One that selects nothing
+// has to leave it as it was.
+pub spec fn Session.rewords_at_caret(self, before: Session, selection: Range?) -> Bool {
+  if not @is_rewording { return true }
+  if selection is some(caret) { @is_rewording_at(caret) } else { self == before }
+}
+
+// Whether an edit only adds text at that caret, and two blanks don't touch there.
+pub spec fn Session.is_carried_on_by(self, change: Edit) -> Bool {
+  @is_rewording_at(change.range)
+    and not change.text.is_empty()
+    and not @forms[@forms.size - 1].has_two_blanks_at(change.range)
+}
+
+// Whether every template is still running, and only the innermost one's literal text has grown.
+// Those around it just passed that on.
+pub spec fn Session.has_carried_on(self, before: Session, text: Str) -> Bool {
+  @is_rewording and @forms.size == before.forms.size and every depth, each in @forms {
+    if depth < @forms.size - 1 {
+      each.is_rewritten(before.forms[depth])
+    } else {
+      each.has_carried_on(before.forms[depth], text.bytes)
+    }
+  }
+}
+
+// Whether an edit carried a rewording on, or else was placed by its range. It then starts one just
+// if it went to the literal text of a template that's still running.
+pub spec fn Session.has_placed(self, before: Session, change: Edit) -> Bool {
+  if before.is_carried_on_by(change) { return @has_carried_on(before, change.text) }
+  @has_taken_in(before, change)
+    and @gives_to_active(before, change)
+    and @is_rewording
+      == if change.range.is_empty() and change.text.is_empty() {
+        before.is_rewording
+      } else {
+        @depth() == before.reach(change.range) and ends_in_literal_text(@forms)
+      }
+}
+
+// Whether the innermost template's latest edit went to its literal text, and left it a blank.
+spec fn ends_in_literal_text(forms: [Form]) -> Bool {
+  forms.last() is some(current) and current.wrote_literal_text() and current.has_blanks()
 }
 
 spec fn Session.has_written(self, depth: Int, was: Form, place: Place, text: Str) -> Bool {
@@ -64,11 +114,11 @@ spec fn Session.has_written(self, depth: Int, was: Form, place: Place, text: Str
     }
 }
 
-// Whether a move changed nothing, or else only finished the templates that it left, and made one of
-// the next one's blanks active.
+// Whether a move changed no template, or else only finished those that it left, and made one of the
+// next one's blanks active.
 pub spec fn Session.has_moved(self, before: Session, selection: Range) -> Bool {
   last = before.reach(selection) - 1
-  self == before
+  @forms == before.forms
     or (before.active_at(selection) is none
       and last >= 0
       and @forms.size == last + 1
@@ -148,7 +198,7 @@ pub spec fn Session.has_in_active(self, before: Session, text: Str) -> Bool {
 // Whether Tab went to the innermost template's next blank and selected it. If there's none, it has
 // to select the exit, and leave the templates around that one exactly as they were.
 pub spec fn Session.has_tabbed(self, before: Session, selection: Range?) -> Bool {
-  was = before.forms.last() else return self == before and selection is none
+  was = before.forms.last() else return @forms == before.forms and selection is none
   last = before.forms.size - 1
   if any blank in was.blanks { blank.number > was.active } {
     @has_stepped(before, selection) and @forms[last].active > was.active
@@ -163,7 +213,7 @@ pub spec fn Session.has_tabbed_back(self, before: Session, selection: Range?) ->
   if before.forms.last() is some(was) and any blank in was.blanks { blank.number < was.active } {
     @has_stepped(before, selection) and @forms[@forms.size - 1].active < was.active
   } else {
-    self == before and selection is none
+    @forms == before.forms and selection is none
   }
 }
 
