@@ -125,7 +125,6 @@ pub fn Session.insert(edit self, template: Template, range: Range) -> Update fai
       follows_edit(changes[0], follow_ups, before[0], @forms[0])
       goes_to_active(self, old self, place, changes[0])
       is_in_outermost(@forms, @forms.size - 1)
-      written_is_in_text(@forms[@forms.size - 1])
     }
 
     changes.append(follow_ups)

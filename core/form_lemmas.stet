@@ -94,7 +94,6 @@ pub proof fn can_carry_on(form: Form) {
 
   written_is_in_text(form)
   run_in_whole(form.sheet.cells, form.written.cell, form.written.cell + 1)
-  prove form.scale().cell(form.written.cell).holds(form.after_written())
 }
 
 // No mirror repeats the literal text, so none changes with it.
@@ -103,18 +102,7 @@ pub proof fn only_literal_text_grows(form: Form, before: Form, text: [u8]) {
   require form.is_written(before, before.place_after_written(), text)
   claim form.has_carried_on(before, text)
 
-  cells = before.sheet.cells
-  target = form.written.cell
-  prove every at, cell in form.sheet.cells {
-    at == target or fills(form.sheet.mirrors, at) or cell == cells[at]
-  } by {
-    misses_cell(before, at, before.after_written())
-  }
-
-  is_unaffected(form.sheet, cells, target, form.sheet.mirrors.size)
-  prove every blank in form.blanks { form.text_in(blank) == before.text_in(blank) } by {
-    equal_runs(form.sheet.cells, cells, blank.cells.first, blank.cells.end)
-  }
+  is_unaffected(form.sheet, before.sheet.cells, form.written.cell, form.sheet.mirrors.size)
 }
 
 // A cell loses nothing to a range that doesn't overlap it.
