@@ -57,6 +57,9 @@ its `selection`, if it has one, draw its `highlights` and offer its `options`. A
 `Refusal` if its range runs backward or splits a character of the snippet, or its option isn't on
 offer.
 
+Every edit in the snippet counts as typing, so its `selection` is a caret after the new text. After
+a spelling fix, you may keep your own caret instead, and report it with `moved`.
+
 A session is a plain value, so for undo, save a copy with each version of the text and restore both.
 Otherwise call `cancel()` before an undo. NOTES.md has the finer rules, such as who gets an edit
 that crosses a blank's edge.
@@ -69,6 +72,25 @@ mirrors can take seconds, once it has many thousands of blanks.
 Nothing is limited, and blanks that each mirror the last one twice will double the text at every
 step, in `Template(parts)` or at the first key. So if a template comes from a stranger, limit its
 parts before you build it, and refuse any mirror that's in a default.
+
+## Rewording
+A key at the edge of a blank could be meant for either side. It usually goes to the blank, but
+rewording carries on where it was. In "Hi Ann. Bye Ann", typing "Ciao " over "Bye " leaves both
+names alone.
+
+- An edit that goes to a template's literal text starts a rewording, even if it only deletes. A
+  blank's default isn't literal text.
+- An edit that then only adds text, at the caret that the last one left, goes right after that one's
+  text. That's so at the edge of any blank or mirror, and at the snippet's start or end. The active
+  blank stays as it was, and an empty blank, mirror or exit stays on its own side.
+- If two blanks touch at that caret, the key is placed as usual, so the active one gets it.
+- Any other edit is placed as usual too, and ends the rewording unless it starts a new one. Tab,
+  Shift-Tab, a choice, inserting a template, a move elsewhere and the template's end all end it.
+- During a rewording, a move to where the caret already is changes nothing, so you may report the
+  caret after every key. Nor does a refused call, or an edit that replaces nothing with nothing.
+
+The rule has a limit: someone who backspaces out of a blank into the literal text is rewording,
+until they move the caret or press Tab. What they type in the meantime doesn't go in the blank.
 
 ## What's proved, and what's tested
 These are proved of the session's own calls, at any depth of nesting. They suppose that you report
@@ -86,8 +108,12 @@ every edit, and make the ones that you're given.
   on that side of the new text, even if it's empty. If a mirror passes the edit on, all that happens
   in its blank.
 - **The active blank gets what's typed** at either of its edges, or over all of it, and stays
-  active. Outside it, only linked mirrors change. Overwriting it removes the blanks nested in it,
-  and no others.
+  active, unless the key carries a rewording on. Outside it, only linked mirrors change. Overwriting
+  it removes the blanks nested in it, and no others.
+- **Rewording carries on where it was.** Unless two blanks touch there, a key at the caret that the
+  last edit left goes right after that edit's text. None of that template's blanks or mirrors
+  changes, the same blank is active, and every template goes on. A rewording starts and ends just
+  as described above, given which edits go to literal text.
 - **Tab goes in order.** `insert` selects the lowest blank. `next` and `previous` select the nearest
   remaining one by number, and skip none.
 - **An outer template carries on.** While it's suspended, it keeps its blanks, its links and its
@@ -109,9 +135,11 @@ counts two loops that may not end, since it doesn't run their proofs. `stet prov
 The rest is only tested:
 - That a template has its parts' text, options and nesting, in their order, and which templates are
   refused.
-- Which blank gets an edit anywhere but at the active one's edges or over all of it, and that an
-  edit in a mirror goes to its blank at all.
-- Which blank a caret move makes active, and where the caret goes after an edit.
+- Whether a blank or the literal text gets an edit, and which blank, unless it's at the active one's
+  edges, is over all of it, or carries a rewording on. Also that an edit in a mirror goes to its
+  blank at all.
+- Which blank a caret move makes active, and where the caret goes after an edit that leaves no
+  rewording.
 - That follow-up edits leave the text around the mirrors alone, and don't just rewrite it as it was.
 - Where the exit is, and when it's overwritten.
 - That a template with no blanks left is finished by the edit that removed them.
