@@ -4,14 +4,17 @@
 None.
 
 ## Rules that must always hold
-1. After every edit, each mirror reads exactly like its blank, even in a suspended template.
+1. After every edit, each mirror reads exactly like its blank, and each styled copy that's still
+   linked reads exactly like its blank in that style, even in a suspended template.
 2. What I type where two blanks touch goes to the active one.
 3. Once I overwrite a default, Tab never stops at a blank that was inside it.
 4. An edit outside the snippet ends the session, and my text stays as I left it.
-5. Follow-up edits only change linked copies. Nothing else that I wrote is lost or moved.
+5. Follow-up edits only change linked copies, and never split a character. Nothing else that I wrote
+   is lost or moved.
 6. When I finish a nested template, the outer one carries on where I left it.
-7. While I carry on rewording the literal text, none of its template's blanks or mirrors changes,
-   and the session goes on.
+7. While I carry on rewording the literal text, none of its template's blanks, mirrors or styled
+   copies changes, and the session goes on.
+8. What I type inside a styled copy stays as I typed it, and never changes the blank that it copied.
 
 ## Other rules
 A key that carries a rewording on, as README.md describes, comes before the rules here on who gets
@@ -50,5 +53,14 @@ an edit and what's outside the snippet.
 - After an edit in a mirror the caret stays there. But if the next key would go to the other end of
   a copy that touches it, the caret moves to the same spot in the blank.
 - A template that's inserted in a mirror is filled in at that mirror's blank.
+- In deciding who gets an edit, a caret or a template, a styled copy counts as the text around it.
+  So typing just before or after one that starts or ends the snippet is outside, and an edit of one
+  in the literal text starts a rewording. The rules above on what's empty, swallowed or removed
+  treat it as a mirror.
+- Editing a mirror of a default that holds a styled copy edits that default, and so can unlink it.
+- A template with no text, inserted inside a styled copy, leaves it linked until it gets some.
+- For the styles, a character is a code point. Capitals and small letters are those with Unicode's
+  Uppercase and Lowercase properties, and digits are its decimal ones. So a titlecase letter such as
+  "ǅ" is neither, and nor is a combining accent.
 - An edit that replaces nothing with nothing is ignored.
 - A template's size has no limit.
