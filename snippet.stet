@@ -20,9 +20,11 @@ import ./core/form {
 }
 import ./core/layout { has_its_blank }
 import ./core/placing { Place, is_edge_or_all }
+import ./core/style
 import ./core/template { Blank }
 
 pub type Part = template.Part
+pub type Style = style.Style
 pub type Template = template.Template
 pub type TemplateError = template.TemplateError
 pub type Range = edits.Range
