@@ -11,6 +11,7 @@ import ./placing { Place, are_as_long, has_place, is_edge_or_all }
 import ./ruler { Ruler, Scale, Start, scale_of }
 import ./sheet { Mirror, Sheet, Span, fills, is_unaffected }
 import ./splicing { edits_between, spliced, touches, with_cut }
+import ./style { Style }
 import ./template { Blank, Template }
 
 // Typing goes to the active blank, and Tab can reach those that are waiting. The blanks of a
@@ -18,8 +19,16 @@ import ./template { Blank, Template }
 pub type State = active | waiting | suspended
 
 // A range for the editor to mark. A mirror has the number and the state of its blank. The depth
-// counts the templates around the one that it belongs to.
-pub data Highlight { range: Range, depth: Int, number: Int, is_mirror: Bool, state: State }
+// counts the templates around the one that it belongs to. A styled copy is marked as a mirror, and
+// is the only one to have a style.
+pub data Highlight {
+  range: Range,
+  depth: Int,
+  number: Int,
+  is_mirror: Bool,
+  state: State,
+  style: Style? = none,
+}
 
 pub type Form {
   pub readonly start: Start,
@@ -329,14 +338,17 @@ pub fn Form.highlights(self, depth: Int, is_suspended: Bool) -> List<Highlight> 
   claim result.size == @blanks.size + @sheet.mirrors.size
   claim @is_marked_by(result, depth, is_suspended)
 
-  var marked = @blanks.map(blank => (blank.cells, blank.number, false))
+  var marked: List<(Span, Int, Bool, Style?)> =
+    @blanks.map(blank => (blank.cells, blank.number, false, none))
   for mirror in @sheet.mirrors {
-    marked.push((Span { first: mirror.cell, end: mirror.cell + 1 }, mirror.number, true))
+    marked.push(
+      (Span { first: mirror.cell, end: mirror.cell + 1 }, mirror.number, true, mirror.style)
+    )
   }
 
-  marked.sort_by(((cells, _, _)) => cells.first)
+  marked.sort_by(((cells, _, _, _)) => cells.first)
   ruler = @ruler()
-  marked.map(((cells, number, is_mirror)) => {
+  marked.map(((cells, number, is_mirror, style)) => {
     state: State = if is_suspended {
       :suspended
     } else if number == @active {
@@ -345,7 +357,7 @@ pub fn Form.highlights(self, depth: Int, is_suspended: Bool) -> List<Highlight> 
       :waiting
     }
 
-    Highlight { range: ruler.span(cells), depth, number, is_mirror, state }
+    Highlight { range: ruler.span(cells), depth, number, is_mirror, state, style }
   })
 }
 

@@ -44,9 +44,12 @@ pub fn place_of(
   whole = ruler.whole()
   if not whole.holds(range) { return none }
 
-  // A mirror in a default is just part of that blank's text, so it passes nothing on.
+  // A mirror in a default is just part of that blank's text, so it passes nothing on. Nor does a
+  // styled copy, since a style can't be undone.
   var touched = mirrors.filter(mirror => {
-    ruler.cell(mirror.cell).holds(range) and not blanks.any(blank => blank.cells.has(mirror.cell))
+    ruler.cell(mirror.cell).holds(range)
+      and mirror.is_exact()
+      and not blanks.any(blank => blank.cells.has(mirror.cell))
   })
 
   touched.sort_by(mirror => mirror.cell)

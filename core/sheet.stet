@@ -2,6 +2,7 @@
 //
 // The cells never move or merge, however the text changes. So a blank is always the same run of
 // cells and a mirror the same single cell, and their order stays plain even when they're empty.
+import ./style { Style }
 
 // The cells from first up to but not including end.
 pub data Span { first: Size, end: Size }
@@ -11,8 +12,11 @@ pub fn Span.has(self, cell: Int) -> Bool { @first <= cell < @end }
 // Whether a span is nested in this one, which it then shares neither end with.
 pub fn Span.surrounds(self, other: Span) -> Bool { @first < other.first and other.end < @end }
 
-// A cell that repeats the cells of the blank with this number.
-pub data Mirror { number: Int, cell: Size, source: Span }
+// A cell that repeats the cells of the blank with this number. In this package's own code, a styled
+// copy is a mirror with a style, and any other mirror is an exact one.
+pub data Mirror { number: Int, cell: Size, source: Span, style: Style? = none }
+
+pub fn Mirror.is_exact(self) -> Bool { @style is none }
 
 // Mirrors that depend on each other, so that no text can fill them. The number is that of a mirror
 // which is in the loop or waits for it.
@@ -77,7 +81,8 @@ fn refresh(edit cells: List<Text>, mirrors: [Mirror]) {
     // Thanks to their order, a mirror that has been refreshed stays right.
     invariant every i in 0..done { matches_source(mirrors[i], cells) }
 
-    cells[mirror.cell] = cells[mirror.source.first..mirror.source.end].join("")
+    text = cells[mirror.source.first..mirror.source.end].join("")
+    cells[mirror.cell] = if mirror.style is some(style) { style.apply(text) } else { text }
   }
 }
 

@@ -1,6 +1,7 @@
 // Checks the parts of a template, and lays them out in cells.
 import ./layout { has_its_blank, is_laid_out, is_lone }
 import ./sheet { Loop, Mirror, Sheet, Span }
+import ./style { Style }
 
 pub type Part =
   // Literal text.
@@ -11,9 +12,12 @@ pub type Part =
   | choice(Int, List<Text>)
   // A copy of the blank with this number, which may come before or after it.
   | mirror(Int)
+  // A copy of that blank in a style. Unlike a mirror, it passes no edit on to its blank.
+  | styled(Int, Style)
   // Where the caret goes after the last blank. Without one, it goes to the end.
   | exit
 
+// The errors about a mirror are also given for a styled copy.
 pub type TemplateError =
   | number_below_one(Int)
   | number_used_twice(Int)
@@ -65,13 +69,14 @@ pub fn Template.new(parts: [Part]) -> Template fails TemplateError {
 
   draft = Draft.of(parts)
   var mirrors = List<Mirror>()
-  for done, (number, cell) in draft.mirrors {
+  for done, (number, cell, style) in draft.mirrors {
     invariant mirrors.size == done and every at, mirror in mirrors {
-      (mirror.number, mirror.cell) == draft.mirrors[at] and has_its_blank(mirror, draft.blanks)
+      (mirror.number, mirror.cell, mirror.style) == draft.mirrors[at]
+        and has_its_blank(mirror, draft.blanks)
     }
 
     index = draft.index_of.get(number) else fail TemplateError.mirror_without_blank(number)
-    mirrors.push(Mirror { number, cell, source: draft.blanks[index].cells })
+    mirrors.push(Mirror { number, cell, source: draft.blanks[index].cells, style })
   }
 
   sheet = Sheet(draft.cells, mirrors) catch Loop { number } {
@@ -89,14 +94,14 @@ pub spec fn blank_numbers(parts: [Part]) -> [Int] {
   parts.flat_map(part => match part {
     :blank(number, default) => [number] + blank_numbers(default)
     :choice(number, _) => [number]
-    :text(_) | :mirror(_) | :exit => []
+    :text(_) | :mirror(_) | :styled(_, _) | :exit => []
   })
 }
 
 pub spec fn mirror_numbers(parts: [Part]) -> [Int] {
   parts.flat_map(part => match part {
     :blank(_, default) => mirror_numbers(default)
-    :mirror(number) => [number]
+    :mirror(number) | :styled(number, _) => [number]
     :text(_) | :choice(_, _) | :exit => []
   })
 }
@@ -106,7 +111,7 @@ type Draft {
   cells: List<Text> = [""],
   blanks: List<Blank> = [],
   index_of: Map<Int, Size> = Map(),
-  mirrors: List<(Int, Size)> = [],
+  mirrors: List<(Int, Size, Style?)> = [],
   exit: Size? = none,
 }
   claim @cells.size > 0 and if @exit is some(cell) { cell < @cells.size }
@@ -167,7 +172,8 @@ fn Draft.of(parts: [Part]) -> Draft fails TemplateError {
         draft.add_text(first)
         draft.close_blank(index)
       }
-      :mirror(number) => draft.mirrors.push((number, draft.add_lone_cell()))
+      :mirror(number) => draft.mirrors.push((number, draft.add_lone_cell(), none))
+      :styled(number, style) => draft.mirrors.push((number, draft.add_lone_cell(), style))
       :exit => {
         if draft.exit is not none { fail TemplateError.second_exit }
         draft.exit = draft.add_lone_cell()

@@ -1,12 +1,6 @@
 // Rewording the literal text carries on where it was, though the next key is at an edge.
 import snippet { Edit, Range }
-import ./editor { Editor, template_of }
-
-fn alone(notation: Str) -> Editor {
-  var editor = Editor { document: "", selection: Range.at(0) }
-  editor.insert(notation)
-  editor
-}
+import ./editor { Editor, alone, template_of }
 
 // Types as in an editor that reports the caret after every key.
 fn Editor.type_and_report(edit self, text: Str) {

@@ -1,6 +1,6 @@
 // An editor for the tests to drive. It has its own copy of the document, which only the user's
 // edits and the session's updates change.
-import snippet { Edit, Highlight, Part, Range, Session, Template, Update }
+import snippet { Edit, Highlight, Part, Range, Session, Style, Template, Update }
 
 pub data Editor {
   document: Text,
@@ -8,6 +8,13 @@ pub data Editor {
   session: Session = Session.new(),
   highlights: List<Highlight> = [],
   options: List<Text> = [],
+}
+
+// Starts with the template in an empty document.
+pub fn alone(notation: Str) -> Editor {
+  var editor = Editor { document: "", selection: Range.at(0) }
+  editor.insert(notation)
+  editor
 }
 
 // Starts with the template between two angle brackets, which stand for the rest of the document.
@@ -49,7 +56,7 @@ pub fn Editor.tab(edit self) { @carry_out(@session.next()) }
 
 pub fn Editor.shift_tab(edit self) { @carry_out(@session.previous()) }
 
-// After every update, the document has to agree with the session, and each mirror with its blank.
+// After every update, the document has to agree with the session, and each copy with its blank.
 pub fn Editor.carry_out(edit self, update: Update) {
   for change in update.edits { change.apply(edit @document) }
   @selection = update.selection else @selection
@@ -60,7 +67,8 @@ pub fn Editor.carry_out(edit self, update: Update) {
   for mirror in @highlights.filter(each => each.is_mirror) {
     blanks = @highlights.filter(each => not each.is_mirror and each.depth == mirror.depth)
     blank = blanks.first_where(each => each.number == mirror.number) else panic("it has no blank")
-    expect @text_in(mirror.range) == @text_in(blank.range)
+    source = @text_in(blank.range)
+    expect @text_in(mirror.range) == (mirror.style?.apply(source) else source)
   }
 }
 
@@ -74,7 +82,7 @@ pub fn Editor.screen(self) -> Text {
 }
 
 // The highlights and their texts, such as "*1=Ann *$1=Ann 2=". A star marks those that are active,
-// and a tilde those that are suspended.
+// and a tilde those that are suspended. A styled copy is shown as "$1:upper=ANN".
 pub fn Editor.marks(self) -> Text {
   @highlights
     .map(each => {
@@ -85,13 +93,14 @@ pub fn Editor.marks(self) -> Text {
       }
 
       kind = if each.is_mirror { "$" } else { "" }
-      "{state}{kind}{each.number}={@text_in(each.range)}"
+      style = if each.style is some(its) { ":{its.name}" } else { "" }
+      "{state}{kind}{each.number}{style}={@text_in(each.range)}"
     })
     .join(" ")
 }
 
-// Reads a short notation, in which [1:text] is a blank, (1?a,b) is a choice, $1 is a mirror and $0
-// is the exit.
+// Reads a short notation, in which [1:text] is a blank, (1?a,b) is a choice, $1 is a mirror,
+// <1 upper> is a styled copy and $0 is the exit.
 pub fn template_of(notation: Str) -> Template {
   var at = 0
   Template(parts_of(notation.char_list(), edit at))
@@ -112,6 +121,12 @@ fn parts_of(chars: [Char], edit at: Int) -> List<Part> {
         end = at + (chars[at..].find(')') else panic("a choice has no end"))
         options = Text.from_chars(chars[at + 2..end]).split(',').map(option => copy option)
         parts.push(:choice(Int(chars[at]) - '0', options))
+        at = end + 1
+      }
+      '<' if chars.get(at + 1) == ' ' => {
+        end = at + (chars[at..].find('>') else panic("a styled copy has no end"))
+        style = Style.from_name(Text.from_chars(chars[at + 2..end])) else panic("no such style")
+        parts.push(:styled(Int(chars[at]) - '0', style))
         at = end + 1
       }
       '$' => {

@@ -1,10 +1,17 @@
 // A slow, plain session, written from the rules in README.md and NOTES.md. It keeps the whole
 // document as a list of bytes with brackets among them, and searches that for everything.
-import snippet { Highlight, Part, Range, State }
+import snippet { Highlight, Part, Range, State, Style }
 
-type Kind = template | blank | mirror | exit
+type Kind = template | blank | mirror | styled | exit
 
-data Field { id: Int, depth: Int, kind: Kind, number: Int = 0, options: List<Text> = [] }
+data Field {
+  id: Int,
+  depth: Int,
+  kind: Kind,
+  number: Int = 0,
+  options: List<Text> = [],
+  style: Style? = none,
+}
 
 // The caret only stays among the tokens during a rewording.
 type Token = byte(u8) | open(Field) | close(Int) | caret
@@ -28,12 +35,12 @@ pub fn Model.new(document: Str) -> Model { Model { tokens: tokens_of(document.by
 pub fn Model.document(self) -> List<u8> { bytes_of(@tokens) }
 
 pub fn Model.highlights(self) -> List<Highlight> {
-  shown = @fields().filter(each => each.field.kind is :blank | :mirror)
+  shown = @fields().filter(each => each.field.kind is :blank | :mirror | :styled)
   shown.sorted_by(each => each.field.depth).map(each => {
-    Field { depth, number, kind, .. } = each.field
+    Field { depth, number, kind, style, .. } = each.field
     var state: State = if number == @active[depth] { :active } else { :waiting }
     if depth < @top() { state = :suspended }
-    Highlight { range: each.range, depth, number, is_mirror: kind == :mirror, state }
+    Highlight { range: each.range, depth, number, is_mirror: kind != :blank, state, style }
   })
 }
 
@@ -205,7 +212,7 @@ fn Model.splice(edit self, typed: Range, inserted: [Token]) -> Int? {
 
 fn Model.refresh_mirrors(edit self) {
   while @fields().first_where(each => @is_stale(each)) is some(mirror) {
-    copied = tokens_of(@text_of(@source(mirror)))
+    copied = tokens_of(@wanted_in(mirror))
     @tokens = @tokens[..=mirror.open] + copied + @tokens[mirror.close..]
   }
 }
@@ -220,7 +227,7 @@ fn Model.remove_overwritten(edit self, owner_id: Int, range: Range) {
   })
 
   gone = fields.filter(each => hit.any(outer => each == outer or nested(each, outer)))
-  orphans = fields.filter(each => each.field.kind == :mirror and gone.has(@source(each)))
+  orphans = fields.filter(each => is_copy(each) and gone.has(@source(each)))
   @remove_brackets(gone + orphans)
 }
 
@@ -237,6 +244,9 @@ fn Model.lay_out(edit self, field: Field, parts: [Part], edit tokens: List<Token
         @lay_out(Field { ..blank, number, options }, [:text(options[0])], edit tokens)
       }
       :mirror(number) => @lay_out(Field { ..blank, kind: :mirror, number }, [], edit tokens)
+      :styled(number, style) => {
+        @lay_out(Field { ..blank, kind: :styled, number, style }, [], edit tokens)
+      }
       :exit => @lay_out(Field { ..blank, kind: :exit }, [], edit tokens)
     }
   }
@@ -302,10 +312,18 @@ fn Model.source(self, mirror: Found) -> Found {
 }
 
 fn Model.is_stale(self, found: Found) -> Bool {
-  found.field.kind == :mirror and @text_of(found) != @text_of(@source(found))
+  is_copy(found) and @text_of(found) != @wanted_in(found)
+}
+
+fn Model.wanted_in(self, found: Found) -> List<u8> {
+  text = @text_of(@source(found))
+  style = found.field.style else return text
+  style.apply(text.utf8_lossy()).into_bytes()
 }
 
 fn Model.text_of(self, found: Found) -> List<u8> { bytes_of(@tokens[found.open..found.close]) }
+
+fn is_copy(found: Found) -> Bool { found.field.kind is :mirror | :styled }
 
 fn nested(inner: Found, outer: Found) -> Bool { outer.open < inner.open < outer.close }
 

@@ -29,10 +29,11 @@ fn expanded(parts: [Part], all: [Part], mirrors_left: Int) -> Text? {
       :text(text) => whole.add(text)
       :blank(_, default) => whole.add(try expanded(default, all, mirrors_left))
       :choice(_, options) => whole.add(try options.first())
-      :mirror(number) => {
+      :mirror(number) | :styled(number, _) => {
         if mirrors_left == 0 { return none }
         source = try all.first_where(each => number_of(each) == number)
-        whole.add(try expanded([source], all, mirrors_left - 1))
+        text = try expanded([source], all, mirrors_left - 1)
+        whole.add(if part is :styled(_, style) { style.apply(text) } else { text })
       }
       :exit => {}
     }

@@ -1,0 +1,116 @@
+// A styled copy follows its blank, but an edit treats it as the text around it.
+import snippet { Highlight, Range, Style }
+import ./editor { Editor, alone, template_of }
+
+test "a styled copy follows what's typed, and Tab doesn't stop at it" {
+  var editor = alone("get<1 capitalized>() returns [1:name], or [2:null]")
+  expect editor.document == "getName() returns name, or null"
+  editor.type_in("userId")
+  expect editor.document == "getUserId() returns userId, or null"
+  expect editor.selection == Range.at(26)
+  expect editor.highlights[0] == Highlight {
+    range: Range { start: 3, end: 9 },
+    depth: 0,
+    number: 1,
+    is_mirror: true,
+    state: :active,
+    style: :capitalized,
+  }
+
+  editor.tab()
+  expect editor.screen() == "getUserId() returns userId, or [null]"
+}
+
+fn in_each_style(keys: Str) -> Editor {
+  var editor = alone("[1:x]" + Style.all.map(style => "|<1 {style.name}>").join(""))
+  editor.type_in(keys)
+  editor
+}
+
+fn copies(editor: Editor) -> List<Text> { editor.document.split('|').map(each => copy each)[1..] }
+
+test "a blank may have a copy in each style" {
+  expect copies(in_each_style("parseHTTPReply v2")) == [
+    "PARSEHTTPREPLY V2", "parsehttpreply v2", "ParseHTTPReply v2", "parse_http_reply_v2",
+    "parse-http-reply-v2", "PARSE_HTTP_REPLY_V2", "ParseHttpReplyV2", "parseHttpReplyV2",
+  ]
+
+  expect copies(in_each_style("élan-Straße")) == [
+    "ÉLAN-STRASSE", "élan-straße", "Élan-Straße", "élan_straße", "élan-straße", "ÉLAN_STRASSE",
+    "ÉlanStraße", "élanStraße",
+  ]
+}
+
+test "a copy that's empty, though its blank isn't, stays linked" {
+  var editor = in_each_style("--")
+  expect copies(editor) == ["--", "--", "--", "", "", "", "", ""]
+  editor.type_in("a")
+  expect copies(editor) == ["--A", "--a", "--a", "a", "a", "A", "A", "a"]
+}
+
+test "typing inside a styled copy unlinks it, and leaves its blank alone" {
+  var editor = alone("[1:ab] <1 upper> $1.")
+  editor.click(4)
+  editor.type_in("xy")
+  expect editor.document == "ab AxyB ab." and editor.marks() == "*1=ab *$1=ab"
+  editor.click(2)
+  editor.type_in("c")
+  expect editor.document == "abc AxyB abc."
+}
+
+test "typing at its edge leaves it linked, and is outside at the snippet's end" {
+  var editor = alone("[1:a]<1 upper>-[2:b]<2 upper>")
+  editor.type_in("xy")
+  expect editor.document == "xyXY-bB"
+  editor.click(4)
+  editor.type_in("!")
+  editor.click(2)
+  editor.type_in("z")
+  expect editor.document == "xyzXYZ!-bB"
+  editor.click(10)
+  editor.type_in(".")
+  expect editor.document == "xyzXYZ!-bB." and not editor.session.is_active()
+}
+
+test "a copy in a default is copied in turn, until that default is overwritten" {
+  var editor = alone("[1:id] [2:get<1 pascal>] <2 constant> $2")
+  editor.type_in("full name")
+  expect editor.document == "full name getFullName GET_FULL_NAME getFullName"
+  editor.tab()
+  editor.type_in("load")
+  editor.shift_tab()
+  editor.type_in("x")
+  expect editor.document == "x load LOAD load"
+}
+
+test "a suspended template's copy follows the nested one" {
+  var editor = alone("[1:x] = <1 constant>;")
+  editor.insert("(1?max,min) [2:size]")
+  expect editor.document == "max size = MAX_SIZE;"
+  editor.choose(1)
+  editor.tab()
+  editor.type_in("rowCount")
+  expect editor.document == "min rowCount = MIN_ROW_COUNT;"
+  expect editor.marks() == "~1=min rowCount ~$1:constant=MIN_ROW_COUNT 1=min *2=rowCount"
+}
+
+test "rewording the text before a styled copy leaves it linked" {
+  var editor = alone("[1:ann], bye <1 capitalized>")
+  editor.select(5, 9)
+  editor.type_in("ciao ")
+  editor.click(3)
+  editor.type_in("e")
+  expect editor.document == "anne, ciao Anne"
+}
+
+test "a removed blank's copy keeps its last text" {
+  var editor = alone("[1:a [2:b]] <2 upper>")
+  editor.type_in("z")
+  expect editor.document == "z B" and editor.marks() == "*1=z"
+}
+
+test "a missing blank or a loop is refused, as it is with mirrors" {
+  expect template_of("[1:a] <3 upper>") fails :mirror_without_blank(3)
+  expect template_of("[1:a<1 lower>]") fails :mirror_loop(1)
+  expect template_of("[1:<2 upper>] [2:$1]") fails :mirror_loop(2)
+}
