@@ -72,7 +72,7 @@ pub fn Editor.carry_out(edit self, update: Update) {
   }
 }
 
-fn Editor.text_in(self, range: Range) -> Str { @document[range.start..range.end] }
+pub fn Editor.text_in(self, range: Range) -> Str { @document[range.start..range.end] }
 
 // The document, with a bar at the caret or brackets around the selection.
 pub fn Editor.screen(self) -> Text {

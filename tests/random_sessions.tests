@@ -1,11 +1,12 @@
 // Drives the package and the model through the same random sessions. The templates are small and
 // full of empty and touching blanks, since that's where the rules meet.
 import random { Rng }
-import snippet { Highlight, Part, Range, Template }
+import snippet { Highlight, Part, Range, Style, Template }
 import ./editor { Editor }
 import ./model { Model }
 
-const texts: List<Text> = ["", "", "a", "b", "é", "xy", "🙂z"]
+// Some styles drop the hyphen, and the dotless i is shorter in upper case.
+const texts: List<Text> = ["", "", "a", "b", "é", "xy", "🙂z", "-", "ıB"]
 
 // Nested mirrors multiply the text, and the model is slow.
 const largest_document = 150
@@ -32,7 +33,7 @@ test "in a blank or a mirror, the next key carries on from the last edit" (seed:
   for _ in 0..10 {
     take_step(edit editor, edit model, edit rng)
     if editor.document.size > largest_document { return }
-    for highlight in editor.highlights.filter(each => each.state != :suspended) {
+    for highlight in editor.highlights.filter(takes_keys) {
       range = some_range_in(highlight.range, editor.document, 6, edit rng)
       text = some_text(edit rng)
       if range.is_empty() and text.is_empty() { continue }
@@ -79,6 +80,36 @@ test "so it does in the literal text, whether or not the caret is reported" (see
   }
 }
 
+test "what's typed inside a styled copy stays as typed, and its blank as it was" (seed: u64) {
+  var rng = random.new(seed)
+  var editor = Editor { document: "<>", selection: Range.at(0) }, model = Model("<>")
+  for _ in 0..25 {
+    take_step(edit editor, edit model, edit rng)
+    if editor.document.size > largest_document { return }
+    for styled in editor.highlights.filter(each => each.style is not none) {
+      range = some_range_in(styled.range, editor.document, 2, edit rng)
+      if not range.overlaps(styled.range) { continue }
+
+      var typed = copy editor
+      typed.replace(range.start, range.end, "q_Ü")
+      was = editor.text_in(styled.range)
+      before = was[..range.start - styled.range.start]
+      after = was[range.end - styled.range.start..]
+      expect typed.document[..typed.selection.end].ends_with("{before}q_Ü")
+      expect typed.document[typed.selection.end..].starts_with(after)
+      expect typed.source_of(styled) == editor.source_of(styled)
+    }
+  }
+}
+
+fn Editor.source_of(self, styled: Highlight) -> Text? {
+  blank = try @highlights.first_where(each => {
+    not each.is_mirror and (each.depth, each.number) == (styled.depth, styled.number)
+  })
+
+  @text_in(blank.range)
+}
+
 // Tabs to the end, so as to compare the exits too.
 fn expect_alike(take left: Editor, take right: Editor) {
   loop {
@@ -93,7 +124,12 @@ fn depth_of(editor: Editor) -> Int? { editor.highlights.last()?.depth }
 
 // The innermost template's blanks and mirrors that hold a range.
 fn innermost_at(editor: Editor, range: Range) -> List<Highlight> {
-  editor.highlights.filter(each => each.state != :suspended and each.range.holds(range))
+  editor.highlights.filter(each => takes_keys(each) and each.range.holds(range))
+}
+
+// A styled copy counts as the text around it.
+fn takes_keys(highlight: Highlight) -> Bool {
+  highlight.state != :suspended and highlight.style is none
 }
 
 fn take_step(edit editor: Editor, edit model: Model, edit rng: Rng) {
@@ -168,7 +204,7 @@ fn some_parts(edit rng: Rng) -> List<Part> {
 fn parts_from(edit numbers: List<Int>, most: Int, edit rng: Rng) -> List<Part> {
   var parts = List<Part>()
   for _ in 0..rng.below(most + 1) {
-    kind = rng.below(16)
+    kind = rng.below(19)
     if kind < 6 and numbers.pop() is some(number) {
       if kind == 0 {
         parts.push(:choice(number, [some_text(edit rng), some_text(edit rng)]))
@@ -177,6 +213,8 @@ fn parts_from(edit numbers: List<Int>, most: Int, edit rng: Rng) -> List<Part> {
       }
     } else if 6 <= kind < 11 {
       parts.push(:mirror(1 + rng.below(3)))
+    } else if kind >= 16 {
+      parts.push(:styled(1 + rng.below(3), Style.all[rng.below(Style.all.size)]))
     } else {
       parts.push(if kind == 11 { :exit } else { :text(some_text(edit rng)) })
     }

@@ -1,6 +1,6 @@
 // Random sessions skip the parts that are refused, so they'd never notice a good template that was.
 import random { Rng }
-import snippet { Part, Template }
+import snippet { Part, Style, Template }
 
 const highest_number = 5
 
@@ -58,11 +58,12 @@ fn some_parts(most: Int, edit rng: Rng) -> List<Part> {
   var parts = List<Part>()
   for _ in 0..rng.below(most + 1) {
     number = if rng.below(30) == 0 { 0 } else { 1 + rng.below(highest_number) }
-    parts.push(match rng.below(12) {
+    parts.push(match rng.below(14) {
       0..=4 => :blank(number, some_parts(most / 2, edit rng))
       5 => :choice(number, List.filled_by(rng.below(4), at => "option {at}"))
       6..=8 => :mirror(number)
       9 => :exit
+      10..=11 => :styled(number, Style.all[rng.below(Style.all.size)])
       else => :text("é{number}")
     })
   }

@@ -114,3 +114,52 @@ test "a missing blank or a loop is refused, as it is with mirrors" {
   expect template_of("[1:a<1 lower>]") fails :mirror_loop(1)
   expect template_of("[1:<2 upper>] [2:$1]") fails :mirror_loop(2)
 }
+
+test "a caret in a styled copy goes to the text around it, and not to its blank" {
+  var editor = alone("[1:a] [2:bc] <2 upper> [3:<2 upper>]")
+  editor.click(each(5, 6, 7))
+  expect editor.marks() == "*1=a 2=bc $2:upper=BC 3=BC $2:upper=BC"
+  editor.click(each(8, 9, 10))
+  expect editor.marks() == "1=a 2=bc $2:upper=BC *3=BC $2:upper=BC"
+}
+
+test "removing any of a styled copy unlinks just that one, and starts a rewording" {
+  (start, end, document) = each((3, 4, "ab xyB AB"), (3, 5, "ab xy AB"), (2, 4, "abxyB AB"))
+  var editor = alone("[1:ab] <1 upper> <1 upper>")
+  editor.replace(start, end, "")
+  editor.type_in("xy")
+  expect editor.document == document and editor.marks() == "*1=ab *$1:upper=AB"
+}
+
+test "a styled copy in a default is unlinked by an edit there, or in that default's mirror" {
+  var editor = alone("[1:ab] [2:<1 upper>] $2")
+  editor.click(each(4, 7))
+  editor.type_in("xy")
+  expect editor.document == "ab AxyB AxyB" and editor.marks() == "1=ab *2=AxyB *$2=AxyB"
+}
+
+test "a styled copy follows what's typed in a mirror" {
+  var editor = alone("<1 upper> [1:ab] $1")
+  editor.click(7)
+  editor.type_in("ßı")
+  expect editor.screen() == "ASSIB aßıb aßı|b"
+}
+
+test "a template is filled in where it's inserted, and only unlinks a copy that it's inside" {
+  (at, document) = each((3, "abc xyABC."), (4, "abc AxyB."), (5, "abc ABCxy."))
+  var editor = alone("[1:ab] <1 upper>.")
+  editor.click(at)
+  editor.insert("[1:z]")
+  editor.type_in("xy")
+  editor.replace(2, 2, "c")
+  expect editor.document == document
+}
+
+test "an empty styled copy stays on its own side" {
+  (start, document) = each((2, "-a xyA."), (3, "-a (Axy"))
+  var editor = alone("[1:-] (<1 pascal>.")
+  editor.replace(start, start + 1, "")
+  editor.type_in("xy")
+  editor.replace(1, 1, "a")
+  expect editor.document == document
+}
