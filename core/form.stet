@@ -38,7 +38,8 @@ pub type Form {
   // The position in the tab order, which is 0 before the first blank. If the blank with this number
   // has been removed, no blank is active, and Tab goes on from where it was.
   pub readonly active: Int = 0,
-  // The text that the latest edit put in. While the form is suspended, that's the nested template.
+  // The text that the latest edit put in. While the form is suspended, that's the nested template,
+  // which may be inside a linked styled copy for as long as it has no text.
   written: Excerpt = Excerpt { cell: 0, offset: 0, size: 0 },
 }
   claim is_laid_out(@blanks, @sheet.mirrors, @sheet.cells.size)
@@ -163,7 +164,7 @@ pub fn Form.write(edit self, place: Place, text: Str) -> List<Edit> {
   ruler = @ruler()
   owner = place.blank?.cells else @all_cells()
   @enter(place)
-  if not place.carries_on { @remove_overwritten(place.range, owner, ruler) }
+  if not place.carries_on { @remove_overwritten(place.range, text, owner, ruler) }
   proof mirrors_need_blanks(self)
   proof if not place.carries_on { edit_spares_the_rest(self, old self, place) }
   prove if place.blank is some(blank) { @blanks.has(blank) }
@@ -203,6 +204,10 @@ pub fn Form.rewrite(edit self, text: Str) -> List<Edit> {
   proof written_is_in_text(self)
   proof only_one_cell_is_cut(self)
   proof mirrors_need_blanks(self)
+  if not text.is_empty() and @is_linked(@written.cell) {
+    @sheet.unlink(List.filled_by(@sheet.cells.size, cell => cell == @written.cell))
+  }
+
   shown = spliced(@sheet.cells, @start, @written_range(), @written.cell, text)
   @written.size = text.size
   @sheet.write(shown)
@@ -234,7 +239,7 @@ pub fn Form.caret(self, place: Place) -> Range {
 
 // Removes what an edit destroys: the blanks that it swallows, their links, and the mirrors that it
 // cuts into. A blank that only loses one end survives.
-fn Form.remove_overwritten(edit self, range: Range, owner: Span, ruler: Ruler) {
+fn Form.remove_overwritten(edit self, range: Range, text: Str, owner: Span, ruler: Ruler) {
   proved require ruler.scale() == @scale() and owner.first <= owner.end <= @sheet.cells.size
   claim @keeps_survivors(old self, range, owner) and @sheet.cells == old @sheet.cells
 
@@ -252,9 +257,10 @@ fn Form.remove_overwritten(edit self, range: Range, owner: Span, ruler: Ruler) {
           })
     }
 
-    if is_gone[mirror.source.first] or range.overlaps(ruler.cell(mirror.cell)) {
-      is_gone[mirror.cell] = true
-    }
+    // A template with no text neither adds to a styled copy nor takes from it.
+    is_cut = range.overlaps(ruler.cell(mirror.cell))
+      and (mirror.is_exact() or not range.is_empty() or not text.is_empty())
+    if is_gone[mirror.source.first] or is_cut { is_gone[mirror.cell] = true }
   }
 
   @sheet.unlink(is_gone)
@@ -329,8 +335,10 @@ fn Form.cell_for(self, range: Range, owner: Span, ruler: Ruler) -> Size {
     if owner.surrounds(blank.cells) and blank.cells.has(cell) { cell = blank.cells.end }
   }
 
-  if @sheet.mirrors.any(mirror => mirror.cell == cell) { cell + 1 } else { cell }
+  if @is_linked(cell) and not range.overlaps(ruler.cell(cell)) { cell + 1 } else { cell }
 }
+
+fn Form.is_linked(self, cell: Size) -> Bool { @sheet.mirrors.any(mirror => mirror.cell == cell) }
 
 // Lists the blanks and mirrors in the order that they start.
 pub fn Form.highlights(self, depth: Int, is_suspended: Bool) -> List<Highlight> {

@@ -185,12 +185,17 @@ fn Model.splice(edit self, typed: Range, inserted: [Token]) -> Int? {
     @end_from(0)
   }
 
+  // Text that's added inside a styled copy unlinks it, even if it's a nested template's.
+  if not bytes_of(inserted).is_empty() { @remove_brackets(@styled_around(range)) }
+  split = @styled_around(range).first_where(each => each.field.depth == found?.owner.field.depth)
+
   var kept = List<Token>(), offset = 0, around = List<Int>(), is_placed = false
   for token in @tokens + [Token.byte(0)] {
     // A bracket that's in front of the replaced text stays in front of the new text.
     is_in_front = token is not :byte(_) and offset == range.start and offset < range.end
     is_reached = offset >= range.start and not is_in_front
-    if not is_placed and is_reached and around.last() == found?.owner.field.id {
+    is_in_owner = around.last() == (split?.field.id else found?.owner.field.id)
+    if not is_placed and is_reached and is_in_owner {
       kept.extend(inserted)
       is_placed = true
     }
@@ -210,6 +215,10 @@ fn Model.splice(edit self, typed: Range, inserted: [Token]) -> Int? {
   found?.via?.field.id
 }
 
+fn Model.styled_around(self, range: Range) -> List<Found> {
+  @fields().filter(each => each.field.kind == :styled and inside(range, each.range))
+}
+
 fn Model.refresh_mirrors(edit self) {
   while @fields().first_where(each => @is_stale(each)) is some(mirror) {
     copied = tokens_of(@wanted_in(mirror))
@@ -222,7 +231,12 @@ fn Model.remove_overwritten(edit self, owner_id: Int, range: Range) {
   owner = fields.first_where(each => each.field.id == owner_id) else panic("no such owner")
   hit = fields.filter(each => {
     is_cut = range.start < each.range.end and each.range.start < range.end
-    is_destroyed = is_cut and (each.field.kind != :blank or within(each.range, range))
+    is_destroyed = is_cut and match each.field.kind {
+      :blank => within(each.range, range)
+      :styled => range.start < range.end
+      else => true
+    }
+
     nested(each, owner) and (range == owner.range or is_destroyed)
   })
 

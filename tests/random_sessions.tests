@@ -92,11 +92,19 @@ test "what's typed inside a styled copy stays as typed, and its blank as it was"
 
       var typed = copy editor
       typed.replace(range.start, range.end, "q_Ü")
-      was = editor.text_in(styled.range)
-      before = was[..range.start - styled.range.start]
-      after = was[range.end - styled.range.start..]
-      expect typed.document[..typed.selection.end].ends_with("{before}q_Ü")
-      expect typed.document[typed.selection.end..].starts_with(after)
+      var added = Range { start: typed.selection.end - "q_Ü".size, end: typed.selection.end }
+      expect typed.text_in(added) == "q_Ü"
+
+      // If an empty template was waiting there, its own copies have gained the text too.
+      for nested in typed.highlights.filter(each => each.depth > styled.depth) {
+        added.start = min(added.start, nested.range.start)
+        added.end = max(added.end, nested.range.end)
+      }
+
+      expect typed.document[..added.start].ends_with(
+        editor.document[styled.range.start..range.start]
+      )
+      expect typed.document[added.end..].starts_with(editor.document[range.end..styled.range.end])
       expect typed.source_of(styled) == editor.source_of(styled)
     }
   }

@@ -163,3 +163,31 @@ test "an empty styled copy stays on its own side" {
   editor.replace(1, 1, "a")
   expect editor.document == document
 }
+
+test "a template with no text adds none inside a styled copy, and so leaves it linked" {
+  var editor = alone(each("[1:ab] <1 upper>", "[1:ab] [2:<1 upper>]"))
+  editor.click(4)
+  editor.insert(each("", "[1:]"))
+  expect editor.screen() == "ab A|B"
+  editor.replace(0, 2, "")
+  editor.type_in("é")
+  expect editor.document == "é É"
+}
+
+test "the copy is unlinked once that template gets some text" {
+  var editor = alone("[1:ab] <1 upper> <1 upper>")
+  editor.click(4)
+  editor.insert("[1:]")
+  editor.insert("[1:]<1 pascal>")
+  expect editor.marks() == "~1=ab ~$1:upper=AB ~$1:upper=AB ~1= *1= *$1:pascal="
+  editor.type_in("xy")
+  expect editor.screen() == "ab Axy|XyB AB"
+  expect editor.marks() == "~1=ab ~$1:upper=AB ~1=xyXy *1=xy *$1:pascal=Xy"
+}
+
+test "a mirror in a default is unlinked even by a template with no text" {
+  var editor = alone("[1:ab] [2:$1]")
+  editor.click(4)
+  editor.insert("")
+  expect editor.marks() == "1=ab *2=ab"
+}
