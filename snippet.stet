@@ -20,7 +20,7 @@ import ./core/form {
 }
 import ./core/layout { has_its_blank }
 import ./core/placing { Place, is_edge_or_all }
-import ./core/style
+import ./core/style { in_style }
 import ./core/template { Blank }
 
 pub type Part = template.Part
@@ -251,7 +251,7 @@ pub fn Session.cancel(edit self) -> Update {
 }
 
 // Once a call's edits are made, each mirror that it highlights reads exactly like its blank in the
-// caller's own document. The calls' claims give the two conditions.
+// caller's own document, in its style if it has one. The calls' claims give the two conditions.
 pub proof fn mirrors_match_in_document(session: Session, update: Update, document: [u8]) {
   require session.is_shown_by(update) and session.agrees_with(document)
   claim every each in update.highlights { each.range.fits(0, document) }
@@ -259,7 +259,7 @@ pub proof fn mirrors_match_in_document(session: Session, update: Update, documen
     any blank in update.highlights {
       not blank.is_mirror
         and (blank.depth, blank.number) == (mirror.depth, mirror.number)
-        and blank.range.text_in(document) == mirror.range.text_in(document)
+        and in_style(blank.range.text_in(document), mirror.style) == mirror.range.text_in(document)
     }
   } by {
     highlight_has_its_blank(session, update, document, mirror)

@@ -44,7 +44,9 @@ pub type Form {
 }
   claim is_laid_out(@blanks, @sheet.mirrors, @sheet.cells.size)
   claim if @exit is some(cell) { cell < @sheet.cells.size }
-  claim @written.is_in(@sheet.cells) and not fills(@sheet.mirrors, @written.cell)
+  claim @written.is_in(@sheet.cells) and every mirror in @sheet.mirrors {
+    mirror.cell != @written.cell or not mirror.is_exact() and @written.size == 0
+  }
 
 // Some of a cell's text. Unlike a Range, it stays right when the mirrors before it change.
 data Excerpt { cell: Size, offset: Int, size: Size }
@@ -166,7 +168,7 @@ pub fn Form.write(edit self, place: Place, text: Str) -> List<Edit> {
   @enter(place)
   if not place.carries_on { @remove_overwritten(place.range, text, owner, ruler) }
   proof mirrors_need_blanks(self)
-  proof if not place.carries_on { edit_spares_the_rest(self, old self, place) }
+  proof if not place.carries_on { edit_spares_the_rest(self, old self, place, text.bytes) }
   prove if place.blank is some(blank) { @blanks.has(blank) }
 
   cell = if place.carries_on { @written.cell } else { @cell_for(place.range, owner, ruler) }
@@ -241,7 +243,7 @@ pub fn Form.caret(self, place: Place) -> Range {
 // cuts into. A blank that only loses one end survives.
 fn Form.remove_overwritten(edit self, range: Range, text: Str, owner: Span, ruler: Ruler) {
   proved require ruler.scale() == @scale() and owner.first <= owner.end <= @sheet.cells.size
-  claim @keeps_survivors(old self, range, owner) and @sheet.cells == old @sheet.cells
+  claim @keeps_survivors(old self, range, text.bytes, owner) and @sheet.cells == old @sheet.cells
 
   spec blanks = @blanks
   var is_gone = overwritten_cells(range, owner, @blanks, ruler)
@@ -253,7 +255,7 @@ fn Form.remove_overwritten(edit self, range: Range, text: Str, owner: Span, rule
       is_marked
         == (is_overwritten(cell, range, owner, blanks, ruler.scale())
           or any each in @sheet.mirrors[..done] {
-            each.cell == cell and is_unlinked(each, range, owner, blanks, ruler.scale())
+            each.cell == cell and is_unlinked(each, range, text.bytes, owner, blanks, ruler.scale())
           })
     }
 
@@ -305,8 +307,16 @@ fn Form.cell_for(self, range: Range, owner: Span, ruler: Ruler) -> Size {
     not (owner.surrounds(blank.cells) and nested.holds(range) and nested.overlaps(range))
   }
 
-  proved require every mirror in @sheet.mirrors { not range.overlaps(scale.cell(mirror.cell)) }
-  claim @is_own_cell(result, owner)
+  proved require every mirror in @sheet.mirrors {
+    range.is_empty() or not range.overlaps(scale.cell(mirror.cell))
+  }
+
+  claim owner.has(result)
+  claim every blank in @blanks {
+    not (owner.surrounds(blank.cells) and blank.cells.has(result))
+  }
+
+  claim not fills(@sheet.mirrors, result) or range.overlaps(scale.cell(result))
   claim scale.edge(result) <= range.end and range.start <= scale.edge(result + 1)
   claim keeps_sides(scale, range, result)
 

@@ -187,11 +187,11 @@ proof fn cut_has_text(form: Form, at: Int, range: Range, text: Str) {
   prove not splits(was, end) and not splits(text.bytes, 0)
 }
 
-proof fn edit_spares_the_rest(form: Form, before: Form, place: Place) {
+proof fn edit_spares_the_rest(form: Form, before: Form, place: Place, text: [u8]) {
   spec scale = before.scale()
   spec owner = place.owner(scale)
 
-  require before.has(place) and form.keeps_survivors(before, place.range, owner)
+  require before.has(place) and form.keeps_survivors(before, place.range, text, owner)
 
   claim form.spares_the_rest(before, place.range)
   claim if place.mirror is some(mirror) { form.sheet.mirrors.has(mirror) }

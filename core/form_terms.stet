@@ -4,10 +4,16 @@ part of form
 pub spec fn Form.scale(self) -> Scale { scale_of(@sheet, @start) }
 
 // Whether this form has just those of an earlier one's blanks and mirrors that survive an edit.
-pub spec fn Form.keeps_survivors(self, before: Form, range: Range, owner: Span) -> Bool {
+pub spec fn Form.keeps_survivors(
+  self,
+  before: Form,
+  range: Range,
+  text: [u8],
+  owner: Span,
+) -> Bool {
   @blanks == before.surviving_blanks(range, owner)
     and @sheet.mirrors == before.sheet.mirrors.filter(mirror => {
-      not is_unlinked(mirror, range, owner, before.blanks, before.scale())
+      not is_unlinked(mirror, range, text, owner, before.blanks, before.scale())
     })
 }
 
@@ -51,13 +57,19 @@ pub spec fn is_overwritten(
 pub spec fn is_unlinked(
   mirror: Mirror,
   range: Range,
+  text: [u8],
   owner: Span,
   blanks: [Blank],
   scale: Scale,
 ) -> Bool {
   is_overwritten(mirror.cell, range, owner, blanks, scale)
     or is_overwritten(mirror.source.first, range, owner, blanks, scale)
-    or range.overlaps(scale.cell(mirror.cell))
+    or range.overlaps(scale.cell(mirror.cell)) and not stays_linked_around(mirror, range, text)
+}
+
+// A styled copy is only cut by an edit that adds or removes some text.
+spec fn stays_linked_around(mirror: Mirror, range: Range, text: [u8]) -> Bool {
+  not mirror.is_exact() and range.is_empty() and text.is_empty()
 }
 
 // Whether an edit of this range is inside the template.
@@ -128,10 +140,10 @@ pub spec fn Form.is_written(self, before: Form, place: Place, text: [u8]) -> Boo
       and @written.cell == before.written.cell
       and @written.offset == before.written.end()
   } else {
-    @keeps_survivors(before, place.range, owner)
+    @keeps_survivors(before, place.range, text, owner)
   })
     and @active == (place.blank?.number else before.active)
-    and @is_own_cell(@written.cell, owner)
+    and @is_own_cell(@written.cell, owner, place.range, text)
     and touches(before.sheet.cells, @written.cell, from, to)
     and keeps_sides(before.scale(), place.range, @written.cell)
     and @written_text() == text
@@ -152,10 +164,16 @@ pub spec fn keeps_sides(scale: Scale, range: Range, written: Size) -> Bool {
 }
 
 // Whether this form only differs from an earlier one in its start, in the text that the latest edit
-// put in, and in what its linked mirrors show.
+// put in, and in what its linked mirrors show. If that text is inside a styled copy, and is no
+// longer empty, that one copy is unlinked.
 pub spec fn Form.is_rewritten(self, before: Form) -> Bool {
   @blanks == before.blanks
-    and @sheet.mirrors == before.sheet.mirrors
+    and @sheet.mirrors
+      == (if @written.size > 0 and fills(before.sheet.mirrors, @written.cell) {
+        before.sheet.mirrors.filter(mirror => mirror.cell != @written.cell)
+      } else {
+        before.sheet.mirrors
+      })
     and @active == before.active
     and @exit == before.exit
     and @written.cell == before.written.cell
@@ -171,10 +189,13 @@ pub spec fn Form.is_rewritten(self, before: Form) -> Bool {
     }
 }
 
-// Whether a cell is one of these, and is neither a mirror nor in a blank that's nested in them.
-pub spec fn Form.is_own_cell(self, cell: Size, owner: Span) -> Bool {
+// Whether a cell is one of these, and is neither in a blank that's nested in them nor a linked
+// mirror, unless that's a styled copy which the edit leaves as it is.
+pub spec fn Form.is_own_cell(self, cell: Size, owner: Span, range: Range, text: [u8]) -> Bool {
   owner.has(cell)
-    and not fills(@sheet.mirrors, cell)
+    and (every mirror in @sheet.mirrors {
+      mirror.cell != cell or stays_linked_around(mirror, range, text)
+    })
     and every blank in @blanks { not (owner.surrounds(blank.cells) and blank.cells.has(cell)) }
 }
 
@@ -294,12 +315,14 @@ pub spec fn Form.is_mark(self, highlight: Highlight, is_suspended: Bool) -> Bool
 
 pub spec fn Form.marks_blank(self, highlight: Highlight, blank: Blank) -> Bool {
   not highlight.is_mirror
+    and highlight.style is none
     and highlight.number == blank.number
     and highlight.range == @scale().span(blank.cells)
 }
 
 pub spec fn Form.marks_mirror(self, highlight: Highlight, mirror: Mirror) -> Bool {
   highlight.is_mirror
+    and highlight.style == mirror.style
     and highlight.number == mirror.number
     and highlight.range == @scale().cell(mirror.cell)
 }

@@ -152,12 +152,13 @@ pub spec fn is_edge_or_all(range: Range, blank: Range) -> Bool {
       or range.start == range.end and (range.start == blank.start or range.start == blank.end))
 }
 
-// Whether a range is inside a template, or at one of its edges where there's a blank or a mirror.
+// Whether a range is inside a template, or at one of its edges where there's a blank or an exact
+// mirror.
 pub spec fn has_place(range: Range, blanks: [Blank], mirrors: [Mirror], scale: Scale) -> Bool {
   scale.whole().holds(range)
     and (scale.whole().overlaps(range)
       or (any blank in blanks { scale.span(blank.cells).holds(range) })
-      or any mirror in mirrors { scale.cell(mirror.cell).holds(range) })
+      or any mirror in mirrors { mirror.is_exact() and scale.cell(mirror.cell).holds(range) })
 }
 
 // The cells of the place's blank, or else all of them.
@@ -174,6 +175,7 @@ pub spec fn Place.is_among(self, blanks: [Blank], mirrors: [Mirror], scale: Scal
     and if @mirror is some(mirror) {
       distance = scale.edge(mirror.source.first) - scale.edge(mirror.cell)
       mirrors.has(mirror)
+        and mirror.is_exact()
         and scale.cell(mirror.cell).holds(@typed)
         and mirror.source.first <= owner.first
         and owner.end <= mirror.source.end
@@ -193,10 +195,12 @@ pub spec fn owns(owner: Span, range: Range, blanks: [Blank], scale: Scale) -> Bo
     })
 }
 
-// Whether each mirror has as many bytes as its source.
+// Whether each exact mirror has as many bytes as its source.
 pub spec fn are_as_long(mirrors: [Mirror], scale: Scale) -> Bool {
   every mirror in mirrors {
-    scale.edge(mirror.cell + 1) - scale.edge(mirror.cell)
-      == scale.edge(mirror.source.end) - scale.edge(mirror.source.first)
+    if mirror.is_exact() {
+      scale.edge(mirror.cell + 1) - scale.edge(mirror.cell)
+        == scale.edge(mirror.source.end) - scale.edge(mirror.source.first)
+    }
   }
 }

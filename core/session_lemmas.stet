@@ -133,7 +133,8 @@ proof fn highlight_has_its_blank(
   claim any blank in update.highlights {
     not blank.is_mirror
       and (blank.depth, blank.number) == (highlight.depth, highlight.number)
-      and blank.range.text_in(document) == highlight.range.text_in(document)
+      and in_style(blank.range.text_in(document), highlight.style)
+        == highlight.range.text_in(document)
   }
 
   each = session.forms[highlight.depth]

@@ -2,7 +2,7 @@
 //
 // The cells never move or merge, however the text changes. So a blank is always the same run of
 // cells and a mirror the same single cell, and their order stays plain even when they're empty.
-import ./style { Style }
+import ./style { Style, in_style }
 
 // The cells from first up to but not including end.
 pub data Span { first: Size, end: Size }
@@ -56,6 +56,7 @@ pub fn Sheet.write(edit self, take cells: List<Text>) {
   require cells.size == @cells.size
   claim @mirrors == old @mirrors and @cells.size == old @cells.size
   claim every at in 0..@cells.size { @cells[at] == (old cells)[at] or fills(@mirrors, at) }
+  claim if old cells == old @cells { @cells == old @cells }
 
   refresh(edit cells, @mirrors)
   @text = cells.join("")
@@ -76,10 +77,12 @@ fn refresh(edit cells: List<Text>, mirrors: [Mirror]) {
   claim cells.size == (old cells).size
   claim every mirror in mirrors { matches_source(mirror, cells) }
   claim every at in 0..cells.size { cells[at] == (old cells)[at] or fills(mirrors, at) }
+  claim if every mirror in mirrors { matches_source(mirror, old cells) } { cells == old cells }
 
   for done, mirror in mirrors {
     // Thanks to their order, a mirror that has been refreshed stays right.
     invariant every i in 0..done { matches_source(mirrors[i], cells) }
+    invariant if every each in mirrors { matches_source(each, old cells) } { cells == old cells }
 
     text = cells[mirror.source.first..mirror.source.end].join("")
     cells[mirror.cell] = if mirror.style is some(style) { style.apply(text) } else { text }
@@ -157,7 +160,8 @@ pub proof fn is_unaffected(sheet: Sheet, before: [Text], edited: Int, count: Int
 
 pub spec fn matches_source(mirror: Mirror, cells: [Text]) -> Bool {
   fits(mirror, cells.size)
-    and cells[mirror.cell].bytes == cells[mirror.source.first..mirror.source.end].join("")
+    and cells[mirror.cell].bytes
+      == in_style(cells[mirror.source.first..mirror.source.end].join(""), mirror.style)
 }
 
 pub spec fn fills(mirrors: [Mirror], cell: Int) -> Bool {

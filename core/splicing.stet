@@ -20,6 +20,8 @@ pub fn spliced(cells: [Text], start: Start, range: Range, target: Size, text: St
       == with_cut(cells, at, cut_start, cut_end, if at == target { text.bytes } else { [] })
   }
 
+  claim if range.is_empty() and text.is_empty() { result == cells }
+
   var changed = List<Text>(), offset = start
   for at, cell in cells {
     invariant changed.size == at and offset == start + size_before(cells, at)

@@ -21,6 +21,22 @@ pub fn Style.apply(self, text: Str) -> Text {
   }
 }
 
+// A text in a style, or as it is if there's none.
+pub spec fn in_style(text: [u8], style: Style?) -> [u8] {
+  if style is some(its) { its.applied_to(text) } else { text }
+}
+
+// What apply returns. Any text that a program holds is UTF-8 and within this size.
+spec fn Style.applied_to(self, bytes: [u8]) -> [u8] {
+  opaque
+
+  if bytes.size <= 1 << 48 and bytes.utf8() is some(text) {
+    if @apply(text) returns styled { return styled.bytes }
+  }
+
+  []
+}
+
 fn capitalized(text: Str) -> Text {
   var rest = text
   first = rest.next_char() else return ""

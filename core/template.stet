@@ -55,16 +55,15 @@ pub type Template {
 pub fn Template.new(parts: [Part]) -> Template fails TemplateError {
   claim terminates
 
-  // The template has each blank of the parts, and each of their mirrors is linked.
+  // The template has each blank of the parts, and each of their mirrors is linked, in its style.
   claim if succeeds {
     result.blanks.map(blank => blank.number) == blank_numbers(parts)
   }
 
   claim if succeeds {
-    result.sheet.mirrors.size == mirror_numbers(parts).size
-      and every number in mirror_numbers(parts) {
-        any mirror in result.sheet.mirrors { mirror.number == number }
-      }
+    result.sheet.mirrors.size == mirror_links(parts).size and every link in mirror_links(parts) {
+      any mirror in result.sheet.mirrors { (mirror.number, mirror.style) == link }
+    }
   }
 
   draft = Draft.of(parts)
@@ -98,10 +97,12 @@ pub spec fn blank_numbers(parts: [Part]) -> [Int] {
   })
 }
 
-pub spec fn mirror_numbers(parts: [Part]) -> [Int] {
+// The same of the mirrors, each with its style.
+pub spec fn mirror_links(parts: [Part]) -> [(Int, Style?)] {
   parts.flat_map(part => match part {
-    :blank(_, default) => mirror_numbers(default)
-    :mirror(number) | :styled(number, _) => [number]
+    :blank(_, default) => mirror_links(default)
+    :mirror(number) => [(number, none)]
+    :styled(number, style) => [(number, some(style))]
     :text(_) | :choice(_, _) | :exit => []
   })
 }
@@ -232,8 +233,8 @@ spec fn Draft.has_open(self, open: [OpenBlank]) -> Bool {
 spec fn Draft.leaves(self, rest: [Part], open: [OpenBlank], parts: [Part]) -> Bool {
   @blanks.map(blank => blank.number) + blank_numbers(rest) + later_blanks(open)
       == blank_numbers(parts)
-    and @mirrors.map(mirror => mirror.0) + mirror_numbers(rest) + later_mirrors(open)
-      == mirror_numbers(parts)
+    and @mirrors.map(mirror => (mirror.0, mirror.2)) + mirror_links(rest) + later_mirrors(open)
+      == mirror_links(parts)
 }
 
 spec fn later_blanks(open: [OpenBlank]) -> [Int] {
@@ -241,9 +242,9 @@ spec fn later_blanks(open: [OpenBlank]) -> [Int] {
   blank_numbers(innermost.after) + later_blanks(open[..open.size - 1])
 }
 
-spec fn later_mirrors(open: [OpenBlank]) -> [Int] {
+spec fn later_mirrors(open: [OpenBlank]) -> [(Int, Style?)] {
   innermost = open.last() else return []
-  mirror_numbers(innermost.after) + later_mirrors(open[..open.size - 1])
+  mirror_links(innermost.after) + later_mirrors(open[..open.size - 1])
 }
 
 spec fn part_count(parts: [Part]) -> Int {
@@ -255,6 +256,6 @@ spec fn part_count(parts: [Part]) -> Int {
 proof fn first_part(parts: [Part]) {
   require parts.size > 0
   claim blank_numbers(parts) == blank_numbers(parts[..1]) + blank_numbers(parts[1..])
-  claim mirror_numbers(parts) == mirror_numbers(parts[..1]) + mirror_numbers(parts[1..])
+  claim mirror_links(parts) == mirror_links(parts[..1]) + mirror_links(parts[1..])
   claim part_count(parts) == part_count(parts[..1]) + part_count(parts[1..])
 }
