@@ -15,8 +15,8 @@ part core/session_terms, core/session_lemmas
 import ./core/edits { applied, replaced, turns, turns_twice, turns_within }
 import ./core/cells { edge_is_between_characters, run_in_whole }
 import ./core/form {
-  Form, can_carry_on, has_blanks, only_literal_text_grows, span_in_document, typed_text_is_in_blank,
-  written_is_in_text,
+  Form, can_carry_on, edit_stays_in_copies, has_blanks, only_literal_text_grows, span_in_document,
+  typed_text_is_in_blank, written_is_in_text,
 }
 import ./core/layout { has_its_blank }
 import ./core/placing { Place, is_edge_or_all }
@@ -267,6 +267,27 @@ pub proof fn mirrors_match_in_document(session: Session, update: Update, documen
 
   prove every each in update.highlights { each.range.fits(0, document) } by {
     highlight_has_its_blank(session, update, document, each)
+  }
+}
+
+// What's typed or inserted inside a styled copy stays as it is, and never changes the blank that it
+// copied. The claims of insert and edited give the condition.
+pub proof fn styled_copy_keeps_edit(session: Session, before: Session, range: Range, text: Str) {
+  require session.has_taken(before, range, text)
+  claim session.keeps_edit_in_copies(before, range, text)
+
+  depth = before.reach(range) - 1
+  if 0 <= depth < session.forms.size {
+    was = before.forms[depth]
+    prove every place: Place {
+      if place.typed == range
+          and not place.carries_on
+          and session.has_written(depth, was, place, text) {
+        session.forms[depth].keeps_edit_in_copies(was, range, text.bytes)
+      }
+    } by {
+      edit_stays_in_copies(session.forms[depth], was, place, text.bytes)
+    }
   }
 }
 

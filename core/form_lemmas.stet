@@ -89,6 +89,45 @@ pub proof fn typed_text_is_in_blank(
   }
 }
 
+pub proof fn edit_stays_in_copies(form: Form, before: Form, place: Place, text: [u8]) {
+  require before.has(place) and not place.carries_on and form.is_written(before, place, text)
+  claim form.keeps_edit_in_copies(before, place.typed, text)
+
+  prove every styled in before.sheet.mirrors {
+    if before.is_edit_inside(styled, place.typed, text) {
+      form.keeps_edit_in(before, styled, place.typed, text)
+    }
+  } by {
+    edit_stays_in_copy(form, before, styled, place, text)
+  }
+}
+
+proof fn edit_stays_in_copy(form: Form, before: Form, styled: Mirror, place: Place, text: [u8]) {
+  spec range = place.typed
+
+  require before.is_edit_inside(styled, range, text)
+  require before.has(place) and not place.carries_on and form.is_written(before, place, text)
+
+  claim form.keeps_edit_in(before, styled, range, text)
+
+  prove place.mirror is none and place.range == range
+  prove form.written.cell == styled.cell
+  prove not fills(form.sheet.mirrors, styled.cell)
+  prove every at, cell in form.sheet.cells {
+    at == styled.cell or fills(form.sheet.mirrors, at) or cell == before.sheet.cells[at]
+  } by {
+    misses_cell(before, at, range)
+  }
+
+  prove only_differs_at(form.sheet, before.sheet, styled.cell)
+  if before.sheet.mirrors.find(styled) is some(index) {
+    source_stays(form.sheet, before.sheet, index)
+  }
+
+  equal_runs(form.sheet.cells, before.sheet.cells, styled.source.first, styled.source.end)
+  run_in_whole(before.sheet.cells, styled.cell, styled.cell + 1)
+}
+
 pub proof fn can_carry_on(form: Form) {
   claim if form.wrote_literal_text() { form.has(form.place_after_written()) }
 

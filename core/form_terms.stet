@@ -255,6 +255,34 @@ pub spec fn Form.is_typed_in(self, before: Form, blank: Blank, range: Range, tex
     }
 }
 
+pub spec fn Form.keeps_edit_in_copies(self, before: Form, range: Range, text: [u8]) -> Bool {
+  every styled in before.sheet.mirrors {
+    if before.is_edit_inside(styled, range, text) { @keeps_edit_in(before, styled, range, text) }
+  }
+}
+
+// Whether an edit inside a styled copy has made it ordinary text, with just that change, and has
+// left the blank that it copied as it was.
+spec fn Form.keeps_edit_in(self, before: Form, styled: Mirror, range: Range, text: [u8]) -> Bool {
+  Mirror { cell, source, .. } = styled
+  start = before.scale().edge(cell)
+  not fills(@sheet.mirrors, cell)
+    and text_of(@sheet.cells, cell, cell + 1)
+      == replaced(text_of(before.sheet.cells, cell, cell + 1), start, range, text)
+    and text_of(@sheet.cells, source.first, source.end)
+      == text_of(before.sheet.cells, source.first, source.end)
+}
+
+// Whether an edit is within a linked styled copy, and adds text inside it or removes any of it.
+spec fn Form.is_edit_inside(self, styled: Mirror, range: Range, text: [u8]) -> Bool {
+  span = @scale().cell(styled.cell)
+  @sheet.mirrors.has(styled)
+    and styled.style is not none
+    and span.holds(range)
+    and span.overlaps(range)
+    and not (range.is_empty() and text.is_empty())
+}
+
 pub spec fn Form.has_mirror_in(self, blank: Blank) -> Bool {
   any mirror in @sheet.mirrors { blank.cells.has(mirror.cell) }
 }

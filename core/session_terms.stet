@@ -55,6 +55,15 @@ pub spec fn Session.has_taken_in(self, before: Session, change: Edit) -> Bool {
   @depth() <= before.reach(change.range) and @has_taken(before, change.range, change.text)
 }
 
+// Whether the template that took an edit has kept it in any styled copy of its own that it's
+// inside.
+pub spec fn Session.keeps_edit_in_copies(self, before: Session, range: Range, text: Str) -> Bool {
+  depth = before.reach(range) - 1
+  if 0 <= depth < @forms.size {
+    @forms[depth].keeps_edit_in_copies(before.forms[depth], range, text.bytes)
+  }
+}
+
 // Whether the user is rewording, and this is the caret that their latest edit left.
 pub spec fn Session.is_rewording_at(self, caret: Range) -> Bool {
   @is_rewording and @forms.last() is some(current) and caret == current.after_written()

@@ -158,6 +158,46 @@ pub proof fn is_unaffected(sheet: Sheet, before: [Text], edited: Int, count: Int
   if count > 0 { is_unaffected(sheet, before, edited, count - 1) }
 }
 
+// If one mirror is unlinked and edited, those that were refreshed before it stay as they were.
+proof fn earlier_mirrors_stay(sheet: Sheet, before: Sheet, edited: Int, count: Int) {
+  require 0 <= count <= edited < before.mirrors.size
+  require only_differs_at(sheet, before, before.mirrors[edited].cell)
+  claim every i in 0..count {
+    sheet.cells[before.mirrors[i].cell] == before.cells[before.mirrors[i].cell]
+  }
+
+  decreases count
+
+  if count > 0 {
+    earlier_mirrors_stay(sheet, before, edited, count - 1)
+    source = before.mirrors[count - 1].source
+    prove every at in source.first..source.end { sheet.cells[at] == before.cells[at] }
+    prove sheet.cells[source.first..source.end] == before.cells[source.first..source.end]
+  }
+}
+
+// So its source does too.
+pub proof fn source_stays(sheet: Sheet, before: Sheet, edited: Int) {
+  require 0 <= edited < before.mirrors.size
+
+  spec mirror = before.mirrors[edited]
+
+  require only_differs_at(sheet, before, mirror.cell)
+
+  claim every at in mirror.source.first..mirror.source.end { sheet.cells[at] == before.cells[at] }
+
+  earlier_mirrors_stay(sheet, before, edited, edited)
+}
+
+// Whether a sheet has no new links, and only one cell has changed apart from its linked mirrors.
+pub spec fn only_differs_at(sheet: Sheet, before: Sheet, edited: Int) -> Bool {
+  sheet.cells.size == before.cells.size
+    and (every mirror in sheet.mirrors { before.mirrors.has(mirror) })
+    and every at, cell in sheet.cells {
+      at == edited or fills(sheet.mirrors, at) or cell == before.cells[at]
+    }
+}
+
 pub spec fn matches_source(mirror: Mirror, cells: [Text]) -> Bool {
   fits(mirror, cells.size)
     and cells[mirror.cell].bytes
