@@ -9,7 +9,7 @@ import ./edits { Edit, Range, replaced, splits, turns }
 import ./layout { are_nested, has_its_blank, is_laid_out }
 import ./placing { Place, are_as_long, has_place, is_edge_or_all }
 import ./ruler { Ruler, Scale, Start, scale_of }
-import ./sheet { Mirror, Sheet, Span, fills, is_unaffected, only_differs_at, source_stays }
+import ./sheet { Mirror, Sheet, Span, fills, is_unaffected, source_stays }
 import ./splicing { edits_between, spliced, touches, with_cut }
 import ./style { Style }
 import ./template { Blank, Template }

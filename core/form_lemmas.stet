@@ -119,7 +119,6 @@ proof fn edit_stays_in_copy(form: Form, before: Form, styled: Mirror, place: Pla
     misses_cell(before, at, range)
   }
 
-  prove only_differs_at(form.sheet, before.sheet, styled.cell)
   if before.sheet.mirrors.find(styled) is some(index) {
     source_stays(form.sheet, before.sheet, index)
   }

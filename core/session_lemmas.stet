@@ -139,7 +139,6 @@ proof fn highlight_has_its_blank(
 
   each = session.forms[highlight.depth]
   is_in_outermost(session.forms, highlight.depth)
-  prove each.is_in(0, document)
   if each.blanks.first_where(blank => each.marks_blank(highlight, blank)) is some(blank) {
     span_in_document(each, blank.cells.first, blank.cells.end, document)
   }

@@ -82,7 +82,6 @@ fn refresh(edit cells: List<Text>, mirrors: [Mirror]) {
   for done, mirror in mirrors {
     // Thanks to their order, a mirror that has been refreshed stays right.
     invariant every i in 0..done { matches_source(mirrors[i], cells) }
-    invariant if every each in mirrors { matches_source(each, old cells) } { cells == old cells }
 
     text = cells[mirror.source.first..mirror.source.end].join("")
     cells[mirror.cell] = if mirror.style is some(style) { style.apply(text) } else { text }
@@ -172,7 +171,6 @@ proof fn earlier_mirrors_stay(sheet: Sheet, before: Sheet, edited: Int, count: I
     earlier_mirrors_stay(sheet, before, edited, count - 1)
     source = before.mirrors[count - 1].source
     prove every at in source.first..source.end { sheet.cells[at] == before.cells[at] }
-    prove sheet.cells[source.first..source.end] == before.cells[source.first..source.end]
   }
 }
 
@@ -190,7 +188,7 @@ pub proof fn source_stays(sheet: Sheet, before: Sheet, edited: Int) {
 }
 
 // Whether a sheet has no new links, and only one cell has changed apart from its linked mirrors.
-pub spec fn only_differs_at(sheet: Sheet, before: Sheet, edited: Int) -> Bool {
+spec fn only_differs_at(sheet: Sheet, before: Sheet, edited: Int) -> Bool {
   sheet.cells.size == before.cells.size
     and (every mirror in sheet.mirrors { before.mirrors.has(mirror) })
     and every at, cell in sheet.cells {
