@@ -47,3 +47,10 @@ test "any offsets are taken or refused without a panic" (at: Int, change: Edit, 
   _ = session.edited(change) catch _ { return }
   _ = session.next()
 }
+
+test "a large paste is styled" {
+  var editor = Editor("[1:] <1 constant>")
+  pasted = "straßeName ".repeat(50_000)
+  editor.replace(1, 1, pasted)
+  expect editor.document == "<{pasted} {"STRASSE_NAME_".repeat(50_000).trim_suffix("_")}>"
+}
