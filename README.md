@@ -1,9 +1,9 @@
 # snippet
 
 A Stet package that runs the editing session after a template is inserted: numbered blanks to tab
-through, defaults, choices, mirrors that repeat a blank, and further templates nested in a blank.
-It has no editor of its own. You report edits and caret moves, and it returns the follow-up edits
-and the ranges to highlight.
+through, defaults, choices, mirrors that repeat a blank, copies of it in another style, and further
+templates nested in a blank. It has no editor of its own. You report edits and caret moves, and it
+returns the follow-up edits and the ranges to highlight.
 
 Add it with `stet add DIR editor/snippet`, where DIR is this folder.
 
@@ -30,7 +30,7 @@ demo/main.stet is a small editor to start from, with a choice and a nested templ
 
 ## Templates
 `Template(parts)` fails with a `TemplateError` if the parts make no sense, as when a blank would
-hold a mirror of itself.
+hold a mirror or a styled copy of itself.
 
 | Part | What it is |
 |-|-|
@@ -38,7 +38,45 @@ hold a mirror of itself.
 | `:blank(1, [parts])` | A blank and its default, which may hold any parts. Tab goes by number, from 1 up. |
 | `:choice(2, ["a", "b"])` | A blank with options. The first is its default, and the user may type anything. |
 | `:mirror(1)` | A copy of blank 1 of the same template. |
+| `:styled(1, :upper)` | A copy of blank 1 in a style. |
 | `:exit` | Where the caret goes after the last blank. Without one, it goes to the end. |
+
+## Styled copies
+A styled copy shows a blank's whole text in another spelling. It may stand wherever a mirror may,
+and is refused with the same errors, `mirror_without_blank` and `mirror_loop`.
+
+```stet
+getter = Template([
+  :text("get"), :styled(1, :pascal), :text("() returns "), :blank(1, [:text("name")]),
+])
+```
+
+That inserts "getName() returns name". Type "userId", and it's "getUserId() returns userId".
+
+| `Style` | What it does | "userId list" becomes |
+|-|-|-|
+| `:upper` | All in upper case. | USERID LIST |
+| `:lower` | All in lower case. | userid list |
+| `:capitalized` | The first character in upper case, and the rest as it is. | UserId list |
+| `:snake` | The words in lower case, joined by "_". | user_id_list |
+| `:kebab` | The words in lower case, joined by "-". | user-id-list |
+| `:constant` | The words in upper case, joined by "_". | USER_ID_LIST |
+| `:pascal` | Each word in lower case and then capitalized, with nothing between. | UserIdList |
+| `:camel` | As pascal, but the first word stays in lower case. | userIdList |
+
+Case conversion is Unicode's full one, the same for every language, so "ß" in upper case is "SS".
+Every ASCII character that isn't a letter or a digit separates words, and is dropped. A word also
+begins at a capital that follows a small letter or a digit, or that's between a capital and a small
+letter, in any script. So "parseHTTPReply" has the words "parse", "HTTP" and "Reply".
+
+A style can't be undone, so **editing a styled copy never changes its blank.**
+- An edit, a caret or an inserted template treats it as the text around it: literal text, or the
+  default that it's in. So a caret in it doesn't make its blank active.
+- Adding text inside it, or removing any of it, turns that one copy into ordinary text, with the
+  change kept. Adding text at its edge leaves it linked.
+- Otherwise it's like a mirror. Its highlight has `is_mirror` set, and gives its `style`. Tab never
+  stops at it, it keeps its last text when its blank is removed, and it goes when the default around
+  it is overwritten.
 
 ## Sessions
 Keep one `Session` for each document. Offsets count **UTF-8 bytes** from the document's start.
@@ -67,11 +105,12 @@ that crosses a blank's edge.
 With 1,000 blanks side by side and as many mirrors, a key takes about 0.3 ms. If the mirrors repeat
 blanks with hundreds of others nested in them, or hundreds of empty ones touch, it can take 10 ms,
 and that grows with the square of their number. Building a template with a long chain of mirrors of
-mirrors can take seconds, once it has many thousands of blanks.
+mirrors can take seconds, once it has many thousands of blanks. With 1,000 styled copies in place of
+the mirrors, a key takes about 0.5 ms. Each key restyles them all, at up to 60 ms a megabyte.
 
 Nothing is limited, and blanks that each mirror the last one twice will double the text at every
 step, in `Template(parts)` or at the first key. So if a template comes from a stranger, limit its
-parts before you build it, and refuse any mirror that's in a default.
+parts before you build it, and refuse any mirror or styled copy that's in a default.
 
 ## Rewording
 A key at the edge of a blank could be meant for either side. It usually goes to the blank, but
@@ -94,15 +133,20 @@ until they move the caret or press Tab. What they type in the meantime doesn't g
 
 ## What's proved, and what's tested
 These are proved of the session's own calls, at any depth of nesting. They suppose that you report
-every edit, and make the ones that you're given.
+every edit, and make the ones that you're given. In this section, "mirror" includes a styled copy.
 
 - **Your document keeps up.** Once a call's edits are made, it has `text()` at `range()`. Follow-up
   edits stay within the snippet, and never split a character.
 - **Mirrors match.** The highlights are exactly the blanks and linked mirrors of the running
-  templates, with their states. In your document, each mirror reads like the blank with its number.
+  templates, with their states and styles. In your document, each mirror reads like the blank with
+  its number, in its style if it has one. What each style makes of a text is only tested.
 - **Links last.** Every blank in the parts is in the template, and every mirror starts out linked.
   An edit only removes the blanks that it overwrites. It only unlinks a mirror that it overwrites or
   cuts into, or whose blank it removes.
+- **A styled copy passes nothing on.** If an edit or an inserted template adds text inside one, or
+  removes some of it and nothing else, the copy becomes ordinary text with just that change, and its
+  blank's text stays as it was. That's proved when the copy's own template takes the edit, and is
+  still running afterward.
 - **Nothing else changes.** Apart from linked mirrors, the snippet loses just what an edit replaced,
   and gains just what was typed. A blank or a mirror that was before or after the replaced text is
   on that side of the new text, even if it's empty. If a mirror passes the edit on, all that happens
@@ -116,9 +160,10 @@ every edit, and make the ones that you're given.
   as described above, given which edits go to literal text.
 - **Tab goes in order.** `insert` selects the lowest blank. `next` and `previous` select the nearest
   remaining one by number, and skip none.
-- **An outer template carries on.** While it's suspended, it keeps its blanks, its links and its
-  active blank. Tab after the nested template's last blank resumes it as it is, unless it has no
-  blank left. Inserting at the active blank's edge, or over it, leaves that blank active.
+- **An outer template carries on.** While it's suspended, it keeps its blanks, its active blank and
+  its links, apart from a styled copy that the nested template adds text inside. Tab after the
+  nested template's last blank resumes it as it is, unless it has no blank left. Inserting at the
+  active blank's edge, or over it, leaves that blank active.
 - **An edit outside ends the session.** If it's even partly outside every running template, no edits
   follow it. One that's inside only finishes a template that has no blank left, or that it's outside
   of. An edit that replaces nothing with nothing is ignored.
@@ -133,11 +178,13 @@ the document or splits a character, and `Range.shifted`, if an offset would over
 counts two loops that may not end, since it doesn't run their proofs. `stet prove deps` does.
 
 The rest is only tested:
-- That a template has its parts' text, options and nesting, in their order, and which templates are
-  refused.
+- That a template has its parts' text, options and nesting, in their order, with each style at its
+  own copy, and which templates are refused.
+- That a styled copy's blank stays as it was when the text comes by way of a mirror of the default
+  around that copy, or from an empty template that was inserted inside it.
 - Whether a blank or the literal text gets an edit, and which blank, unless it's at the active one's
-  edges, is over all of it, or carries a rewording on. Also that an edit in a mirror goes to its
-  blank at all.
+  edges, is over all of it, or carries a rewording on. Also that an edit in a mirror without a
+  style goes to its blank at all.
 - Which blank a caret move makes active, and where the caret goes after an edit that leaves no
   rewording.
 - That follow-up edits leave the text around the mirrors alone, and don't just rewrite it as it was.

@@ -1,5 +1,5 @@
-// Runs the editing session after a template is inserted: ordered blanks, linked copies, choices,
-// and further templates nested inside a blank.
+// Runs the editing session after a template is inserted: ordered blanks, linked copies that may
+// have a style, choices, and further templates nested inside a blank.
 //
 // Keep a Session beside each document. Tell it about the user's edits and caret moves, and carry
 // out the Update that each call returns. Offsets count UTF-8 bytes from the document's start.
@@ -164,9 +164,9 @@ pub fn Session.edited(edit self, change: Edit) -> Update fails Refusal {
 }
 
 // Reports that the caret or the selection has moved. If it's now in a blank or a mirror, that blank
-// becomes the active one, and its template resumes if it was suspended. A move never ends the
-// session, so the user can look elsewhere and return. During a rewording, a move to where the caret
-// already is changes nothing.
+// becomes the active one, and its template resumes if it was suspended. A styled copy counts as the
+// text around it. A move never ends the session, so the user can look elsewhere and return. During
+// a rewording, a move to where the caret already is changes nothing.
 pub fn Session.moved(edit self, selection: Range) -> Update fails Refusal {
   claim succeeds == (old self).accepts(selection)
   claim if fails { identical(self, old self) }

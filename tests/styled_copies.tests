@@ -21,6 +21,13 @@ test "a styled copy follows what's typed, and Tab doesn't stop at it" {
   expect editor.screen() == "getUserId() returns userId, or [null]"
 }
 
+test "the example in README.md" {
+  var editor = alone("get<1 pascal>() returns [1:name]")
+  expect editor.document == "getName() returns name"
+  editor.type_in("userId")
+  expect editor.document == "getUserId() returns userId"
+}
+
 fn in_each_style(keys: Str) -> Editor {
   var editor = alone("[1:x]" + Style.all.map(style => "|<1 {style.name}>").join(""))
   editor.type_in(keys)
