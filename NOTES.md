@@ -1,7 +1,11 @@
 # Notes
 
 ## Open questions
-None.
+- Should an empty blank ever take a key from the active blank that it touches? "Let me click on an
+  empty blank" says that it gets the key whether or not a move was reported, but rule 2 and SPEC.md
+  give that key to the active one. Rule 2 stands, or typing "Bob" over a first name would put "ob"
+  in the empty surname. So there it takes a move from elsewhere, or Tab, to reach the empty blank.
+  Rule 7 stands too: a rewording carries on where an empty blank touches a mirror.
 
 ## Rules that must always hold
 1. After every edit, each mirror reads exactly like its blank, and each styled copy that's still
@@ -15,6 +19,9 @@ None.
 7. While I carry on rewording the literal text, none of its template's blanks, mirrors or styled
    copies changes, and the session goes on.
 8. What I type inside a styled copy stays as I typed it, and never changes the blank that it copied.
+9. When an empty blank gets a key, nothing changes but that blank, the blanks around it and linked
+   copies.
+10. Where there's no empty blank, preferring one makes no difference to any edit or caret.
 
 ## Other rules
 A key that carries a rewording on, as README.md describes, comes before the rules here on who gets
@@ -25,9 +32,15 @@ an edit and what's outside the snippet.
 - Shift-Tab ends a rewording even at the first blank, and so does a choice that changes no text.
 - A blank or a mirror includes both of its edges, even at the very start or end of the snippet.
   Typing just before or after the snippet's literal text is outside it.
-- An edit or a caret goes to the first of these that holds all of it: the active blank, a mirror
-  that shows the active blank there, the innermost other blank, another mirror, the literal text.
-  Between neighbors it goes to the left one. The blank that gets it becomes active.
+- An edit, a template or a caret goes to the first of these that holds all of it: the active blank,
+  an empty blank, a mirror that shows the active blank there, the innermost other blank, another
+  mirror, the literal text. Between neighbors it goes to the left one. The blank that gets it
+  becomes active.
+- Of several empty blanks at one spot, the leftmost is preferred, and then the innermost in that.
+  Only a blank's own place counts: not an empty copy, nor where a mirror shows an empty blank.
+- A caret that moves to that spot from elsewhere makes the preferred blank active, even if the
+  active one touches it, but not if it's nested in the active one. Reporting the caret where the
+  session last put it or heard of it takes nothing from the active blank.
 - The active blank gives up an edit or a caret that's really inside a blank nested in it, but keeps
   one at that blank's edge, and one that covers all of its own text.
 - An edit across a blank's edge trims that blank, and the new text goes outside it. A blank that the
@@ -50,8 +63,8 @@ an edit and what's outside the snippet.
   the caret after its text, and activates its blank or starts a rewording.
 - Typing in a mirror edits its blank, and so all the other copies. But editing a mirror that's in a
   default turns it into ordinary text, so that backspacing through one blank can't eat into another.
-- After an edit in a mirror the caret stays there. But if the next key would go to the other end of
-  a copy that touches it, the caret moves to the same spot in the blank.
+- After an edit in a mirror the caret stays there. But if the next key would go to an empty blank,
+  or to the other end of a copy that touches it, the caret moves to the same spot in the blank.
 - A template that's inserted in a mirror is filled in at that mirror's blank.
 - In deciding who gets an edit, a caret or a template, a styled copy counts as the text around it.
   So typing just before or after one that starts or ends the snippet is outside, and an edit of one
