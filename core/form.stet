@@ -236,6 +236,7 @@ pub fn Form.caret(self, place: Place) -> Range {
   in_mirror = caret.shifted(-@ruler().distance_to_source(mirror))
 
   // Where the mirror touches its blank or another copy, a key may go to that one's other end.
+  // Where it touches an empty blank, a key would go in that.
   if @place_of(in_mirror)?.range == caret { in_mirror } else { caret }
 }
 

@@ -44,6 +44,16 @@ pub fn place_of(
   whole = ruler.whole()
   if not whole.holds(range) { return none }
 
+  active = blanks.first_where(blank => blank.number == active_number)
+  if active is some(blank) and ruler.span(blank.cells).holds(range) {
+    return Place { blank: narrowed(blank, range, blanks, ruler), range, typed: range }
+  }
+
+  // An empty blank is only this one spot, while its neighbors can be reached elsewhere.
+  if empty_blank_at(range, blanks, ruler) is some(blank) {
+    return Place { blank, range, typed: range }
+  }
+
   // A mirror in a default is just part of that blank's text, so it passes nothing on. Nor does a
   // styled copy, since a style can't be undone.
   var touched = mirrors.filter(mirror => {
@@ -54,15 +64,11 @@ pub fn place_of(
 
   touched.sort_by(mirror => mirror.cell)
 
-  if blanks.first_where(blank => blank.number == active_number) is some(active) {
-    if ruler.span(active.cells).holds(range) {
-      return Place { blank: narrowed(active, range, blanks, ruler), range, typed: range }
-    }
-
+  if active is some(shown) {
     for mirror in touched {
       original = in_source(range, mirror, ruler)
-      if mirror.source.has(active.cells.first) and ruler.span(active.cells).holds(original) {
-        blank = narrowed(active, original, blanks, ruler)
+      if mirror.source.has(shown.cells.first) and ruler.span(shown.cells).holds(original) {
+        blank = narrowed(shown, original, blanks, ruler)
         return Place { blank, range: original, typed: range, mirror }
       }
     }
@@ -81,6 +87,15 @@ pub fn place_of(
 
   // Typing just before or after the template's literal text is outside it.
   if whole.overlaps(range) { Place { blank: none, range, typed: range } } else { none }
+}
+
+// Of the empty blanks at a caret, this picks the leftmost, and then the innermost one in that.
+// That's the first of them to end.
+pub fn empty_blank_at(range: Range, blanks: [Blank], ruler: Ruler) -> Blank? {
+  proved require are_nested(blanks, ruler.scale().cell_count())
+
+  if not range.is_empty() { return none }
+  blanks.filter(blank => ruler.span(blank.cells) == range).min_by(blank => blank.cells.end)
 }
 
 // Whether two blanks that are side by side meet at a caret.

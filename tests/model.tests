@@ -148,8 +148,12 @@ fn Model.target(self, range: Range) -> Target? {
         }
       })
 
+    if @active_blank(depth) is some(active) and within(range, active.range) {
+      return deepest(Target { owner: active, range }, blanks)
+    }
+
+    if @preferred(range, depth) is some(owner) { return Target { owner, range } }
     if @active_blank(depth) is some(active) {
-      if within(range, active.range) { return deepest(Target { owner: active, range }, blanks) }
       for target in in_mirrors {
         shows_active = target.owner == active or nested(active, target.owner)
         if shows_active and within(target.range, active.range) {
@@ -165,6 +169,20 @@ fn Model.target(self, range: Range) -> Target? {
   }
 
   none
+}
+
+// The empty blank to take, if there's one at this caret that touches another blank or a mirror.
+fn Model.preferred(self, caret: Range, depth: Int) -> Found? {
+  there = @fields().filter(each => each.field.depth == depth and within(caret, each.range))
+  empty = there.filter(each => each.field.kind == :blank and each.range.start == each.range.end)
+  is_touched = empty.any(blank => there.any(other => {
+    other.field.kind is :blank | :mirror and (other.close < blank.open or blank.close < other.open)
+  }))
+
+  if not is_touched { return none }
+  var found = empty[0]
+  while empty.first_where(each => nested(each, found)) is some(inner) { found = inner }
+  found
 }
 
 fn deepest(target: Target, blanks: [Found]) -> Target {
