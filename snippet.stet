@@ -65,6 +65,8 @@ pub type Session {
   forms: List<Form>,
   // Whether the latest edit went to the last form's literal text, and the user is still there.
   is_rewording: Bool = false,
+  // The latest selection that the editor reported, or was told to make.
+  selection: Range? = none,
 }
   claim are_nested(@forms) and if @forms.first() is some(outermost) { outermost.start <= 1 << 56 }
   claim if @is_rewording { ends_in_literal_text(@forms) }
@@ -166,7 +168,8 @@ pub fn Session.edited(edit self, change: Edit) -> Update fails Refusal {
 // Reports that the caret or the selection has moved. If it's now in a blank or a mirror, that blank
 // becomes the active one, and its template resumes if it was suspended. A styled copy counts as the
 // text around it. A move never ends the session, so the user can look elsewhere and return. During
-// a rewording, a move to where the caret already is changes nothing.
+// a rewording, a move to where the caret already is changes nothing. Nor does such a move ever take
+// the caret from the active blank for an empty neighbor, so it's safe to report after every key.
 pub fn Session.moved(edit self, selection: Range) -> Update fails Refusal {
   claim succeeds == (old self).accepts(selection)
   claim if fails { identical(self, old self) }
@@ -187,8 +190,10 @@ pub fn Session.moved(edit self, selection: Range) -> Update fails Refusal {
   if @find(selection) is some((depth, place)) and place.blank is not none {
     @forms.truncate(depth + 1)
     @forms[depth].enter(place)
+    if @selection != selection { @forms[depth].prefer_empty_blank(selection) }
   }
 
+  @selection = selection
   @update([], none)
 }
 
@@ -485,9 +490,11 @@ fn Session.check(self, range: Range) fails Refusal {
   }
 }
 
-fn Session.update(self, take edits: List<Edit>, selection: Range?) -> Update {
+fn Session.update(edit self, take edits: List<Edit>, selection: Range?) -> Update {
   claim result.edits == edits and result.selection == selection and @is_shown_by(result)
+  claim self == Session { ..old self, selection: selection else old @selection }
 
+  @selection = selection else @selection
   var highlights = List<Highlight>()
   for depth, each in @forms {
     invariant @are_marked(highlights, depth)

@@ -139,6 +139,14 @@ pub fn Form.enter(edit self, place: Place) {
   if place.blank is some(blank) { @active = blank.number }
 }
 
+// A caret that has just arrived at an empty blank is meant for it, even if the active one touches
+// it. A blank only keeps the caret from one that's nested in it.
+pub fn Form.prefer_empty_blank(edit self, caret: Range) {
+  empty = placing.empty_blank_at(caret, @blanks, @ruler()) else return
+  if @active_blank() is some(active) and active.cells.surrounds(empty.cells) { return }
+  @active = empty.number
+}
+
 // Takes in an edit that the document already has, and returns the edits that update the mirrors.
 pub fn Form.write(edit self, place: Place, text: Str) -> List<Edit> {
   proved require @has(place)

@@ -117,8 +117,44 @@ test "an outer template's empty blank takes nothing from a nested template" {
 
 test "a word that's begun in the active blank stays there, though an empty one touches it" {
   var editor = alone("[1:Ann][2:]. Bye $1")
-  editor.type_in("Bob")
+  is_reported = each(false, true)
+  for key in ["B", "o", "b"] {
+    editor.type_in(key)
+    if is_reported { editor.click(editor.selection.end) }
+  }
+
   expect editor.marks() == "*1=Bob 2= *$1=Bob"
+}
+
+test "a click on an empty blank takes the caret from the active one too, on either side" {
+  (notation, at, document) =
+    each(("[1:Ann][2:] $1", 3, "Annxy Ann"), ("[2:][1:Ann] $1", 0, "xyAnn Ann"))
+  var editor = alone(notation)
+  for _ in 0..each(1, 2) { editor.click(at) }
+  expect editor.active_number() == 2
+  editor.type_in("xy")
+  expect editor.document == document
+}
+
+test "so does a caret that leaves the spot and comes back" {
+  var editor = alone("[1:Ann][2:], hi")
+  editor.type_in("Bob")
+  editor.click(each(2, 4))
+  editor.click(3)
+  expect editor.active_number() == 2
+}
+
+test "reporting the caret after a choice or a nested template leaves their blank active" {
+  var editor = alone("(1?a,b)[2:]")
+  if each(false, true) {
+    editor.choose(1)
+  } else {
+    editor.insert("([1:x])")
+    editor.tab()
+  }
+
+  editor.click(editor.selection.end)
+  expect editor.active_number() == 1
 }
 
 test "the empty blank that Tab reached gets a key or a template, though it isn't the leftmost" {

@@ -28,6 +28,8 @@ pub type Model {
   active: List<Int> = [],
   ids_used: Int = 0,
   pub readonly selection: Range = Range { start: 0, end: 0 },
+  // The selection as the session knows it, since it takes no notice of an edit that does nothing.
+  known: Range? = none,
 }
 
 pub fn Model.new(document: Str) -> Model { Model { tokens: tokens_of(document.bytes) } }
@@ -61,7 +63,7 @@ pub fn Model.replace(edit self, range: Range, text: Str) {
     if @target(Range.at(in_mirror))?.range.start == caret { caret = in_mirror }
   }
 
-  @selection = Range { start: caret, end: caret }
+  @set_selection(Range.at(caret))
   @end_empty_templates()
   if owner?.kind != :template or owner?.depth != @top() { @end_rewording() }
 }
@@ -77,11 +79,16 @@ pub fn Model.insert(edit self, parts: [Part], range: Range) {
 }
 
 pub fn Model.select(edit self, range: Range) {
-  @selection = range
+  has_arrived = range != @known
+  @set_selection(range)
   if @caret() == range { return }
   @end_rewording()
-  target = @target(range) else return
-  if target.owner.field.kind == :blank { @enter(target.owner.field) }
+  var owner = @target(range)?.owner else return
+  if has_arrived and @preferred(range, owner.field.depth) is some(empty) {
+    if not nested(empty, owner) { owner = empty }
+  }
+
+  if owner.field.kind == :blank { @enter(owner.field) }
 }
 
 pub fn Model.next(edit self) {
@@ -90,7 +97,7 @@ pub fn Model.next(edit self) {
   later = @of_kind(:blank, @top()).filter(each => each.field.number > @active[@top()])
   if later.min_by(each => each.field.number) is some(blank) { return @select_blank(blank) }
   end = @of_kind(:template, @top())[0].range.end
-  @selection = @of_kind(:exit, @top()).first()?.range else Range { start: end, end }
+  @set_selection(@of_kind(:exit, @top()).first()?.range else Range.at(end))
   @end_from(@top())
   @end_empty_templates()
 }
@@ -124,7 +131,7 @@ fn Model.carry_on(edit self, text: Str) {
   at = @tokens.find(:caret) else panic("there's no rewording")
   @tokens = @tokens[..at] + tokens_of(text.bytes) + @tokens[at..]
   @refresh_mirrors()
-  @selection = @caret() else panic("the caret was lost")
+  @set_selection(@caret() else panic("the caret was lost"))
 }
 
 fn Model.blanks_touch(self, caret: Range) -> Bool {
@@ -293,7 +300,12 @@ fn Model.enter(edit self, field: Field) {
 
 fn Model.select_blank(edit self, blank: Found) {
   @enter(blank.field)
-  @selection = blank.range
+  @set_selection(blank.range)
+}
+
+fn Model.set_selection(edit self, range: Range) {
+  @selection = range
+  @known = range
 }
 
 fn Model.end_from(edit self, depth: Int) {
