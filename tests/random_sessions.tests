@@ -40,9 +40,13 @@ test "in a blank or a mirror, the next key carries on from the last edit" (seed:
 
       var one_by_one = copy editor, together = copy editor
       one_by_one.replace(range.start, range.end, text)
+      var reported = copy one_by_one
+      reported.click(reported.selection.end)
+      reported.type_in("!")
       one_by_one.type_in("!")
       together.replace(range.start, range.end, "{text}!")
       expect one_by_one.document == together.document
+      expect reported.document == together.document
     }
   }
 }
