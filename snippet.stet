@@ -110,6 +110,10 @@ pub fn Session.insert(edit self, template: Template, range: Range) -> Update fai
   }
 
   claim if succeeds {
+    @gives_to_empty(old self, Edit { range, text: template.text() })
+  }
+
+  claim if succeeds {
     around = (old self).reach(range)
     if has_blanks(template) { @depth() == around + 1 } else { @depth() <= around }
   }
@@ -128,11 +132,13 @@ pub fn Session.insert(edit self, template: Template, range: Range) -> Update fai
     proof {
       follows_edit(changes[0], follow_ups, before[0], @forms[0])
       goes_to_active(self, old self, place, changes[0])
+      goes_to_empty(self, old self, place, changes[0])
       is_in_outermost(@forms, @forms.size - 1)
     }
 
     changes.append(follow_ups)
     start = @forms[@forms.size - 1].written_range().start
+    prove 0 <= start <= 1 << 57 by { written_is_in_text(@forms[@forms.size - 1]) }
   }
 
   @forms.push(Form(template, start))
@@ -153,6 +159,7 @@ pub fn Session.edited(edit self, change: Edit) -> Update fails Refusal {
   }
 
   claim if succeeds { @has_placed(old self, change) }
+  claim if succeeds { @gives_key_to_empty(old self, change) }
   claim if succeeds { @rewords_at_caret(old self, result.selection) }
 
   claim if succeeds and (old self).is_outside(change.range) {
@@ -181,7 +188,8 @@ pub fn Session.moved(edit self, selection: Range) -> Update fails Refusal {
   claim if (old self).is_rewording_at(selection) {
     identical(self, old self)
   } else {
-    fails or not @is_rewording
+    fails
+      or not @is_rewording and @selection == selection and @has_entered_empty(old self, selection)
   }
 
   @check(selection)
@@ -189,8 +197,13 @@ pub fn Session.moved(edit self, selection: Range) -> Update fails Refusal {
   @is_rewording = false
   if @find(selection) is some((depth, place)) and place.blank is not none {
     @forms.truncate(depth + 1)
-    @forms[depth].enter(place)
-    if @selection != selection { @forms[depth].prefer_empty_blank(selection) }
+    meant = if @selection == selection { place } else { @forms[depth].place_on_arrival(place) }
+    prove meant.blank is some(blank) and @forms[depth].blanks.has(blank)
+    @forms[depth].enter(meant)
+    prove @forms[depth].is_entered((old @forms)[depth])
+    prove if (old self).active_at(selection) is some(blank) and meant.blank == blank {
+      @forms == old @forms
+    }
   }
 
   @selection = selection
@@ -304,7 +317,9 @@ pub proof fn accepts_any_range_in(session: Session, document: List<u8>, range: R
 
 fn Session.take_in(edit self, change: Edit) -> Update {
   proved require @is_between_characters(change.range)
-  claim @has_placed(old self, change) and @rewords_at_caret(old self, result.selection)
+  claim @has_placed(old self, change)
+  claim @rewords_at_caret(old self, result.selection)
+  claim @gives_key_to_empty(old self, change)
   claim if (old self).active_at(change.range) is not none {
     @is_edited_from(old self, [change] + result.edits)
   } by {
@@ -328,12 +343,18 @@ fn Session.take_in(edit self, change: Edit) -> Update {
       only_literal_text_grows(@forms[last], before[last], change.text.bytes)
     } else {
       goes_to_active(self, old self, place, change)
+      goes_to_empty(self, old self, place, change)
     }
   }
 
   caret = @forms[@forms.size - 1].caret(place)
   @is_rewording = place.blank is none and @forms[@forms.size - 1].has_blanks()
   @drop_forms_without_blanks()
+  prove if place.carries_on { @has_carried_on(old self, change.text) }
+  prove if not place.carries_on { @has_taken_in(old self, change) }
+  prove if not place.carries_on { @gives_to_active(old self, change) }
+  prove if not place.carries_on { @gives_to_empty(old self, change) }
+  prove @has_placed(old self, change)
   @update(follow_ups, caret)
 }
 
@@ -376,6 +397,7 @@ fn Session.find(self, range: Range) -> (Size, Place)? {
       and place.typed == range
       and not place.carries_on
       and @forms[depth].has(place)
+      and @forms[depth].favors_empty(place)
   }
 
   claim if @active_at(range) is some(blank) {
@@ -395,7 +417,10 @@ fn Session.resume_at(edit self, range: Range) -> Place? {
   proved require @is_between_characters(range) and not @is_rewording
   claim @forms == (old @forms)[..(old self).reach(range)] and (result is none) == @forms.is_empty()
   claim if result is some(place) {
-    place.typed == range and not place.carries_on and @forms[@forms.size - 1].has(place)
+    place.typed == range
+      and not place.carries_on
+      and @forms[@forms.size - 1].has(place)
+      and @forms[@forms.size - 1].favors_empty(place)
   }
 
   claim if (old self).active_at(range) is some(blank) {

@@ -7,7 +7,9 @@ import ./cells {
 }
 import ./edits { Edit, Range, replaced, splits, turns }
 import ./layout { are_nested, has_its_blank, is_laid_out }
-import ./placing { Place, are_as_long, has_place, is_edge_or_all }
+import ./placing {
+  Place, are_as_long, has_empty_blank, has_place, is_edge_or_all, is_left_to_empty, is_preferred,
+}
 import ./ruler { Ruler, Scale, Start, scale_of }
 import ./sheet { Mirror, Sheet, Span, fills, is_unaffected, source_stays }
 import ./splicing { edits_between, spliced, touches, with_cut }
@@ -120,12 +122,32 @@ pub fn Form.place_of(self, range: Range) -> Place? {
   claim if result is some(place) {
     place.typed == range
       and not place.carries_on
+      and @favors_empty(place)
       and @range().holds(range)
       and if range.fits(@start, @sheet.text.bytes) { @has(place) }
   }
 
   proof mirrors_are_as_long(self)
   placing.place_of(range, @blanks, @sheet.mirrors, @active, @ruler())
+}
+
+// A caret that has just arrived at an empty blank is meant for it, even if the active one touches
+// it. That one only keeps the caret from a blank that's nested in it.
+pub fn Form.place_on_arrival(self, place: Place) -> Place {
+  spec caret = place.typed
+
+  claim if @has_empty_blank_at(caret) {
+    any blank in @blanks {
+      @prefers(blank, caret)
+        and if @is_nested_in_active(blank) { result == place } else { result.blank == blank }
+    }
+  } else {
+    result == place
+  }
+
+  blank = placing.empty_blank_at(place.typed, @blanks, @ruler()) else return place
+  if @active_blank() is some(active) and active.cells.surrounds(blank.cells) { return place }
+  Place { blank, range: place.typed, typed: place.typed }
 }
 
 pub fn Form.blanks_touch(self, caret: Range) -> Bool {
@@ -137,14 +159,6 @@ pub fn Form.blanks_touch(self, caret: Range) -> Bool {
 // Makes the place's blank the active one. Literal text leaves that as it is.
 pub fn Form.enter(edit self, place: Place) {
   if place.blank is some(blank) { @active = blank.number }
-}
-
-// A caret that has just arrived at an empty blank is meant for it, even if the active one touches
-// it. A blank only keeps the caret from one that's nested in it.
-pub fn Form.prefer_empty_blank(edit self, caret: Range) {
-  empty = placing.empty_blank_at(caret, @blanks, @ruler()) else return
-  if @active_blank() is some(active) and active.cells.surrounds(empty.cells) { return }
-  @active = empty.number
 }
 
 // Takes in an edit that the document already has, and returns the edits that update the mirrors.

@@ -84,6 +84,36 @@ pub spec fn Form.has(self, place: Place) -> Bool {
     and if place.carries_on { @wrote_literal_text() and place == @place_after_written() }
 }
 
+pub spec fn Form.has_empty_blank_at(self, range: Range) -> Bool {
+  opaque
+
+  has_empty_blank(range, @blanks, @scale())
+}
+
+pub spec fn Form.prefers(self, blank: Blank, caret: Range) -> Bool {
+  opaque
+
+  is_preferred(blank, caret, @blanks, @scale())
+}
+
+pub spec fn Form.is_nested_in_active(self, blank: Blank) -> Bool {
+  any outer in @blanks {
+    outer.number == @active and outer.cells.surrounds(blank.cells)
+  }
+}
+
+pub spec fn Form.leaves_to_empty(self, range: Range) -> Bool {
+  opaque
+
+  is_left_to_empty(range, @blanks, @active, @scale())
+}
+
+pub spec fn Form.favors_empty(self, place: Place) -> Bool {
+  opaque
+
+  place.favors_empty(@blanks, @active, @scale())
+}
+
 // Whether the latest edit went to the literal text, and so is in no blank or mirror.
 pub spec fn Form.wrote_literal_text(self) -> Bool {
   not fills(@sheet.mirrors, @written.cell)

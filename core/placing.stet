@@ -41,6 +41,8 @@ pub fn place_of(
     }
   }
 
+  claim if result is some(place) { place.favors_empty(blanks, active_number, scale) }
+
   whole = ruler.whole()
   if not whole.holds(range) { return none }
 
@@ -93,6 +95,8 @@ pub fn place_of(
 // That's the first of them to end.
 pub fn empty_blank_at(range: Range, blanks: [Blank], ruler: Ruler) -> Blank? {
   proved require are_nested(blanks, ruler.scale().cell_count())
+  claim (result is not none) == has_empty_blank(range, blanks, ruler.scale())
+  claim if result is some(blank) { is_preferred(blank, range, blanks, ruler.scale()) }
 
   if not range.is_empty() { return none }
   blanks.filter(blank => ruler.span(blank.cells) == range).min_by(blank => blank.cells.end)
@@ -165,6 +169,40 @@ pub spec fn is_edge_or_all(range: Range, blank: Range) -> Bool {
   blank.start <= blank.end
     and (range == blank
       or range.start == range.end and (range.start == blank.start or range.start == blank.end))
+}
+
+pub spec fn has_empty_blank(range: Range, blanks: [Blank], scale: Scale) -> Bool {
+  range.is_empty() and any blank in blanks { scale.span(blank.cells) == range }
+}
+
+// Whether a blank is empty and at this caret, and any other that is lies around it or to its right.
+pub spec fn is_preferred(blank: Blank, caret: Range, blanks: [Blank], scale: Scale) -> Bool {
+  caret.is_empty()
+    and blanks.has(blank)
+    and scale.span(blank.cells) == caret
+    and every other in blanks {
+      if scale.span(other.cells) == caret {
+        other == blank or other.cells.surrounds(blank.cells) or blank.cells.end < other.cells.first
+      }
+    }
+}
+
+// Whether there's an empty blank at a range, and the active blank isn't there to keep it.
+pub spec fn is_left_to_empty(range: Range, blanks: [Blank], active: Int, scale: Scale) -> Bool {
+  has_empty_blank(range, blanks, scale) and not any blank in blanks {
+    blank.number == active and scale.span(blank.cells).holds(range)
+  }
+}
+
+// Whether this place is then the preferred blank's own. At an empty blank, it's never literal text.
+pub spec fn Place.favors_empty(self, blanks: [Blank], active: Int, scale: Scale) -> Bool {
+  if is_left_to_empty(@typed, blanks, active, scale) {
+    @blank is some(blank)
+      and is_preferred(blank, @typed, blanks, scale)
+      and self == Place { blank, range: @typed, typed: @typed }
+  } else {
+    @blank is not none or not has_empty_blank(@typed, blanks, scale)
+  }
 }
 
 // Whether a range is inside a template, or at one of its edges where there's a blank or an exact

@@ -121,6 +121,21 @@ proof fn goes_to_active(session: Session, before: Session, place: Place, change:
   }
 }
 
+proof fn goes_to_empty(session: Session, before: Session, place: Place, change: Edit) {
+  spec range = change.range
+  spec depth = before.reach(range) - 1
+
+  require depth >= 0 and place.typed == range and before.forms[depth].favors_empty(place)
+  require are_written(session.forms, before.forms[..depth + 1], place, change.text.bytes)
+
+  claim session.gives_to_empty(before, change)
+
+  was = before.forms[depth]
+  if was.leaves_to_empty(range) and place.blank is some(blank) {
+    typed_text_is_in_blank(session.forms[depth], was, blank, range, change.text.bytes)
+  }
+}
+
 proof fn highlight_has_its_blank(
   session: Session,
   update: Update,

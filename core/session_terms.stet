@@ -124,15 +124,31 @@ spec fn Session.has_written(self, depth: Int, was: Form, place: Place, text: Str
 }
 
 // Whether a move changed no template, or else only finished those that it left, and made one of the
-// next one's blanks active.
+// next one's blanks active. The active blank keeps its edges, unless the caret has just arrived at
+// an empty blank there.
 pub spec fn Session.has_moved(self, before: Session, selection: Range) -> Bool {
   last = before.reach(selection) - 1
   @forms == before.forms
-    or (before.active_at(selection) is none
-      and last >= 0
+    or (last >= 0
+      and (before.active_at(selection) is none
+        or before.selection != selection and before.forms[last].has_empty_blank_at(selection))
       and @forms.size == last + 1
       and @forms[..last] == before.forms[..last]
       and @forms[last].is_entered(before.forms[last]))
+}
+
+// Whether a caret that has just arrived at some empty blanks made the preferred one active, unless
+// that one is nested in the blank that was.
+pub spec fn Session.has_entered_empty(self, before: Session, caret: Range) -> Bool {
+  last = before.reach(caret) - 1
+  if last < 0 or before.selection == caret { return true }
+  was = before.forms[last]
+  if was.has_empty_blank_at(caret) {
+    @forms.size == last + 1 and any blank in was.blanks {
+      was.prefers(blank, caret)
+        and (@forms[last].active == blank.number or was.is_nested_in_active(blank))
+    }
+  }
 }
 
 // The innermost template's active blank, unless that has been removed.
@@ -151,9 +167,12 @@ spec fn Session.active_at(self, range: Range) -> Blank? {
 pub spec fn Session.options(self) -> [Text] { @active_blank()?.options else [] }
 
 // Whether an update offers the options that choose accepts, and highlights each blank and linked
-// mirror of the running templates, and nothing else.
+// mirror of the running templates, and nothing else. The session knows of any selection that it
+// has.
 pub spec fn Session.is_shown_by(self, update: Update) -> Bool {
-  update.options == @options() and @are_marked(update.highlights, @forms.size)
+  update.options == @options()
+    and @are_marked(update.highlights, @forms.size)
+    and (update.selection is none or update.selection == @selection)
 }
 
 spec fn Session.are_marked(self, highlights: [Highlight], count: Int) -> Bool {
@@ -194,6 +213,24 @@ pub spec fn Session.gives_to_active(self, before: Session, change: Edit) -> Bool
   last = before.forms.size - 1
   @forms.size >= before.forms.size
     and @forms[last].is_typed_in(before.forms[last], blank, change.range, change.text.bytes)
+}
+
+// Whether an edit at some empty blanks went to the preferred one, unless the active blank of their
+// template was there too.
+pub spec fn Session.gives_to_empty(self, before: Session, change: Edit) -> Bool {
+  depth = before.reach(change.range) - 1
+  if depth >= 0 and before.forms[depth].leaves_to_empty(change.range) {
+    was = before.forms[depth]
+    depth < @forms.size and any blank in was.blanks {
+      was.prefers(blank, change.range)
+        and @forms[depth].is_typed_in(was, blank, change.range, change.text.bytes)
+    }
+  }
+}
+
+// The same of an edit that adds some text, and doesn't carry a rewording on.
+pub spec fn Session.gives_key_to_empty(self, before: Session, change: Edit) -> Bool {
+  change.text.is_empty() or before.is_carried_on_by(change) or @gives_to_empty(before, change)
 }
 
 // Whether the active blank is the one that it was, and has this text.
