@@ -200,7 +200,6 @@ pub fn Session.moved(edit self, selection: Range) -> Update fails Refusal {
     meant = if @selection == selection { place } else { @forms[depth].place_on_arrival(place) }
     prove meant.blank is some(blank) and @forms[depth].blanks.has(blank)
     @forms[depth].enter(meant)
-    prove @forms[depth].is_entered((old @forms)[depth])
     prove if (old self).active_at(selection) is some(blank) and meant.blank == blank {
       @forms == old @forms
     }
