@@ -98,6 +98,11 @@ offer.
 Every edit in the snippet counts as typing, so its `selection` is a caret after the new text. After
 a spelling fix, you may keep your own caret instead, and report it with `moved`.
 
+Where an empty blank touches another blank or a mirror, the empty one is preferred: a caret that
+moves there makes it active, and so does a key, a paste or a template, which goes in it. But until
+the caret moves there from elsewhere, the active blank keeps what's typed at its own edge and a
+rewording carries on, even if you report the caret after every key.
+
 A session is a plain value, so for undo, save a copy with each version of the text and restore both.
 Otherwise call `cancel()` before an undo. NOTES.md has the finer rules, such as who gets an edit
 that crosses a blank's edge.
@@ -154,6 +159,10 @@ every edit, and make the ones that you're given. In this section, "mirror" inclu
 - **The active blank gets what's typed** at either of its edges, or over all of it, and stays
   active, unless the key carries a rewording on. Outside it, only linked mirrors change. Overwriting
   it removes the blanks nested in it, and no others.
+- **An empty blank is preferred.** Text or a template that's added at one goes in it and makes it
+  active, unless that template's active blank is there too, or the key carries a rewording on. Of
+  several, it's the leftmost, and then the innermost. Outside it, only linked mirrors change. A
+  caret that moves there from elsewhere makes it active too, unless it's nested in the active blank.
 - **Rewording carries on where it was.** Unless two blanks touch there, a key at the caret that the
   last edit left goes right after that edit's text. None of that template's blanks or mirrors
   changes, the same blank is active, and every template goes on. A rewording starts and ends just
@@ -183,10 +192,10 @@ The rest is only tested:
 - That a styled copy's blank stays as it was when the text comes by way of a mirror of the default
   around that copy, or from an empty template that was inserted inside it.
 - Whether a blank or the literal text gets an edit, and which blank, unless it's at the active one's
-  edges, is over all of it, or carries a rewording on. Also that an edit in a mirror without a
-  style goes to its blank at all.
-- Which blank a caret move makes active, and where the caret goes after an edit that leaves no
-  rewording.
+  edges, is over all of it, goes to a preferred empty blank, or carries a rewording on. Also that an
+  edit in a mirror without a style goes to its blank at all.
+- Which blank a caret move makes active, unless it's to a preferred empty one, and where the caret
+  goes after an edit that leaves no rewording.
 - That follow-up edits leave the text around the mirrors alone, and don't just rewrite it as it was.
 - Where the exit is, and when it's overwritten.
 - That a template with no blanks left is finished by the edit that removed them.
