@@ -1,0 +1,61 @@
+# Reviews
+
+## 2027-01-07, at cd8bca7
+`[1:Ann]` is blank 1 with its default, `[2:]` is an empty blank, and `$1` is a mirror. Each template
+is inserted in an empty document, and text is typed one key at a time.
+
+### What I tried
+- About 40 sessions by hand, where empty blanks, rewording, mirrors, styled copies and nested
+  templates meet.
+- 300,000 random sessions, asking whether typing key by key equals pasting, Backspace undoes a key,
+  a key goes to the blank that's shown as active, and reporting the caret changes anything. The
+  differences that I read come down to questions 2 and 5 below, or to a caret that was left at a
+  blank's edge when a rewording or a nested template ended.
+- README.md's example from another project, undo by a saved session, impossible ranges, and the
+  styles on Greek, Turkish, ligatures, accents and emoji. All were as described.
+- 100,000 blanks with as many copies (30 to 60 ms a key), a megabyte in each style (under 40 ms) and
+  3,000 nested templates (4 ms). README.md's times held wherever I measured them.
+
+### Bug: after a spelling fix, the rest of a word goes in the empty blank beside it
+**Input.** Insert `[1:Ann][2:]. Bye $1` and type "bo". The editor corrects "b" to "B", and reports
+that with `edited` (0 to 1, "B"). It keeps its own caret at 2, and reports that with `moved`. Type
+"b".
+
+**Right answer.** "Bob. Bye Bob", with blank 1 active. README.md says that after a spelling fix "you
+may keep your own caret instead, and report it with `moved`", and that the active blank keeps what's
+typed at its own edge "until the caret moves there from elsewhere". The user's caret never moved.
+The program gave this answer before empty blanks were preferred, at 8d717fa.
+
+**What it did.** "Bob. Bye Bo". Blank 2 became active and took the last "b", so the name looks right
+where the user is typing, and is cut short in every copy. A fix elsewhere in the snippet does the
+same: in `Helo [1:Ann][2:]. Bye $1`, type "Bo", correct "Helo", report the caret at 8 and type "b".
+That gives "Hello Bob. Bye Bo".
+
+### For the owner to decide
+Each of these follows README.md, NOTES.md or a ticket, but could hurt a user.
+
+1. **Should a click reach an empty blank when the caret is already there?** In
+   `[1:Ann][2:]. Bye $1`, type "Bob", click at 3 and type " Lee". It's "Bob Lee. Bye Bob Lee", which
+   is the last ticket's own complaint. This is the open question in NOTES.md. The reverse happens
+   too: type "Bb", go back to add the "o", return to 3 and type "by". It's "Bobby. Bye Bob".
+2. **Should an empty blank count as one of two blanks that touch, and so stop a rewording?** In
+   `Dear [1:][2:Ann]. Bye $1$2`, select "Dear " and type "Hello ". It's "Hello Ann. Bye ello Ann".
+   In `[1:Ann][2:], thanks. Bye $1`, change the comma to a colon with Backspace. It's
+   "Ann: thanks. Bye Ann:". So any template with an optional blank beside another still has the
+   spill that rewording was meant to stop.
+3. **Should a rewording survive a spelling fix?** In `Hi [1:Ann]. Bye $1`, select "Bye " and type
+   "ci". The editor corrects "c" to "C" and reports its own caret, at 10. Type "ao ". It's
+   "Hi ao Ann. Ciao Ann".
+4. **Should a deletion in a mirror send the caret to its blank?** In `Dear [1:Ann], bye $1[2:].`,
+   click at 17 and press Backspace seven times, to erase "bye Ann". The first press moves the caret
+   to the other "Ann", and the last four erase the greeting: "D, bye .". With no blank 2, it's
+   "Dear , .". In a long template, the lost text may be off the screen.
+5. **Should reporting the caret after a nested template change the outer one's place?** In
+   `Hi [1:Ann]. Bye $1, re [2:it] on [3:day]`, press Tab, insert `[1:Ciao] ` over "Bye " and press
+   Tab to finish it. The next Tab selects "day". But if the editor reports the caret where the
+   session has just put it, blank 1 becomes active, and that Tab goes back to "it". Where the exit
+   touches the next blank, Tab skips that one.
+6. **Should rewording all of the literal text end the session?** In `Dear [1:]`, select "Dear " and
+   type "Hi ". The session ends, with its blank never filled in.
+7. **Should Backspace overwrite a default?** In `[1:[2:a][3:b]] [4:c]`, click at 2, press Backspace
+   twice and type "x". Tab still stops at blank 3, which is now empty.
