@@ -140,6 +140,11 @@ until they move the caret or press Tab. What they type in the meantime doesn't g
 These are proved of the session's own calls, at any depth of nesting. They suppose that you report
 every edit, and make the ones that you're given. In this section, "mirror" includes a styled copy.
 
+An edit or a caret goes to the innermost template that it's inside, and only that template's blanks
+can get it. So an outer template's empty blank takes nothing from a nested one's blank. A caret at a
+template's very start or end is only inside it at a blank or a mirror without a style, or while a
+rewording carries on there.
+
 - **Your document keeps up.** Once a call's edits are made, it has `text()` at `range()`. Follow-up
   edits stay within the snippet, and never split a character.
 - **Mirrors match.** The highlights are exactly the blanks and linked mirrors of the running
@@ -150,8 +155,7 @@ every edit, and make the ones that you're given. In this section, "mirror" inclu
   cuts into, or whose blank it removes.
 - **A styled copy passes nothing on.** If an edit or an inserted template adds text inside one, or
   removes some of it and nothing else, the copy becomes ordinary text with just that change, and its
-  blank's text stays as it was. That's proved when the copy's own template takes the edit, and is
-  still running afterward.
+  blank's text stays as it was.
 - **Nothing else changes.** Apart from linked mirrors, the snippet loses just what an edit replaced,
   and gains just what was typed. A blank or a mirror that was before or after the replaced text is
   on that side of the new text, even if it's empty. If a mirror passes the edit on, all that happens
@@ -159,10 +163,11 @@ every edit, and make the ones that you're given. In this section, "mirror" inclu
 - **The active blank gets what's typed** at either of its edges, or over all of it, and stays
   active, unless the key carries a rewording on. Outside it, only linked mirrors change. Overwriting
   it removes the blanks nested in it, and no others.
-- **An empty blank is preferred.** Text or a template that's added at one goes in it and makes it
-  active, unless that template's active blank is there too, or the key carries a rewording on. Of
-  several, it's the leftmost, and then the innermost. Outside it, only linked mirrors change. A
-  caret that moves there from elsewhere makes it active too, unless it's nested in the active blank.
+- **An empty blank is preferred.** A key, a paste or a template at an empty blank goes in it and
+  makes it active, unless the active blank is there too, or the key carries a rewording on. Outside
+  it, only linked mirrors change. Of several there, it's the leftmost, and then the innermost.
+- **A click reaches that empty blank,** and makes it active, unless it's nested in the active one.
+  The caret has to come from elsewhere, going by the last selection that you reported or were given.
 - **Rewording carries on where it was.** Unless two blanks touch there, a key at the caret that the
   last edit left goes right after that edit's text. None of that template's blanks or mirrors
   changes, the same blank is active, and every template goes on. A rewording starts and ends just
@@ -174,8 +179,8 @@ every edit, and make the ones that you're given. In this section, "mirror" inclu
   nested template's last blank resumes it as it is, unless it has no blank left. Inserting at the
   active blank's edge, or over it, leaves that blank active.
 - **An edit outside ends the session.** If it's even partly outside every running template, no edits
-  follow it. One that's inside only finishes a template that has no blank left, or that it's outside
-  of. An edit that replaces nothing with nothing is ignored.
+  follow it. Any other edit only finishes the templates that it's outside of, and those that have no
+  blank left. An edit that replaces nothing with nothing is ignored.
 - **Only bad calls are refused,** and they change nothing. `insert`, `edited` and `moved` take any
   range that's really in your document. `choose` takes every option on offer, and the blank then has
   that text.
@@ -189,6 +194,8 @@ counts two loops that may not end, since it doesn't run their proofs. `stet prov
 The rest is only tested:
 - That a template has its parts' text, options and nesting, in their order, with each style at its
   own copy, and which templates are refused.
+- What becomes of a nested template's text when an edit removes its last blank. The rules above on
+  what an edit changes are proved if the template that gets it is still running afterward.
 - That a styled copy's blank stays as it was when the text comes by way of a mirror of the default
   around that copy, or from an empty template that was inserted inside it.
 - Whether a blank or the literal text gets an edit, and which blank, unless it's at the active one's
