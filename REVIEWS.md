@@ -59,3 +59,58 @@ Each of these follows README.md, NOTES.md or a ticket, but could hurt a user.
    type "Hi ". The session ends, with its blank never filled in.
 7. **Should Backspace overwrite a default?** In `[1:[2:a][3:b]] [4:c]`, click at 2, press Backspace
    twice and type "x". Tab still stops at blank 3, which is now empty.
+
+## 2027-01-07, at faee10b
+A second look at the same code, where the first didn't go. The notation is the same.
+
+### What I tried
+All of it went through a built program in another project.
+- About 80 sessions by hand, on choices, exits, mirrors in defaults, edits across a blank's edge,
+  templates inside templates, and the largest blank numbers. The demo ran as it should.
+- 60,000 random sessions, run alone and then inside a mirrored blank after multibyte text. At the end
+  of each I did one thing in two ways: composing a character or typing it, deleting first or typing
+  over, an option or a plain template against a paste, and closing a bracket automatically. The
+  differences that I read follow NOTES.md. Those that could hurt are questions 1 and 2 above, and 11
+  below. In 15,000 more with no rewording under way, an option or a plain template always gave the
+  same text and highlights as a paste.
+- 8,000 random sessions that end by tabbing to an exit. No blank was skipped, and the exit kept its
+  place in the text unless an edit reached it.
+- All eight styles against Python, on 144,762 code points and 111,150 short awkward strings. Only ten
+  letters differ, which fits Python's older Unicode (14, against 17).
+- 100,000 options (3 ms a key), 30,000 blanks or mirrors in six layouts (under 30 ms), and ten kinds
+  of text that are hard to style (under 60 ms a megabyte).
+
+### Bugs
+I found no new one. The bug above is still there, and still gives "Bob. Bye Bo".
+
+### For the owner to decide
+Each of these follows README.md or NOTES.md, but could hurt a user. The numbers go on from above.
+
+8. **Should a mirror silently keep stale text when its blank is removed?** In
+   `Hi [1:name] there. Bye $1`, select "name " with its space, as a double click does in some
+   editors, and type "Ann ". It's "Hi Ann there. Bye name", and the session is over. In
+   `get[1:Name]() returns $1; [2:x]`, type "Us" and accept a completion that replaces "getUs" with
+   "getUser". It's "getUser() returns Us; x". In `[1:[2:first] [3:last]], hello. Bye $2`, just type
+   "Bob Lee". It ends "Bye first". Each time the leftover loses its highlight, so it's easy to send.
+9. **How should an editor report Replace All, or several carets?** `edited` takes one edit, and
+   README.md doesn't warn that its follow-ups can overwrite what the next one was aimed at. In
+   `Hi [1:Ann]. Bye $1`, replace each "Ann" with "Bo" from the end backward, which normally keeps
+   the offsets right: 12 to 15, and then 3 to 6. It's "Hi Bo Bye Bo", with the period lost. With
+   "Anna", it's "Hi Annaa. Bye Annaa". For now, an editor had better call `cancel()` first.
+10. **Should typing after a mirror that ends the snippet change its blank?** In
+    `Hi [1:Ann], re [2:it]. Bye $1`, click at the very end and type "!". It's
+    "Hi Ann!, re it. Bye Ann!". A new line and a postscript go into the greeting too, and there's no
+    place after the mirror to click in.
+11. **Should a template in the literal text count as rewording it?** In `Hi [1:Ann]. Bye $1`, each of
+    these spills into the name:
+    - Delete "Bye " and insert the template `Ciao `. It's "Hi Ciao Ann. Ciao Ann", though a paste
+      there leaves the name alone.
+    - Insert `Ciao ` over "Bye " and type "dear ". It's "Hi dear Ann. Ciao dear Ann".
+    - Insert `[1:Ciao] ` over "Bye ", select all of it and type "Love ". It's "Hi ove Ann. Love Ann",
+      so one word is split between two places.
+12. **Should a caret at a nested template's edge finish it?** In `[1:call]; [2:next]`, insert
+    `f([1:x], [2:y])`, move the caret to 0 and back to 2, and press Tab. It selects "next", and "y"
+    is never filled in. One press of Left too many is enough, and no text was changed.
+13. **Should the styles go by code points?** "caféNoir" in snake is "café_noir", but it's "cafénoir"
+    if the accent is a combining one. A no-break space doesn't separate words. And since a first
+    letter goes to upper case and not title case, "ﬁle name" with a ligature is "FIleName" in pascal.
