@@ -184,6 +184,7 @@ pub fn Session.moved(edit self, selection: Range) -> Update fails Refusal {
     @is_shown_by(result) and result.edits.is_empty() and result.selection is none
   }
 
+  claim if (old self).selection == selection { identical(self, old self) }
   claim @has_moved(old self, selection)
   claim if (old self).is_rewording_at(selection) {
     identical(self, old self)

@@ -114,6 +114,44 @@ test "what's typed inside a styled copy stays as typed, and its blank as it was"
   }
 }
 
+test "reporting the selection that a call gave, or reporting it twice, changes nothing" (
+  seed: u64,
+) {
+  var rng = random.new(seed)
+  for editor in some_editors(edit rng) {
+    range = some_range(editor, edit rng)
+    for call in 0..4 {
+      var plain = copy editor
+      match call {
+        0 => plain.tab()
+        1 => plain.carry_out(plain.session.insert(Template(some_parts(edit rng)), range))
+        2 => plain.replace(range.start, range.end, "x")
+        else => plain.select(range.start, range.end)
+      }
+
+      var reported = copy plain
+      reported.select(plain.selection.start, plain.selection.end)
+      expect reported.highlights == plain.highlights
+      reported.type_in("!")
+      plain.type_in("!")
+      expect_alike(reported, plain)
+    }
+  }
+}
+
+// The editor after each step of a random session, whenever a template is running.
+fn some_editors(edit rng: Rng) -> List<Editor> {
+  var editor = Editor { document: "<>", selection: Range.at(0) }, model = Model("<>")
+  var editors = List<Editor>()
+  for _ in 0..15 {
+    take_step(edit editor, edit model, edit rng)
+    if editor.document.size > largest_document { break }
+    if editor.session.is_active() { editors.push(editor) }
+  }
+
+  editors
+}
+
 fn Editor.source_of(self, styled: Highlight) -> Text? {
   blank = try @highlights.first_where(each => {
     not each.is_mirror and (each.depth, each.number) == (styled.depth, styled.number)
