@@ -22,6 +22,7 @@
 9. When an empty blank gets a key, nothing changes but that blank, the blanks around it and linked
    copies.
 10. Where there's no empty blank, preferring one makes no difference to any edit or caret.
+11. Reporting the caret again, where it already is, never changes where my next key or Tab goes.
 
 ## Other rules
 A key that carries a rewording on, as README.md describes, comes before the rules here on who gets
@@ -39,8 +40,7 @@ an edit and what's outside the snippet.
 - Of several empty blanks at one spot, the leftmost is preferred, and then the innermost in that.
   Only a blank's own place counts: not an empty copy, nor where a mirror shows an empty blank.
 - A caret that moves to that spot from elsewhere makes the preferred blank active, even if the
-  active one touches it, but not if it's nested in the active one. Reporting the caret where the
-  session last put it or heard of it takes nothing from the active blank.
+  active one touches it, but not if it's nested in the active one.
 - The active blank gives up an edit or a caret that's really inside a blank nested in it, but keeps
   one at that blank's edge, and one that covers all of its own text.
 - An edit across a blank's edge trims that blank, and the new text goes outside it. A blank that the

@@ -95,6 +95,9 @@ its `selection`, if it has one, draw its `highlights` and offer its `options`. A
 `Refusal` if its range runs backward or splits a character of the snippet, or its option isn't on
 offer.
 
+Reporting the selection where the session last put it or heard of it changes nothing, so you may
+report it after every call.
+
 Every edit in the snippet counts as typing, so its `selection` is a caret after the new text. After
 a spelling fix, you may keep your own caret instead, and report it with `moved`.
 
@@ -130,8 +133,8 @@ names alone.
 - If two blanks touch at that caret, the key is placed as usual, so the active one gets it.
 - Any other edit is placed as usual too, and ends the rewording unless it starts a new one. Tab,
   Shift-Tab, a choice, inserting a template, a move elsewhere and the template's end all end it.
-- During a rewording, a move to where the caret already is changes nothing, so you may report the
-  caret after every key. Nor does a refused call, or an edit that replaces nothing with nothing.
+- A move to where the caret already is doesn't end it. Nor does a refused call, or an edit that
+  replaces nothing with nothing.
 
 The rule has a limit: someone who backspaces out of a blank into the literal text is rewording,
 until they move the caret or press Tab. What they type in the meantime doesn't go in the blank.
@@ -168,6 +171,8 @@ rewording carries on there.
   it, only linked mirrors change. Of several there, it's the leftmost, and then the innermost.
 - **A click reaches that empty blank,** and makes it active, unless it's nested in the active one.
   The caret has to come from elsewhere, going by the last selection that you reported or were given.
+- **Reporting the caret again changes nothing.** If you report the last selection that you reported
+  or were given, the session stays exactly as it was.
 - **Rewording carries on where it was.** Unless two blanks touch there, a key at the caret that the
   last edit left goes right after that edit's text. None of that template's blanks or mirrors
   changes, the same blank is active, and every template goes on. A rewording starts and ends just

@@ -69,7 +69,10 @@ pub type Session {
   selection: Range? = none,
 }
   claim are_nested(@forms) and if @forms.first() is some(outermost) { outermost.start <= 1 << 56 }
-  claim if @is_rewording { ends_in_literal_text(@forms) }
+  claim if @is_rewording {
+    ends_in_literal_text(@forms) and @selection == @forms[@forms.size - 1].after_written()
+  }
+
   // The calls that return no edits leave the text as it is, and where it is.
   claim every pub method except [insert, edited, choose] { @keeps_up(old self, []) }
 
@@ -158,6 +161,7 @@ pub fn Session.edited(edit self, change: Edit) -> Update fails Refusal {
     @is_shown_by(result) and @keeps_up(old self, [change] + result.edits)
   }
 
+  claim if succeeds { @knows_selection(old self, result) }
   claim if succeeds { @has_placed(old self, change) }
   claim if succeeds { @gives_key_to_empty(old self, change) }
   claim if succeeds { @rewords_at_caret(old self, result.selection) }
@@ -174,9 +178,9 @@ pub fn Session.edited(edit self, change: Edit) -> Update fails Refusal {
 
 // Reports that the caret or the selection has moved. If it's now in a blank or a mirror, that blank
 // becomes the active one, and its template resumes if it was suspended. A styled copy counts as the
-// text around it. A move never ends the session, so the user can look elsewhere and return. During
-// a rewording, a move to where the caret already is changes nothing. Nor does such a move ever take
-// the caret from the active blank for an empty neighbor, so it's safe to report after every key.
+// text around it. A move never ends the session, so the user can look elsewhere and return. A move
+// to where the session last put the selection or heard of it changes nothing, so it's safe to
+// report after every call.
 pub fn Session.moved(edit self, selection: Range) -> Update fails Refusal {
   claim succeeds == (old self).accepts(selection)
   claim if fails { identical(self, old self) }
@@ -184,9 +188,8 @@ pub fn Session.moved(edit self, selection: Range) -> Update fails Refusal {
     @is_shown_by(result) and result.edits.is_empty() and result.selection is none
   }
 
-  claim if (old self).selection == selection { identical(self, old self) }
   claim @has_moved(old self, selection)
-  claim if (old self).is_rewording_at(selection) {
+  claim if old @selection == selection {
     identical(self, old self)
   } else {
     fails
@@ -194,11 +197,11 @@ pub fn Session.moved(edit self, selection: Range) -> Update fails Refusal {
   }
 
   @check(selection)
-  if @rewording_caret() == selection { return @update([], none) }
+  if @selection == selection { return @update([], none) }
   @is_rewording = false
   if @find(selection) is some((depth, place)) and place.blank is not none {
     @forms.truncate(depth + 1)
-    meant = if @selection == selection { place } else { @forms[depth].place_on_arrival(place) }
+    meant = @forms[depth].place_on_arrival(place)
     prove meant.blank is some(blank) and @forms[depth].blanks.has(blank)
     @forms[depth].enter(meant)
     prove if (old self).active_at(selection) is some(blank) and meant.blank == blank {
@@ -214,7 +217,7 @@ pub fn Session.moved(edit self, selection: Range) -> Update fails Refusal {
 // puts the caret at its exit. The blank that it was inserted in is then active again.
 pub fn Session.next(edit self) -> Update {
   claim @has_tabbed(old self, result.selection) and not @is_rewording
-  claim @is_shown_by(result) and result.edits.is_empty()
+  claim @is_shown_by(result) and result.edits.is_empty() and @knows_selection(old self, result)
 
   @is_rewording = false
   selection = @advance()
@@ -224,7 +227,7 @@ pub fn Session.next(edit self) -> Update {
 // Selects the previous blank, as Shift-Tab does. At a template's first, it stays there.
 pub fn Session.previous(edit self) -> Update {
   claim @has_tabbed_back(old self, result.selection) and not @is_rewording
-  claim @is_shown_by(result) and result.edits.is_empty()
+  claim @is_shown_by(result) and result.edits.is_empty() and @knows_selection(old self, result)
 
   @is_rewording = false
   selection = if edit @forms.last() is some(current) { current.previous() } else { none }
@@ -237,7 +240,10 @@ pub fn Session.choose(edit self, index: Int) -> Update fails Refusal {
   claim succeeds == (0 <= index < (old self).options().size)
   claim if fails { identical(self, old self) }
   claim if succeeds { @is_shown_by(result) and @keeps_up(old self, result.edits) }
-  claim if succeeds { @is_edited_from(old self, result.edits) }
+  claim if succeeds {
+    @is_edited_from(old self, result.edits) and @knows_selection(old self, result)
+  }
+
   claim if succeeds {
     @has_in_active(old self, (old self).options()[index]) and not @is_rewording
   }
@@ -317,7 +323,7 @@ pub proof fn accepts_any_range_in(session: Session, document: List<u8>, range: R
 
 fn Session.take_in(edit self, change: Edit) -> Update {
   proved require @is_between_characters(change.range)
-  claim @has_placed(old self, change)
+  claim @has_placed(old self, change) and @knows_selection(old self, result)
   claim @rewords_at_caret(old self, result.selection)
   claim @gives_key_to_empty(old self, change)
   claim if (old self).active_at(change.range) is not none {
@@ -348,6 +354,7 @@ fn Session.take_in(edit self, change: Edit) -> Update {
   }
 
   caret = @forms[@forms.size - 1].caret(place)
+  @selection = caret
   @is_rewording = place.blank is none and @forms[@forms.size - 1].has_blanks()
   @drop_forms_without_blanks()
   prove if place.carries_on { @has_carried_on(old self, change.text) }
@@ -358,12 +365,7 @@ fn Session.take_in(edit self, change: Edit) -> Update {
   @update(follow_ups, caret)
 }
 
-// Where the latest edit left the caret, if the user is rewording.
-fn Session.rewording_caret(self) -> Range? {
-  if @is_rewording { Range.at(@forms[@forms.size - 1].written_range().end) } else { none }
-}
-
-// A key at that caret goes to the literal text too, unless two blanks touch there.
+// A key at a rewording's caret goes to the literal text too, unless two blanks touch there.
 fn Session.place_to_carry_on(self, range: Range) -> Place? {
   claim (result is not none)
     == (@is_rewording_at(range) and not @forms[@forms.size - 1].has_two_blanks_at(range))
@@ -372,7 +374,8 @@ fn Session.place_to_carry_on(self, range: Range) -> Place? {
   }
 
   proof if @is_rewording { can_carry_on(@forms[@forms.size - 1]) }
-  if @rewording_caret() != range or @forms[@forms.size - 1].blanks_touch(range) { return none }
+  if not @is_rewording or @selection != range { return none }
+  if @forms[@forms.size - 1].blanks_touch(range) { return none }
   Place { blank: none, range, typed: range, carries_on: true }
 }
 
@@ -516,6 +519,7 @@ fn Session.check(self, range: Range) fails Refusal {
 }
 
 fn Session.update(edit self, take edits: List<Edit>, selection: Range?) -> Update {
+  proved require not @is_rewording or selection is none or selection == @selection
   claim result.edits == edits and result.selection == selection and @is_shown_by(result)
   claim self == Session { ..old self, selection: selection else old @selection }
 

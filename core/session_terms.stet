@@ -175,6 +175,11 @@ pub spec fn Session.is_shown_by(self, update: Update) -> Bool {
     and (update.selection is none or update.selection == @selection)
 }
 
+// Whether the session knows of an update's selection, or else still of the one that it did.
+pub spec fn Session.knows_selection(self, before: Session, update: Update) -> Bool {
+  @selection == (update.selection else before.selection)
+}
+
 spec fn Session.are_marked(self, highlights: [Highlight], count: Int) -> Bool {
   (every each in highlights { 0 <= each.depth < count }) and every depth, each in @forms {
     if depth < count {

@@ -79,12 +79,12 @@ pub fn Model.insert(edit self, parts: [Part], range: Range) {
 }
 
 pub fn Model.select(edit self, range: Range) {
-  has_arrived = range != @known
+  has_moved = range != @known
   @set_selection(range)
-  if @caret() == range { return }
+  if not has_moved { return }
   @end_rewording()
   var owner = @target(range)?.owner else return
-  if has_arrived and @preferred(range, owner.field.depth) is some(empty) {
+  if @preferred(range, owner.field.depth) is some(empty) {
     if not nested(empty, owner) { owner = empty }
   }
 
