@@ -136,6 +136,18 @@ test "a click on an empty blank takes the caret from the active one too, on eith
   expect editor.document == document
 }
 
+test "the Right arrow stays in the active blank, and a move from outside reaches the empty one" {
+  var editor = alone("[1:Ann][2:] $1")
+  editor.click(3)
+  editor.type_in("a")
+  expect editor.document == "Anna Anna"
+  if each(false, true) { editor.click(editor.selection.end) }
+  editor.click(5)
+  editor.click(4)
+  editor.type_in(" Lee")
+  expect editor.document == "Anna Lee Anna" and editor.active_number() == 2
+}
+
 test "so does a caret that leaves the spot and comes back" {
   var editor = alone("[1:Ann][2:], hi")
   editor.type_in("Bob")
