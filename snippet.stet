@@ -189,6 +189,7 @@ pub fn Session.moved(edit self, selection: Range) -> Update fails Refusal {
   }
 
   claim @has_moved(old self, selection)
+  claim if (old self).stays_in_active(selection) { @forms == old @forms }
   claim if old @selection == selection {
     identical(self, old self)
   } else {

@@ -102,6 +102,13 @@ pub spec fn Form.is_nested_in_active(self, blank: Blank) -> Bool {
   }
 }
 
+// Whether there's a selection, and it's inside the active blank, edges included.
+pub spec fn Form.active_holds(self, selection: Range?) -> Bool {
+  selection is some(range) and any blank in @blanks {
+    blank.number == @active and @scale().span(blank.cells).holds(range)
+  }
+}
+
 pub spec fn Form.leaves_to_empty(self, range: Range) -> Bool {
   opaque
 

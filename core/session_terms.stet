@@ -164,6 +164,11 @@ spec fn Session.active_at(self, range: Range) -> Blank? {
   if is_edge_or_all(range, span) { blank } else { none }
 }
 
+// Whether a move goes from inside the active blank to one of its edges, or to all of it.
+pub spec fn Session.stays_in_active(self, selection: Range) -> Bool {
+  @active_at(selection) is not none and @forms[@forms.size - 1].active_holds(@selection)
+}
+
 pub spec fn Session.options(self) -> [Text] { @active_blank()?.options else [] }
 
 // Whether an update offers the options that choose accepts, and highlights each blank and linked
