@@ -40,7 +40,8 @@ an edit and what's outside the snippet.
 - Of several empty blanks at one spot, the leftmost is preferred, and then the innermost in that.
   Only a blank's own place counts: not an empty copy, nor where a mirror shows an empty blank.
 - A caret that moves to that spot from elsewhere makes the preferred blank active, even if the
-  active one touches it, but not if it's nested in the active one.
+  active one touches it, but not if it's nested in the active one, or the move is within that one.
+  A move that finishes a nested template goes by the blank that was active in the outer one.
 - The active blank gives up an edit or a caret that's really inside a blank nested in it, but keeps
   one at that blank's edge, and one that covers all of its own text.
 - An edit across a blank's edge trims that blank, and the new text goes outside it. A blank that the

@@ -106,6 +106,10 @@ moves there makes it active, and so does a key, a paste or a template, which goe
 the caret moves there from elsewhere, the active blank keeps what's typed at its own edge and a
 rewording carries on, even if you report the caret after every key.
 
+An arrow key can't be told from a click, so a move from inside the active blank, edges included, to
+one of its edges stays in that blank. That's a limit: from inside an empty blank's neighbor, use Tab
+or Shift-Tab to reach it.
+
 A session is a plain value, so for undo, save a copy with each version of the text and restore both.
 Otherwise call `cancel()` before an undo. NOTES.md has the finer rules, such as who gets an edit
 that crosses a blank's edge.
@@ -171,6 +175,7 @@ rewording carries on there.
   it, only linked mirrors change. Of several there, it's the leftmost, and then the innermost.
 - **A click reaches that empty blank,** and makes it active, unless it's nested in the active one.
   The caret has to come from elsewhere, going by the last selection that you reported or were given.
+  A move from inside the active blank to one of its edges leaves that blank active instead.
 - **Reporting the caret again changes nothing.** If you report the last selection that you reported
   or were given, the session stays exactly as it was.
 - **Rewording carries on where it was.** Unless two blanks touch there, a key at the caret that the

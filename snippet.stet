@@ -202,7 +202,7 @@ pub fn Session.moved(edit self, selection: Range) -> Update fails Refusal {
   @is_rewording = false
   if @find(selection) is some((depth, place)) and place.blank is not none {
     @forms.truncate(depth + 1)
-    meant = @forms[depth].place_on_arrival(place)
+    meant = @forms[depth].place_on_arrival(place, @selection)
     prove meant.blank is some(blank) and @forms[depth].blanks.has(blank)
     @forms[depth].enter(meant)
     prove if (old self).active_at(selection) is some(blank) and meant.blank == blank {

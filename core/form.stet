@@ -132,11 +132,12 @@ pub fn Form.place_of(self, range: Range) -> Place? {
 }
 
 // A caret that has just arrived at an empty blank is meant for it, even if the active one touches
-// it. That one only keeps the caret from a blank that's nested in it.
-pub fn Form.place_on_arrival(self, place: Place) -> Place {
+// it. That one only keeps the caret from a blank that's nested in it, or if the caret hasn't left
+// it, since an arrow key can't be told from a click.
+pub fn Form.place_on_arrival(self, place: Place, from: Range?) -> Place {
   spec caret = place.typed
 
-  claim if @has_empty_blank_at(caret) {
+  claim if @has_empty_blank_at(caret) and not (@active_holds(from) and @active_holds(caret)) {
     any blank in @blanks {
       @prefers(blank, caret)
         and if @is_nested_in_active(blank) { result == place } else { result.blank == blank }
@@ -145,8 +146,14 @@ pub fn Form.place_on_arrival(self, place: Place) -> Place {
     result == place
   }
 
-  blank = placing.empty_blank_at(place.typed, @blanks, @ruler()) else return place
-  if @active_blank() is some(active) and active.cells.surrounds(blank.cells) { return place }
+  ruler = @ruler()
+  blank = placing.empty_blank_at(place.typed, @blanks, ruler) else return place
+  if @active_blank() is some(active) {
+    span = ruler.span(active.cells)
+    has_stayed = from is some(range) and span.holds(range) and span.holds(place.typed)
+    if has_stayed or active.cells.surrounds(blank.cells) { return place }
+  }
+
   Place { blank, range: place.typed, typed: place.typed }
 }
 

@@ -138,11 +138,12 @@ pub spec fn Session.has_moved(self, before: Session, selection: Range) -> Bool {
 }
 
 // Whether a caret that has just arrived at some empty blanks made the preferred one active, unless
-// that one is nested in the blank that was.
+// that one is nested in the blank that was, or the caret hasn't left that blank.
 pub spec fn Session.has_entered_empty(self, before: Session, caret: Range) -> Bool {
   last = before.reach(caret) - 1
   if last < 0 or before.selection == caret { return true }
   was = before.forms[last]
+  if was.active_holds(before.selection) and was.active_holds(caret) { return true }
   if was.has_empty_blank_at(caret) {
     @forms.size == last + 1 and any blank in was.blanks {
       was.prefers(blank, caret)

@@ -130,6 +130,7 @@ test "a click on an empty blank takes the caret from the active one too, on eith
   (notation, at, document) =
     each(("[1:Ann][2:] $1", 3, "Annxy Ann"), ("[2:][1:Ann] $1", 0, "xyAnn Ann"))
   var editor = alone(notation)
+  editor.click(5)
   for _ in 0..each(1, 2) { editor.click(at) }
   expect editor.active_number() == 2
   editor.type_in("xy")
@@ -148,12 +149,28 @@ test "the Right arrow stays in the active blank, and a move from outside reaches
   expect editor.document == "Anna Lee Anna" and editor.active_number() == 2
 }
 
-test "so does a caret that leaves the spot and comes back" {
+test "a caret that leaves the spot and comes back only reaches it from outside the active blank" {
+  (start, end, number) = each((0, 0, 1), (2, 2, 1), (1, 3, 1), (4, 4, 2), (2, 4, 2))
   var editor = alone("[1:Ann][2:], hi")
   editor.type_in("Bob")
-  editor.click(each(2, 4))
+  editor.select(start, end)
   editor.click(3)
-  expect editor.active_number() == 2
+  expect editor.active_number() == number
+}
+
+test "the Left arrow stays in the active blank too, and Tab reaches the empty one" {
+  var editor = alone("[2:][1:Ann] $1")
+  editor.click(0)
+  expect editor.active_number() == 1
+  editor.tab()
+  expect editor.screen() == "|Ann Ann" and editor.active_number() == 2
+}
+
+test "an arrow out of a nested template stays in the blank that it was inserted in" {
+  var editor = alone("[1:a][2:]")
+  editor.insert("([1:x])")
+  editor.click(3)
+  expect editor.marks() == "*1=(x) 2="
 }
 
 test "reporting the caret after a choice or a nested template leaves their blank active" {

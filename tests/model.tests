@@ -79,12 +79,16 @@ pub fn Model.insert(edit self, parts: [Part], range: Range) {
 }
 
 pub fn Model.select(edit self, range: Range) {
-  has_moved = range != @known
+  from = @known
   @set_selection(range)
-  if not has_moved { return }
+  if range == from { return }
   @end_rewording()
   var owner = @target(range)?.owner else return
-  if @preferred(range, owner.field.depth) is some(empty) {
+  is_inside_active = @active_blank(owner.field.depth) is some(active)
+    and within(range, active.range)
+    and from is some(earlier)
+    and within(earlier, active.range)
+  if not is_inside_active and @preferred(range, owner.field.depth) is some(empty) {
     if not nested(empty, owner) { owner = empty }
   }
 
