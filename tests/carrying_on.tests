@@ -2,14 +2,6 @@
 import snippet { Edit, Range }
 import ./editor { Editor, alone, template_of }
 
-// Types as in an editor that reports the caret after every key.
-fn Editor.type_and_report(edit self, text: Str) {
-  for char in text.chars {
-    @type_in("{char}")
-    @click(@selection.end)
-  }
-}
-
 test "rewording the text before a mirror leaves it and its blank alone" {
   var editor = alone("Hi [1:Ann]. Bye $1")
   if each(false, true) {
@@ -19,7 +11,8 @@ test "rewording the text before a mirror leaves it and its blank alone" {
     for _ in 0..4 { editor.backspace() }
   }
 
-  if each(false, true) { editor.type_and_report("Ciao ") } else { editor.type_in("Ciao ") }
+  editor.reports_keys = each(false, true)
+  editor.type_in("Ciao ")
   expect editor.screen() == "Hi Ann. Ciao |Ann" and editor.selection == Range.at(13)
   expect editor.marks() == "*1=Ann *$1=Ann"
 }
@@ -59,7 +52,8 @@ test "so does its start" {
 test "reporting the caret beside an empty blank doesn't make it active" {
   var editor = alone("[1:a] re [2:], $2")
   editor.select(2, 5)
-  editor.type_and_report("on ")
+  editor.reports_keys = true
+  editor.type_in("on ")
   expect editor.document == "a on , " and editor.marks() == "*1=a 2= $2="
   editor.tab()
   editor.type_in("x")

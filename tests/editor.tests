@@ -8,6 +8,8 @@ pub data Editor {
   session: Session = Session.new(),
   highlights: List<Highlight> = [],
   options: List<Text> = [],
+  // Whether it reports the caret after every key.
+  reports_keys: Bool = false,
 }
 
 // Starts with the template in an empty document.
@@ -38,10 +40,15 @@ pub fn Editor.replace(edit self, start: Int, end: Int, text: Str) {
 
 // Presses a key for each character.
 pub fn Editor.type_in(edit self, text: Str) {
-  for char in text.chars { @replace(@selection.start, @selection.end, "{char}") }
+  for char in text.chars { @press(@selection.start, "{char}") }
 }
 
-pub fn Editor.backspace(edit self) { @replace(@selection.end - 1, @selection.end, "") }
+pub fn Editor.backspace(edit self) { @press(@selection.end - 1, "") }
+
+fn Editor.press(edit self, start: Int, text: Str) {
+  @replace(start, @selection.end, text)
+  if @reports_keys { @click(@selection.end) }
+}
 
 pub fn Editor.select(edit self, start: Int, end: Int) {
   @selection = Range { start, end }

@@ -117,12 +117,8 @@ test "an outer template's empty blank takes nothing from a nested template" {
 
 test "a word that's begun in the active blank stays there, though an empty one touches it" {
   var editor = alone("[1:Ann][2:]. Bye $1")
-  is_reported = each(false, true)
-  for key in ["B", "o", "b"] {
-    editor.type_in(key)
-    if is_reported { editor.click(editor.selection.end) }
-  }
-
+  editor.reports_keys = each(false, true)
+  editor.type_in("Bob")
   expect editor.marks() == "*1=Bob 2= *$1=Bob"
 }
 
@@ -139,10 +135,10 @@ test "a click on an empty blank takes the caret from the active one too, on eith
 
 test "the Right arrow stays in the active blank, and a move from outside reaches the empty one" {
   var editor = alone("[1:Ann][2:] $1")
+  editor.reports_keys = each(false, true)
   editor.click(3)
   editor.type_in("a")
   expect editor.document == "Anna Anna"
-  if each(false, true) { editor.click(editor.selection.end) }
   editor.click(5)
   editor.click(4)
   editor.type_in(" Lee")

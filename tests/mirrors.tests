@@ -1,4 +1,4 @@
-import ./editor { Editor }
+import ./editor { Editor, alone }
 
 test "typing in a mirror changes its blank and the other copies, and the caret stays there" {
   var editor = Editor("[1:a] [2:div] $2 $2")
@@ -62,4 +62,25 @@ test "a key takes the place of the one just deleted, in a mirror that touches an
   editor.backspace()
   editor.type_in("x")
   expect editor.document == document
+}
+
+test "Backspace stays in a mirror that an empty blank touches" {
+  var editor = alone("Dear [1:Ann], bye $1[2:].")
+  editor.reports_keys = each(false, true)
+  editor.click(17)
+  for _ in 0..7 { editor.backspace() }
+  expect editor.screen() == "Dear , |."
+}
+
+test "typing carries on in that mirror, until the caret moves" {
+  var editor = alone("Dear [1:Ann], bye $1[2:].")
+  editor.reports_keys = each(false, true)
+  editor.click(17)
+  for _ in 0..3 { editor.backspace() }
+  editor.type_in("Bo")
+  expect editor.screen() == "Dear Bo, bye Bo|." and editor.marks() == "*1=Bo *$1=Bo 2="
+  editor.click(0)
+  editor.click(15)
+  editor.type_in(" Lee")
+  expect editor.document == "Dear Bo, bye Bo Lee."
 }
