@@ -139,6 +139,37 @@ test "reporting the selection that a call gave, or reporting it twice, changes n
   }
 }
 
+test "an edit in a mirror leaves the caret there, and what's added at it carries on" (seed: u64) {
+  var rng = random.new(seed)
+  for editor in some_editors(edit rng) {
+    for mirror in editor.highlights.filter(each => each.is_mirror and takes_keys(each)) {
+      range = some_range_in(mirror.range, editor.document, 3, edit rng)
+      text = some_text(edit rng)
+      if not range.overlaps(mirror.range) or range.is_empty() and text.is_empty() { continue }
+      if innermost_at(editor, range).any(each => not each.is_mirror) { continue }
+
+      var edited = copy editor, together = copy editor
+      edited.replace(range.start, range.end, text)
+      copies = edited.highlights.filter(each => takes_keys(each) and each.number == mirror.number)
+      if not copies.any(each => each.is_mirror and edited.touches_a_copy(each)) {
+        expect copies.any(each => each.is_mirror and each.range.holds(edited.selection))
+      }
+
+      if rng.below(2) == 0 { edited.type_in("!é") } else { edited.insert("![1:é]") }
+      together.replace(range.start, range.end, "{text}!é")
+      expect edited.document == together.document
+    }
+  }
+}
+
+// Whether a mirror touches its own blank, or another mirror.
+fn Editor.touches_a_copy(self, mirror: Highlight) -> Bool {
+  [mirror.range.start, mirror.range.end].any(edge => {
+    there = innermost_at(self, Range.at(edge))
+    there.count(each => each.is_mirror or each.number == mirror.number) > 1
+  })
+}
+
 // The editor after each step of a random session, whenever a template is running.
 fn some_editors(edit rng: Rng) -> List<Editor> {
   var editor = Editor { document: "<>", selection: Range.at(0) }, model = Model("<>")
