@@ -25,8 +25,8 @@
 11. Reporting the caret again, where it already is, never changes where my next key or Tab goes.
 
 ## Other rules
-A key that carries a rewording on, as README.md describes, comes before the rules here on who gets
-an edit and what's outside the snippet.
+A key that carries on a rewording or typing in a mirror, as README.md describes, comes before the
+rules here on who gets an edit and what's outside the snippet.
 
 - For a rewording, two blanks touch if both are in the template that's being reworded, and neither
   is inside the other. Mirrors don't count.
@@ -64,8 +64,8 @@ an edit and what's outside the snippet.
   the caret after its text, and activates its blank or starts a rewording.
 - Typing in a mirror edits its blank, and so all the other copies. But editing a mirror that's in a
   default turns it into ordinary text, so that backspacing through one blank can't eat into another.
-- After an edit in a mirror the caret stays there. But if the next key would go to an empty blank,
-  or to the other end of a copy that touches it, the caret moves to the same spot in the blank.
+- After an edit in a mirror the caret stays there. But if the next key would go to the other end of
+  its blank or of a copy that touches it, the caret moves to the same spot in the blank.
 - A template that's inserted in a mirror is filled in at that mirror's blank.
 - In deciding who gets an edit, a caret or a template, a styled copy counts as the text around it.
   So typing just before or after one that starts or ends the snippet is outside, and an edit of one

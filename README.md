@@ -106,6 +106,9 @@ moves there makes it active, and so does a key, a paste or a template, which goe
 the caret moves there from elsewhere, the active blank keeps what's typed at its own edge and a
 rewording carries on, even if you report the caret after every key.
 
+After an edit in a mirror the caret stays there, and a key, a paste or a template at that caret
+carries on in the mirror, even if an empty blank touches it. Whatever ends a rewording ends this too.
+
 An arrow key can't be told from a click, so a move from inside the active blank, edges included, to
 one of its edges stays in that blank. That's a limit: from inside an empty blank's neighbor, use Tab
 or Shift-Tab to reach it.
@@ -171,8 +174,9 @@ rewording carries on there.
   active, unless the key carries a rewording on. Outside it, only linked mirrors change. Overwriting
   it removes the blanks nested in it, and no others.
 - **An empty blank is preferred.** A key, a paste or a template at an empty blank goes in it and
-  makes it active, unless the active blank is there too, or the key carries a rewording on. Outside
-  it, only linked mirrors change. Of several there, it's the leftmost, and then the innermost.
+  makes it active, unless the active blank is there too, or it carries on a rewording or typing in a
+  mirror. Outside it, only linked mirrors change. Of several there, it's the leftmost, and then the
+  innermost.
 - **A click reaches that empty blank,** and makes it active, unless it's nested in the active one.
   The caret has to come from elsewhere, going by the last selection that you reported or were given.
   A move from inside the active blank to one of its edges leaves that blank active instead.
@@ -210,7 +214,7 @@ The rest is only tested:
   around that copy, or from an empty template that was inserted inside it.
 - Whether a blank or the literal text gets an edit, and which blank, unless it's at the active one's
   edges, is over all of it, goes to a preferred empty blank, or carries a rewording on. Also that an
-  edit in a mirror without a style goes to its blank at all.
+  edit in a mirror without a style goes to its blank at all, and that typing carries on there.
 - Which blank a caret move makes active, unless it's to a preferred empty one, and where the caret
   goes after an edit that leaves no rewording.
 - That follow-up edits leave the text around the mirrors alone, and don't just rewrite it as it was.

@@ -59,17 +59,19 @@ Refusal is Shown {
   }
 }
 
+// What the next key at the caret carries on: nothing, the last form's literal text or a mirror.
+type Typing = afresh | rewording | in_mirror
+
 // Each form after the first is nested in the one before it, whose text includes its own. All but
 // the last are suspended.
 pub type Session {
   forms: List<Form>,
-  // Whether the latest edit went to the last form's literal text, and the user is still there.
-  is_rewording: Bool = false,
+  typing: Typing = :afresh,
   // The latest selection that the editor reported, or was told to make.
   selection: Range? = none,
 }
   claim are_nested(@forms) and if @forms.first() is some(outermost) { outermost.start <= 1 << 56 }
-  claim if @is_rewording {
+  claim if @typing == :rewording {
     ends_in_literal_text(@forms) and @selection == @forms[@forms.size - 1].after_written()
   }
 
@@ -106,13 +108,16 @@ pub fn Session.insert(edit self, template: Template, range: Range) -> Update fai
   claim succeeds == (old self).accepts(range)
   claim if fails { identical(self, old self) }
   claim if succeeds { @is_shown_by(result) and @keeps_up(old self, result.edits) }
-  claim if succeeds { @has_begun(template, result.selection) and not @is_rewording }
+  claim if succeeds {
+    @has_begun(template, result.selection) and @typing == :afresh
+  }
+
   claim if succeeds { @has_taken(old self, range, template.text()) }
   claim if succeeds {
     @gives_to_active(old self, Edit { range, text: template.text() })
   }
 
-  claim if succeeds {
+  claim if succeeds and not (old self).is_in_mirror_at(range) {
     @gives_to_empty(old self, Edit { range, text: template.text() })
   }
 
@@ -126,16 +131,17 @@ pub fn Session.insert(edit self, template: Template, range: Range) -> Update fai
   }
 
   @check(range)
-  @is_rewording = false
+  carried = if @typing == :in_mirror { @place_to_carry_on(range) } else { none }
+  @typing = :afresh
   text = template.text()
   var changes: List<Edit> = [Edit { range, text }], start = range.start
-  if @resume_at(range) is some(place) {
+  if (carried else @resume_at(range)) is some(place) {
     spec before = @forms
     follow_ups = @write(place, text)
     proof {
       follows_edit(changes[0], follow_ups, before[0], @forms[0])
       goes_to_active(self, old self, place, changes[0])
-      goes_to_empty(self, old self, place, changes[0])
+      if not (old self).is_in_mirror_at(range) { goes_to_empty(self, old self, place, changes[0]) }
       is_in_outermost(@forms, @forms.size - 1)
     }
 
@@ -153,7 +159,7 @@ pub fn Session.insert(edit self, template: Template, range: Range) -> Update fai
 // Reports an edit that the user has just made, whose range is in the document as it was before.
 // An edit outside a snippet ends that snippet, and resumes the one around it if there is one.
 // An edit of the literal text starts a rewording: what's typed next at the caret goes there too,
-// even at the edge of a blank, a mirror or the snippet.
+// even at the edge of a blank, a mirror or the snippet. Typing in a mirror carries on likewise.
 pub fn Session.edited(edit self, change: Edit) -> Update fails Refusal {
   claim succeeds == (old self).accepts(change.range)
   claim if fails { identical(self, old self) }
@@ -194,12 +200,12 @@ pub fn Session.moved(edit self, selection: Range) -> Update fails Refusal {
     identical(self, old self)
   } else {
     fails
-      or not @is_rewording and @selection == selection and @has_entered_empty(old self, selection)
+      or @typing == :afresh and @selection == selection and @has_entered_empty(old self, selection)
   }
 
   @check(selection)
   if @selection == selection { return @update([], none) }
-  @is_rewording = false
+  @typing = :afresh
   if @find(selection) is some((depth, place)) and place.blank is not none {
     @forms.truncate(depth + 1)
     meant = @forms[depth].place_on_arrival(place, @selection)
@@ -217,20 +223,20 @@ pub fn Session.moved(edit self, selection: Range) -> Update fails Refusal {
 // Selects the next blank, as Tab does. After the last one, it finishes the innermost template and
 // puts the caret at its exit. The blank that it was inserted in is then active again.
 pub fn Session.next(edit self) -> Update {
-  claim @has_tabbed(old self, result.selection) and not @is_rewording
+  claim @has_tabbed(old self, result.selection) and @typing == :afresh
   claim @is_shown_by(result) and result.edits.is_empty() and @knows_selection(old self, result)
 
-  @is_rewording = false
+  @typing = :afresh
   selection = @advance()
   @update([], selection)
 }
 
 // Selects the previous blank, as Shift-Tab does. At a template's first, it stays there.
 pub fn Session.previous(edit self) -> Update {
-  claim @has_tabbed_back(old self, result.selection) and not @is_rewording
+  claim @has_tabbed_back(old self, result.selection) and @typing == :afresh
   claim @is_shown_by(result) and result.edits.is_empty() and @knows_selection(old self, result)
 
-  @is_rewording = false
+  @typing = :afresh
   selection = if edit @forms.last() is some(current) { current.previous() } else { none }
   @update([], selection)
 }
@@ -246,7 +252,7 @@ pub fn Session.choose(edit self, index: Int) -> Update fails Refusal {
   }
 
   claim if succeeds {
-    @has_in_active(old self, (old self).options()[index]) and not @is_rewording
+    @has_in_active(old self, (old self).options()[index]) and @typing == :afresh
   }
 
   claim if succeeds {
@@ -259,7 +265,7 @@ pub fn Session.choose(edit self, index: Int) -> Update fails Refusal {
   change = Edit { range: current.range_of(blank), text }
   proof blank_is_between_characters(self, blank)
   proof run_in_whole(current.sheet.cells, blank.cells.first, blank.cells.end)
-  @is_rewording = false
+  @typing = :afresh
   var update = @take_in(change)
   update.edits.insert(0, change)
   update
@@ -270,7 +276,7 @@ pub fn Session.cancel(edit self) -> Update {
   claim not @is_active() and result.selection is none
   claim @is_shown_by(result) and result.edits.is_empty()
 
-  @is_rewording = false
+  @typing = :afresh
   @forms.clear()
   @update([], none)
 }
@@ -339,7 +345,7 @@ fn Session.take_in(edit self, change: Edit) -> Update {
 
   if change.range.is_empty() and change.text.is_empty() { return @update([], none) }
   carried = @place_to_carry_on(change.range)
-  @is_rewording = false
+  @typing = :afresh
   place = carried else @resume_at(change.range) else return @update([], none)
   spec before = @forms
   follow_ups = @write(place, change.text)
@@ -350,38 +356,53 @@ fn Session.take_in(edit self, change: Edit) -> Update {
       only_literal_text_grows(@forms[last], before[last], change.text.bytes)
     } else {
       goes_to_active(self, old self, place, change)
-      goes_to_empty(self, old self, place, change)
+      if not (old self).is_in_mirror_at(change.range) {
+        goes_to_empty(self, old self, place, change)
+      }
     }
   }
 
   caret = @forms[@forms.size - 1].caret(place)
   @selection = caret
-  @is_rewording = place.blank is none and @forms[@forms.size - 1].has_blanks()
+  if place.mirror is not none { @typing = :in_mirror }
+  if place.blank is none and @forms[@forms.size - 1].has_blanks() { @typing = :rewording }
   @drop_forms_without_blanks()
   prove if place.carries_on { @has_carried_on(old self, change.text) }
   prove if not place.carries_on { @has_taken_in(old self, change) }
   prove if not place.carries_on { @gives_to_active(old self, change) }
-  prove if not place.carries_on { @gives_to_empty(old self, change) }
+  prove @gives_key_to_empty(old self, change)
   prove @has_placed(old self, change)
   @update(follow_ups, caret)
 }
 
-// A key at a rewording's caret goes to the literal text too, unless two blanks touch there.
+// A key at the caret goes where the last one did, if that was a mirror. So it does in the literal
+// text, unless two blanks touch there.
 fn Session.place_to_carry_on(self, range: Range) -> Place? {
-  claim (result is not none)
+  proved require @is_between_characters(range)
+  claim (result is some(place) and place.carries_on)
     == (@is_rewording_at(range) and not @forms[@forms.size - 1].has_two_blanks_at(range))
   claim if result is some(place) {
-    place.carries_on and place.typed == range and @forms[@forms.size - 1].has(place)
+    @forms.size > 0 and place.typed == range and @forms[@forms.size - 1].has(place)
   }
 
-  proof if @is_rewording { can_carry_on(@forms[@forms.size - 1]) }
-  if not @is_rewording or @selection != range { return none }
-  if @forms[@forms.size - 1].blanks_touch(range) { return none }
-  Place { blank: none, range, typed: range, carries_on: true }
+  claim if result is some(place) and not place.carries_on {
+    @is_in_mirror_at(range) and @reach(range) == @forms.size and @active_at(range) is none
+  }
+
+  if @selection != range { return none }
+  current = try @forms.last()
+  proof can_carry_on(current)
+  proof fits_if_held(self, @forms.size - 1, range)
+  match @typing {
+    :afresh => none
+    :in_mirror => current.place_in_mirror(range)
+    :rewording if current.blanks_touch(range) => none
+    :rewording => Place { blank: none, range, typed: range, carries_on: true }
+  }
 }
 
 fn Session.advance(edit self) -> Range? {
-  proved require not @is_rewording
+  proved require @typing == :afresh
   claim @has_tabbed(old self, result)
 
   edit current = try @forms.last()
@@ -418,7 +439,7 @@ fn Session.find(self, range: Range) -> (Size, Place)? {
 
 // Ends the forms that a range is outside of, and returns its place in the last one that's left.
 fn Session.resume_at(edit self, range: Range) -> Place? {
-  proved require @is_between_characters(range) and not @is_rewording
+  proved require @is_between_characters(range) and @typing == :afresh
   claim @forms == (old @forms)[..(old self).reach(range)] and (result is none) == @forms.is_empty()
   claim if result is some(place) {
     place.typed == range
@@ -445,7 +466,7 @@ fn Session.resume_at(edit self, range: Range) -> Place? {
 fn Session.write(edit self, place: Place, text: Str) -> List<Edit> {
   spec before = old @forms
 
-  proved require before.size > 0 and before[before.size - 1].has(place) and not @is_rewording
+  proved require before.size > 0 and before[before.size - 1].has(place) and @typing == :afresh
   claim @forms.size == before.size and @forms[0].start == before[0].start
   claim are_written(@forms, before, place, text.bytes)
   claim place.typed.fits(before[0].start, before[0].sheet.text.bytes)
@@ -520,7 +541,7 @@ fn Session.check(self, range: Range) fails Refusal {
 }
 
 fn Session.update(edit self, take edits: List<Edit>, selection: Range?) -> Update {
-  proved require not @is_rewording or selection is none or selection == @selection
+  proved require @typing != :rewording or selection is none or selection == @selection
   claim result.edits == edits and result.selection == selection and @is_shown_by(result)
   claim self == Session { ..old self, selection: selection else old @selection }
 

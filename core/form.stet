@@ -157,6 +157,26 @@ pub fn Form.place_on_arrival(self, place: Place, from: Range?) -> Place {
   Place { blank, range: place.typed, typed: place.typed }
 }
 
+// Where a key goes while typing carries on in a mirror of the active blank, even if an empty blank
+// touches it. Returns none if there's no such mirror at the caret, or that blank is there itself.
+pub fn Form.place_in_mirror(self, caret: Range) -> Place? {
+  proved require caret.start <= caret.end
+  claim if result is some(place) {
+    place.typed == caret
+      and place.mirror is not none
+      and not place.carries_on
+      and not @active_holds(caret)
+      and @takes(caret)
+      and if caret.fits(@start, @sheet.text.bytes) { @has(place) }
+  }
+
+  active = try @active_blank()
+  ruler = @ruler()
+  if ruler.span(active.cells).holds(caret) { return none }
+  proof mirrors_are_as_long(self)
+  placing.in_mirror_of(active, caret, @blanks, @sheet.mirrors, ruler)
+}
+
 pub fn Form.blanks_touch(self, caret: Range) -> Bool {
   claim result == @has_two_blanks_at(caret)
 
@@ -265,8 +285,7 @@ pub fn Form.caret(self, place: Place) -> Range {
   in_mirror = caret.shifted(-@ruler().distance_to_source(mirror))
 
   // Where the mirror touches its blank or another copy, a key may go to that one's other end.
-  // Where it touches an empty blank, a key would go in that.
-  if @place_of(in_mirror)?.range == caret { in_mirror } else { caret }
+  if @place_in_mirror(in_mirror)?.range == caret { in_mirror } else { caret }
 }
 
 // Removes what an edit destroys: the blanks that it swallows, their links, and the mirrors that it

@@ -90,6 +90,12 @@ pub spec fn Form.has_empty_blank_at(self, range: Range) -> Bool {
   has_empty_blank(range, @blanks, @scale())
 }
 
+pub spec fn Form.has_mirror_at(self, range: Range) -> Bool {
+  any mirror in @sheet.mirrors {
+    mirror.is_exact() and @scale().cell(mirror.cell).holds(range)
+  }
+}
+
 pub spec fn Form.prefers(self, blank: Blank, caret: Range) -> Bool {
   opaque
 

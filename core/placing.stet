@@ -56,29 +56,13 @@ pub fn place_of(
     return Place { blank, range, typed: range }
   }
 
-  // A mirror in a default is just part of that blank's text, so it passes nothing on. Nor does a
-  // styled copy, since a style can't be undone.
-  var touched = mirrors.filter(mirror => {
-    ruler.cell(mirror.cell).holds(range)
-      and mirror.is_exact()
-      and not blanks.any(blank => blank.cells.has(mirror.cell))
-  })
-
-  touched.sort_by(mirror => mirror.cell)
-
-  if active is some(shown) {
-    for mirror in touched {
-      original = in_source(range, mirror, ruler)
-      if mirror.source.has(shown.cells.first) and ruler.span(shown.cells).holds(original) {
-        blank = narrowed(shown, original, blanks, ruler)
-        return Place { blank, range: original, typed: range, mirror }
-      }
-    }
+  if active is some(shown) and in_mirror_of(shown, range, blanks, mirrors, ruler) is some(place) {
+    return place
   }
 
   if innermost(range, blanks, ruler) is some(blank) { return Place { blank, range, typed: range } }
 
-  if touched.first() is some(mirror) {
+  if mirrors_at(range, blanks, mirrors, ruler).first() is some(mirror) {
     original = in_source(range, mirror, ruler)
 
     // A mirror is unlinked when its blank is removed.
@@ -89,6 +73,53 @@ pub fn place_of(
 
   // Typing just before or after the template's literal text is outside it.
   if whole.overlaps(range) { Place { blank: none, range, typed: range } } else { none }
+}
+
+// Places a range by the leftmost mirror that shows this blank there.
+pub fn in_mirror_of(
+  shown: Blank,
+  range: Range,
+  blanks: [Blank],
+  mirrors: [Mirror],
+  ruler: Ruler,
+) -> Place? {
+  spec scale = ruler.scale()
+
+  proved require range.start <= range.end and blanks.has(shown)
+  proved require is_laid_out(blanks, mirrors, scale.cell_count()) and are_as_long(mirrors, scale)
+  claim if result is some(place) {
+    place.typed == range
+      and place.is_among(blanks, mirrors, scale)
+      and place.blank is not none
+      and place.mirror is not none
+      and not place.carries_on
+  }
+
+  for mirror in mirrors_at(range, blanks, mirrors, ruler) {
+    original = in_source(range, mirror, ruler)
+    if mirror.source.has(shown.cells.first) and ruler.span(shown.cells).holds(original) {
+      blank = narrowed(shown, original, blanks, ruler)
+      return Place { blank, range: original, typed: range, mirror }
+    }
+  }
+
+  none
+}
+
+// The mirrors that would pass on an edit of a range, from left to right. One in a default is just
+// part of that blank's text, so it passes nothing on. Nor does a styled copy, since a style can't
+// be undone.
+fn mirrors_at(range: Range, blanks: [Blank], mirrors: [Mirror], ruler: Ruler) -> List<Mirror> {
+  proved require is_laid_out(blanks, mirrors, ruler.scale().cell_count())
+
+  var touched = mirrors.filter(mirror => {
+    ruler.cell(mirror.cell).holds(range)
+      and mirror.is_exact()
+      and not blanks.any(blank => blank.cells.has(mirror.cell))
+  })
+
+  touched.sort_by(mirror => mirror.cell)
+  touched
 }
 
 // Of the empty blanks at a caret, this picks the leftmost, and then the innermost one in that.

@@ -66,13 +66,18 @@ pub spec fn Session.keeps_edit_in_copies(self, before: Session, range: Range, te
 
 // Whether the user is rewording, and this is the caret that their latest edit left.
 pub spec fn Session.is_rewording_at(self, caret: Range) -> Bool {
-  @is_rewording and @forms.last() is some(current) and caret == current.after_written()
+  @typing == :rewording and @forms.last() is some(current) and caret == current.after_written()
+}
+
+// Whether the user is typing in a mirror, and this is their caret.
+pub spec fn Session.is_in_mirror_at(self, caret: Range) -> Bool {
+  @typing == :in_mirror and @selection == caret
 }
 
 // Whether any rewording goes on at the caret that an edit has selected. One that selects nothing
 // has to leave it as it was.
 pub spec fn Session.rewords_at_caret(self, before: Session, selection: Range?) -> Bool {
-  if not @is_rewording { return true }
+  if @typing != :rewording { return true }
   if selection is some(caret) { @is_rewording_at(caret) } else { self == before }
 }
 
@@ -86,7 +91,7 @@ pub spec fn Session.is_carried_on_by(self, change: Edit) -> Bool {
 // Whether every template is still running, and only the innermost one's literal text has grown.
 // Those around it just passed that on.
 pub spec fn Session.has_carried_on(self, before: Session, text: Str) -> Bool {
-  @is_rewording and @forms.size == before.forms.size and every depth, each in @forms {
+  @typing == :rewording and @forms.size == before.forms.size and every depth, each in @forms {
     if depth < @forms.size - 1 {
       each.is_rewritten(before.forms[depth])
     } else {
@@ -96,17 +101,21 @@ pub spec fn Session.has_carried_on(self, before: Session, text: Str) -> Bool {
 }
 
 // Whether an edit carried a rewording on, or else was placed by its range. It then starts one just
-// if it went to the literal text of a template that's still running.
+// if it went to the literal text of a template that's still running, and only starts typing in a
+// mirror if it was in one.
 pub spec fn Session.has_placed(self, before: Session, change: Edit) -> Bool {
   if before.is_carried_on_by(change) { return @has_carried_on(before, change.text) }
   @has_taken_in(before, change)
     and @gives_to_active(before, change)
-    and @is_rewording
-      == if change.range.is_empty() and change.text.is_empty() {
-        before.is_rewording
-      } else {
-        @depth() == before.reach(change.range) and ends_in_literal_text(@forms)
-      }
+    and if change.range.is_empty() and change.text.is_empty() {
+      @typing == before.typing
+    } else {
+      reach = before.reach(change.range)
+      (@typing == :rewording) == (@depth() == reach and ends_in_literal_text(@forms))
+        and if @typing == :in_mirror {
+          reach > 0 and before.forms[reach - 1].has_mirror_at(change.range)
+        }
+    }
 }
 
 // Whether the innermost template's latest edit went to its literal text, and left it a blank.
@@ -239,9 +248,13 @@ pub spec fn Session.gives_to_empty(self, before: Session, change: Edit) -> Bool 
   }
 }
 
-// The same of an edit that adds some text, and doesn't carry a rewording on.
+// The same of an edit that adds some text, and carries on neither a rewording nor typing in a
+// mirror.
 pub spec fn Session.gives_key_to_empty(self, before: Session, change: Edit) -> Bool {
-  change.text.is_empty() or before.is_carried_on_by(change) or @gives_to_empty(before, change)
+  change.text.is_empty()
+    or before.is_carried_on_by(change)
+    or before.is_in_mirror_at(change.range)
+    or @gives_to_empty(before, change)
 }
 
 // Whether the active blank is the one that it was, and has this text.

@@ -37,15 +37,15 @@ test "an empty blank is preferred to a mirror, even one of the active blank" {
   expect editor.highlights[2].range == Range { start: 12, end: 16 }
 }
 
-test "the caret leaves a mirror for its blank, rather than spill a word into an empty one" {
+test "a word that's begun in a mirror stays there, though an empty blank touches it" {
   var editor = alone("[1:Ann], bye $1[2:].")
   editor.select(9, 12)
   editor.type_in("Bo")
-  expect editor.screen() == "Bo|, bye Bo." and editor.marks() == "*1=Bo *$1=Bo 2="
+  expect editor.screen() == "Bo, bye Bo|." and editor.marks() == "*1=Bo *$1=Bo 2="
 }
 
-test "so it does after a deletion at either end, but not further in" {
-  (start, screen) = each((4, "x|bc xbc"), (5, "axc ax|c"), (6, "abx| abx"))
+test "so it does after a deletion at either end, or further in" {
+  (start, screen) = each((4, "xbc x|bc"), (5, "axc ax|c"), (6, "abx abx|"))
   var editor = alone("[1:abc] [2:]$1[3:]")
   editor.replace(start, start + 1, "")
   editor.type_in("x")

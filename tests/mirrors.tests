@@ -84,3 +84,38 @@ test "typing carries on in that mirror, until the caret moves" {
   editor.type_in(" Lee")
   expect editor.document == "Dear Bo, bye Bo Lee."
 }
+
+// The user has just deleted the end of a mirror, and an empty blank is at the caret.
+fn after_deletion() -> Editor {
+  var editor = alone("(1?ab,a) $1[2:].")
+  editor.replace(4, 5, "")
+  editor
+}
+
+test "a paste or a template carries on in the mirror too" {
+  var editor = after_deletion()
+  if each(false, true) { editor.replace(3, 3, "xy") } else { editor.insert(each("xy", "x[1:y]")) }
+  expect editor.document == "axy axy."
+}
+
+test "whatever ends a rewording ends typing in a mirror" {
+  var editor = after_deletion()
+  match each(0..5) {
+    0 => editor.shift_tab()
+    1 => editor.choose(1)
+    2 => editor.insert("")
+    3 => editor.click(2)
+    else => editor.replace(0, 1, "a")
+  }
+
+  editor.replace(3, 3, "x")
+  expect editor.marks() == "1=a $1=a *2=x"
+}
+
+test "an empty blank between two copies makes no difference to the caret" {
+  (start, screen) = each((4, "ax ax|ax"), (5, "x|b xbxb"))
+  var editor = alone(each("[1:ab] $1$1", "[1:ab] $1[2:]$1"))
+  editor.replace(start, start + 1, "")
+  editor.type_in("x")
+  expect editor.screen() == screen
+}

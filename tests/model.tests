@@ -30,6 +30,8 @@ pub type Model {
   pub readonly selection: Range = Range { start: 0, end: 0 },
   // The selection as the session knows it, since it takes no notice of an edit that does nothing.
   known: Range? = none,
+  // The caret that an edit in a mirror left, while typing carries on there.
+  in_mirror: Range? = none,
 }
 
 pub fn Model.new(document: Str) -> Model { Model { tokens: tokens_of(document.bytes) } }
@@ -53,27 +55,32 @@ pub fn Model.replace(edit self, range: Range, text: Str) {
   if range.start == range.end and text.is_empty() { return }
   if @caret() == range and not @blanks_touch(range) { return @carry_on(text) }
 
-  @end_rewording()
-  owner = @target(range)?.owner.field
-  via = @splice(range, tokens_of(text.bytes) + [Token.caret])
+  is_in_mirror = @in_mirror == range
+  @stop_typing()
+  found = @target(range, is_in_mirror)
+  owner = found?.owner.field
+  @splice(found, range, tokens_of(text.bytes) + [Token.caret])
   var caret = @caret()?.start else panic("the caret was lost")
-  if via is some(id) {
+  if found?.via?.field.id is some(id) {
     mirror = @fields().first_where(each => each.field.id == id) else panic("the mirror was lost")
     in_mirror = caret + mirror.range.start - @source(mirror).range.start
-    if @target(Range.at(in_mirror))?.range.start == caret { caret = in_mirror }
+    if @target(Range.at(in_mirror), is_in_mirror: true)?.range.start == caret { caret = in_mirror }
   }
 
   @set_selection(Range.at(caret))
   @end_empty_templates()
-  if owner?.kind != :template or owner?.depth != @top() { @end_rewording() }
+  if owner?.kind != :template or owner?.depth != @top() { @stop_typing() }
+  if found?.via is not none { @in_mirror = @selection }
 }
 
 pub fn Model.insert(edit self, parts: [Part], range: Range) {
-  @end_rewording()
-  depth = if @target(range) is some(target) { target.owner.field.depth + 1 } else { 0 }
+  is_in_mirror = @in_mirror == range
+  @stop_typing()
+  found = @target(range, is_in_mirror)
+  depth = if found is some(target) { target.owner.field.depth + 1 } else { 0 }
   var tokens = List<Token>()
   @lay_out(Field { id: 0, depth, kind: :template }, parts, edit tokens)
-  _ = @splice(range, tokens)
+  @splice(found, range, tokens)
   @active.push(0)
   @next()
 }
@@ -82,7 +89,7 @@ pub fn Model.select(edit self, range: Range) {
   from = @known
   @set_selection(range)
   if range == from { return }
-  @end_rewording()
+  @stop_typing()
   var owner = @target(range)?.owner else return
   is_inside_active = @active_blank(owner.field.depth) is some(active)
     and within(range, active.range)
@@ -96,7 +103,7 @@ pub fn Model.select(edit self, range: Range) {
 }
 
 pub fn Model.next(edit self) {
-  @end_rewording()
+  @stop_typing()
   if @active.is_empty() { return }
   later = @of_kind(:blank, @top()).filter(each => each.field.number > @active[@top()])
   if later.min_by(each => each.field.number) is some(blank) { return @select_blank(blank) }
@@ -107,13 +114,13 @@ pub fn Model.next(edit self) {
 }
 
 pub fn Model.previous(edit self) {
-  @end_rewording()
+  @stop_typing()
   earlier = @of_kind(:blank, @top()).filter(each => each.field.number < @active[@top()])
   if earlier.max_by(each => each.field.number) is some(blank) { @select_blank(blank) }
 }
 
 pub fn Model.choose(edit self, index: Int) {
-  @end_rewording()
+  @stop_typing()
   blank = @active_blank(@top()) else panic("no choice is active")
   selection = @selection
   @replace(blank.range, blank.field.options[index])
@@ -123,13 +130,16 @@ pub fn Model.choose(edit self, index: Int) {
 }
 
 pub fn Model.cancel(edit self) {
-  @end_rewording()
+  @stop_typing()
   @end_from(0)
 }
 
 fn Model.caret(self) -> Range? { Range.at(bytes_of(@tokens[..try @tokens.find(:caret)]).size) }
 
-fn Model.end_rewording(edit self) { @tokens.retain(token => token is not :caret) }
+fn Model.stop_typing(edit self) {
+  @tokens.retain(token => token is not :caret)
+  @in_mirror = none
+}
 
 fn Model.carry_on(edit self, text: Str) {
   at = @tokens.find(:caret) else panic("there's no rewording")
@@ -143,7 +153,7 @@ fn Model.blanks_touch(self, caret: Range) -> Bool {
   there.any(left => there.any(right => left.close < right.open))
 }
 
-fn Model.target(self, range: Range) -> Target? {
+fn Model.target(self, range: Range, is_in_mirror: Bool = false) -> Target? {
   for depth in reverse 0..@active.size {
     whole = @of_kind(:template, depth)[0]
     blanks = @of_kind(:blank, depth)
@@ -163,7 +173,8 @@ fn Model.target(self, range: Range) -> Target? {
       return deepest(Target { owner: active, range }, blanks)
     }
 
-    if @preferred(range, depth) is some(owner) { return Target { owner, range } }
+    empty = @preferred(range, depth)
+    if not is_in_mirror and empty is some(owner) { return Target { owner, range } }
     if @active_blank(depth) is some(active) {
       for target in in_mirrors {
         shows_active = target.owner == active or nested(active, target.owner)
@@ -173,6 +184,7 @@ fn Model.target(self, range: Range) -> Target? {
       }
     }
 
+    if empty is some(owner) { return Target { owner, range } }
     holders = blanks.filter(blank => within(range, blank.range))
     if holders.min_by(blank => blank.close) is some(owner) { return Target { owner, range } }
     if in_mirrors.first() is some(target) { return deepest(target, blanks) }
@@ -203,9 +215,7 @@ fn deepest(target: Target, blanks: [Found]) -> Target {
   deepest(Target { ..target, owner }, blanks)
 }
 
-// Returns the id of the mirror that the edit was made in, if any.
-fn Model.splice(edit self, typed: Range, inserted: [Token]) -> Int? {
-  found = @target(typed)
+fn Model.splice(edit self, found: Target?, typed: Range, inserted: [Token]) {
   range = found?.range else typed
   if found is some(target) {
     @enter(target.owner.field)
@@ -241,7 +251,6 @@ fn Model.splice(edit self, typed: Range, inserted: [Token]) -> Int? {
   _ = kept.pop()
   @tokens = kept
   @refresh_mirrors()
-  found?.via?.field.id
 }
 
 fn Model.styled_around(self, range: Range) -> List<Found> {
