@@ -84,6 +84,30 @@ test "so it does in the literal text, whether or not the caret is reported" (see
   }
 }
 
+test "in the literal text, a template and the keys around it go where a paste would" (seed: u64) {
+  var rng = random.new(seed)
+  for editor in some_editors(edit rng) {
+    range = some_range_in(editor.session.range() else never, editor.document, 3, edit rng)
+    if range.is_empty() or not innermost_at(editor, range).is_empty() { continue }
+
+    var pasted = copy editor, inserted = copy editor
+    text = some_text(edit rng)
+    inserted.replace(range.start, range.end, text)
+    if depth_of(inserted) != depth_of(editor) { continue }
+    if innermost_at(inserted, inserted.selection).count(each => not each.is_mirror) > 1 { continue }
+
+    // The template finishes at once, by Tab, or by losing its blank.
+    start = inserted.selection.start
+    way = rng.below(3)
+    inserted.insert(["a.", "[1:a].", "([1:])"][way])
+    if way == 1 { inserted.tab() }
+    if way == 2 { inserted.replace(start, start + 2, "a.") }
+    inserted.type_in("!é")
+    pasted.replace(range.start, range.end, "{text}a.!é")
+    expect_alike(inserted, pasted)
+  }
+}
+
 test "what's typed inside a styled copy stays as typed, and its blank as it was" (seed: u64) {
   var rng = random.new(seed)
   var editor = Editor { document: "<>", selection: Range.at(0) }, model = Model("<>")
