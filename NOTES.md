@@ -25,11 +25,15 @@
 11. Reporting the caret again, where it already is, never changes where my next key or Tab goes.
 
 ## Other rules
-A key that carries on a rewording or typing in a mirror, as README.md describes, comes before the
-rules here on who gets an edit and what's outside the snippet.
+A key or a template that carries on a rewording or typing in a mirror, as README.md describes, comes
+before the rules here on who gets an edit and what's outside the snippet.
 
 - For a rewording, two blanks touch if both are in the template that's being reworded, and neither
   is inside the other. Mirrors don't count.
+- A template in the literal text starts a rewording at its end whether Tab finishes it, an edit
+  removes its last blank, or a move goes to an outer blank or mirror there. That move still makes the
+  blank active, but the next key goes to the literal text. An edit outside the template starts a
+  rewording only as any other edit does.
 - Shift-Tab ends a rewording even at the first blank, and so does a choice that changes no text.
 - A blank or a mirror includes both of its edges, even at the very start or end of the snippet.
   Typing just before or after the snippet's literal text is outside it.

@@ -137,6 +137,8 @@ names alone.
 - An edit that then only adds text, at the caret that the last one left, goes right after that one's
   text. That's so at the edge of any blank or mirror, and at the snippet's start or end. The active
   blank stays as it was, and an empty blank, mirror or exit stays on its own side.
+- A template that's inserted at that caret goes where a key would. When one that stands in another's
+  literal text finishes with the caret at its end, a rewording starts there, even if it had no blanks.
 - If two blanks touch at that caret, the key is placed as usual, so the active one gets it.
 - Any other edit is placed as usual too, and ends the rewording unless it starts a new one. Tab,
   Shift-Tab, a choice, inserting a template, a move elsewhere and the template's end all end it.
@@ -182,10 +184,10 @@ rewording carries on there.
   A move from inside the active blank to one of its edges leaves that blank active instead.
 - **Reporting the caret again changes nothing.** If you report the last selection that you reported
   or were given, the session stays exactly as it was.
-- **Rewording carries on where it was.** Unless two blanks touch there, a key at the caret that the
-  last edit left goes right after that edit's text. None of that template's blanks or mirrors
-  changes, the same blank is active, and every template goes on. A rewording starts and ends just
-  as described above, given which edits go to literal text.
+- **Rewording carries on where it was.** Unless two blanks touch there, a key or a template at its
+  caret goes right after the last edit's text, or the finished template's. None of the reworded
+  template's blanks or mirrors changes, the same blank is active there, and every template goes on.
+  A rewording starts and ends just as described above, given what goes to literal text.
 - **Tab goes in order.** `insert` selects the lowest blank. `next` and `previous` select the nearest
   remaining one by number, and skip none.
 - **An outer template carries on.** While it's suspended, it keeps its blanks, its active blank and

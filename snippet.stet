@@ -71,10 +71,7 @@ pub type Session {
   selection: Range? = none,
 }
   claim are_nested(@forms) and if @forms.first() is some(outermost) { outermost.start <= 1 << 56 }
-  claim if @typing == :rewording {
-    ends_in_literal_text(@forms) and @selection == @forms[@forms.size - 1].after_written()
-  }
-
+  claim if @typing == :rewording { @is_after_literal_text() }
   // The calls that return no edits leave the text as it is, and where it is.
   claim every pub method except [insert, edited, choose] { @keeps_up(old self, []) }
 
@@ -103,26 +100,30 @@ pub fn Session.text(self) -> Text? {
 
 // Replaces a range with a template, and selects its first blank. The insertion itself is the first
 // of the edits that are returned. Inside a running snippet, this suspends that snippet until the
-// new one is finished. Anywhere else, it ends it.
+// new one is finished. Anywhere else, it ends it. At the caret, it goes where a key would.
 pub fn Session.insert(edit self, template: Template, range: Range) -> Update fails Refusal {
+  spec carries_on = (old self).carries_on_at(range)
+
   claim succeeds == (old self).accepts(range)
   claim if fails { identical(self, old self) }
   claim if succeeds { @is_shown_by(result) and @keeps_up(old self, result.edits) }
   claim if succeeds {
-    @has_begun(template, result.selection) and @typing == :afresh
+    @has_begun(template, result.selection) and @knows_selection(old self, result)
   }
 
-  claim if succeeds { @has_taken(old self, range, template.text()) }
-  claim if succeeds {
+  claim if succeeds { @rewords_if_finished(not has_blanks(template)) }
+  claim if succeeds and carries_on { @has_carried_on(old self, template.text()) }
+  claim if succeeds and not carries_on { @has_taken(old self, range, template.text()) }
+  claim if succeeds and not carries_on {
     @gives_to_active(old self, Edit { range, text: template.text() })
   }
 
-  claim if succeeds and not (old self).is_in_mirror_at(range) {
+  claim if succeeds and not carries_on and not (old self).is_in_mirror_at(range) {
     @gives_to_empty(old self, Edit { range, text: template.text() })
   }
 
   claim if succeeds {
-    around = (old self).reach(range)
+    around = if carries_on { (old self).depth() } else { (old self).reach(range) }
     if has_blanks(template) { @depth() == around + 1 } else { @depth() <= around }
   }
 
@@ -131,7 +132,7 @@ pub fn Session.insert(edit self, template: Template, range: Range) -> Update fai
   }
 
   @check(range)
-  carried = if @typing == :in_mirror { @place_to_carry_on(range) } else { none }
+  carried = @place_to_carry_on(range)
   @typing = :afresh
   text = template.text()
   var changes: List<Edit> = [Edit { range, text }], start = range.start
@@ -140,8 +141,7 @@ pub fn Session.insert(edit self, template: Template, range: Range) -> Update fai
     follow_ups = @write(place, text)
     proof {
       follows_edit(changes[0], follow_ups, before[0], @forms[0])
-      goes_to_active(self, old self, place, changes[0])
-      if not (old self).is_in_mirror_at(range) { goes_to_empty(self, old self, place, changes[0]) }
+      goes_where_meant(self, old self, place, changes[0])
       is_in_outermost(@forms, @forms.size - 1)
     }
 
@@ -200,13 +200,16 @@ pub fn Session.moved(edit self, selection: Range) -> Update fails Refusal {
     identical(self, old self)
   } else {
     fails
-      or @typing == :afresh and @selection == selection and @has_entered_empty(old self, selection)
+      or @selection == selection
+        and @rewords_if_finished(@depth() < (old self).depth())
+        and @has_entered_empty(old self, selection)
   }
 
   @check(selection)
   if @selection == selection { return @update([], none) }
   @typing = :afresh
   if @find(selection) is some((depth, place)) and place.blank is not none {
+    is_finishing = depth < @forms.size - 1
     @forms.truncate(depth + 1)
     meant = @forms[depth].place_on_arrival(place, @selection)
     prove meant.blank is some(blank) and @forms[depth].blanks.has(blank)
@@ -214,6 +217,8 @@ pub fn Session.moved(edit self, selection: Range) -> Update fails Refusal {
     prove if (old self).active_at(selection) is some(blank) and meant.blank == blank {
       @forms == old @forms
     }
+
+    if is_finishing { @reword_at(selection) }
   }
 
   @selection = selection
@@ -221,9 +226,11 @@ pub fn Session.moved(edit self, selection: Range) -> Update fails Refusal {
 }
 
 // Selects the next blank, as Tab does. After the last one, it finishes the innermost template and
-// puts the caret at its exit. The blank that it was inserted in is then active again.
+// puts the caret at its exit. The blank that it was inserted in is then active again. If it stood
+// in the literal text, and that caret is at its end, a rewording starts there.
 pub fn Session.next(edit self) -> Update {
-  claim @has_tabbed(old self, result.selection) and @typing == :afresh
+  claim @has_tabbed(old self, result.selection)
+  claim @rewords_if_finished(@depth() < (old self).depth())
   claim @is_shown_by(result) and result.edits.is_empty() and @knows_selection(old self, result)
 
   @typing = :afresh
@@ -351,22 +358,14 @@ fn Session.take_in(edit self, change: Edit) -> Update {
   follow_ups = @write(place, change.text)
   proof {
     follows_edit(change, follow_ups, before[0], @forms[0])
-    last = before.size - 1
-    if place.carries_on {
-      only_literal_text_grows(@forms[last], before[last], change.text.bytes)
-    } else {
-      goes_to_active(self, old self, place, change)
-      if not (old self).is_in_mirror_at(change.range) {
-        goes_to_empty(self, old self, place, change)
-      }
-    }
+    goes_where_meant(self, old self, place, change)
   }
 
   caret = @forms[@forms.size - 1].caret(place)
+  @drop_forms_without_blanks()
   @selection = caret
   if place.mirror is not none { @typing = :in_mirror }
-  if place.blank is none and @forms[@forms.size - 1].has_blanks() { @typing = :rewording }
-  @drop_forms_without_blanks()
+  if place.blank is none { @reword_at(caret) }
   prove if place.carries_on { @has_carried_on(old self, change.text) }
   prove if not place.carries_on { @has_taken_in(old self, change) }
   prove if not place.carries_on { @gives_to_active(old self, change) }
@@ -379,8 +378,7 @@ fn Session.take_in(edit self, change: Edit) -> Update {
 // text, unless two blanks touch there.
 fn Session.place_to_carry_on(self, range: Range) -> Place? {
   proved require @is_between_characters(range)
-  claim (result is some(place) and place.carries_on)
-    == (@is_rewording_at(range) and not @forms[@forms.size - 1].has_two_blanks_at(range))
+  claim (result is some(place) and place.carries_on) == @carries_on_at(range)
   claim if result is some(place) {
     @forms.size > 0 and place.typed == range and @forms[@forms.size - 1].has(place)
   }
@@ -401,15 +399,28 @@ fn Session.place_to_carry_on(self, range: Range) -> Place? {
   }
 }
 
+// Puts the caret somewhere, and starts a rewording if that's right after what the last form's
+// literal text has just gained, whether from an edit or from a template that's now finished.
+fn Session.reword_at(edit self, caret: Range) {
+  proved require @typing == :afresh and @forms == without_finished(@forms)
+  claim @forms == old @forms and @selection == caret and @rewords_if_finished(true)
+
+  @selection = caret
+  if @forms.last() is some(current) and current.ends_literal_text(caret) { @typing = :rewording }
+}
+
 fn Session.advance(edit self) -> Range? {
   proved require @typing == :afresh
   claim @has_tabbed(old self, result)
+  claim @rewords_if_finished(@depth() < (old self).depth())
+  claim @selection == if @depth() < (old self).depth() { result } else { old @selection }
 
   edit current = try @forms.last()
   if current.next() is some(blank) { return blank }
   exit = current.exit_range()
   _ = @forms.pop()
   @drop_forms_without_blanks()
+  @reword_at(exit)
   exit
 }
 

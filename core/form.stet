@@ -275,6 +275,15 @@ pub fn Form.written_range(self) -> Range {
   Range { start, end: start + @written.size }
 }
 
+// Whether a caret is right after that text, and that's in the literal text.
+pub fn Form.ends_literal_text(self, caret: Range) -> Bool {
+  claim result == (@wrote_literal_text() and caret == @after_written())
+
+  caret == Range.at(@written_range().end)
+    and not @is_linked(@written.cell)
+    and not @blanks.any(blank => blank.cells.has(@written.cell))
+}
+
 // Where the caret belongs after the latest edit, which was made at this place, and its follow-ups.
 pub fn Form.caret(self, place: Place) -> Range {
   proved require if place.mirror is some(mirror) { @sheet.mirrors.has(mirror) }

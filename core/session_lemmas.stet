@@ -105,6 +105,32 @@ proof fn follows_up_outward(
   )
 }
 
+// What follows from writing a key or a template at the place that was found for it.
+proof fn goes_where_meant(session: Session, before: Session, place: Place, change: Edit) {
+  spec range = change.range
+  spec depth = session.forms.size - 1
+  spec is_usual = not place.carries_on and not before.is_in_mirror_at(range)
+
+  require 0 <= depth < before.forms.size and place.typed == range and before.forms[depth].has(place)
+  require are_written(session.forms, before.forms[..depth + 1], place, change.text.bytes)
+  require depth == (if place.carries_on { before.depth() } else { before.reach(range) }) - 1
+  require if is_usual { before.forms[depth].favors_empty(place) }
+  require if not place.carries_on and before.active_at(range) is some(blank) {
+    place == Place { blank, range, typed: range } and depth == before.forms.size - 1
+  }
+
+  claim if place.carries_on { session.has_carried_on(before, change.text) }
+  claim if not place.carries_on { session.gives_to_active(before, change) }
+  claim if is_usual { session.gives_to_empty(before, change) }
+
+  if place.carries_on {
+    only_literal_text_grows(session.forms[depth], before.forms[depth], change.text.bytes)
+  } else {
+    goes_to_active(session, before, place, change)
+    if is_usual { goes_to_empty(session, before, place, change) }
+  }
+}
+
 proof fn goes_to_active(session: Session, before: Session, place: Place, change: Edit) {
   spec range = change.range
 

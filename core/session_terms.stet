@@ -81,41 +81,66 @@ pub spec fn Session.rewords_at_caret(self, before: Session, selection: Range?) -
   if selection is some(caret) { @is_rewording_at(caret) } else { self == before }
 }
 
-// Whether an edit only adds text at that caret, and two blanks don't touch there.
+// Whether what's added at a range carries a rewording on: it's that caret, and two blanks don't
+// touch there.
+pub spec fn Session.carries_on_at(self, range: Range) -> Bool {
+  @is_rewording_at(range) and not @forms[@forms.size - 1].has_two_blanks_at(range)
+}
+
 pub spec fn Session.is_carried_on_by(self, change: Edit) -> Bool {
-  @is_rewording_at(change.range)
-    and not change.text.is_empty()
-    and not @forms[@forms.size - 1].has_two_blanks_at(change.range)
+  @carries_on_at(change.range) and not change.text.is_empty()
 }
 
 // Whether every template is still running, and only the innermost one's literal text has grown.
 // Those around it just passed that on.
 pub spec fn Session.has_carried_on(self, before: Session, text: Str) -> Bool {
-  @typing == :rewording and @forms.size == before.forms.size and every depth, each in @forms {
-    if depth < @forms.size - 1 {
-      each.is_rewritten(before.forms[depth])
+  @forms.size >= before.forms.size and every depth, was in before.forms {
+    if depth < before.forms.size - 1 {
+      @forms[depth].is_rewritten(was)
     } else {
-      each.has_carried_on(before.forms[depth], text.bytes)
+      @forms[depth].has_carried_on(was, text.bytes)
     }
   }
 }
 
 // Whether an edit carried a rewording on, or else was placed by its range. It then starts one just
-// if it went to the literal text of a template that's still running, and only starts typing in a
-// mirror if it was in one.
+// if it went to the literal text of a template that's still running, or finished one that stood in
+// literal text and left the caret at its end. It only starts typing in a mirror if it was in one.
 pub spec fn Session.has_placed(self, before: Session, change: Edit) -> Bool {
-  if before.is_carried_on_by(change) { return @has_carried_on(before, change.text) }
+  if before.is_carried_on_by(change) {
+    return @has_carried_on(before, change.text)
+      and @depth() == before.depth()
+      and @typing == :rewording
+  }
+
   @has_taken_in(before, change)
     and @gives_to_active(before, change)
     and if change.range.is_empty() and change.text.is_empty() {
       @typing == before.typing
     } else {
       reach = before.reach(change.range)
-      (@typing == :rewording) == (@depth() == reach and ends_in_literal_text(@forms))
+      (@typing == :rewording)
+          == (if @depth() == reach {
+            ends_in_literal_text(@forms)
+          } else {
+            @is_after_literal_text()
+          })
         and if @typing == :in_mirror {
           reach > 0 and before.forms[reach - 1].has_mirror_at(change.range)
         }
     }
+}
+
+// Whether a rewording has started just if a template has finished that stood in literal text, with
+// the caret at its end. Any earlier typing has ended.
+pub spec fn Session.rewords_if_finished(self, is_finished: Bool) -> Bool {
+  if is_finished and @is_after_literal_text() { @typing == :rewording } else { @typing == :afresh }
+}
+
+// Whether the caret is right after the latest edit or nested template in the innermost template,
+// and that went to its literal text.
+spec fn Session.is_after_literal_text(self) -> Bool {
+  ends_in_literal_text(@forms) and @selection == @forms[@forms.size - 1].after_written()
 }
 
 // Whether the innermost template's latest edit went to its literal text, and left it a blank.

@@ -149,12 +149,11 @@ test "a refused call or an ignored edit leaves the rewording as it was" {
   expect editor.document == ": é " and editor.marks() == "*1= *$1="
 }
 
-test "Shift-Tab, a choice, a template or a move ends it, even if the caret ends up where it was" {
+test "Shift-Tab, a choice or a move ends it, even if the caret ends up where it was" {
   var editor = after_choice()
-  match each(0..4) {
+  match each(0..3) {
     0 => editor.shift_tab()
     1 => editor.choose(0)
-    2 => editor.insert("")
     else => {
       editor.click(1)
       editor.click(0)
@@ -165,18 +164,26 @@ test "Shift-Tab, a choice, a template or a move ends it, even if the caret ends 
   expect editor.document == "x é x"
 }
 
-test "an option or a template goes in the blank at the caret, and not in the literal text" {
+test "an option goes in the blank at the caret, and not in the literal text" {
   var editor = after_choice()
-  if each(false, true) { editor.choose(1) } else { editor.insert("b") }
+  editor.choose(1)
   expect editor.document == "b é b"
 }
 
-test "a rewording ends with its template, and doesn't pass to the one around it" {
+test "a template goes in the literal text, even if it has no text, and so does the next key" {
+  (notation, document) = each(("b", "bx é "), ("", "x é "))
+  var editor = after_choice()
+  editor.insert(notation)
+  editor.type_in("x")
+  expect editor.document == document and editor.marks() == "*1= *$1="
+}
+
+test "a rewording passes from a template that it finishes to the literal text around it" {
   var editor = alone("[1:a] x")
   editor.select(2, 3)
   editor.insert("([1:b])")
   editor.replace(2, 5, "c")
   expect editor.marks() == "*1=a"
   editor.type_in("d")
-  expect editor.document == "a cd" and not editor.session.is_active()
+  expect editor.document == "a cd" and editor.marks() == "*1=a"
 }

@@ -53,7 +53,7 @@ pub fn Model.options(self) -> List<Text> { @active_blank(@top())?.field.options 
 pub fn Model.replace(edit self, range: Range, text: Str) {
   @selection = Range { start: range.start + text.size, end: range.start + text.size }
   if range.start == range.end and text.is_empty() { return }
-  if @caret() == range and not @blanks_touch(range) { return @carry_on(text) }
+  if @is_carried_on_at(range) { return @carry_on(tokens_of(text.bytes)) }
 
   is_in_mirror = @in_mirror == range
   @stop_typing()
@@ -68,21 +68,30 @@ pub fn Model.replace(edit self, range: Range, text: Str) {
   }
 
   @set_selection(Range.at(caret))
-  @end_empty_templates()
-  if owner?.kind != :template or owner?.depth != @top() { @stop_typing() }
+  if owner?.kind != :template or @of_kind(:blank, @top()).is_empty() { @stop_typing() }
+  @finish_from(@active.size)
   if found?.via is not none { @in_mirror = @selection }
 }
 
 pub fn Model.insert(edit self, parts: [Part], range: Range) {
-  is_in_mirror = @in_mirror == range
-  @stop_typing()
-  found = @target(range, is_in_mirror)
-  depth = if found is some(target) { target.owner.field.depth + 1 } else { 0 }
-  var tokens = List<Token>()
-  @lay_out(Field { id: 0, depth, kind: :template }, parts, edit tokens)
-  @splice(found, range, tokens)
+  if @is_carried_on_at(range) {
+    @carry_on(@template(parts, @active.size))
+  } else {
+    is_in_mirror = @in_mirror == range
+    @stop_typing()
+    found = @target(range, is_in_mirror)
+    depth = if found is some(target) { target.owner.field.depth + 1 } else { 0 }
+    @splice(found, range, @template(parts, depth))
+  }
+
   @active.push(0)
   @next()
+}
+
+fn Model.template(edit self, parts: [Part], depth: Int) -> List<Token> {
+  var tokens = List<Token>()
+  @lay_out(Field { id: 0, depth, kind: :template }, parts, edit tokens)
+  tokens
 }
 
 pub fn Model.select(edit self, range: Range) {
@@ -99,7 +108,9 @@ pub fn Model.select(edit self, range: Range) {
     if not nested(empty, owner) { owner = empty }
   }
 
-  if owner.field.kind == :blank { @enter(owner.field) }
+  if owner.field.kind != :blank { return }
+  @finish_from(owner.field.depth + 1)
+  @enter(owner.field)
 }
 
 pub fn Model.next(edit self) {
@@ -109,8 +120,7 @@ pub fn Model.next(edit self) {
   if later.min_by(each => each.field.number) is some(blank) { return @select_blank(blank) }
   end = @of_kind(:template, @top())[0].range.end
   @set_selection(@of_kind(:exit, @top()).first()?.range else Range.at(end))
-  @end_from(@top())
-  @end_empty_templates()
+  @finish_from(@top())
 }
 
 pub fn Model.previous(edit self) {
@@ -141,9 +151,13 @@ fn Model.stop_typing(edit self) {
   @in_mirror = none
 }
 
-fn Model.carry_on(edit self, text: Str) {
+fn Model.is_carried_on_at(self, range: Range) -> Bool {
+  @caret() == range and not @blanks_touch(range)
+}
+
+fn Model.carry_on(edit self, added: [Token]) {
   at = @tokens.find(:caret) else panic("there's no rewording")
-  @tokens = @tokens[..at] + tokens_of(text.bytes) + @tokens[at..]
+  @tokens = @tokens[..at] + added + @tokens[at..]
   @refresh_mirrors()
   @set_selection(@caret() else panic("the caret was lost"))
 }
@@ -326,8 +340,18 @@ fn Model.end_from(edit self, depth: Int) {
   @active.truncate(depth)
 }
 
-fn Model.end_empty_templates(edit self) {
-  while @top() >= 0 and @of_kind(:blank, @top()).is_empty() { @end_from(@top()) }
+// Ends these templates, and then those with no blanks. If the outermost of them stood in literal
+// text, and the caret is at its end, a rewording starts there.
+fn Model.finish_from(edit self, depth: Int) {
+  var first = depth
+  while first > 0 and @of_kind(:blank, first - 1).is_empty() { first -= 1 }
+  finished = @of_kind(:template, first).first() else return
+  around = @fields().filter(each => nested(finished, each)).last()
+  if around?.field.kind == :template and @selection == Range.at(finished.range.end) {
+    @tokens.insert(finished.close, :caret)
+  }
+
+  @end_from(first)
 }
 
 fn Model.remove_brackets(edit self, fields: [Found]) {

@@ -24,3 +24,45 @@ test "nor does a template at a rewording's caret, or what's typed after it" {
   editor.type_in("dear ")
   expect editor.document == "Hi Ann. Ciao dear Ann"
 }
+
+test "a rewording starts at the template's end, whether Tab or a move finishes it" {
+  var editor = with_bye_selected()
+  editor.insert("[1:Ciao] ")
+  if each(false, true) { editor.tab() } else { editor.click(13) }
+  editor.type_in("dear ")
+  expect editor.document == "Hi Ann. Ciao dear Ann" and editor.marks() == "*1=Ann *$1=Ann"
+}
+
+test "none starts if the caret is elsewhere in the template" {
+  var editor = alone("[1:Ann], bye $1")
+  editor.select(3, 4)
+  editor.insert("$0([1:x])")
+  if each(false, true) { editor.tab() } else { editor.replace(3, 5, "") }
+  editor.type_in("e")
+  expect editor.marks() == "*1=Anne *$1=Anne"
+}
+
+test "nor if the template stood in a blank" {
+  var editor = alone("[1:a]$1")
+  editor.insert(each("b", "[1:b]"))
+  if editor.marks().has('~') { editor.tab() }
+  editor.type_in("c")
+  expect editor.marks() == "*1=bc *$1=bc"
+}
+
+test "a template carries a rewording on at the snippet's end" {
+  var editor = alone("[1:a] x")
+  editor.replace(2, 3, "")
+  editor.insert("([1:b])")
+  expect editor.marks() == "~1=a *1=b"
+  editor.tab()
+  editor.type_in("!")
+  expect editor.document == "a (b)!" and editor.marks() == "*1=a"
+}
+
+test "where two blanks touch, the active one gets a template, as it would a key" {
+  var editor = alone("[1:a] [2:b] $1")
+  editor.replace(1, 2, "")
+  editor.insert("-")
+  expect editor.marks() == "*1=a- 2=b *$1=a-"
+}

@@ -97,11 +97,13 @@ test "in the literal text, a template and the keys around it go where a paste wo
     if innermost_at(inserted, inserted.selection).count(each => not each.is_mirror) > 1 { continue }
 
     // The template finishes at once, by Tab, or by losing its blank.
-    start = inserted.selection.start
     way = rng.below(3)
     inserted.insert(["a.", "[1:a].", "([1:])"][way])
     if way == 1 { inserted.tab() }
-    if way == 2 { inserted.replace(start, start + 2, "a.") }
+    if way == 2 {
+      inserted.replace(inserted.selection.end - 1, inserted.selection.end + 1, "a.")
+    }
+
     inserted.type_in("!é")
     pasted.replace(range.start, range.end, "{text}a.!é")
     expect_alike(inserted, pasted)
