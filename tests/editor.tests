@@ -8,6 +8,8 @@ pub data Editor {
   session: Session = Session.new(),
   highlights: List<Highlight> = [],
   options: List<Text> = [],
+  // What the latest call to `replace` changed, with its follow-ups.
+  changes: List<Edit> = [],
   // Whether it reports the caret after every key.
   reports_keys: Bool = false,
 }
@@ -35,7 +37,28 @@ pub fn Editor.replace(edit self, start: Int, end: Int, text: Str) {
   change = Edit { range: Range { start, end }, text }
   change.apply(edit @document)
   @selection = Range.at(start + text.size)
-  @carry_out(@session.edited(change))
+  update = @session.edited(change)
+  @changes = [change] + update.edits
+  @carry_out(update)
+}
+
+// Where an editor's own markers would have a selection after some edits. Inside text that's replaced,
+// some editors keep their distance from its start, and others from its end.
+pub fn marked(selection: Range, changes: [Edit], from_end: Bool) -> Range {
+  var offsets = [selection.start, selection.end]
+  for Edit { range, text } in changes {
+    growth = text.size - (range.end - range.start)
+    for edit offset in offsets {
+      if offset > range.end or offset == range.end and (from_end or not range.is_empty()) {
+        offset += growth
+      } else if offset > range.start {
+        wanted = if from_end { offset + growth } else { offset }
+        offset = wanted.clamp(range.start, range.start + text.size)
+      }
+    }
+  }
+
+  Range { start: offsets[0], end: offsets[1] }
 }
 
 // Presses a key for each character.
@@ -84,8 +107,8 @@ pub fn Editor.text_in(self, range: Range) -> Str { @document[range.start..range.
 // The document, with a bar at the caret or brackets around the selection.
 pub fn Editor.screen(self) -> Text {
   selected = @text_in(@selection)
-  marked = if selected.is_empty() { "|" } else { "[{selected}]" }
-  "{@document[..@selection.start]}{marked}{@document[@selection.end..]}"
+  shown = if selected.is_empty() { "|" } else { "[{selected}]" }
+  "{@document[..@selection.start]}{shown}{@document[@selection.end..]}"
 }
 
 // The highlights and their texts, such as "*1=Ann *$1=Ann 2=". A star marks those that are active,

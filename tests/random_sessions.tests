@@ -2,7 +2,7 @@
 // full of empty and touching blanks, since that's where the rules meet.
 import random { Rng }
 import snippet { Highlight, Part, Range, Style, Template }
-import ./editor { Editor }
+import ./editor { Editor, marked }
 import ./model { Model }
 
 // Some styles drop the hyphen, and the dotless i is shorter in upper case.
@@ -186,6 +186,40 @@ test "an edit in a mirror leaves the caret there, and what's added at it carries
       expect edited.document == together.document
     }
   }
+}
+
+test "a fix elsewhere and its reversal leave the user's place as it was" (seed: u64) {
+  var rng = random.new(seed)
+  for editor in some_editors(edit rng) {
+    var plain = copy editor
+    if rng.below(2) == 0 { plain.type_in("x") } else { plain.tab() }
+    whole = plain.session.range() else continue
+    var fixed = copy plain
+    added_at = some_range_in(whole, plain.document, 0, edit rng)
+    from_end = rng.below(2) == 0
+    end = fixed.fix(added_at, "é", from_end) else continue
+    _ = fixed.fix(Range { start: end - "é".size, end }, "", from_end) else continue
+    if fixed.screen() != plain.screen() { continue }
+
+    expect fixed.highlights == plain.highlights
+    fixed.type_in("!")
+    plain.type_in("!")
+    expect fixed.screen() == plain.screen() and fixed.highlights == plain.highlights
+  }
+}
+
+// Makes an edit, reports the editor's own selection, and returns where the new text ends. Returns
+// none unless the edit was away from that selection, and cost no blank, link or template.
+fn Editor.fix(edit self, range: Range, text: Str, from_end: Bool) -> Int? {
+  before = copy self
+  if range.start <= @selection.end and @selection.start <= range.end { return none }
+  @replace(range.start, range.end, text)
+  end = @selection.end
+  own = marked(before.selection, @changes, from_end)
+  if @highlights.size != before.highlights.size or own == @selection { return none }
+  if not (@document.is_boundary(own.start) and @document.is_boundary(own.end)) { return none }
+  @select(own.start, own.end)
+  end
 }
 
 // Whether a mirror touches its own blank, or another mirror.
