@@ -65,7 +65,14 @@ before the rules here on who gets an edit and what's outside the snippet.
 - Tab after a nested template's last blank stops at its exit, with the blank that it was inserted
   in active again. Shift-Tab never leaves a template.
 - Every edit in the snippet counts as typing, even a spelling fix or a collaborator's edit. It puts
-  the caret after its text, and activates its blank or starts a rewording.
+  the caret after its text, and activates its blank or starts a rewording, until the editor reports
+  its own selection as README.md describes.
+- Only a call that changes something counts as the next call after such an edit. A report of the
+  caret that the session gave changes nothing, even if the editor's own is there too. A choice isn't
+  such an edit.
+- Where a follow-up rewrites the copy that my caret is in, the caret still stands where it did if it
+  keeps its distance from either end. It may be on either side of an empty copy that gains text, but a
+  rewording only carries on from its own side.
 - Typing in a mirror edits its blank, and so all the other copies. But editing a mirror that's in a
   default turns it into ordinary text, so that backspacing through one blank can't eat into another.
 - After an edit in a mirror the caret stays there. But if the next key would go to the other end of

@@ -99,7 +99,11 @@ Reporting the selection where the session last put it or heard of it changes not
 report it after every call.
 
 Every edit in the snippet counts as typing, so its `selection` is a caret after the new text. After
-a spelling fix, you may keep your own caret instead, and report it with `moved`.
+a spelling fix, you may keep your own caret instead, and report it with `moved`. If the edit didn't
+touch your caret or selection, and the next call reports that where it stood, allowing for the text
+that changed, then the user hasn't moved. The blank that was active before the edit is active again,
+and a rewording or typing in a mirror carries on. If the edit removed that blank or finished its
+template, it's an ordinary move.
 
 Where an empty blank touches another blank or a mirror, the empty one is preferred: a caret that
 moves there makes it active, and so does a key, a paste or a template, which goes in it. But until

@@ -19,6 +19,7 @@ import ./core/form {
   typed_text_is_in_blank, written_is_in_text,
 }
 import ./core/layout { has_its_blank }
+import ./core/markers { selections_after }
 import ./core/placing { Place, is_edge_or_all }
 import ./core/style { in_style }
 import ./core/template { Blank }
@@ -62,6 +63,17 @@ Refusal is Shown {
 // What the next key at the caret carries on: nothing, the last form's literal text or a mirror.
 type Typing = afresh | rewording | in_mirror
 
+// Where the user was before an edit that didn't touch their selection.
+type Bookmark {
+  // Where that selection may stand now.
+  selections: List<Range>,
+  // The last form's position in the tab order.
+  active: Int,
+  typing: Typing,
+  // The cell that they were rewording, if any.
+  reworded: Size?,
+}
+
 // Each form after the first is nested in the one before it, whose text includes its own. All but
 // the last are suspended.
 pub type Session {
@@ -69,11 +81,16 @@ pub type Session {
   typing: Typing = :afresh,
   // The latest selection that the editor reported, or was told to make.
   selection: Range? = none,
+  // This only lasts until the next call that changes anything.
+  bookmark: Bookmark? = none,
 }
   claim are_nested(@forms) and if @forms.first() is some(outermost) { outermost.start <= 1 << 56 }
   claim if @typing == :rewording { @is_after_literal_text() }
   // The calls that return no edits leave the text as it is, and where it is.
   claim every pub method except [insert, edited, choose] { @keeps_up(old self, []) }
+
+  // Only an edit leaves a bookmark, and no other call that changes anything keeps one.
+  claim every pub method except [edited] { @bookmark is none or identical(self, old self) }
 
 // The session is idle until a template is inserted, and again once that's finished.
 pub fn Session.new() -> Session { Session { forms: [] } }
@@ -133,7 +150,7 @@ pub fn Session.insert(edit self, template: Template, range: Range) -> Update fai
 
   @check(range)
   carried = @place_to_carry_on(range)
-  @typing = :afresh
+  @stop_typing()
   text = template.text()
   var changes: List<Edit> = [Edit { range, text }], start = range.start
   if (carried else @resume_at(range)) is some(place) {
@@ -170,6 +187,7 @@ pub fn Session.edited(edit self, change: Edit) -> Update fails Refusal {
   claim if succeeds { @knows_selection(old self, result) }
   claim if succeeds { @has_placed(old self, change) }
   claim if succeeds { @gives_key_to_empty(old self, change) }
+  claim if succeeds { @has_bookmarked(old self, change) }
   claim if succeeds { @rewords_at_caret(old self, result.selection) }
 
   claim if succeeds and (old self).is_outside(change.range) {
@@ -179,14 +197,30 @@ pub fn Session.edited(edit self, change: Edit) -> Update fails Refusal {
   }
 
   @check(change.range)
-  @take_in(change)
+  current = @forms.last() else return @take_in(change)
+  selection = @selection_apart_from(change) else return @take_in(change)
+
+  // The editor may keep its own selection, as it does after a spelling fix.
+  depth = @forms.size
+  active = current.active
+  had_blank = current.has_blank(active)
+  typing = @typing
+  reworded = if typing == :rewording { some(current.written_cell()) } else { none }
+  update = @take_in(change)
+  if @forms.size == depth and @forms[depth - 1].has_blank(active) == had_blank {
+    selections = selections_after(selection, change, update.edits)
+    @bookmark = Bookmark { selections, active, typing, reworded }
+  }
+
+  update
 }
 
 // Reports that the caret or the selection has moved. If it's now in a blank or a mirror, that blank
 // becomes the active one, and its template resumes if it was suspended. A styled copy counts as the
 // text around it. A move never ends the session, so the user can look elsewhere and return. A move
 // to where the session last put the selection or heard of it changes nothing, so it's safe to
-// report after every call.
+// report after every call. Nor is it a move to report, right after an edit that didn't touch the
+// selection, where that now stands: the user is then back where they were before the edit.
 pub fn Session.moved(edit self, selection: Range) -> Update fails Refusal {
   claim succeeds == (old self).accepts(selection)
   claim if fails { identical(self, old self) }
@@ -194,34 +228,28 @@ pub fn Session.moved(edit self, selection: Range) -> Update fails Refusal {
     @is_shown_by(result) and result.edits.is_empty() and result.selection is none
   }
 
-  claim @has_moved(old self, selection)
-  claim if (old self).stays_in_active(selection) { @forms == old @forms }
+  claim if succeeds and (old self).selection != selection {
+    @selection == selection and @bookmark is none
+  }
+
   claim if old @selection == selection {
     identical(self, old self)
+  } else if (old self).bookmark_at(selection) is some(bookmark) {
+    fails or @has_returned(old self, bookmark)
   } else {
-    fails
-      or @selection == selection
-        and @rewords_if_finished(@depth() < (old self).depth())
-        and @has_entered_empty(old self, selection)
+    fails or @has_made_move(old self, selection)
   }
 
   @check(selection)
   if @selection == selection { return @update([], none) }
-  @typing = :afresh
-  if @find(selection) is some((depth, place)) and place.blank is not none {
-    is_finishing = depth < @forms.size - 1
-    @forms.truncate(depth + 1)
-    meant = @forms[depth].place_on_arrival(place, @selection)
-    prove meant.blank is some(blank) and @forms[depth].blanks.has(blank)
-    @forms[depth].enter(meant)
-    prove if (old self).active_at(selection) is some(blank) and meant.blank == blank {
-      @forms == old @forms
-    }
-
-    if is_finishing { @reword_at(selection) }
+  bookmark = @bookmark
+  @stop_typing()
+  if bookmark is some(earlier) and earlier.selections.has(selection) {
+    @return_to(earlier, selection)
+  } else {
+    @move_to(selection)
   }
 
-  @selection = selection
   @update([], none)
 }
 
@@ -233,7 +261,7 @@ pub fn Session.next(edit self) -> Update {
   claim @rewords_if_finished(@depth() < (old self).depth())
   claim @is_shown_by(result) and result.edits.is_empty() and @knows_selection(old self, result)
 
-  @typing = :afresh
+  @stop_typing()
   selection = @advance()
   @update([], selection)
 }
@@ -243,7 +271,7 @@ pub fn Session.previous(edit self) -> Update {
   claim @has_tabbed_back(old self, result.selection) and @typing == :afresh
   claim @is_shown_by(result) and result.edits.is_empty() and @knows_selection(old self, result)
 
-  @typing = :afresh
+  @stop_typing()
   selection = if edit @forms.last() is some(current) { current.previous() } else { none }
   @update([], selection)
 }
@@ -272,7 +300,7 @@ pub fn Session.choose(edit self, index: Int) -> Update fails Refusal {
   change = Edit { range: current.range_of(blank), text }
   proof blank_is_between_characters(self, blank)
   proof run_in_whole(current.sheet.cells, blank.cells.first, blank.cells.end)
-  @typing = :afresh
+  @stop_typing()
   var update = @take_in(change)
   update.edits.insert(0, change)
   update
@@ -283,7 +311,7 @@ pub fn Session.cancel(edit self) -> Update {
   claim not @is_active() and result.selection is none
   claim @is_shown_by(result) and result.edits.is_empty()
 
-  @typing = :afresh
+  @stop_typing()
   @forms.clear()
   @update([], none)
 }
@@ -352,7 +380,7 @@ fn Session.take_in(edit self, change: Edit) -> Update {
 
   if change.range.is_empty() and change.text.is_empty() { return @update([], none) }
   carried = @place_to_carry_on(change.range)
-  @typing = :afresh
+  @stop_typing()
   place = carried else @resume_at(change.range) else return @update([], none)
   spec before = @forms
   follow_ups = @write(place, change.text)
@@ -399,14 +427,71 @@ fn Session.place_to_carry_on(self, range: Range) -> Place? {
   }
 }
 
+// Ends what the next key would carry on, or the next move would return to.
+fn Session.stop_typing(edit self) {
+  @typing = :afresh
+  @bookmark = none
+}
+
+// The selection, if an edit changes some text and doesn't touch it.
+fn Session.selection_apart_from(self, change: Edit) -> Range? {
+  selection = try @selection
+  if change.range.is_empty() and change.text.is_empty() { return none }
+  if change.range.end < selection.start or selection.end < change.range.start {
+    selection
+  } else {
+    none
+  }
+}
+
+fn Session.move_to(edit self, selection: Range) {
+  proved require @is_between_characters(selection) and @typing == :afresh
+  proved require @selection != selection
+  claim @has_made_move(old self, selection)
+    and @selection == selection
+    and @bookmark == old @bookmark
+
+  if @find(selection) is some((depth, place)) and place.blank is not none {
+    is_finishing = depth < @forms.size - 1
+    @forms.truncate(depth + 1)
+    meant = @forms[depth].place_on_arrival(place, @selection)
+    prove meant.blank is some(blank) and @forms[depth].blanks.has(blank)
+    @forms[depth].enter(meant)
+    prove if (old self).active_at(selection) is some(blank) and meant.blank == blank {
+      @forms == old @forms
+    }
+
+    if is_finishing { @reword_at(selection) }
+  }
+
+  @selection = selection
+}
+
+fn Session.return_to(edit self, bookmark: Bookmark, selection: Range) {
+  proved require @is_between_characters(selection) and @typing == :afresh
+  claim @has_returned(old self, bookmark) and @selection == selection and @bookmark == old @bookmark
+
+  @selection = selection
+  if @forms.is_empty() { return }
+  proof fits_if_held(self, @forms.size - 1, selection)
+  @forms[@forms.size - 1].return_to(bookmark.active, bookmark.reworded, selection)
+  match bookmark.typing {
+    :afresh => {}
+    :rewording => @reword_at(selection)
+    :in_mirror => @typing = :in_mirror
+  }
+}
+
 // Puts the caret somewhere, and starts a rewording if that's right after what the last form's
 // literal text has just gained, whether from an edit or from a template that's now finished.
 fn Session.reword_at(edit self, caret: Range) {
-  proved require @typing == :afresh and @forms == without_finished(@forms)
-  claim @forms == old @forms and @selection == caret and @rewords_if_finished(true)
+  proved require @typing == :afresh
+  claim self == Session { ..old self, selection: caret, typing: @typing }
+  claim @rewords_if_finished(true)
 
   @selection = caret
-  if @forms.last() is some(current) and current.ends_literal_text(caret) { @typing = :rewording }
+  current = @forms.last() else return
+  if current.has_blanks() and current.ends_literal_text(caret) { @typing = :rewording }
 }
 
 fn Session.advance(edit self) -> Range? {

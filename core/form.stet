@@ -66,6 +66,8 @@ pub fn Form.range(self) -> Range { Range { start: @start, end: @start + @sheet.t
 
 pub fn Form.has_blanks(self) -> Bool { not @blanks.is_empty() }
 
+pub fn Form.has_blank(self, number: Int) -> Bool { @blanks.any(blank => blank.number == number) }
+
 pub fn Form.active_blank(self) -> read Blank? {
   @blanks.first_where(blank => blank.number == @active)
 }
@@ -186,6 +188,25 @@ pub fn Form.blanks_touch(self, caret: Range) -> Bool {
 // Makes the place's blank the active one. Literal text leaves that as it is.
 pub fn Form.enter(edit self, place: Place) {
   if place.blank is some(blank) { @active = blank.number }
+}
+
+// The cell that the latest edit's text went in.
+pub fn Form.written_cell(self) -> Size { @written.cell }
+
+// Goes back to an earlier position in the tab order. If the user was rewording a cell, and their
+// caret is still in it, the next key can carry on there.
+pub fn Form.return_to(edit self, active: Int, reworded: Size?, caret: Range) {
+  proved require if @range().holds(caret) { caret.fits(@start, @sheet.text.bytes) }
+  claim @has_returned(old self, active)
+
+  @active = active
+  cell = reworded else return
+  if cell >= @sheet.cells.size or @is_linked(cell) { return }
+  span = @ruler().cell(cell)
+  if caret.is_empty() and span.holds(caret) {
+    proof run_in_whole(@sheet.cells, cell, cell + 1)
+    @written = Excerpt { cell, offset: caret.start - span.start, size: 0 }
+  }
 }
 
 // Takes in an edit that the document already has, and returns the edits that update the mirrors.

@@ -339,6 +339,12 @@ pub spec fn Form.is_entered(self, before: Form) -> Bool {
   self == Form { ..before, active: @active } and any blank in @blanks { blank.number == @active }
 }
 
+// Whether this form has this position in the tab order, and an earlier one's text, blanks and
+// links.
+pub spec fn Form.has_returned(self, before: Form, active: Int) -> Bool {
+  self == Form { ..before, active, written: @written }
+}
+
 // Whether the active blank has changed with none skipped, and this is the new one's range.
 pub spec fn Form.has_stepped(self, before: Form, selection: Range) -> Bool {
   @is_entered(before) and every blank in @blanks {

@@ -157,6 +157,49 @@ spec fn Session.has_written(self, depth: Int, was: Form, place: Place, text: Str
     }
 }
 
+// Whether an edit that didn't touch the selection has left a note of where the user was, unless it
+// removed the active blank or finished its template. One that's ignored keeps the last note.
+pub spec fn Session.has_bookmarked(self, before: Session, change: Edit) -> Bool {
+  if change.range.is_empty() and change.text.is_empty() { return @bookmark == before.bookmark }
+  last = before.forms.size - 1
+  is_apart = before.selection is some(selection)
+    and (change.range.end < selection.start or selection.end < change.range.start)
+  if last >= 0
+      and is_apart
+      and @forms.size == before.forms.size
+      and @forms[last].has_blank(before.forms[last].active) == (before.active_blank() is not none) {
+    @bookmark is some(bookmark)
+      and bookmark.active == before.forms[last].active
+      and bookmark.typing == before.typing
+  } else {
+    @bookmark is none
+  }
+}
+
+spec fn Session.bookmark_at(self, selection: Range) -> Bookmark? {
+  if @bookmark is some(bookmark) and bookmark.selections.has(selection) { bookmark } else { none }
+}
+
+// Whether the bookmark's blank is active again, and no text, blank or link has changed. The only
+// typing that can carry on is the bookmark's.
+spec fn Session.has_returned(self, before: Session, bookmark: Bookmark) -> Bool {
+  last = before.forms.size - 1
+  @forms.size == before.forms.size
+    and (@typing == bookmark.typing or @typing == :afresh)
+    and if last >= 0 {
+      @forms[..last] == before.forms[..last]
+        and @forms[last].has_returned(before.forms[last], bookmark.active)
+    }
+}
+
+// All that's claimed of an ordinary move.
+spec fn Session.has_made_move(self, before: Session, selection: Range) -> Bool {
+  @has_moved(before, selection)
+    and (if before.stays_in_active(selection) { @forms == before.forms })
+    and @has_entered_empty(before, selection)
+    and @rewords_if_finished(@depth() < before.depth())
+}
+
 // Whether a move changed no template, or else only finished those that it left, and made one of the
 // next one's blanks active. The active blank keeps its edges, unless the caret has just arrived at
 // an empty blank there.

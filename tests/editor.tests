@@ -42,8 +42,8 @@ pub fn Editor.replace(edit self, start: Int, end: Int, text: Str) {
   @carry_out(update)
 }
 
-// Where an editor's own markers would have a selection after some edits. Inside text that's replaced,
-// some editors keep their distance from its start, and others from its end.
+// Where an editor's own markers would have a selection after some edits. Inside text that's
+// replaced, some editors keep their distance from its start, and others from its end.
 pub fn marked(selection: Range, changes: [Edit], from_end: Bool) -> Range {
   var offsets = [selection.start, selection.end]
   for Edit { range, text } in changes {

@@ -1,6 +1,7 @@
 // A slow, plain session, written from the rules in README.md and NOTES.md. It keeps the whole
 // document as a list of bytes with brackets among them, and searches that for everything.
-import snippet { Highlight, Part, Range, State, Style }
+import snippet { Edit, Highlight, Part, Range, State, Style }
+import ./editor { marked }
 
 type Kind = template | blank | mirror | styled | exit
 
@@ -13,8 +14,12 @@ data Field {
   style: Style? = none,
 }
 
-// The caret only stays among the tokens during a rewording.
-type Token = byte(u8) | open(Field) | close(Int) | caret
+// The caret only stays among the tokens during a rewording. After an edit elsewhere, an old caret
+// stands in for it until the next call.
+type Token = byte(u8) | open(Field) | close(Int) | caret | old_caret
+
+// How things stood before an edit elsewhere, and where the selection may be now.
+pub data Earlier { active: List<Int>, was_in_mirror: Bool, selections: List<Range> }
 
 // A field, with the positions of its two brackets and its range in the document.
 data Found { field: Field, open: Int, close: Int, range: Range }
@@ -32,6 +37,7 @@ pub type Model {
   known: Range? = none,
   // The caret that an edit in a mirror left, while typing carries on there.
   in_mirror: Range? = none,
+  pub readonly earlier: Earlier? = none,
 }
 
 pub fn Model.new(document: Str) -> Model { Model { tokens: tokens_of(document.bytes) } }
@@ -50,13 +56,34 @@ pub fn Model.highlights(self) -> List<Highlight> {
 
 pub fn Model.options(self) -> List<Text> { @active_blank(@top())?.field.options else [] }
 
-pub fn Model.replace(edit self, range: Range, text: Str) {
+// The changes are the edit and its follow-ups, which are what an editor's own selection goes by.
+pub fn Model.replace(edit self, range: Range, text: Str, changes: [Edit]) {
+  before = copy self
+  @take_in(range, text)
+  if range.is_empty() and text.is_empty() { return }
+  known = before.known else return
+  if range.start <= known.end and known.start <= range.end or @top() != before.top() { return }
+  if before.active_blank(@top()) is some(was) {
+    if not @fields().any(each => each.field == was.field) { return }
+  }
+
+  @earlier = Earlier {
+    active: before.active,
+    was_in_mirror: before.in_mirror is not none,
+    selections: [marked(known, changes, false), marked(known, changes, true)],
+  }
+}
+
+fn Model.take_in(edit self, range: Range, text: Str) {
   @selection = Range { start: range.start + text.size, end: range.start + text.size }
   if range.start == range.end and text.is_empty() { return }
   if @is_carried_on_at(range) { return @carry_on(tokens_of(text.bytes)) }
 
   is_in_mirror = @in_mirror == range
-  @stop_typing()
+  @tokens.retain(token => token is not :old_caret)
+  if @tokens.find(:caret) is some(at) { @tokens[at] = :old_caret }
+  @in_mirror = none
+  @earlier = none
   found = @target(range, is_in_mirror)
   owner = found?.owner.field
   @splice(found, range, tokens_of(text.bytes) + [Token.caret])
@@ -68,7 +95,10 @@ pub fn Model.replace(edit self, range: Range, text: Str) {
   }
 
   @set_selection(Range.at(caret))
-  if owner?.kind != :template or @of_kind(:blank, @top()).is_empty() { @stop_typing() }
+  if owner?.kind != :template or @of_kind(:blank, @top()).is_empty() {
+    @tokens.retain(token => token is not :caret)
+  }
+
   @finish_from(@active.size)
   if found?.via is not none { @in_mirror = @selection }
 }
@@ -98,6 +128,7 @@ pub fn Model.select(edit self, range: Range) {
   from = @known
   @set_selection(range)
   if range == from { return }
+  if @earlier is some(earlier) and earlier.selections.has(range) { return @return_to(earlier) }
   @stop_typing()
   var owner = @target(range)?.owner else return
   is_inside_active = @active_blank(owner.field.depth) is some(active)
@@ -111,6 +142,15 @@ pub fn Model.select(edit self, range: Range) {
   if owner.field.kind != :blank { return }
   @finish_from(owner.field.depth + 1)
   @enter(owner.field)
+}
+
+fn Model.return_to(edit self, take earlier: Earlier) {
+  @tokens.retain(token => token is not :caret)
+  if @tokens.find(:old_caret) is some(at) { @tokens[at] = :caret }
+  if @caret() != @selection { @stop_typing() }
+  @active = earlier.active
+  @in_mirror = if earlier.was_in_mirror { @selection } else { none }
+  @earlier = none
 }
 
 pub fn Model.next(edit self) {
@@ -133,7 +173,7 @@ pub fn Model.choose(edit self, index: Int) {
   @stop_typing()
   blank = @active_blank(@top()) else panic("no choice is active")
   selection = @selection
-  @replace(blank.range, blank.field.options[index])
+  @take_in(blank.range, blank.field.options[index])
   if blank.range.start == blank.range.end and blank.field.options[index].is_empty() {
     @selection = selection
   }
@@ -147,8 +187,9 @@ pub fn Model.cancel(edit self) {
 fn Model.caret(self) -> Range? { Range.at(bytes_of(@tokens[..try @tokens.find(:caret)]).size) }
 
 fn Model.stop_typing(edit self) {
-  @tokens.retain(token => token is not :caret)
+  @tokens.retain(token => token is not :caret | :old_caret)
   @in_mirror = none
+  @earlier = none
 }
 
 fn Model.is_carried_on_at(self, range: Range) -> Bool {
@@ -156,6 +197,8 @@ fn Model.is_carried_on_at(self, range: Range) -> Bool {
 }
 
 fn Model.carry_on(edit self, added: [Token]) {
+  @tokens.retain(token => token is not :old_caret)
+  @earlier = none
   at = @tokens.find(:caret) else panic("there's no rewording")
   @tokens = @tokens[..at] + added + @tokens[at..]
   @refresh_mirrors()
@@ -258,7 +301,7 @@ fn Model.splice(edit self, found: Target?, typed: Range, inserted: [Token]) {
       :byte(_) => offset += 1
       :open(field) => around.push(field.id)
       :close(_) => _ = around.pop()
-      :caret => {}
+      :caret | :old_caret => {}
     }
   }
 

@@ -198,10 +198,19 @@ test "a fix elsewhere and its reversal leave the user's place as it was" (seed: 
     added_at = some_range_in(whole, plain.document, 0, edit rng)
     from_end = rng.below(2) == 0
     end = fixed.fix(added_at, "é", from_end) else continue
+    var is_ambiguous = false
+    for at, was in plain.highlights {
+      has_grown = was.range.is_empty() and not fixed.highlights[at].range.is_empty()
+      if has_grown and was.range == plain.selection { is_ambiguous = true }
+    }
+
     _ = fixed.fix(Range { start: end - "é".size, end }, "", from_end) else continue
     if fixed.screen() != plain.screen() { continue }
 
     expect fixed.highlights == plain.highlights
+
+    // If something empty gained text at the caret, the editor may have carried it past that text.
+    if is_ambiguous { continue }
     fixed.type_in("!")
     plain.type_in("!")
     expect fixed.screen() == plain.screen() and fixed.highlights == plain.highlights
@@ -274,6 +283,14 @@ fn takes_keys(highlight: Highlight) -> Bool {
 }
 
 fn take_step(edit editor: Editor, edit model: Model, edit rng: Rng) {
+  // After an edit elsewhere, an editor often reports its own selection.
+  if rng.choice(model.earlier?.selections else []) is some(own) and rng.below(2) == 0 {
+    if own.start <= own.end and [own.start, own.end].all(at => editor.document.is_boundary(at)) {
+      editor.select(own.start, own.end)
+      model.select(own)
+    }
+  }
+
   range = some_range(editor, edit rng)
   match if editor.session.is_active() { rng.below(40) } else { 0 } {
     0..=4 => {
@@ -305,7 +322,7 @@ fn take_step(edit editor: Editor, edit model: Model, edit rng: Rng) {
     else => {
       text = some_text(edit rng)
       editor.replace(range.start, range.end, text)
-      model.replace(range, text)
+      model.replace(range, text, editor.changes)
     }
   }
 }

@@ -69,3 +69,103 @@ test "a rewording carries on after a fix" {
   editor.type_in("ao ")
   expect editor.document == "Hi Ann. Ciao Ann"
 }
+
+test "so does typing in a mirror, whether the fix is there or in its blank" {
+  var editor = typed_in("[1:Ann], bye $1[2:].", "")
+  editor.select(9, 12)
+  editor.type_in("oe")
+  (start, text, caret) = each((0, "Zo", 12), (8, "Zo", 12), (0, "O", 10), (8, "O", 10))
+  editor.fix(start, start + 1, text, caret)
+  editor.type_in("y")
+  expect editor.screen() == "{text}ey, bye {text}ey|."
+}
+
+test "the caret may be inside a copy that the fix rewrites, on either side of the change" {
+  (start, caret) = each((0, 10), (3, 9))
+  var editor = alone("[1:a[2:bc]d] $1")
+  editor.tab()
+  editor.click(8)
+  editor.fix(start, start + 1, "xy", caret)
+  expect editor.marks().contains("*2=bc")
+}
+
+test "a selection keeps its place too, and so does a caret outside the snippet" {
+  var editor = Editor("[1:a] $1 [2:bc][3:]")
+  editor.tab()
+  (start, end) = each((5, 7), (8, 8))
+  editor.select(start, end)
+  editor.replace(1, 2, "xy")
+  editor.select(start + 2, end + 2)
+  expect editor.marks() == "1=xy $1=xy *2=bc 3="
+}
+
+// Blank 2 was active at 2, and then the editor corrected blank 1.
+fn after_fix() -> Editor {
+  var editor = alone("(1?bo,Bo)[2:], [3:x]")
+  editor.tab()
+  editor.replace(0, 1, "B")
+  editor
+}
+
+test "a call that changes nothing may come between the fix and the report" {
+  var editor = after_fix()
+  editor.click(1)
+  editor.replace(0, 0, "")
+  expect editor.session.choose(2) fails :no_such_option(2)
+  editor.click(2)
+  expect editor.marks() == "1=Bo *2= 3=x"
+}
+
+test "after any other call, it's an ordinary move" {
+  var editor = after_fix()
+  match each(0..4) {
+    0 => editor.click(0)
+    1 => editor.shift_tab()
+    2 => editor.choose(1)
+    else => editor.replace(0, 1, "B")
+  }
+
+  editor.click(2)
+  expect editor.marks() == "*1=Bo 2= 3=x"
+}
+
+test "so it is if the edit touched the selection" {
+  var editor = alone("[2:a][1:b] c")
+  editor.select(1, 4)
+  editor.replace(0, 1, "A")
+  editor.select(1, 4)
+  expect editor.marks() == "*2=A 1=b"
+}
+
+test "or removed the active blank" {
+  var editor = alone("[1:a] - x[2:b]")
+  editor.replace(4, 5, "y")
+  editor.fix(0, 2, "", caret: 3)
+  editor.type_in("z")
+  expect editor.marks() == "*2=zb"
+}
+
+test "or finished its template" {
+  var editor = alone("[2:a] [1:][3:]")
+  editor.insert("[1:b]")
+  editor.click(3)
+  editor.fix(0, 1, "A", caret: 3)
+  expect editor.marks() == "2=A 1=b *3="
+}
+
+test "a fix in a nested template allows for the outer one's mirrors" {
+  var editor = alone("$1 [1:]")
+  editor.insert("[1:ab][2:]")
+  editor.tab()
+  editor.fix(3, 4, "xy", caret: 7)
+  expect editor.marks() == "~$1=xyb ~1=xyb 1=xyb *2="
+}
+
+test "where an empty copy gains text at the caret, a rewording carries on from its own side" {
+  (caret, document) = each((5, "A Hi !A."), (6, "A! Hi A!."))
+  var editor = alone("[1:] Bye $1.")
+  editor.replace(1, 5, "Hi ")
+  editor.fix(0, 0, "A", caret)
+  editor.type_in("!")
+  expect editor.document == document
+}

@@ -1,0 +1,37 @@
+// Follows a selection through some edits, as an editor's own markers do.
+import ./edits { Edit, Range }
+
+// A follow-up replaces a copy's text whole, so it doesn't say what becomes of a caret in there.
+// That may keep its distance from either end, and one at an empty copy may end up on either side.
+type Anchor = start | end
+
+// Where a selection may stand after an edit and its follow-ups.
+pub fn selections_after(selection: Range, change: Edit, follow_ups: [Edit]) -> List<Range> {
+  Anchor.all.filter_map(anchor => {
+    var followed = try range_after(selection, change, anchor)
+    for each in follow_ups { followed = try range_after(followed, each, anchor) }
+    some(followed)
+  })
+}
+
+fn range_after(range: Range, change: Edit, anchor: Anchor) -> Range? {
+  start = try offset_after(range.start, change, anchor)
+  end = try offset_after(range.end, change, anchor)
+  Range { start, end }
+}
+
+// Returns none if it's pushed past the largest offset that a caller may report.
+fn offset_after(offset: Int, change: Edit, anchor: Anchor) -> Size? {
+  Range { start, end } = change.range
+  new_end: i128 = start + change.text.size
+  from_end: i128 = new_end - end + offset
+  if offset < start or offset == start and (start < end or anchor == :start) {
+    return Size.of(offset)
+  }
+
+  if offset >= end { return Size.of(from_end) }
+  match anchor {
+    :start => Size.of(min(offset, new_end))
+    :end => Size.of(max(from_end, start))
+  }
+}
