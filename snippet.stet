@@ -189,12 +189,7 @@ pub fn Session.edited(edit self, change: Edit) -> Update fails Refusal {
   claim if succeeds { @gives_key_to_empty(old self, change) }
   claim if succeeds { @has_bookmarked(old self, change) }
   claim if succeeds { @rewords_at_caret(old self, result.selection) }
-
-  claim if succeeds and (old self).is_outside(change.range) {
-    result.edits.is_empty()
-      and result.selection is none
-      and (not @is_active() or change.range.is_empty() and change.text.is_empty())
-  }
+  claim if succeeds and (old self).is_outside(change.range) { @has_let_go(change, result) }
 
   @check(change.range)
   current = @forms.last() else return @take_in(change)
@@ -366,8 +361,15 @@ pub proof fn accepts_any_range_in(session: Session, document: List<u8>, range: R
 fn Session.take_in(edit self, change: Edit) -> Update {
   proved require @is_between_characters(change.range)
   claim @has_placed(old self, change) and @knows_selection(old self, result)
+  claim @bookmark
+    == if change.range.is_empty() and change.text.is_empty() { old @bookmark } else { none }
   claim @rewords_at_caret(old self, result.selection)
   claim @gives_key_to_empty(old self, change)
+  claim if (old self).is_outside(change.range) { @has_let_go(change, result) }
+  claim if (old self).active_at(change.range) is not none and old @typing == :afresh {
+    @typing == :afresh
+  }
+
   claim if (old self).active_at(change.range) is not none {
     @is_edited_from(old self, [change] + result.edits)
   } by {
@@ -384,22 +386,27 @@ fn Session.take_in(edit self, change: Edit) -> Update {
   place = carried else @resume_at(change.range) else return @update([], none)
   spec before = @forms
   follow_ups = @write(place, change.text)
-  proof {
-    follows_edit(change, follow_ups, before[0], @forms[0])
-    goes_where_meant(self, old self, place, change)
-  }
+  proof follows_edit(change, follow_ups, before[0], @forms[0])
+  spec written = self
+  caret = @settle(place)
+  proof is_placed(self, written, old self, place, change)
+  @update(follow_ups, caret)
+}
+
+// Finishes the forms that an edit has left no blanks, and returns the caret that typing carries on
+// from.
+fn Session.settle(edit self, place: Place) -> Range {
+  spec current = (old @forms)[(old @forms).size - 1]
+
+  proved require @typing == :afresh and @forms.size > 0
+  proved require if place.mirror is some(mirror) { current.sheet.mirrors.has(mirror) }
+  claim @has_settled(old self, place) and @selection == result and @bookmark == old @bookmark
 
   caret = @forms[@forms.size - 1].caret(place)
   @drop_forms_without_blanks()
   @selection = caret
-  if place.mirror is not none { @typing = :in_mirror }
-  if place.blank is none { @reword_at(caret) }
-  prove if place.carries_on { @has_carried_on(old self, change.text) }
-  prove if not place.carries_on { @has_taken_in(old self, change) }
-  prove if not place.carries_on { @gives_to_active(old self, change) }
-  prove @gives_key_to_empty(old self, change)
-  prove @has_placed(old self, change)
-  @update(follow_ups, caret)
+  if place.mirror is none { @reword_at(caret) } else { @typing = :in_mirror }
+  caret
 }
 
 // A key at the caret goes where the last one did, if that was a mirror. So it does in the literal
@@ -565,6 +572,7 @@ fn Session.write(edit self, place: Place, text: Str) -> List<Edit> {
   proved require before.size > 0 and before[before.size - 1].has(place) and @typing == :afresh
   claim @forms.size == before.size and @forms[0].start == before[0].start
   claim are_written(@forms, before, place, text.bytes)
+  claim if place.mirror is some(mirror) { @forms[@forms.size - 1].sheet.mirrors.has(mirror) }
   claim place.typed.fits(before[0].start, before[0].sheet.text.bytes)
   claim follows_up(result, before[0], @forms[0], place.typed, text.bytes)
   claim if every each in @forms { each.blanks.is_empty() } { result.is_empty() }
@@ -574,6 +582,7 @@ fn Session.write(edit self, place: Place, text: Str) -> List<Edit> {
   for depth in reverse 0..last {
     invariant @forms.size == before.size
       and @forms[last].is_written(before[last], place, text.bytes)
+    invariant if place.mirror is some(mirror) { @forms[last].sheet.mirrors.has(mirror) }
     invariant every at in 0..=last { @forms[at].start == before[at].start }
     invariant every at in 0..depth { @forms[at] == before[at] }
     invariant every at in depth..last {

@@ -300,9 +300,9 @@ pub fn Form.written_range(self) -> Range {
 pub fn Form.ends_literal_text(self, caret: Range) -> Bool {
   claim result == (@wrote_literal_text() and caret == @after_written())
 
-  caret == Range.at(@written_range().end)
+  not @blanks.any(blank => blank.cells.has(@written.cell))
     and not @is_linked(@written.cell)
-    and not @blanks.any(blank => blank.cells.has(@written.cell))
+    and caret == Range.at(@written_range().end)
 }
 
 // Where the caret belongs after the latest edit, which was made at this place, and its follow-ups.

@@ -1,5 +1,6 @@
 // Follows a selection through some edits, as an editor's own markers do.
 import ./edits { Edit, Range }
+import ./ruler { Offset }
 
 // A follow-up replaces a copy's text whole, so it doesn't say what becomes of a caret in there.
 // That may keep its distance from either end, and one at an empty copy may end up on either side.
@@ -20,18 +21,18 @@ fn range_after(range: Range, change: Edit, anchor: Anchor) -> Range? {
   Range { start, end }
 }
 
-// Returns none if it's pushed past the largest offset that a caller may report.
-fn offset_after(offset: Int, change: Edit, anchor: Anchor) -> Size? {
-  Range { start, end } = change.range
-  new_end: i128 = start + change.text.size
-  from_end: i128 = new_end - end + offset
-  if offset < start or offset == start and (start < end or anchor == :start) {
-    return Size.of(offset)
-  }
+// Returns none for offsets that are too large for any document.
+fn offset_after(offset: Int, change: Edit, anchor: Anchor) -> Int? {
+  at = try Offset.of(offset)
+  start = try Offset.of(change.range.start)
+  end = try Offset.of(change.range.end)
+  if at < start or at == start and (start < end or anchor == :start) { return at }
 
-  if offset >= end { return Size.of(from_end) }
+  new_end = start + change.text.size
+  from_end = new_end + at - end
+  if at >= end { return from_end }
   match anchor {
-    :start => Size.of(min(offset, new_end))
-    :end => Size.of(max(from_end, start))
+    :start => min(at, new_end)
+    :end => max(from_end, start)
   }
 }

@@ -107,17 +107,10 @@ proof fn follows_up_outward(
 
 // What follows from writing a key or a template at the place that was found for it.
 proof fn goes_where_meant(session: Session, before: Session, place: Place, change: Edit) {
-  spec range = change.range
   spec depth = session.forms.size - 1
-  spec is_usual = not place.carries_on and not before.is_in_mirror_at(range)
+  spec is_usual = not place.carries_on and not before.is_in_mirror_at(change.range)
 
-  require 0 <= depth < before.forms.size and place.typed == range and before.forms[depth].has(place)
-  require are_written(session.forms, before.forms[..depth + 1], place, change.text.bytes)
-  require depth == (if place.carries_on { before.depth() } else { before.reach(range) }) - 1
-  require if is_usual { before.forms[depth].favors_empty(place) }
-  require if not place.carries_on and before.active_at(range) is some(blank) {
-    place == Place { blank, range, typed: range } and depth == before.forms.size - 1
-  }
+  require session.has_written_at(before, place, change)
 
   claim if place.carries_on { session.has_carried_on(before, change.text) }
   claim if not place.carries_on { session.gives_to_active(before, change) }
@@ -128,6 +121,47 @@ proof fn goes_where_meant(session: Session, before: Session, place: Place, chang
   } else {
     goes_to_active(session, before, place, change)
     if is_usual { goes_to_empty(session, before, place, change) }
+  }
+}
+
+// All that still holds once the edit has settled.
+proof fn is_placed(
+  session: Session,
+  written: Session,
+  before: Session,
+  place: Place,
+  change: Edit,
+) {
+  spec range = change.range
+  spec depth = written.forms.size - 1
+
+  require not (range.is_empty() and change.text.is_empty())
+  require written.has_written_at(before, place, change) and session.has_settled(written, place)
+
+  claim session.has_placed(before, change) and session.gives_key_to_empty(before, change)
+  claim if before.active_at(range) is not none { session.forms.size == written.forms.size }
+  claim if before.active_at(range) is not none and not place.carries_on {
+    session.typing == :afresh
+  }
+
+  goes_where_meant(written, before, place, change)
+  current = written.forms[depth]
+  prove if place.blank is some(blank) {
+    current.blanks.has(blank) and not current.wrote_literal_text()
+  }
+
+  prove if current.has_blanks() { session.forms == written.forms }
+  if place.carries_on {
+    prove before.is_carried_on_by(change) and session.forms == written.forms
+    prove session.has_carried_on(before, change.text)
+  } else {
+    prove not before.is_carried_on_by(change)
+    prove session.has_taken_in(before, change)
+    prove session.gives_to_active(before, change)
+    prove if not before.is_in_mirror_at(range) { session.gives_to_empty(before, change) }
+    prove if place.mirror is not none {
+      place.blank is not none and before.forms[depth].has_mirror_at(range)
+    }
   }
 }
 

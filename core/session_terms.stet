@@ -22,6 +22,13 @@ pub spec fn Session.is_outside(self, range: Range) -> Bool {
   every each in @forms { not each.range().holds(range) }
 }
 
+// Whether an edit has ended the session, unless it was ignored, and nothing follows it.
+pub spec fn Session.has_let_go(self, change: Edit, update: Update) -> Bool {
+  update.edits.is_empty()
+    and update.selection is none
+    and (not @is_active() or change.range.is_empty() and change.text.is_empty())
+}
+
 // How many templates there are, from the outermost to the innermost one that a range is inside.
 pub spec fn Session.reach(self, range: Range) -> Int {
   claim 0 <= result <= @forms.size and (result == 0 or @forms[result - 1].takes(range))
@@ -126,8 +133,40 @@ pub spec fn Session.has_placed(self, before: Session, change: Edit) -> Bool {
             @is_after_literal_text()
           })
         and if @typing == :in_mirror {
-          reach > 0 and before.forms[reach - 1].has_mirror_at(change.range)
+          reach > 0
+            and before.forms[reach - 1].has_mirror_at(change.range)
+            and before.active_at(change.range) is none
         }
+    }
+}
+
+// Whether a key or a template has just been written at the place that's found for it.
+spec fn Session.has_written_at(self, before: Session, place: Place, change: Edit) -> Bool {
+  range = change.range
+  depth = @forms.size - 1
+  0 <= depth < before.forms.size
+    and depth == (if place.carries_on { before.depth() } else { before.reach(range) }) - 1
+    and place.typed == range
+    and place.carries_on == before.carries_on_at(range)
+    and before.forms[depth].has(place)
+    and are_written(@forms, before.forms[..depth + 1], place, change.text.bytes)
+    and (place.carries_on
+      or before.is_in_mirror_at(range)
+      or before.forms[depth].favors_empty(place))
+    and if not place.carries_on and before.active_at(range) is some(blank) {
+      place == Place { blank, range, typed: range } and depth == before.forms.size - 1
+    }
+}
+
+// Whether the templates with no blanks have finished after an edit, and typing carries on from it.
+spec fn Session.has_settled(self, written: Session, place: Place) -> Bool {
+  @forms == without_finished(written.forms)
+    and if place.mirror is none {
+      written.forms.last() is some(current)
+        and @selection == current.after_written()
+        and @rewords_if_finished(true)
+    } else {
+      @typing == :in_mirror
     }
 }
 
