@@ -1,11 +1,7 @@
 # Notes
 
 ## Open questions
-- Should an empty blank ever take a key from the active blank that it touches? "Let me click on an
-  empty blank" says that it gets the key whether or not a move was reported, but rule 2 and SPEC.md
-  give that key to the active one. Rule 2 stands, or typing "Bob" over a first name would put "ob"
-  in the empty surname. So there it takes a move from elsewhere, or Tab, to reach the empty blank.
-  Rule 7 stands too: a rewording carries on where an empty blank touches a mirror.
+None.
 
 ## Rules that must always hold
 1. After every edit, each mirror reads exactly like its blank, and each styled copy that's still
@@ -31,8 +27,8 @@ before the rules here on who gets an edit and what's outside the snippet.
 - For a rewording, two blanks touch if both are in the template that's being reworded, and neither
   is inside the other. Mirrors don't count.
 - A template in the literal text starts a rewording at its end whether Tab finishes it, an edit
-  removes its last blank, or a move goes to an outer blank or mirror there. That move still makes the
-  blank active, but the next key goes to the literal text. An edit outside the template starts a
+  removes its last blank, or a move goes to an outer blank or mirror there. That move still makes
+  the blank active, but the next key goes to the literal text. An edit outside the template starts a
   rewording only as any other edit does.
 - Shift-Tab ends a rewording even at the first blank, and so does a choice that changes no text.
 - A blank or a mirror includes both of its edges, even at the very start or end of the snippet.
@@ -41,6 +37,8 @@ before the rules here on who gets an edit and what's outside the snippet.
   an empty blank, a mirror that shows the active blank there, the innermost other blank, another
   mirror, the literal text. Between neighbors it goes to the left one. The blank that gets it
   becomes active.
+- An empty blank never takes a key from the active blank that it touches (rule 2), nor from a
+  rewording where it touches a mirror (rule 7).
 - Of several empty blanks at one spot, the leftmost is preferred, and then the innermost in that.
   Only a blank's own place counts: not an empty copy, nor where a mirror shows an empty blank.
 - A caret that moves to that spot from elsewhere makes the preferred blank active, even if the
@@ -71,8 +69,8 @@ before the rules here on who gets an edit and what's outside the snippet.
   caret that the session gave changes nothing, even if the editor's own is there too. A choice isn't
   such an edit.
 - Where a follow-up rewrites the copy that my caret is in, the caret still stands where it did if it
-  keeps its distance from either end. It may be on either side of an empty copy that gains text, but a
-  rewording only carries on from its own side.
+  keeps its distance from either end. It may be on either side of an empty copy that gains text, but
+  a rewording only carries on from its own side.
 - Typing in a mirror edits its blank, and so all the other copies. But editing a mirror that's in a
   default turns it into ordinary text, so that backspacing through one blank can't eat into another.
 - After an edit in a mirror the caret stays there. But if the next key would go to the other end of

@@ -110,12 +110,19 @@ moves there makes it active, and so does a key, a paste or a template, which goe
 the caret moves there from elsewhere, the active blank keeps what's typed at its own edge and a
 rewording carries on, even if you report the caret after every key.
 
-After an edit in a mirror the caret stays there, and a key, a paste or a template at that caret
-carries on in the mirror, even if an empty blank touches it. Whatever ends a rewording ends this too.
-
 An arrow key can't be told from a click, so a move from inside the active blank, edges included, to
 one of its edges stays in that blank. That's a limit: from inside an empty blank's neighbor, use Tab
 or Shift-Tab to reach it.
+
+After an edit in a mirror the caret stays there, and a key, a paste or a template at that caret
+carries on in the mirror, even if an empty blank touches it. Whatever ends a rewording ends this
+too. Only where two copies of one blank touch may the caret move to the blank instead.
+
+Typing just after a mirror that ends the snippet edits its blank, so a closing "!" there shows up in
+every copy.
+
+An edit's follow-ups can move what the next edit was aimed at, so call `cancel()` before Replace All
+or an edit at several carets.
 
 A session is a plain value, so for undo, save a copy with each version of the text and restore both.
 Otherwise call `cancel()` before an undo. NOTES.md has the finer rules, such as who gets an edit
@@ -142,15 +149,18 @@ names alone.
   text. That's so at the edge of any blank or mirror, and at the snippet's start or end. The active
   blank stays as it was, and an empty blank, mirror or exit stays on its own side.
 - A template that's inserted at that caret goes where a key would. When one that stands in another's
-  literal text finishes with the caret at its end, a rewording starts there, even if it had no blanks.
+  literal text finishes with the caret at its end, a rewording starts there. That includes a
+  template with no blanks.
 - If two blanks touch at that caret, the key is placed as usual, so the active one gets it.
 - Any other edit is placed as usual too, and ends the rewording unless it starts a new one. Tab,
   Shift-Tab, a choice, inserting a template, a move elsewhere and the template's end all end it.
 - A move to where the caret already is doesn't end it. Nor does a refused call, or an edit that
   replaces nothing with nothing.
 
-The rule has a limit: someone who backspaces out of a blank into the literal text is rewording,
-until they move the caret or press Tab. What they type in the meantime doesn't go in the blank.
+The rule has two limits:
+- Someone who backspaces out of a blank into the literal text is rewording, until they move the
+  caret or press Tab. What they type in the meantime doesn't go in the blank.
+- An empty blank beside another counts as two blanks that touch, and so stops a rewording.
 
 ## What's proved, and what's tested
 These are proved of the session's own calls, at any depth of nesting. They suppose that you report
@@ -184,10 +194,14 @@ rewording carries on there.
   mirror. Outside it, only linked mirrors change. Of several there, it's the leftmost, and then the
   innermost.
 - **A click reaches that empty blank,** and makes it active, unless it's nested in the active one.
-  The caret has to come from elsewhere, going by the last selection that you reported or were given.
-  A move from inside the active blank to one of its edges leaves that blank active instead.
+  The caret has to come from elsewhere, going by the last selection that you reported or were given,
+  and not by a move within the active blank. One from inside that to its edge leaves it active.
 - **Reporting the caret again changes nothing.** If you report the last selection that you reported
   or were given, the session stays exactly as it was.
+- **A spelling fix keeps the active blank.** After an edit that doesn't touch your selection, the
+  session notes which blank was active, unless the edit removed it or finished its template. If the
+  next move is to where the session reckons that your selection stands, that blank is active again,
+  and no text, blank or link changes. The rules here on other moves don't apply to that one.
 - **Rewording carries on where it was.** Unless two blanks touch there, a key or a template at its
   caret goes right after the last edit's text, or the finished template's. None of the reworded
   template's blanks or mirrors changes, the same blank is active there, and every template goes on.
@@ -223,6 +237,8 @@ The rest is only tested:
   edit in a mirror without a style goes to its blank at all, and that typing carries on there.
 - Which blank a caret move makes active, unless it's to a preferred empty one, and where the caret
   goes after an edit that leaves no rewording.
+- Where your own selection stands after a spelling fix, and that a rewording or typing in a mirror
+  carries on once you report it.
 - That follow-up edits leave the text around the mirrors alone, and don't just rewrite it as it was.
 - Where the exit is, and when it's overwritten.
 - That a template with no blanks left is finished by the edit that removed them.

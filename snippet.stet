@@ -242,7 +242,7 @@ pub fn Session.moved(edit self, selection: Range) -> Update fails Refusal {
   if bookmark is some(earlier) and earlier.selections.has(selection) {
     @return_to(earlier, selection)
   } else {
-    @move_to(selection)
+    @arrive_at(selection)
   }
 
   @update([], none)
@@ -451,7 +451,8 @@ fn Session.selection_apart_from(self, change: Edit) -> Range? {
   }
 }
 
-fn Session.move_to(edit self, selection: Range) {
+// Makes an ordinary move.
+fn Session.arrive_at(edit self, selection: Range) {
   proved require @is_between_characters(selection) and @typing == :afresh
   proved require @selection != selection
   claim @has_made_move(old self, selection)
