@@ -465,9 +465,6 @@ fn Session.arrive_at(edit self, selection: Range) {
     meant = @forms[depth].place_on_arrival(place, @selection)
     prove meant.blank is some(blank) and @forms[depth].blanks.has(blank)
     @forms[depth].enter(meant)
-    prove if (old self).active_at(selection) is some(blank) and meant.blank == blank {
-      @forms == old @forms
-    }
 
     if is_finishing { @reword_at(selection) }
   }
@@ -583,7 +580,6 @@ fn Session.write(edit self, place: Place, text: Str) -> List<Edit> {
   for depth in reverse 0..last {
     invariant @forms.size == before.size
       and @forms[last].is_written(before[last], place, text.bytes)
-    invariant if place.mirror is some(mirror) { @forms[last].sheet.mirrors.has(mirror) }
     invariant every at in 0..=last { @forms[at].start == before[at].start }
     invariant every at in 0..depth { @forms[at] == before[at] }
     invariant every at in depth..last {

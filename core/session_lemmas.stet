@@ -119,6 +119,7 @@ proof fn goes_where_meant(session: Session, before: Session, place: Place, chang
   if place.carries_on {
     only_literal_text_grows(session.forms[depth], before.forms[depth], change.text.bytes)
   } else {
+    // The active blank keeps its edges even while typing carries on in a mirror.
     goes_to_active(session, before, place, change)
     if is_usual { goes_to_empty(session, before, place, change) }
   }
