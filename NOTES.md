@@ -69,8 +69,8 @@ before the rules here on who gets an edit and what's outside the snippet.
   caret that the session gave changes nothing, even if the editor's own is there too. A choice isn't
   such an edit.
 - Where a follow-up rewrites the copy that my caret is in, the caret still stands where it did if it
-  keeps its distance from either end. It may be on either side of an empty copy that gains text, but
-  a rewording only carries on from its own side.
+  keeps its distance from either end. It may be on either side of text that a follow-up adds right
+  there, but a rewording only carries on from its own side.
 - Typing in a mirror edits its blank, and so all the other copies. But editing a mirror that's in a
   default turns it into ordinary text, so that backspacing through one blank can't eat into another.
 - After an edit in a mirror the caret stays there. But if the next key would go to the other end of

@@ -199,9 +199,9 @@ test "a fix elsewhere and its reversal leave the user's place as it was" (seed: 
     from_end = rng.below(2) == 0
     end = fixed.fix(added_at, "é", from_end) else continue
     var is_ambiguous = false
-    for at, was in plain.highlights {
-      has_grown = was.range.is_empty() and not fixed.highlights[at].range.is_empty()
-      if has_grown and was.range == plain.selection { is_ambiguous = true }
+    for done, change in fixed.changes {
+      own = marked(plain.selection, fixed.changes[..done], from_end)
+      if own.is_empty() and change.range == own { is_ambiguous = true }
     }
 
     _ = fixed.fix(Range { start: end - "é".size, end }, "", from_end) else continue
@@ -209,7 +209,7 @@ test "a fix elsewhere and its reversal leave the user's place as it was" (seed: 
 
     expect fixed.highlights == plain.highlights
 
-    // If something empty gained text at the caret, the editor may have carried it past that text.
+    // If a follow-up added text right at the caret, the editor may have carried it past that.
     if is_ambiguous { continue }
     fixed.type_in("!")
     plain.type_in("!")

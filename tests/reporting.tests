@@ -169,3 +169,12 @@ test "where an empty copy gains text at the caret, a rewording carries on from i
   editor.type_in("!")
   expect editor.document == document
 }
+
+test "so it does where a fix in a mirror adds text at the start of its blank" {
+  (caret, document) = each((3, "xa !xa"), (4, "x!a x!a"))
+  var editor = alone("$1 -[1:[2:a]]")
+  editor.replace(2, 3, "")
+  editor.fix(0, 0, "x", caret)
+  editor.type_in("!")
+  expect editor.document == document
+}
