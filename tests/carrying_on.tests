@@ -187,3 +187,10 @@ test "a rewording passes from a template that it finishes to the literal text ar
   editor.type_in("d")
   expect editor.document == "a cd" and editor.marks() == "*1=a"
 }
+
+test "an empty blank beside another counts as two that touch, and stops a rewording" {
+  var editor = alone("[1:Ann], bye [2:][3:you]")
+  editor.select(5, 9)
+  editor.type_in("see ")
+  expect editor.document == "Ann, see you" and editor.marks() == "1=Ann *2=ee  3=you"
+}

@@ -1,3 +1,4 @@
+import snippet { Range }
 import ./editor { Editor, alone }
 
 test "typing in a mirror changes its blank and the other copies, and the caret stays there" {
@@ -118,4 +119,11 @@ test "an empty blank between two copies makes no difference to the caret" {
   editor.replace(start, start + 1, "")
   editor.type_in("x")
   expect editor.screen() == screen
+}
+
+test "typing just after a mirror that ends the snippet edits its blank" {
+  var editor = alone("Hi [1:Ann]. Bye $1")
+  editor.click(15)
+  editor.type_in("!")
+  expect editor.document == "Hi Ann!. Bye Ann!" and editor.selection == Range.at(17)
 }

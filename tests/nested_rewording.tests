@@ -66,3 +66,17 @@ test "where two blanks touch, the active one gets a template, as it would a key"
   editor.insert("-")
   expect editor.marks() == "*1=a- 2=b *$1=a-"
 }
+
+test "a move that finishes a template at its end starts a rewording, though a blank is there" {
+  var editor = alone("[1:Ann], re [2:] ($2)")
+  editor.select(5, 8)
+  editor.insert("[1:about] ")
+  editor.click(11)
+  expect editor.marks() == "1=Ann *2= *$2="
+  editor.type_in("our ")
+  expect editor.document == "Ann, about our  ()" and editor.marks() == "1=Ann *2= *$2="
+  editor.click(0)
+  editor.click(15)
+  editor.type_in("plan")
+  expect editor.document == "Ann, about our plan (plan)"
+}

@@ -1,4 +1,4 @@
-import ./editor { Editor }
+import ./editor { Editor, alone }
 
 test "overwriting a default takes the blanks in it out of the tab order" {
   var editor = Editor("[1:new [2:Map<[3:K]>]] [4:end]")
@@ -86,4 +86,24 @@ test "the session ends when no blank is left" {
   var editor = Editor("[1:a] $1 [2:]")
   editor.replace(1, 5, "")
   expect editor.screen() == "<|>" and not editor.session.is_active()
+}
+
+test "replacing all of the snippet ends the session, even if all of it is literal text" {
+  var editor = alone("Dear [1:]")
+  editor.replace(0, 5, "Hi ")
+  expect editor.document == "Hi " and not editor.session.is_active()
+}
+
+test "erasing a default key by key leaves a nested blank that gets the last key" {
+  var editor = alone("[1:x[2:ab]] [3:c]")
+  editor.replace(0, 1, "")
+  editor.tab()
+  editor.click(2)
+  editor.backspace()
+  editor.backspace()
+  expect editor.document == " c" and editor.marks() == "1= *2= 3=c"
+  editor.shift_tab()
+  expect editor.marks() == "*1= 2= 3=c"
+  editor.tab()
+  expect editor.marks() == "1= *2= 3=c"
 }

@@ -178,3 +178,23 @@ test "so it does where a fix in a mirror adds text at the start of its blank" {
   editor.type_in("!")
   expect editor.document == document
 }
+
+test "if no blank was active before a fix, none is after it, and Tab goes on from where it was" {
+  var editor = alone("[1:a], [2:b], [3:c]")
+  editor.tab()
+  editor.replace(2, 5, "")
+  editor.fix(0, 1, "A", caret: 2)
+  expect editor.document == "A, c" and editor.marks() == "1=A 3=c"
+  editor.tab()
+  expect editor.screen() == "A, [c]"
+}
+
+test "a choice isn't a spelling fix, so a move back doesn't resume the rewording" {
+  var editor = alone("(1?Hi,Hello) [2:Ann]. Bye $2")
+  editor.select(8, 12)
+  editor.type_in("ci")
+  editor.choose(1)
+  editor.click(13)
+  editor.type_in("a")
+  expect editor.document == "Hello aAnn. ciaAnn"
+}

@@ -1,5 +1,5 @@
 import snippet { Edit, Range }
-import ./editor { Editor }
+import ./editor { Editor, alone }
 
 test "mirrors before and after a blank follow each key" {
   var editor = Editor("$1 [1:name], $1.")
@@ -115,4 +115,16 @@ test "a copy of the session can be restored along with the text, for undo" {
   editor.tab()
   editor.type_in("c")
   expect editor.screen() == "<ac| ac>"
+}
+
+test "a restored copy of the session carries its rewording on" {
+  var editor = alone("Hi [1:Ann]. Bye $1")
+  editor.select(8, 12)
+  editor.type_in("Ci")
+  saved = editor
+  editor.tab()
+  expect not editor.session.is_active()
+  editor = copy saved
+  editor.type_in("ao ")
+  expect editor.document == "Hi Ann. Ciao Ann"
 }
