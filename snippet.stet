@@ -15,8 +15,8 @@ part core/session_terms, core/session_lemmas
 import ./core/edits { applied, replaced, turns, turns_twice, turns_within }
 import ./core/cells { edge_is_between_characters, run_in_whole }
 import ./core/form {
-  Form, can_carry_on, edit_stays_in_copies, has_blanks, only_literal_text_grows, span_in_document,
-  typed_text_is_in_blank, written_is_in_text,
+  Form, edit_stays_in_copies, has_blanks, only_literal_text_grows, rewording_has_place,
+  span_in_document, typed_text_is_in_blank, written_is_in_text,
 }
 import ./core/layout { has_its_blank }
 import ./core/markers { selections_after }
@@ -60,8 +60,9 @@ Refusal is Shown {
   }
 }
 
-// What the next key at the caret carries on: nothing, the last form's literal text or a mirror.
-type Typing = afresh | rewording | in_mirror
+// What the next key at the caret carries on: nothing, a cell of the last form's literal text, or a
+// mirror.
+type Typing = afresh | rewording(Size) | in_mirror
 
 // Where the user was before an edit that didn't touch their selection.
 type Bookmark {
@@ -70,8 +71,6 @@ type Bookmark {
   // The last form's position in the tab order.
   active: Int,
   typing: Typing,
-  // The cell that they were rewording, if any.
-  reworded: Size?,
 }
 
 // Each form after the first is nested in the one before it, whose text includes its own. All but
@@ -85,7 +84,7 @@ pub type Session {
   bookmark: Bookmark? = none,
 }
   claim are_nested(@forms) and if @forms.first() is some(outermost) { outermost.start <= 1 << 56 }
-  claim if @typing == :rewording { @is_after_literal_text() }
+  claim if @typing is :rewording(cell) { @is_in_literal_text(cell) }
   // The calls that return no edits leave the text as it is, and where it is.
   claim every pub method except [insert, edited, choose] { @keeps_up(old self, []) }
 
@@ -200,11 +199,10 @@ pub fn Session.edited(edit self, change: Edit) -> Update fails Refusal {
   active = current.active
   had_blank = current.has_blank(active)
   typing = @typing
-  reworded = if typing == :rewording { some(current.written_cell()) } else { none }
   update = @take_in(change)
   if @forms.size == depth and @forms[depth - 1].has_blank(active) == had_blank {
     selections = selections_after(selection, change, update.edits)
-    @bookmark = Bookmark { selections, active, typing, reworded }
+    @bookmark = Bookmark { selections, active, typing }
   }
 
   update
@@ -342,7 +340,7 @@ pub proof fn styled_copy_keeps_edit(session: Session, before: Session, range: Ra
     was = before.forms[depth]
     prove every place: Place {
       if place.typed == range
-          and not place.carries_on
+          and place.reworded is none
           and session.has_written(depth, was, place, text) {
         session.forms[depth].keeps_edit_in_copies(was, range, text.bytes)
       }
@@ -413,24 +411,25 @@ fn Session.settle(edit self, place: Place) -> Range {
 // text, unless two blanks touch there.
 fn Session.place_to_carry_on(self, range: Range) -> Place? {
   proved require @is_between_characters(range)
-  claim (result is some(place) and place.carries_on) == @carries_on_at(range)
+  claim (result is some(place) and place.reworded is not none) == @carries_on_at(range)
+  claim if result is some(place) and place.reworded is some(cell) { @typing == :rewording(cell) }
   claim if result is some(place) {
     @forms.size > 0 and place.typed == range and @forms[@forms.size - 1].has(place)
   }
 
-  claim if result is some(place) and not place.carries_on {
+  claim if result is some(place) and place.reworded is none {
     @is_in_mirror_at(range) and @reach(range) == @forms.size and @active_at(range) is none
   }
 
   if @selection != range { return none }
   current = try @forms.last()
-  proof can_carry_on(current)
+  proof if @typing is :rewording(cell) { rewording_has_place(current, cell, range) }
   proof fits_if_held(self, @forms.size - 1, range)
   match @typing {
     :afresh => none
     :in_mirror => current.place_in_mirror(range)
-    :rewording if current.blanks_touch(range) => none
-    :rewording => Place { blank: none, range, typed: range, carries_on: true }
+    :rewording(_) if current.blanks_touch(range) => none
+    :rewording(cell) => Place.in_rewording(cell, range)
   }
 }
 
@@ -472,19 +471,19 @@ fn Session.arrive_at(edit self, selection: Range) {
   @selection = selection
 }
 
+// A rewording only carries on if the selection is still in the cell that was being reworded.
 fn Session.return_to(edit self, bookmark: Bookmark, selection: Range) {
-  proved require @is_between_characters(selection) and @typing == :afresh
+  proved require @typing == :afresh
   claim @has_returned(old self, bookmark) and @selection == selection and @bookmark == old @bookmark
 
   @selection = selection
-  if @forms.is_empty() { return }
-  proof fits_if_held(self, @forms.size - 1, selection)
-  @forms[@forms.size - 1].return_to(bookmark.active, bookmark.reworded, selection)
-  match bookmark.typing {
-    :afresh => {}
-    :rewording => @reword_at(selection)
-    :in_mirror => @typing = :in_mirror
+  edit current = @forms.last() else return
+  current.return_to(bookmark.active)
+  if bookmark.typing is :rewording(cell) {
+    if not (current.has_blanks() and current.can_reword(cell, selection)) { return }
   }
+
+  @typing = bookmark.typing
 }
 
 // Puts the caret somewhere, and starts a rewording if that's right after what the last form's
@@ -496,7 +495,9 @@ fn Session.reword_at(edit self, caret: Range) {
 
   @selection = caret
   current = @forms.last() else return
-  if current.has_blanks() and current.ends_literal_text(caret) { @typing = :rewording }
+  if current.has_blanks() and current.ends_literal_text(caret) {
+    @typing = :rewording(current.written_cell())
+  }
 }
 
 fn Session.advance(edit self) -> Range? {
@@ -521,7 +522,7 @@ fn Session.find(self, range: Range) -> (Size, Place)? {
   claim if result is some((depth, place)) {
     depth == @reach(range) - 1
       and place.typed == range
-      and not place.carries_on
+      and place.reworded is none
       and @forms[depth].has(place)
       and @forms[depth].favors_empty(place)
   }
@@ -544,7 +545,7 @@ fn Session.resume_at(edit self, range: Range) -> Place? {
   claim @forms == (old @forms)[..(old self).reach(range)] and (result is none) == @forms.is_empty()
   claim if result is some(place) {
     place.typed == range
-      and not place.carries_on
+      and place.reworded is none
       and @forms[@forms.size - 1].has(place)
       and @forms[@forms.size - 1].favors_empty(place)
   }
@@ -643,7 +644,7 @@ fn Session.check(self, range: Range) fails Refusal {
 }
 
 fn Session.update(edit self, take edits: List<Edit>, selection: Range?) -> Update {
-  proved require @typing != :rewording or selection is none or selection == @selection
+  proved require not @is_rewording() or selection is none or selection == @selection
   claim result.edits == edits and result.selection == selection and @is_shown_by(result)
   claim self == Session { ..old self, selection: selection else old @selection }
 

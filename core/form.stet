@@ -123,7 +123,7 @@ pub fn Form.place_of(self, range: Range) -> Place? {
   claim (result is not none) == @takes(range)
   claim if result is some(place) {
     place.typed == range
-      and not place.carries_on
+      and place.reworded is none
       and @favors_empty(place)
       and @range().holds(range)
       and if range.fits(@start, @sheet.text.bytes) { @has(place) }
@@ -166,7 +166,7 @@ pub fn Form.place_in_mirror(self, caret: Range) -> Place? {
   claim if result is some(place) {
     place.typed == caret
       and place.mirror is not none
-      and not place.carries_on
+      and place.reworded is none
       and not @active_holds(caret)
       and @takes(caret)
       and if caret.fits(@start, @sheet.text.bytes) { @has(place) }
@@ -193,21 +193,8 @@ pub fn Form.enter(edit self, place: Place) {
 // The cell that the latest edit's text went in.
 pub fn Form.written_cell(self) -> Size { @written.cell }
 
-// Goes back to an earlier position in the tab order. If the user was rewording a cell, and their
-// caret is still in it, the next key can carry on there.
-pub fn Form.return_to(edit self, active: Int, reworded: Size?, caret: Range) {
-  proved require if @range().holds(caret) { caret.fits(@start, @sheet.text.bytes) }
-  claim @has_returned(old self, active)
-
-  @active = active
-  cell = reworded else return
-  if cell >= @sheet.cells.size or @is_linked(cell) { return }
-  span = @ruler().cell(cell)
-  if caret.is_empty() and span.holds(caret) {
-    proof run_in_whole(@sheet.cells, cell, cell + 1)
-    @written = Excerpt { cell, offset: caret.start - span.start, size: 0 }
-  }
-}
+// Goes back to an earlier position in the tab order, whether or not it has a blank.
+pub fn Form.return_to(edit self, active: Int) { @active = active }
 
 // Takes in an edit that the document already has, and returns the edits that update the mirrors.
 pub fn Form.write(edit self, place: Place, text: Str) -> List<Edit> {
@@ -236,12 +223,12 @@ pub fn Form.write(edit self, place: Place, text: Str) -> List<Edit> {
   ruler = @ruler()
   owner = place.blank?.cells else @all_cells()
   @enter(place)
-  if not place.carries_on { @remove_overwritten(place.range, text, owner, ruler) }
+  if place.reworded is none { @remove_overwritten(place.range, text, owner, ruler) }
   proof mirrors_need_blanks(self)
-  proof if not place.carries_on { edit_spares_the_rest(self, old self, place, text.bytes) }
+  proof if place.reworded is none { edit_spares_the_rest(self, old self, place, text.bytes) }
   prove if place.blank is some(blank) { @blanks.has(blank) }
 
-  cell = if place.carries_on { @written.cell } else { @cell_for(place.range, owner, ruler) }
+  cell = place.reworded else @cell_for(place.range, owner, ruler)
   proof cut_has_text(self, cell, place.range, text)
   offset = max(place.range.start - ruler.cell(cell).start, 0)
   @written = Excerpt { cell, offset, size: text.size }
@@ -296,13 +283,23 @@ pub fn Form.written_range(self) -> Range {
   Range { start, end: start + @written.size }
 }
 
-// Whether a caret is right after that text, and that's in the literal text.
+// Whether a caret is in this cell, edges included, and that's a cell of literal text.
+pub fn Form.can_reword(self, cell: Size, caret: Range) -> Bool {
+  claim result == @has_literal_text_at(cell, caret)
+
+  cell < @sheet.cells.size
+    and @is_literal(cell)
+    and caret.is_empty()
+    and @ruler().cell(cell).holds(caret)
+}
+
+// Whether a caret is right after the text that the latest edit put in, and that's literal text.
 pub fn Form.ends_literal_text(self, caret: Range) -> Bool {
   claim result == (@wrote_literal_text() and caret == @after_written())
+  claim if result { @has_literal_text_at(@written_cell(), caret) }
 
-  not @blanks.any(blank => blank.cells.has(@written.cell))
-    and not @is_linked(@written.cell)
-    and caret == Range.at(@written_range().end)
+  proof run_in_whole(@sheet.cells, @written.cell, @written.cell + 1)
+  @is_literal(@written.cell) and caret == Range.at(@written_range().end)
 }
 
 // Where the caret belongs after the latest edit, which was made at this place, and its follow-ups.
@@ -425,6 +422,10 @@ fn Form.cell_for(self, range: Range, owner: Span, ruler: Ruler) -> Size {
   }
 
   if @is_linked(cell) and not range.overlaps(ruler.cell(cell)) { cell + 1 } else { cell }
+}
+
+fn Form.is_literal(self, cell: Size) -> Bool {
+  not @blanks.any(blank => blank.cells.has(cell)) and not @is_linked(cell)
 }
 
 fn Form.is_linked(self, cell: Size) -> Bool { @sheet.mirrors.any(mirror => mirror.cell == cell) }

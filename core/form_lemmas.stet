@@ -90,7 +90,7 @@ pub proof fn typed_text_is_in_blank(
 }
 
 pub proof fn edit_stays_in_copies(form: Form, before: Form, place: Place, text: [u8]) {
-  require before.has(place) and not place.carries_on and form.is_written(before, place, text)
+  require before.has(place) and place.reworded is none and form.is_written(before, place, text)
   claim form.keeps_edit_in_copies(before, place.typed, text)
 
   prove every styled in before.sheet.mirrors {
@@ -106,7 +106,7 @@ proof fn edit_stays_in_copy(form: Form, before: Form, styled: Mirror, place: Pla
   spec range = place.typed
 
   require before.is_edit_inside(styled, range, text)
-  require before.has(place) and not place.carries_on and form.is_written(before, place, text)
+  require before.has(place) and place.reworded is none and form.is_written(before, place, text)
 
   claim form.keeps_edit_in(before, styled, range, text)
 
@@ -127,20 +127,29 @@ proof fn edit_stays_in_copy(form: Form, before: Form, styled: Mirror, place: Pla
   run_in_whole(before.sheet.cells, styled.cell, styled.cell + 1)
 }
 
-pub proof fn can_carry_on(form: Form) {
-  claim if form.wrote_literal_text() { form.has(form.place_after_written()) }
-
-  written_is_in_text(form)
-  run_in_whole(form.sheet.cells, form.written.cell, form.written.cell + 1)
+pub proof fn rewording_has_place(form: Form, cell: Size, caret: Range) {
+  claim if form.has_literal_text_at(cell, caret) {
+    form.range().holds(caret)
+      and if caret.fits(form.start, form.sheet.text.bytes) {
+        form.has(Place.in_rewording(cell, caret))
+      }
+  }
 }
 
 // No mirror repeats the literal text, so none changes with it.
-pub proof fn only_literal_text_grows(form: Form, before: Form, text: [u8]) {
-  require before.wrote_literal_text()
-  require form.is_written(before, before.place_after_written(), text)
-  claim form.has_carried_on(before, text)
+pub proof fn only_literal_text_grows(
+  form: Form,
+  before: Form,
+  cell: Size,
+  caret: Range,
+  text: [u8],
+) {
+  require before.has_literal_text_at(cell, caret)
+  require form.is_written(before, Place.in_rewording(cell, caret), text)
+  claim form.has_reworded(before, cell, caret, text)
 
-  is_unaffected(form.sheet, before.sheet.cells, form.written.cell, form.sheet.mirrors.size)
+  run_in_whole(before.sheet.cells, cell, cell + 1)
+  is_unaffected(form.sheet, before.sheet.cells, cell, form.sheet.mirrors.size)
 }
 
 // A cell loses nothing to a range that doesn't overlap it.

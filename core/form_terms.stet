@@ -81,7 +81,9 @@ pub spec fn Form.takes(self, range: Range) -> Bool {
 pub spec fn Form.has(self, place: Place) -> Bool {
   place.is_among(@blanks, @sheet.mirrors, @scale())
     and place.typed.fits(@start, @sheet.text.bytes)
-    and if place.carries_on { @wrote_literal_text() and place == @place_after_written() }
+    and if place.reworded is some(cell) {
+      @has_literal_text_at(cell, place.typed) and place == Place.in_rewording(cell, place.typed)
+    }
 }
 
 pub spec fn Form.has_empty_blank_at(self, range: Range) -> Bool {
@@ -127,17 +129,20 @@ pub spec fn Form.favors_empty(self, place: Place) -> Bool {
   place.favors_empty(@blanks, @active, @scale())
 }
 
-// Whether the latest edit went to the literal text, and so is in no blank or mirror.
-pub spec fn Form.wrote_literal_text(self) -> Bool {
-  not fills(@sheet.mirrors, @written.cell)
-    and every blank in @blanks { not blank.cells.has(@written.cell) }
+// Whether a cell is literal text, and so is in no blank or mirror.
+spec fn Form.is_literal_text(self, cell: Int) -> Bool {
+  0 <= cell < @sheet.cells.size
+    and not fills(@sheet.mirrors, cell)
+    and every blank in @blanks { not blank.cells.has(cell) }
 }
+
+pub spec fn Form.has_literal_text_at(self, cell: Int, caret: Range) -> Bool {
+  @is_literal_text(cell) and caret.is_empty() and @scale().cell(cell).holds(caret)
+}
+
+pub spec fn Form.wrote_literal_text(self) -> Bool { @is_literal_text(@written.cell) }
 
 pub spec fn Form.after_written(self) -> Range { Range.at(@written_span().end) }
-
-pub spec fn Form.place_after_written(self) -> Place {
-  Place { blank: none, range: @after_written(), typed: @after_written(), carries_on: true }
-}
 
 // Whether a caret is at the edges of two blanks, neither of which is inside the other.
 pub spec fn Form.has_two_blanks_at(self, caret: Range) -> Bool {
@@ -150,19 +155,20 @@ pub spec fn Form.has_two_blanks_at(self, caret: Range) -> Bool {
   }
 }
 
-// Whether this form has gained some literal text, right after what an earlier one's latest edit put
-// in. No other cell has changed, so nor has any blank or mirror, and each is on the same side.
-pub spec fn Form.has_carried_on(self, before: Form, text: [u8]) -> Bool {
-  @has_fields_of(before)
+// Whether this form has gained some literal text, at a caret in one of an earlier form's cells. No
+// other cell has changed, so nor has any blank or mirror, and each is on the same side.
+pub spec fn Form.has_reworded(self, before: Form, cell: Int, caret: Range, text: [u8]) -> Bool {
+  offset = caret.start - before.scale().edge(cell)
+  before.has_literal_text_at(cell, caret)
+    and @has_fields_of(before)
     and @active == before.active
-    and @written.cell == before.written.cell
-    and @written.offset == before.written.end()
+    and @written.cell == cell
+    and @written.offset == offset
     and @written_text() == text
     and @sheet.cells.size == before.sheet.cells.size
-    and (every at, cell in @sheet.cells {
+    and (every at, each in @sheet.cells {
       was = before.sheet.cells[at].bytes
-      end = before.written.end()
-      cell.bytes == if at == @written.cell { was[..end] + text + was[end..] } else { was }
+      each.bytes == if at == cell { was[..offset] + text + was[offset..] } else { was }
     })
     and every blank in @blanks { @text_in(blank) == before.text_in(blank) }
 }
@@ -178,10 +184,10 @@ pub spec fn Form.is_written(self, before: Form, place: Place, text: [u8]) -> Boo
   owner = place.owner(before.scale())
   from = place.range.start - before.start
   to = place.range.end - before.start
-  (if place.carries_on {
+  (if place.reworded is some(cell) {
     @has_fields_of(before)
-      and @written.cell == before.written.cell
-      and @written.offset == before.written.end()
+      and @written.cell == cell
+      and @written.offset == place.range.start - before.scale().edge(cell)
   } else {
     @keeps_survivors(before, place.range, text, owner)
   })
@@ -339,10 +345,9 @@ pub spec fn Form.is_entered(self, before: Form) -> Bool {
   self == Form { ..before, active: @active } and any blank in @blanks { blank.number == @active }
 }
 
-// Whether this form has this position in the tab order, and an earlier one's text, blanks and
-// links.
+// Whether this form has this position in the tab order, and is otherwise an earlier one.
 pub spec fn Form.has_returned(self, before: Form, active: Int) -> Bool {
-  self == Form { ..before, active, written: @written }
+  self == Form { ..before, active }
 }
 
 // Whether the active blank has changed with none skipped, and this is the new one's range.

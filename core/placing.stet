@@ -12,9 +12,13 @@ pub data Place {
   range: Range,
   typed: Range,
   mirror: Mirror? = none,
-  // Whether this is right after the literal text that the latest edit put in. The range alone can't
+  // If this carries a rewording on, the cell of literal text that it's in. The range alone can't
   // say that, since empty blanks, mirrors and the exit may share its offset.
-  carries_on: Bool = false,
+  reworded: Size? = none,
+}
+
+pub fn Place.in_rewording(cell: Size, caret: Range) -> Place {
+  Place { blank: none, range: caret, typed: caret, reworded: cell }
 }
 
 // Returns none for a range that's outside the template, even partly.
@@ -31,7 +35,7 @@ pub fn place_of(
   proved require is_laid_out(blanks, mirrors, scale.cell_count()) and are_as_long(mirrors, scale)
   claim (result is not none) == has_place(range, blanks, mirrors, scale)
   claim if result is some(place) {
-    place.typed == range and place.is_among(blanks, mirrors, scale) and not place.carries_on
+    place.typed == range and place.is_among(blanks, mirrors, scale) and place.reworded is none
   }
 
   // The active blank gets what's typed at its edges or over all of it, whatever else is there.
@@ -92,7 +96,7 @@ pub fn in_mirror_of(
       and place.is_among(blanks, mirrors, scale)
       and place.blank is not none
       and place.mirror is not none
-      and not place.carries_on
+      and place.reworded is none
   }
 
   for mirror in mirrors_at(range, blanks, mirrors, ruler) {

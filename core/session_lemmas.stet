@@ -108,16 +108,17 @@ proof fn follows_up_outward(
 // What follows from writing a key or a template at the place that was found for it.
 proof fn goes_where_meant(session: Session, before: Session, place: Place, change: Edit) {
   spec depth = session.forms.size - 1
-  spec is_usual = not place.carries_on and not before.is_in_mirror_at(change.range)
+  spec is_usual = place.reworded is none and not before.is_in_mirror_at(change.range)
 
   require session.has_written_at(before, place, change)
 
-  claim if place.carries_on { session.has_carried_on(before, change.text) }
-  claim if not place.carries_on { session.gives_to_active(before, change) }
+  claim if place.reworded is not none { session.has_carried_on(before, change.text) }
+  claim if place.reworded is none { session.gives_to_active(before, change) }
   claim if is_usual { session.gives_to_empty(before, change) }
 
-  if place.carries_on {
-    only_literal_text_grows(session.forms[depth], before.forms[depth], change.text.bytes)
+  if place.reworded is some(cell) {
+    was = before.forms[depth]
+    only_literal_text_grows(session.forms[depth], was, cell, change.range, change.text.bytes)
   } else {
     // The active blank keeps its edges even while typing carries on in a mirror.
     goes_to_active(session, before, place, change)
@@ -141,7 +142,7 @@ proof fn is_placed(
 
   claim session.has_placed(before, change) and session.gives_key_to_empty(before, change)
   claim if before.active_at(range) is not none { session.forms.size == written.forms.size }
-  claim if before.active_at(range) is not none and not place.carries_on {
+  claim if before.active_at(range) is not none and place.reworded is none {
     session.typing == :afresh
   }
 
@@ -152,7 +153,7 @@ proof fn is_placed(
   }
 
   prove if current.has_blanks() { session.forms == written.forms }
-  if place.carries_on {
+  if place.reworded is not none {
     prove before.is_carried_on_by(change) and session.forms == written.forms
     prove session.has_carried_on(before, change.text)
   } else {

@@ -49,7 +49,7 @@ pub spec fn Session.has_taken(self, before: Session, range: Range, text: Str) ->
       if depth < @forms.size { @forms[depth].is_rewritten(was) } else { not was.has_blanks() }
     } else {
       any place: Place {
-        place.typed == range and not place.carries_on and @has_written(depth, was, place, text)
+        place.typed == range and place.reworded is none and @has_written(depth, was, place, text)
       }
     }
   }
@@ -71,9 +71,25 @@ pub spec fn Session.keeps_edit_in_copies(self, before: Session, range: Range, te
   }
 }
 
-// Whether the user is rewording, and this is the caret that their latest edit left.
+pub spec fn Session.is_rewording(self) -> Bool { @typing is :rewording(_) }
+
+// Whether the user is rewording, and this is their caret.
 pub spec fn Session.is_rewording_at(self, caret: Range) -> Bool {
-  @typing == :rewording and @forms.last() is some(current) and caret == current.after_written()
+  @is_rewording() and @selection == caret
+}
+
+// Whether the caret is in this cell of the innermost template's literal text, and that template has
+// a blank left.
+spec fn Session.is_in_literal_text(self, cell: Int) -> Bool {
+  @forms.last() is some(current)
+    and current.has_blanks()
+    and @selection is some(caret)
+    and current.has_literal_text_at(cell, caret)
+}
+
+// Whether the user is rewording right after the latest edit's text, or the finished template's.
+spec fn Session.rewords_after_written(self) -> Bool {
+  @is_after_literal_text() and @typing == :rewording(@forms[@forms.size - 1].written_cell())
 }
 
 // Whether the user is typing in a mirror, and this is their caret.
@@ -84,8 +100,12 @@ pub spec fn Session.is_in_mirror_at(self, caret: Range) -> Bool {
 // Whether any rewording goes on at the caret that an edit has selected. One that selects nothing
 // has to leave it as it was.
 pub spec fn Session.rewords_at_caret(self, before: Session, selection: Range?) -> Bool {
-  if @typing != :rewording { return true }
-  if selection is some(caret) { @is_rewording_at(caret) } else { self == before }
+  if not @is_rewording() { return true }
+  if selection is none {
+    self == before
+  } else {
+    @selection == selection and @rewords_after_written()
+  }
 }
 
 // Whether what's added at a range carries a rewording on: it's that caret, and two blanks don't
@@ -101,11 +121,13 @@ pub spec fn Session.is_carried_on_by(self, change: Edit) -> Bool {
 // Whether every template is still running, and only the innermost one's literal text has grown.
 // Those around it just passed that on.
 pub spec fn Session.has_carried_on(self, before: Session, text: Str) -> Bool {
+  :rewording(cell) = before.typing else return false
+  caret = before.selection else return false
   @forms.size >= before.forms.size and every depth, was in before.forms {
     if depth < before.forms.size - 1 {
       @forms[depth].is_rewritten(was)
     } else {
-      @forms[depth].has_carried_on(was, text.bytes)
+      @forms[depth].has_reworded(was, cell, caret, text.bytes)
     }
   }
 }
@@ -115,9 +137,7 @@ pub spec fn Session.has_carried_on(self, before: Session, text: Str) -> Bool {
 // literal text and left the caret at its end. It only starts typing in a mirror if it was in one.
 pub spec fn Session.has_placed(self, before: Session, change: Edit) -> Bool {
   if before.is_carried_on_by(change) {
-    return @has_carried_on(before, change.text)
-      and @depth() == before.depth()
-      and @typing == :rewording
+    return @has_carried_on(before, change.text) and @depth() == before.depth() and @is_rewording()
   }
 
   @has_taken_in(before, change)
@@ -126,7 +146,7 @@ pub spec fn Session.has_placed(self, before: Session, change: Edit) -> Bool {
       @typing == before.typing
     } else {
       reach = before.reach(change.range)
-      (@typing == :rewording)
+      @is_rewording()
           == (if @depth() == reach {
             ends_in_literal_text(@forms)
           } else {
@@ -145,15 +165,16 @@ spec fn Session.has_written_at(self, before: Session, place: Place, change: Edit
   range = change.range
   depth = @forms.size - 1
   0 <= depth < before.forms.size
-    and depth == (if place.carries_on { before.depth() } else { before.reach(range) }) - 1
+    and depth == (if place.reworded is not none { before.depth() } else { before.reach(range) }) - 1
     and place.typed == range
-    and place.carries_on == before.carries_on_at(range)
+    and (place.reworded is not none) == before.carries_on_at(range)
+    and (if place.reworded is some(cell) { before.typing == :rewording(cell) })
     and before.forms[depth].has(place)
     and are_written(@forms, before.forms[..depth + 1], place, change.text.bytes)
-    and (place.carries_on
+    and (place.reworded is not none
       or before.is_in_mirror_at(range)
       or before.forms[depth].favors_empty(place))
-    and if not place.carries_on and before.active_at(range) is some(blank) {
+    and if place.reworded is none and before.active_at(range) is some(blank) {
       place == Place { blank, range, typed: range } and depth == before.forms.size - 1
     }
 }
@@ -173,7 +194,11 @@ spec fn Session.has_settled(self, written: Session, place: Place) -> Bool {
 // Whether a rewording has started just if a template has finished that stood in literal text, with
 // the caret at its end. Any earlier typing has ended.
 pub spec fn Session.rewords_if_finished(self, is_finished: Bool) -> Bool {
-  if is_finished and @is_after_literal_text() { @typing == :rewording } else { @typing == :afresh }
+  if is_finished and @is_after_literal_text() {
+    @rewords_after_written()
+  } else {
+    @typing == :afresh
+  }
 }
 
 // Whether the caret is right after the latest edit or nested template in the innermost template,
