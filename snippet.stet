@@ -10,7 +10,7 @@ pub module
 must not panic
 must terminate
 
-part core/session_terms, core/session_lemmas
+part core/whereabouts, core/session_terms, core/session_lemmas
 
 import ./core/edits { applied, replaced, turns, turns_twice, turns_within }
 import ./core/cells { edge_is_between_characters, run_in_whole }
@@ -60,27 +60,13 @@ Refusal is Shown {
   }
 }
 
-// What the next key at the caret carries on: nothing, a cell of the last form's literal text, or a
-// mirror.
-type Typing = afresh | rewording(Size) | in_mirror
-
-// Where the user was before an edit that didn't touch their selection.
-type Bookmark {
-  // Where that selection may stand now.
-  selections: List<Range>,
-  // The last form's position in the tab order.
-  active: Int,
-  typing: Typing,
-}
-
 // Each form after the first is nested in the one before it, whose text includes its own. All but
 // the last are suspended.
 pub type Session {
   forms: List<Form>,
-  typing: Typing = :afresh,
-  // The latest selection that the editor reported, or was told to make.
+  // These three say where the user is, as core/whereabouts.stet explains.
   selection: Range? = none,
-  // This only lasts until the next call that changes anything.
+  typing: Typing = :afresh,
   bookmark: Bookmark? = none,
 }
   claim are_nested(@forms) and if @forms.first() is some(outermost) { outermost.start <= 1 << 56 }
@@ -149,7 +135,7 @@ pub fn Session.insert(edit self, template: Template, range: Range) -> Update fai
 
   @check(range)
   carried = @place_to_carry_on(range)
-  @stop_typing()
+  @drop_typing_and_bookmark()
   text = template.text()
   var changes: List<Edit> = [Edit { range, text }], start = range.start
   if (carried else @resume_at(range)) is some(place) {
@@ -191,20 +177,9 @@ pub fn Session.edited(edit self, change: Edit) -> Update fails Refusal {
   claim if succeeds and (old self).is_outside(change.range) { @has_let_go(change, result) }
 
   @check(change.range)
-  current = @forms.last() else return @take_in(change)
-  selection = @selection_apart_from(change) else return @take_in(change)
-
-  // The editor may keep its own selection, as it does after a spelling fix.
-  depth = @forms.size
-  active = current.active
-  had_blank = current.has_blank(active)
-  typing = @typing
+  spot = @spot_apart_from(change)
   update = @take_in(change)
-  if @forms.size == depth and @forms[depth - 1].has_blank(active) == had_blank {
-    selections = selections_after(selection, change, update.edits)
-    @bookmark = Bookmark { selections, active, typing }
-  }
-
+  if spot is some(earlier) { @leave_bookmark(earlier, change, update.edits) }
   update
 }
 
@@ -236,7 +211,7 @@ pub fn Session.moved(edit self, selection: Range) -> Update fails Refusal {
   @check(selection)
   if @selection == selection { return @update([], none) }
   bookmark = @bookmark
-  @stop_typing()
+  @drop_typing_and_bookmark()
   if bookmark is some(earlier) and earlier.selections.has(selection) {
     @return_to(earlier, selection)
   } else {
@@ -254,7 +229,7 @@ pub fn Session.next(edit self) -> Update {
   claim @rewords_if_finished(@depth() < (old self).depth())
   claim @is_shown_by(result) and result.edits.is_empty() and @knows_selection(old self, result)
 
-  @stop_typing()
+  @drop_typing_and_bookmark()
   selection = @advance()
   @update([], selection)
 }
@@ -264,8 +239,9 @@ pub fn Session.previous(edit self) -> Update {
   claim @has_tabbed_back(old self, result.selection) and @typing == :afresh
   claim @is_shown_by(result) and result.edits.is_empty() and @knows_selection(old self, result)
 
-  @stop_typing()
+  @drop_typing_and_bookmark()
   selection = if edit @forms.last() is some(current) { current.previous() } else { none }
+  @selection = selection else @selection
   @update([], selection)
 }
 
@@ -293,7 +269,7 @@ pub fn Session.choose(edit self, index: Int) -> Update fails Refusal {
   change = Edit { range: current.range_of(blank), text }
   proof blank_is_between_characters(self, blank)
   proof run_in_whole(current.sheet.cells, blank.cells.first, blank.cells.end)
-  @stop_typing()
+  @drop_typing_and_bookmark()
   var update = @take_in(change)
   update.edits.insert(0, change)
   update
@@ -304,7 +280,7 @@ pub fn Session.cancel(edit self) -> Update {
   claim not @is_active() and result.selection is none
   claim @is_shown_by(result) and result.edits.is_empty()
 
-  @stop_typing()
+  @drop_typing_and_bookmark()
   @forms.clear()
   @update([], none)
 }
@@ -380,7 +356,7 @@ fn Session.take_in(edit self, change: Edit) -> Update {
 
   if change.range.is_empty() and change.text.is_empty() { return @update([], none) }
   carried = @place_to_carry_on(change.range)
-  @stop_typing()
+  @drop_typing_and_bookmark()
   place = carried else @resume_at(change.range) else return @update([], none)
   spec before = @forms
   follow_ups = @write(place, change.text)
@@ -403,51 +379,8 @@ fn Session.settle(edit self, place: Place) -> Range {
   caret = @forms[@forms.size - 1].caret(place)
   @drop_forms_without_blanks()
   @selection = caret
-  if place.mirror is none { @reword_at(caret) } else { @typing = :in_mirror }
+  if place.mirror is none { @start_rewording_if_due() } else { @typing = :in_mirror }
   caret
-}
-
-// A key at the caret goes where the last one did, if that was a mirror. So it does in the literal
-// text, unless two blanks touch there.
-fn Session.place_to_carry_on(self, range: Range) -> Place? {
-  proved require @is_between_characters(range)
-  claim (result is some(place) and place.reworded is not none) == @carries_on_at(range)
-  claim if result is some(place) and place.reworded is some(cell) { @typing == :rewording(cell) }
-  claim if result is some(place) {
-    @forms.size > 0 and place.typed == range and @forms[@forms.size - 1].has(place)
-  }
-
-  claim if result is some(place) and place.reworded is none {
-    @is_in_mirror_at(range) and @reach(range) == @forms.size and @active_at(range) is none
-  }
-
-  if @selection != range { return none }
-  current = try @forms.last()
-  proof if @typing is :rewording(cell) { rewording_has_place(current, cell, range) }
-  proof fits_if_held(self, @forms.size - 1, range)
-  match @typing {
-    :afresh => none
-    :in_mirror => current.place_in_mirror(range)
-    :rewording(_) if current.blanks_touch(range) => none
-    :rewording(cell) => Place.in_rewording(cell, range)
-  }
-}
-
-// Ends what the next key would carry on, or the next move would return to.
-fn Session.stop_typing(edit self) {
-  @typing = :afresh
-  @bookmark = none
-}
-
-// The selection, if an edit changes some text and doesn't touch it.
-fn Session.selection_apart_from(self, change: Edit) -> Range? {
-  selection = try @selection
-  if change.range.is_empty() and change.text.is_empty() { return none }
-  if change.range.end < selection.start or selection.end < change.range.start {
-    selection
-  } else {
-    none
-  }
 }
 
 // Makes an ordinary move.
@@ -458,60 +391,37 @@ fn Session.arrive_at(edit self, selection: Range) {
     and @selection == selection
     and @bookmark == old @bookmark
 
+  from = @selection
+  @selection = selection
   if @find(selection) is some((depth, place)) and place.blank is not none {
     is_finishing = depth < @forms.size - 1
     @forms.truncate(depth + 1)
-    meant = @forms[depth].place_on_arrival(place, @selection)
+    meant = @forms[depth].place_on_arrival(place, from)
     prove meant.blank is some(blank) and @forms[depth].blanks.has(blank)
     @forms[depth].enter(meant)
 
-    if is_finishing { @reword_at(selection) }
-  }
-
-  @selection = selection
-}
-
-// A rewording only carries on if the selection is still in the cell that was being reworded.
-fn Session.return_to(edit self, bookmark: Bookmark, selection: Range) {
-  proved require @typing == :afresh
-  claim @has_returned(old self, bookmark) and @selection == selection and @bookmark == old @bookmark
-
-  @selection = selection
-  edit current = @forms.last() else return
-  current.return_to(bookmark.active)
-  if bookmark.typing is :rewording(cell) {
-    if not (current.has_blanks() and current.can_reword(cell, selection)) { return }
-  }
-
-  @typing = bookmark.typing
-}
-
-// Puts the caret somewhere, and starts a rewording if that's right after what the last form's
-// literal text has just gained, whether from an edit or from a template that's now finished.
-fn Session.reword_at(edit self, caret: Range) {
-  proved require @typing == :afresh
-  claim self == Session { ..old self, selection: caret, typing: @typing }
-  claim @rewords_if_finished(true)
-
-  @selection = caret
-  current = @forms.last() else return
-  if current.has_blanks() and current.ends_literal_text(caret) {
-    @typing = :rewording(current.written_cell())
+    if is_finishing { @start_rewording_if_due() }
   }
 }
 
+// Selects the next blank, or else finishes the last form and selects its exit.
 fn Session.advance(edit self) -> Range? {
   proved require @typing == :afresh
   claim @has_tabbed(old self, result)
   claim @rewords_if_finished(@depth() < (old self).depth())
-  claim @selection == if @depth() < (old self).depth() { result } else { old @selection }
+  claim @selection == (result else old @selection)
 
   edit current = try @forms.last()
-  if current.next() is some(blank) { return blank }
+  if current.next() is some(blank) {
+    @selection = blank
+    return blank
+  }
+
   exit = current.exit_range()
   _ = @forms.pop()
   @drop_forms_without_blanks()
-  @reword_at(exit)
+  @selection = exit
+  @start_rewording_if_due()
   exit
 }
 
@@ -643,12 +553,11 @@ fn Session.check(self, range: Range) fails Refusal {
   }
 }
 
-fn Session.update(edit self, take edits: List<Edit>, selection: Range?) -> Update {
-  proved require not @is_rewording() or selection is none or selection == @selection
+// Describes the session to the editor. Any selection has to have been recorded already.
+fn Session.update(self, take edits: List<Edit>, selection: Range?) -> Update {
+  proved require selection is none or selection == @selection
   claim result.edits == edits and result.selection == selection and @is_shown_by(result)
-  claim self == Session { ..old self, selection: selection else old @selection }
 
-  @selection = selection else @selection
   var highlights = List<Highlight>()
   for depth, each in @forms {
     invariant @are_marked(highlights, depth)
