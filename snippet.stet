@@ -12,7 +12,9 @@ must terminate
 
 part core/whereabouts, core/session_terms, core/session_lemmas
 
-import ./core/edits { applied, replaced, turns, turns_twice, turns_within }
+import ./core/edits {
+  applied, is_empty_edit, replaced, replaces_nothing_with_nothing, turns, turns_twice, turns_within,
+}
 import ./core/cells { edge_is_between_characters, run_in_whole }
 import ./core/form {
   Form, edit_stays_in_copies, has_blanks, only_literal_text_grows, rewording_has_place,
@@ -335,8 +337,7 @@ pub proof fn accepts_any_range_in(session: Session, document: List<u8>, range: R
 fn Session.take_in(edit self, change: Edit) -> Update {
   proved require @is_between_characters(change.range)
   claim @has_placed(old self, change) and @knows_selection(old self, result)
-  claim @bookmark
-    == if change.range.is_empty() and change.text.is_empty() { old @bookmark } else { none }
+  claim @bookmark == if is_ignored(change) { old @bookmark } else { none }
   claim @rewords_at_caret(old self, result.selection)
   claim @gives_key_to_empty(old self, change)
   claim if (old self).is_outside(change.range) { @has_let_go(change, result) }
@@ -354,7 +355,7 @@ fn Session.take_in(edit self, change: Edit) -> Update {
     keeps_up_with(self, old self, [change] + result.edits)
   }
 
-  if change.range.is_empty() and change.text.is_empty() { return @update([], none) }
+  if is_empty_edit(change.range, change.text) { return @update([], none) }
   carried = @place_to_carry_on(change.range)
   @drop_typing_and_bookmark()
   place = carried else @resume_at(change.range) else return @update([], none)

@@ -32,6 +32,18 @@ pub fn Edit.apply(self, edit document: Text) {
   document.replace_range(@range.start, @range.end, @text)
 }
 
+// Whether an edit replaces nothing with nothing. This isn't a method, since callers would get it.
+pub fn is_empty_edit(range: Range, text: Str) -> Bool {
+  claim result == replaces_nothing_with_nothing(range, text.bytes)
+
+  range.is_empty() and text.is_empty()
+}
+
+// The claims' own term for that, so that a slip in the code can't change them too.
+pub spec fn replaces_nothing_with_nothing(range: Range, text: [u8]) -> Bool {
+  range.start == range.end and text.size == 0
+}
+
 // In the terms below, a text is a part of the document, and start is the offset where it begins.
 
 // Whether the edits can be made one after another, each within the text and between its characters,

@@ -5,7 +5,9 @@ import ./cells {
   edge_is_between_characters, equal_runs, run_in_whole, run_of_empty_cells, runs_around,
   size_before, text_of,
 }
-import ./edits { Edit, Range, replaced, splits, turns }
+import ./edits {
+  Edit, Range, is_empty_edit, replaced, replaces_nothing_with_nothing, splits, turns,
+}
 import ./layout { are_nested, has_its_blank, is_laid_out }
 import ./placing {
   Place, are_as_long, has_empty_blank, has_place, is_edge_or_all, is_left_to_empty, is_preferred,
@@ -337,7 +339,7 @@ fn Form.remove_overwritten(edit self, range: Range, text: Str, owner: Span, rule
 
     // A template with no text neither adds to a styled copy nor takes from it.
     is_cut = range.overlaps(ruler.cell(mirror.cell))
-      and (mirror.is_exact() or not range.is_empty() or not text.is_empty())
+      and (mirror.is_exact() or not is_empty_edit(range, text))
     if is_gone[mirror.source.first] or is_cut { is_gone[mirror.cell] = true }
   }
 

@@ -69,7 +69,7 @@ pub spec fn is_unlinked(
 
 // A styled copy is only cut by an edit that adds or removes some text.
 spec fn stays_linked_around(mirror: Mirror, range: Range, text: [u8]) -> Bool {
-  not mirror.is_exact() and range.is_empty() and text.is_empty()
+  not mirror.is_exact() and replaces_nothing_with_nothing(range, text)
 }
 
 // Whether an edit of this range is inside the template.
@@ -297,7 +297,7 @@ pub spec fn Form.is_typed_in(self, before: Form, blank: Blank, range: Range, tex
     and every other in before.blanks {
       is_replaced = range == span and blank.cells.surrounds(other.cells)
       (@blanks.has(other) == not is_replaced
-          or is_replaced and range.is_empty() and text.is_empty())
+          or is_replaced and replaces_nothing_with_nothing(range, text))
         and if are_neighbors(blank, other) and not @has_mirror_in(other) {
           @text_in(other) == before.text_in(other)
         }
@@ -329,7 +329,7 @@ spec fn Form.is_edit_inside(self, styled: Mirror, range: Range, text: [u8]) -> B
     and styled.style is not none
     and span.holds(range)
     and span.overlaps(range)
-    and not (range.is_empty() and text.is_empty())
+    and not replaces_nothing_with_nothing(range, text)
 }
 
 pub spec fn Form.has_mirror_in(self, blank: Blank) -> Bool {

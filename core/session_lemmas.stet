@@ -51,7 +51,7 @@ proof fn keeps_up_with(session: Session, before: Session, edits: [Edit]) {
     or edits.size == 1
       and if session.forms.first() is some(now) {
         (now.start == first.range.start and now.sheet.text == first.text)
-          or (session == before and first.range.is_empty() and first.text.is_empty())
+          or (session == before and is_ignored(first))
       }
 
   claim session.keeps_up(before, edits)
@@ -137,7 +137,7 @@ proof fn is_placed(
   spec range = change.range
   spec depth = written.forms.size - 1
 
-  require not (range.is_empty() and change.text.is_empty())
+  require not is_ignored(change)
   require written.has_written_at(before, place, change) and session.has_settled(written, place)
 
   claim session.has_placed(before, change) and session.gives_key_to_empty(before, change)

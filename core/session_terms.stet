@@ -17,6 +17,11 @@ pub spec fn Session.splits(self, offset: Int) -> Bool {
   0 < at < text.size and not text.is_boundary(at)
 }
 
+// Whether an edit is one that `edited` takes no notice of.
+pub spec fn is_ignored(change: Edit) -> Bool {
+  replaces_nothing_with_nothing(change.range, change.text.bytes)
+}
+
 // Whether a range is at least partly outside every template that's running.
 pub spec fn Session.is_outside(self, range: Range) -> Bool {
   every each in @forms { not each.range().holds(range) }
@@ -24,9 +29,7 @@ pub spec fn Session.is_outside(self, range: Range) -> Bool {
 
 // Whether an edit has ended the session, unless it was ignored, and nothing follows it.
 pub spec fn Session.has_let_go(self, change: Edit, update: Update) -> Bool {
-  update.edits.is_empty()
-    and update.selection is none
-    and (not @is_active() or change.range.is_empty() and change.text.is_empty())
+  update.edits.is_empty() and update.selection is none and (not @is_active() or is_ignored(change))
 }
 
 // How many templates there are, from the outermost to the innermost one that a range is inside.
@@ -58,7 +61,7 @@ pub spec fn Session.has_taken(self, before: Session, range: Range, text: Str) ->
 // The same, of an edit that ends the templates it's outside of, unless it replaces nothing with
 // nothing.
 pub spec fn Session.has_taken_in(self, before: Session, change: Edit) -> Bool {
-  if change.range.is_empty() and change.text.is_empty() { return @forms == before.forms }
+  if is_ignored(change) { return @forms == before.forms }
   @depth() <= before.reach(change.range) and @has_taken(before, change.range, change.text)
 }
 
@@ -142,7 +145,7 @@ pub spec fn Session.has_placed(self, before: Session, change: Edit) -> Bool {
 
   @has_taken_in(before, change)
     and @gives_to_active(before, change)
-    and if change.range.is_empty() and change.text.is_empty() {
+    and if is_ignored(change) {
       @typing == before.typing
     } else {
       reach = before.reach(change.range)
@@ -224,7 +227,7 @@ spec fn Session.has_written(self, depth: Int, was: Form, place: Place, text: Str
 // Whether an edit that didn't touch the selection has left a note of where the user was, unless it
 // removed the active blank or finished its template. One that's ignored keeps the last note.
 pub spec fn Session.has_bookmarked(self, before: Session, change: Edit) -> Bool {
-  if change.range.is_empty() and change.text.is_empty() { return @bookmark == before.bookmark }
+  if is_ignored(change) { return @bookmark == before.bookmark }
   last = before.forms.size - 1
   is_apart = before.selection is some(selection)
     and (change.range.end < selection.start or selection.end < change.range.start)

@@ -1,6 +1,6 @@
 // Turns an edit of the document into new cells, and new cells into edits of the document.
 import ./cells { edge_is_between_characters, run_in_whole, runs_join, size_before, text_of }
-import ./edits { Edit, Range, replaced, turns }
+import ./edits { Edit, Range, replaced, replaces_nothing_with_nothing, turns }
 import ./ruler { Start }
 
 // Cuts a range out of the cells, which begin at start, and puts the text in the target cell. That
@@ -20,7 +20,7 @@ pub fn spliced(cells: [Text], start: Start, range: Range, target: Size, text: St
       == with_cut(cells, at, cut_start, cut_end, if at == target { text.bytes } else { [] })
   }
 
-  claim if range.is_empty() and text.is_empty() { result == cells }
+  claim if replaces_nothing_with_nothing(range, text.bytes) { result == cells }
 
   var changed = List<Text>(), offset = start
   for at, cell in cells {

@@ -84,7 +84,7 @@ fn Session.start_rewording_if_due(edit self) {
 fn Session.spot_apart_from(self, change: Edit) -> Spot? {
   current = try @forms.last()
   selection = try @selection
-  if change.range.is_empty() and change.text.is_empty() { return none }
+  if is_empty_edit(change.range, change.text) { return none }
   if change.range.start <= selection.end and selection.start <= change.range.end { return none }
   Spot {
     selection,
