@@ -23,6 +23,7 @@ import ./core/form {
 import ./core/layout { has_its_blank }
 import ./core/markers { selections_after }
 import ./core/placing { Place, is_edge_or_all }
+import ./core/ruler { largest_size }
 import ./core/style { in_style }
 import ./core/template { Blank }
 
@@ -71,7 +72,8 @@ pub type Session {
   typing: Typing = :afresh,
   bookmark: Bookmark? = none,
 }
-  claim are_nested(@forms) and if @forms.first() is some(outermost) { outermost.start <= 1 << 56 }
+  claim are_nested(@forms)
+    and if @forms.first() is some(outermost) { outermost.start <= largest_size }
   claim if @typing is :rewording(cell) { @is_in_literal_text(cell) }
   // The calls that return no edits leave the text as it is, and where it is.
   claim every pub method except [insert, edited, choose] { @keeps_up(old self, []) }
@@ -151,7 +153,7 @@ pub fn Session.insert(edit self, template: Template, range: Range) -> Update fai
 
     changes.append(follow_ups)
     start = @forms[@forms.size - 1].written_range().start
-    prove 0 <= start <= 1 << 57 by { written_is_in_text(@forms[@forms.size - 1]) }
+    prove 0 <= start <= 2 * largest_size by { written_is_in_text(@forms[@forms.size - 1]) }
   }
 
   @forms.push(Form(template, start))
@@ -330,7 +332,9 @@ pub proof fn styled_copy_keeps_edit(session: Session, before: Session, range: Ra
 
 // A range that's really in the caller's document is never refused.
 pub proof fn accepts_any_range_in(session: Session, document: List<u8>, range: Range) {
-  require session.agrees_with(document) and range.fits(0, document) and document.size <= 1 << 56
+  require session.agrees_with(document)
+    and range.fits(0, document)
+    and document.size <= largest_size
   claim session.accepts(range)
 }
 

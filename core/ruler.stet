@@ -5,8 +5,10 @@ import ./sheet { Mirror, Sheet, Span }
 
 // A caller's offset is a Size, and so is the size of a text. So even a nested template starts
 // within twice the largest Size, and all the arithmetic on offsets fits in an Int.
-pub type Start = Int where 0 <= it <= 1 << 57
-pub type Offset = Int where 0 <= it <= 1 << 58
+pub const largest_size = 1 << 56
+
+pub type Start = Int where 0 <= it <= 2 * largest_size
+pub type Offset = Int where 0 <= it <= 4 * largest_size
 
 // Holds the offset where each cell starts, and then the one where the last cell ends. It's out of
 // date as soon as any cell changes.

@@ -3,7 +3,7 @@ part of snippet
 
 // Whether a range runs forward, could be in a document, and splits no character of the snippet.
 pub spec fn Session.accepts(self, range: Range) -> Bool {
-  0 <= range.start and range.end <= 1 << 56 and @is_between_characters(range)
+  0 <= range.start and range.end <= largest_size and @is_between_characters(range)
 }
 
 pub spec fn Session.is_between_characters(self, range: Range) -> Bool {

@@ -1,7 +1,7 @@
 // Turns an edit of the document into new cells, and new cells into edits of the document.
 import ./cells { edge_is_between_characters, run_in_whole, runs_join, size_before, text_of }
 import ./edits { Edit, Range, replaced, replaces_nothing_with_nothing, turns }
-import ./ruler { Start }
+import ./ruler { Start, largest_size }
 
 // Cuts a range out of the cells, which begin at start, and puts the text in the target cell. That
 // cell has to touch the range.
@@ -10,7 +10,7 @@ pub fn spliced(cells: [Text], start: Start, range: Range, target: Size, text: St
   spec cut_start = range.start - start
   spec cut_end = range.end - start
 
-  proved require whole.size <= 1 << 56
+  proved require whole.size <= largest_size
   proved require range.fits(start, whole) and touches(cells, target, cut_start, cut_end)
   claim result.size == cells.size and result.join("") == replaced(whole, start, range, text.bytes)
 
@@ -50,7 +50,7 @@ pub fn spliced(cells: [Text], start: Start, range: Range, target: Size, text: St
 // Returns an edit for each cell that differs, to be made in order.
 pub fn edits_between(shown: [Text], wanted: [Text], start: Start) -> List<Edit> {
   require shown.size == wanted.size
-  proved require wanted.join("").size <= 1 << 56
+  proved require wanted.join("").size <= largest_size
   claim turns(result, start, shown.join(""), wanted.join(""))
   claim if shown == wanted { result.is_empty() }
 
