@@ -72,7 +72,7 @@ pub type Session {
   typing: Typing = :afresh,
   bookmark: Bookmark? = none,
 }
-  claim are_nested(@forms)
+  claim each_surrounds_next(@forms)
     and if @forms.first() is some(outermost) { outermost.start <= largest_size }
   claim if @typing is :rewording(cell) { @is_in_literal_text(cell) }
   // The calls that return no edits leave the text as it is, and where it is.
@@ -108,7 +108,7 @@ pub fn Session.text(self) -> Text? {
 // of the edits that are returned. Inside a running snippet, this suspends that snippet until the
 // new one is finished. Anywhere else, it ends it. At the caret, it goes where a key would.
 pub fn Session.insert(edit self, template: Template, range: Range) -> Update fails Refusal {
-  spec carries_on = (old self).carries_on_at(range)
+  spec rewords = (old self).carries_rewording_on_at(range)
 
   claim succeeds == (old self).accepts(range)
   claim if fails { identical(self, old self) }
@@ -118,18 +118,18 @@ pub fn Session.insert(edit self, template: Template, range: Range) -> Update fai
   }
 
   claim if succeeds { @rewords_if_finished(not has_blanks(template)) }
-  claim if succeeds and carries_on { @has_carried_on(old self, template.text()) }
-  claim if succeeds and not carries_on { @has_taken(old self, range, template.text()) }
-  claim if succeeds and not carries_on {
+  claim if succeeds and rewords { @has_only_reworded(old self, template.text()) }
+  claim if succeeds and not rewords { @has_only_replaced(old self, range, template.text()) }
+  claim if succeeds and not rewords {
     @gives_to_active(old self, Edit { range, text: template.text() })
   }
 
-  claim if succeeds and not carries_on and not (old self).is_in_mirror_at(range) {
+  claim if succeeds and (old self).is_afresh_at(range) {
     @gives_to_empty(old self, Edit { range, text: template.text() })
   }
 
   claim if succeeds {
-    around = if carries_on { (old self).depth() } else { (old self).reach(range) }
+    around = if rewords { (old self).depth() } else { (old self).reach(range) }
     if has_blanks(template) { @depth() == around + 1 } else { @depth() <= around }
   }
 
@@ -167,18 +167,45 @@ pub fn Session.insert(edit self, template: Template, range: Range) -> Update fai
 // An edit of the literal text starts a rewording: what's typed next at the caret goes there too,
 // even at the edge of a blank, a mirror or the snippet. Typing in a mirror carries on likewise.
 pub fn Session.edited(edit self, change: Edit) -> Update fails Refusal {
-  claim succeeds == (old self).accepts(change.range)
-  claim if fails { identical(self, old self) }
+  spec before = old self
+  spec range = change.range
+  spec rewords = before.carries_rewording_on_at(range) and not is_ignored(change)
+  spec goes_by_range = not before.carries_rewording_on_at(range) and not is_ignored(change)
+
+  // Only bad calls are refused, and they change nothing. Nor does an edit that's ignored.
+  claim succeeds == before.accepts(range)
+  claim if fails or is_ignored(change) { identical(self, before) }
+
+  // The document keeps up, and mirrors match.
   claim if succeeds {
-    @is_shown_by(result) and @keeps_up(old self, [change] + result.edits)
+    @is_shown_by(result) and @keeps_up(before, [change] + result.edits)
   }
 
-  claim if succeeds { @knows_selection(old self, result) }
-  claim if succeeds { @has_placed(old self, change) }
-  claim if succeeds { @gives_key_to_empty(old self, change) }
-  claim if succeeds { @has_bookmarked(old self, change) }
-  claim if succeeds { @rewords_at_caret(old self, result.selection) }
-  claim if succeeds and (old self).is_outside(change.range) { @has_let_go(change, result) }
+  claim if succeeds { @knows_selection(before, result) }
+
+  // Nothing else changes.
+  claim if succeeds and goes_by_range { @has_only_replaced(before, range, change.text) }
+
+  // The active blank gets what's typed, or else an empty blank is preferred.
+  claim if succeeds and not rewords { @gives_to_active(before, change) }
+  claim if succeeds and before.is_afresh_at(range) and not change.text.is_empty() {
+    @gives_to_empty(before, change)
+  }
+
+  // A rewording carries on where it was. Typing only starts where the edit went.
+  claim if succeeds and rewords { @has_only_reworded(before, change.text) }
+  claim if succeeds and rewords { @depth() == before.depth() and @is_rewording() }
+  claim if succeeds and goes_by_range { @rewords_if_literal(before, range) }
+  claim if succeeds and goes_by_range { @types_in_mirror_only_if_there(before, range) }
+  claim if succeeds { @rewords_at_caret(before, result.selection) }
+
+  // A spelling fix keeps the active blank.
+  claim if succeeds { @has_bookmarked(before, change) }
+
+  // An edit finishes the templates that it's outside of, and ends the session if that's all of
+  // them.
+  claim if succeeds and goes_by_range { @depth() <= before.reach(range) }
+  claim if succeeds and before.is_outside(range) { @has_let_go(change, result) }
 
   @check(change.range)
   spot = @spot_apart_from(change)
@@ -209,7 +236,7 @@ pub fn Session.moved(edit self, selection: Range) -> Update fails Refusal {
   } else if (old self).bookmark_at(selection) is some(bookmark) {
     fails or @has_returned(old self, bookmark)
   } else {
-    fails or @has_made_move(old self, selection)
+    fails or @keeps_promises_of_move(old self, selection)
   }
 
   @check(selection)
@@ -264,7 +291,13 @@ pub fn Session.choose(edit self, index: Int) -> Update fails Refusal {
   }
 
   claim if succeeds {
-    result.edits.first() is some(change) and @has_taken_in(old self, change)
+    result.edits.first() is some(change)
+      and if is_ignored(change) {
+        @forms == old @forms
+      } else {
+        @depth() <= (old self).reach(change.range)
+          and @has_only_replaced(old self, change.range, change.text)
+      }
   }
 
   current = @forms.last() else fail :no_such_option(index)
@@ -312,7 +345,7 @@ pub proof fn mirrors_match_in_document(session: Session, update: Update, documen
 // What's typed or inserted inside a styled copy stays as it is, and never changes the blank that it
 // copied. The claims of insert and edited give the condition.
 pub proof fn styled_copy_keeps_edit(session: Session, before: Session, range: Range, text: Str) {
-  require session.has_taken(before, range, text)
+  require session.has_only_replaced(before, range, text)
   claim session.keeps_edit_in_copies(before, range, text)
 
   depth = before.reach(range) - 1
@@ -321,7 +354,7 @@ pub proof fn styled_copy_keeps_edit(session: Session, before: Session, range: Ra
     prove every place: Place {
       if place.typed == range
           and place.reworded is none
-          and session.has_written(depth, was, place, text) {
+          and session.is_written_or_finished(depth, was, place, text) {
         session.forms[depth].keeps_edit_in_copies(was, range, text.bytes)
       }
     } by {
@@ -340,10 +373,10 @@ pub proof fn accepts_any_range_in(session: Session, document: List<u8>, range: R
 
 fn Session.take_in(edit self, change: Edit) -> Update {
   proved require @is_between_characters(change.range)
-  claim @has_placed(old self, change) and @knows_selection(old self, result)
-  claim @bookmark == if is_ignored(change) { old @bookmark } else { none }
+  claim if is_ignored(change) { identical(self, old self) } else { @bookmark is none }
+  claim if not is_ignored(change) { @keeps_promises_of_edit(old self, change) }
+  claim @knows_selection(old self, result)
   claim @rewords_at_caret(old self, result.selection)
-  claim @gives_key_to_empty(old self, change)
   claim if (old self).is_outside(change.range) { @has_let_go(change, result) }
   claim if (old self).active_at(change.range) is not none and old @typing == :afresh {
     @typing == :afresh
@@ -392,7 +425,7 @@ fn Session.settle(edit self, place: Place) -> Range {
 fn Session.arrive_at(edit self, selection: Range) {
   proved require @is_between_characters(selection) and @typing == :afresh
   proved require @selection != selection
-  claim @has_made_move(old self, selection)
+  claim @keeps_promises_of_move(old self, selection)
     and @selection == selection
     and @bookmark == old @bookmark
 

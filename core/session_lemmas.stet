@@ -1,8 +1,25 @@
-// The lemmas that the proofs about a session use.
+// The lemmas that the proofs about a session use, and the terms that only those need.
 part of snippet
 
+// What `edited` claims of where an edit goes, in one term for its helpers to pass on.
+spec fn Session.keeps_promises_of_edit(self, before: Session, change: Edit) -> Bool {
+  range = change.range
+  if before.carries_rewording_on_at(range) {
+    return @has_only_reworded(before, change.text)
+      and @depth() == before.depth()
+      and @is_rewording()
+  }
+
+  @has_only_replaced(before, range, change.text)
+    and @depth() <= before.reach(range)
+    and @gives_to_active(before, change)
+    and (if before.is_afresh_at(range) { @gives_to_empty(before, change) })
+    and @rewords_if_literal(before, range)
+    and @types_in_mirror_only_if_there(before, range)
+}
+
 proof fn is_in_outermost(forms: [Form], depth: Int) {
-  require are_nested(forms) and 0 <= depth < forms.size
+  require each_surrounds_next(forms) and 0 <= depth < forms.size
   claim forms[depth].is_in(forms[0].start, forms[0].sheet.text.bytes)
   decreases depth
 
@@ -108,13 +125,13 @@ proof fn follows_up_outward(
 // What follows from writing a key or a template at the place that was found for it.
 proof fn goes_where_meant(session: Session, before: Session, place: Place, change: Edit) {
   spec depth = session.forms.size - 1
-  spec is_usual = place.reworded is none and not before.is_in_mirror_at(change.range)
+  spec is_afresh = before.is_afresh_at(change.range)
 
-  require session.has_written_at(before, place, change)
+  require session.is_written_where_meant(before, place, change)
 
-  claim if place.reworded is not none { session.has_carried_on(before, change.text) }
+  claim if place.reworded is not none { session.has_only_reworded(before, change.text) }
   claim if place.reworded is none { session.gives_to_active(before, change) }
-  claim if is_usual { session.gives_to_empty(before, change) }
+  claim if is_afresh { session.gives_to_empty(before, change) }
 
   if place.reworded is some(cell) {
     was = before.forms[depth]
@@ -122,7 +139,7 @@ proof fn goes_where_meant(session: Session, before: Session, place: Place, chang
   } else {
     // The active blank keeps its edges even while typing carries on in a mirror.
     goes_to_active(session, before, place, change)
-    if is_usual { goes_to_empty(session, before, place, change) }
+    if is_afresh { goes_to_empty(session, before, place, change) }
   }
 }
 
@@ -138,9 +155,10 @@ proof fn is_placed(
   spec depth = written.forms.size - 1
 
   require not is_ignored(change)
-  require written.has_written_at(before, place, change) and session.has_settled(written, place)
+  require written.is_written_where_meant(before, place, change)
+    and session.has_settled(written, place)
 
-  claim session.has_placed(before, change) and session.gives_key_to_empty(before, change)
+  claim session.keeps_promises_of_edit(before, change)
   claim if before.active_at(range) is not none { session.forms.size == written.forms.size }
   claim if before.active_at(range) is not none and place.reworded is none {
     session.typing == :afresh
@@ -154,11 +172,11 @@ proof fn is_placed(
 
   prove if current.has_blanks() { session.forms == written.forms }
   if place.reworded is not none {
-    prove before.is_carried_on_by(change) and session.forms == written.forms
-    prove session.has_carried_on(before, change.text)
+    prove before.carries_rewording_on_at(range) and session.forms == written.forms
+    prove session.has_only_reworded(before, change.text)
   } else {
-    prove not before.is_carried_on_by(change)
-    prove session.has_taken_in(before, change)
+    prove not before.carries_rewording_on_at(range)
+    prove session.has_only_replaced(before, range, change.text)
     prove session.gives_to_active(before, change)
     prove if not before.is_in_mirror_at(range) { session.gives_to_empty(before, change) }
     prove if place.mirror is not none {

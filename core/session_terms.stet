@@ -45,24 +45,19 @@ pub spec fn Session.depth(self) -> Int { @forms.size }
 
 // Whether the innermost template that a range is inside has taken an edit there, and those around
 // it are as they were left. Any of them may have finished, but only if it has no blank left.
-pub spec fn Session.has_taken(self, before: Session, range: Range, text: Str) -> Bool {
+pub spec fn Session.has_only_replaced(self, before: Session, range: Range, text: Str) -> Bool {
   every depth in 0..before.reach(range) {
     was = before.forms[depth]
     if depth < before.reach(range) - 1 {
       if depth < @forms.size { @forms[depth].is_rewritten(was) } else { not was.has_blanks() }
     } else {
       any place: Place {
-        place.typed == range and place.reworded is none and @has_written(depth, was, place, text)
+        place.typed == range
+          and place.reworded is none
+          and @is_written_or_finished(depth, was, place, text)
       }
     }
   }
-}
-
-// The same, of an edit that ends the templates it's outside of, unless it replaces nothing with
-// nothing.
-pub spec fn Session.has_taken_in(self, before: Session, change: Edit) -> Bool {
-  if is_ignored(change) { return @forms == before.forms }
-  @depth() <= before.reach(change.range) and @has_taken(before, change.range, change.text)
 }
 
 // Whether the template that took an edit has kept it in any styled copy of its own that it's
@@ -113,17 +108,18 @@ pub spec fn Session.rewords_at_caret(self, before: Session, selection: Range?) -
 
 // Whether what's added at a range carries a rewording on: it's that caret, and two blanks don't
 // touch there.
-pub spec fn Session.carries_on_at(self, range: Range) -> Bool {
+pub spec fn Session.carries_rewording_on_at(self, range: Range) -> Bool {
   @is_rewording_at(range) and not @forms[@forms.size - 1].has_two_blanks_at(range)
 }
 
-pub spec fn Session.is_carried_on_by(self, change: Edit) -> Bool {
-  @carries_on_at(change.range) and not change.text.is_empty()
+// Whether what's added at a range carries on neither a rewording nor typing in a mirror.
+pub spec fn Session.is_afresh_at(self, range: Range) -> Bool {
+  not @carries_rewording_on_at(range) and not @is_in_mirror_at(range)
 }
 
 // Whether every template is still running, and only the innermost one's literal text has grown.
 // Those around it just passed that on.
-pub spec fn Session.has_carried_on(self, before: Session, text: Str) -> Bool {
+pub spec fn Session.has_only_reworded(self, before: Session, text: Str) -> Bool {
   :rewording(cell) = before.typing else return false
   caret = before.selection else return false
   @forms.size >= before.forms.size and every depth, was in before.forms {
@@ -135,42 +131,31 @@ pub spec fn Session.has_carried_on(self, before: Session, text: Str) -> Bool {
   }
 }
 
-// Whether an edit carried a rewording on, or else was placed by its range. It then starts one just
-// if it went to the literal text of a template that's still running, or finished one that stood in
-// literal text and left the caret at its end. It only starts typing in a mirror if it was in one.
-pub spec fn Session.has_placed(self, before: Session, change: Edit) -> Bool {
-  if before.is_carried_on_by(change) {
-    return @has_carried_on(before, change.text) and @depth() == before.depth() and @is_rewording()
-  }
+// Whether an edit has started a rewording just if it went to the literal text of a template that's
+// still running, or finished one that stood in literal text and left the caret at its end.
+pub spec fn Session.rewords_if_literal(self, before: Session, range: Range) -> Bool {
+  has_finished = @depth() != before.reach(range)
+  @is_rewording()
+    == if has_finished { @is_after_literal_text() } else { ends_in_literal_text(@forms) }
+}
 
-  @has_taken_in(before, change)
-    and @gives_to_active(before, change)
-    and if is_ignored(change) {
-      @typing == before.typing
-    } else {
-      reach = before.reach(change.range)
-      @is_rewording()
-          == (if @depth() == reach {
-            ends_in_literal_text(@forms)
-          } else {
-            @is_after_literal_text()
-          })
-        and if @typing == :in_mirror {
-          reach > 0
-            and before.forms[reach - 1].has_mirror_at(change.range)
-            and before.active_at(change.range) is none
-        }
-    }
+// Whether an edit has only started typing in a mirror if it was in one, and not at the active
+// blank's edge.
+pub spec fn Session.types_in_mirror_only_if_there(self, before: Session, range: Range) -> Bool {
+  reach = before.reach(range)
+  if @typing == :in_mirror {
+    reach > 0 and before.forms[reach - 1].has_mirror_at(range) and before.active_at(range) is none
+  }
 }
 
 // Whether a key or a template has just been written at the place that's found for it.
-spec fn Session.has_written_at(self, before: Session, place: Place, change: Edit) -> Bool {
+spec fn Session.is_written_where_meant(self, before: Session, place: Place, change: Edit) -> Bool {
   range = change.range
   depth = @forms.size - 1
   0 <= depth < before.forms.size
     and depth == (if place.reworded is not none { before.depth() } else { before.reach(range) }) - 1
     and place.typed == range
-    and (place.reworded is not none) == before.carries_on_at(range)
+    and (place.reworded is not none) == before.carries_rewording_on_at(range)
     and (if place.reworded is some(cell) { before.typing == :rewording(cell) })
     and before.forms[depth].has(place)
     and are_written(@forms, before.forms[..depth + 1], place, change.text.bytes)
@@ -215,7 +200,13 @@ spec fn ends_in_literal_text(forms: [Form]) -> Bool {
   forms.last() is some(current) and current.wrote_literal_text() and current.has_blanks()
 }
 
-spec fn Session.has_written(self, depth: Int, was: Form, place: Place, text: Str) -> Bool {
+spec fn Session.is_written_or_finished(
+  self,
+  depth: Int,
+  was: Form,
+  place: Place,
+  text: Str,
+) -> Bool {
   was.has(place)
     and if 0 <= depth < @forms.size {
       @forms[depth].is_written(was, place, text.bytes)
@@ -260,8 +251,8 @@ spec fn Session.has_returned(self, before: Session, bookmark: Bookmark) -> Bool 
 }
 
 // All that's claimed of an ordinary move.
-spec fn Session.has_made_move(self, before: Session, selection: Range) -> Bool {
-  @has_moved(before, selection)
+spec fn Session.keeps_promises_of_move(self, before: Session, selection: Range) -> Bool {
+  @has_only_changed_active(before, selection)
     and (if before.stays_in_active(selection) { @forms == before.forms })
     and @has_entered_empty(before, selection)
     and @rewords_if_finished(@depth() < before.depth())
@@ -270,7 +261,7 @@ spec fn Session.has_made_move(self, before: Session, selection: Range) -> Bool {
 // Whether a move changed no template, or else only finished those that it left, and made one of the
 // next one's blanks active. The active blank keeps its edges, unless the caret has just arrived at
 // an empty blank there.
-pub spec fn Session.has_moved(self, before: Session, selection: Range) -> Bool {
+pub spec fn Session.has_only_changed_active(self, before: Session, selection: Range) -> Bool {
   last = before.reach(selection) - 1
   @forms == before.forms
     or (last >= 0
@@ -383,15 +374,6 @@ pub spec fn Session.gives_to_empty(self, before: Session, change: Edit) -> Bool 
   }
 }
 
-// The same of an edit that adds some text, and carries on neither a rewording nor typing in a
-// mirror.
-pub spec fn Session.gives_key_to_empty(self, before: Session, change: Edit) -> Bool {
-  change.text.is_empty()
-    or before.is_carried_on_by(change)
-    or before.is_in_mirror_at(change.range)
-    or @gives_to_empty(before, change)
-}
-
 // Whether the active blank is the one that it was, and has this text.
 pub spec fn Session.has_in_active(self, before: Session, text: Str) -> Bool {
   before.active_blank() is some(blank)
@@ -449,7 +431,7 @@ spec fn without_finished(forms: [Form]) -> [Form] {
   if last.has_blanks() { forms } else { without_finished(forms[..forms.size - 1]) }
 }
 
-spec fn are_nested(forms: [Form]) -> Bool {
+spec fn each_surrounds_next(forms: [Form]) -> Bool {
   every depth in 1..forms.size { forms[depth - 1].surrounds(forms[depth]) }
 }
 

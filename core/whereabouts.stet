@@ -39,7 +39,7 @@ type Bookmark {
 // text, unless two blanks touch there.
 fn Session.place_to_carry_on(self, range: Range) -> Place? {
   proved require @is_between_characters(range)
-  claim (result is some(place) and place.reworded is not none) == @carries_on_at(range)
+  claim (result is some(place) and place.reworded is not none) == @carries_rewording_on_at(range)
   claim if result is some(place) and place.reworded is some(cell) { @typing == :rewording(cell) }
   claim if result is some(place) {
     @forms.size > 0 and place.typed == range and @forms[@forms.size - 1].has(place)
