@@ -306,6 +306,7 @@ pub fn Session.choose(edit self, index: Int) -> Update fails Refusal {
   change = Edit { range: current.range_of(blank), text }
   proof blank_is_between_characters(self, blank)
   proof run_in_whole(current.sheet.cells, blank.cells.first, blank.cells.end)
+  prove @active_at(change.range) == blank
   @drop_typing_and_bookmark()
   var update = @take_in(change)
   update.edits.insert(0, change)

@@ -18,6 +18,54 @@ spec fn Session.keeps_promises_of_edit(self, before: Session, change: Edit) -> B
     and @types_in_mirror_only_if_there(before, range)
 }
 
+// Whether a key or a template has just been written at the place that's found for it.
+spec fn Session.is_written_where_meant(self, before: Session, place: Place, change: Edit) -> Bool {
+  range = change.range
+  depth = @forms.size - 1
+  0 <= depth < before.forms.size
+    and depth == (if place.reworded is not none { before.depth() } else { before.reach(range) }) - 1
+    and place.typed == range
+    and (place.reworded is not none) == before.carries_rewording_on_at(range)
+    and (if place.reworded is some(cell) { before.typing == :rewording(cell) })
+    and before.forms[depth].has(place)
+    and are_written(@forms, before.forms[..depth + 1], place, change.text.bytes)
+    and (place.reworded is not none
+      or before.is_in_mirror_at(range)
+      or before.forms[depth].favors_empty(place))
+    and if place.reworded is none and before.active_at(range) is some(blank) {
+      place == Place { blank, range, typed: range } and depth == before.forms.size - 1
+    }
+}
+
+// Whether the templates with no blanks have finished after an edit, and typing carries on from it.
+spec fn Session.has_settled(self, written: Session, place: Place) -> Bool {
+  @forms == without_finished(written.forms)
+    and if place.mirror is none {
+      written.forms.last() is some(current)
+        and @selection == current.after_written()
+        and @rewords_if_finished(true)
+    } else {
+      @typing == :in_mirror
+    }
+}
+
+// Whether the last form took an edit, and those around it only passed it on.
+spec fn are_written(forms: [Form], before: [Form], place: Place, text: [u8]) -> Bool {
+  forms.size == before.size and every depth, each in forms {
+    if depth < forms.size - 1 {
+      each.is_rewritten(before[depth])
+    } else {
+      each.is_written(before[depth], place, text)
+    }
+  }
+}
+
+// Whether these edits, after the user's own, turn a form's earlier text into its later one.
+spec fn follows_up(edits: [Edit], before: Form, after: Form, typed: Range, text: [u8]) -> Bool {
+  edited = replaced(before.sheet.text.bytes, before.start, typed, text)
+  turns(edits, before.start, edited, after.sheet.text.bytes)
+}
+
 proof fn is_in_outermost(forms: [Form], depth: Int) {
   require each_surrounds_next(forms) and 0 <= depth < forms.size
   claim forms[depth].is_in(forms[0].start, forms[0].sheet.text.bytes)
