@@ -135,9 +135,7 @@ pub fn Form.place_of(self, range: Range) -> Place? {
   placing.place_of(range, @blanks, @sheet.mirrors, @active, @ruler())
 }
 
-// A caret that has just arrived at an empty blank is meant for it, even if the active one touches
-// it. That one only keeps the caret from a blank that's nested in it, or if the caret hasn't left
-// it, since an arrow key can't be told from a click.
+// Decides where a caret belongs that has moved from a selection to what would be a key's place.
 pub fn Form.place_on_arrival(self, place: Place, from: Range?) -> Place {
   spec caret = place.typed
 
@@ -150,15 +148,7 @@ pub fn Form.place_on_arrival(self, place: Place, from: Range?) -> Place {
     result == place
   }
 
-  ruler = @ruler()
-  blank = placing.empty_blank_at(place.typed, @blanks, ruler) else return place
-  if @active_blank() is some(active) {
-    span = ruler.span(active.cells)
-    has_stayed = from is some(range) and span.holds(range) and span.holds(place.typed)
-    if has_stayed or active.cells.surrounds(blank.cells) { return place }
-  }
-
-  Place { blank, range: place.typed, typed: place.typed }
+  placing.on_arrival(place, from, @blanks, @active, @ruler())
 }
 
 // Where a key goes while typing carries on in a mirror of the active blank, even if an empty blank

@@ -79,6 +79,29 @@ pub fn place_of(
   if whole.overlaps(range) { Place { blank: none, range, typed: range } } else { none }
 }
 
+// A caret that has just arrived at an empty blank is meant for it, even if the active one touches
+// it. That one only keeps the caret from a blank that's nested in it, or if the caret hasn't left
+// it, since an arrow key can't be told from a click.
+pub fn on_arrival(
+  place: Place,
+  from: Range?,
+  blanks: [Blank],
+  active_number: Int,
+  ruler: Ruler,
+) -> Place {
+  proved require are_nested(blanks, ruler.scale().cell_count())
+
+  caret = place.typed
+  blank = empty_blank_at(caret, blanks, ruler) else return place
+  if blanks.first_where(each => each.number == active_number) is some(active) {
+    span = ruler.span(active.cells)
+    has_stayed = from is some(range) and span.holds(range) and span.holds(caret)
+    if has_stayed or active.cells.surrounds(blank.cells) { return place }
+  }
+
+  Place { blank, range: caret, typed: caret }
+}
+
 // Places a range by the leftmost mirror that shows this blank there.
 pub fn in_mirror_of(
   shown: Blank,
@@ -128,7 +151,7 @@ fn mirrors_at(range: Range, blanks: [Blank], mirrors: [Mirror], ruler: Ruler) ->
 
 // Of the empty blanks at a caret, this picks the leftmost, and then the innermost one in that.
 // That's the first of them to end.
-pub fn empty_blank_at(range: Range, blanks: [Blank], ruler: Ruler) -> Blank? {
+fn empty_blank_at(range: Range, blanks: [Blank], ruler: Ruler) -> Blank? {
   proved require are_nested(blanks, ruler.scale().cell_count())
   claim (result is not none) == has_empty_blank(range, blanks, ruler.scale())
   claim if result is some(blank) { is_preferred(blank, range, blanks, ruler.scale()) }
