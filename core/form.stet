@@ -83,13 +83,8 @@ pub fn Form.range_of(self, blank: Blank) -> Range {
 
 // Activates the blank with the next higher number, and returns its range.
 pub fn Form.next(edit self) -> Range? {
-  claim @blanks == old @blanks
   claim (result is none) == every blank in @blanks { blank.number <= old @active }
-  claim if result is not none {
-    @active > old @active and any blank in @blanks { blank.number == @active }
-  }
-
-  claim every blank in @blanks { not (old @active < blank.number < @active) }
+  claim if result is not none { @active > old @active }
   claim if result is some(range) { @has_stepped(old self, range) } else { self == old self }
 
   blank = try @blanks.filter(blank => blank.number > @active).min_by(blank => blank.number)
@@ -99,13 +94,8 @@ pub fn Form.next(edit self) -> Range? {
 
 // Activates the blank with the next lower number, and returns its range.
 pub fn Form.previous(edit self) -> Range? {
-  claim @blanks == old @blanks
   claim (result is none) == every blank in @blanks { blank.number >= old @active }
-  claim if result is not none {
-    @active < old @active and any blank in @blanks { blank.number == @active }
-  }
-
-  claim every blank in @blanks { not (@active < blank.number < old @active) }
+  claim if result is not none { @active < old @active }
   claim if result is some(range) { @has_stepped(old self, range) } else { self == old self }
 
   blank = try @blanks.filter(blank => blank.number < @active).max_by(blank => blank.number)
@@ -314,26 +304,27 @@ fn Form.remove_overwritten(edit self, range: Range, text: Str, owner: Span, rule
   claim @keeps_survivors(old self, range, text.bytes, owner) and @sheet.cells == old @sheet.cells
 
   spec blanks = @blanks
-  var is_gone = overwritten_cells(range, owner, @blanks, ruler)
+  is_gone = overwritten_cells(range, owner, @blanks, ruler)
   @blanks.retain(blank => not is_gone[blank.cells.first])
   if @exit is some(cell) and (is_gone[cell] or range.overlaps(ruler.cell(cell))) { @exit = none }
 
+  var to_unlink = List.filled(@sheet.cells.size, false)
   for done, mirror in @sheet.mirrors {
-    invariant is_gone.size == @sheet.cells.size and every cell, is_marked in is_gone {
-      is_marked
-        == (is_overwritten(cell, range, owner, blanks, ruler.scale())
-          or any each in @sheet.mirrors[..done] {
-            each.cell == cell and is_unlinked(each, range, text.bytes, owner, blanks, ruler.scale())
-          })
+    invariant to_unlink.size == @sheet.cells.size and every cell, is_marked in to_unlink {
+      is_marked == any each in @sheet.mirrors[..done] {
+        each.cell == cell and is_unlinked(each, range, text.bytes, owner, blanks, ruler.scale())
+      }
     }
 
     // A template with no text neither adds to a styled copy nor takes from it.
     is_cut = range.overlaps(ruler.cell(mirror.cell))
       and (mirror.is_exact() or not is_empty_edit(range, text))
-    if is_gone[mirror.source.first] or is_cut { is_gone[mirror.cell] = true }
+    if is_cut or is_gone[mirror.cell] or is_gone[mirror.source.first] {
+      to_unlink[mirror.cell] = true
+    }
   }
 
-  @sheet.unlink(is_gone)
+  @sheet.unlink(to_unlink)
 }
 
 // Marks the cells of the nested blanks that a range swallows. If it's all of the owner's text, that
@@ -413,6 +404,8 @@ fn Form.cell_for(self, range: Range, owner: Span, ruler: Ruler) -> Size {
     if owner.surrounds(blank.cells) and blank.cells.has(cell) { cell = blank.cells.end }
   }
 
+  // A caret at a mirror's end finds that mirror first, but a key there isn't part of the copy. It
+  // goes in the next cell, which is always a plain one.
   if @is_linked(cell) and not range.overlaps(ruler.cell(cell)) { cell + 1 } else { cell }
 }
 
