@@ -415,23 +415,28 @@ fn Form.is_literal(self, cell: Size) -> Bool {
 
 fn Form.is_linked(self, cell: Size) -> Bool { @sheet.mirrors.any(mirror => mirror.cell == cell) }
 
+// A blank or a mirror to highlight. Its cells give the order, which its range can't if it's empty.
+data Mark { cells: Span, number: Int, is_mirror: Bool, style: Style? }
+
 // Lists the blanks and mirrors in the order that they start.
 pub fn Form.highlights(self, depth: Int, is_suspended: Bool) -> List<Highlight> {
   claim every each in result { each.depth == depth }
   claim result.size == @blanks.size + @sheet.mirrors.size
   claim @is_marked_by(result, depth, is_suspended)
 
-  var marked: List<(Span, Int, Bool, Style?)> =
-    @blanks.map(blank => (blank.cells, blank.number, false, none))
+  var marks = @blanks.map(blank => {
+    Mark { cells: blank.cells, number: blank.number, is_mirror: false, style: none }
+  })
+
   for mirror in @sheet.mirrors {
-    marked.push(
-      (Span { first: mirror.cell, end: mirror.cell + 1 }, mirror.number, true, mirror.style)
-    )
+    cells = Span { first: mirror.cell, end: mirror.cell + 1 }
+    marks.push(Mark { cells, number: mirror.number, is_mirror: true, style: mirror.style })
   }
 
-  marked.sort_by(((cells, _, _, _)) => cells.first)
+  marks.sort_by(mark => mark.cells.first)
   ruler = @ruler()
-  marked.map(((cells, number, is_mirror, style)) => {
+  marks.map(mark => {
+    Mark { cells, number, is_mirror, style } = mark
     state: State = if is_suspended {
       :suspended
     } else if number == @active {

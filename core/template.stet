@@ -68,9 +68,10 @@ pub fn Template.new(parts: [Part]) -> Template fails TemplateError {
 
   draft = Draft.of(parts)
   var mirrors = List<Mirror>()
-  for done, (number, cell, style) in draft.mirrors {
+  for done, DraftMirror { number, cell, style } in draft.mirrors {
     invariant mirrors.size == done and every at, mirror in mirrors {
-      (mirror.number, mirror.cell, mirror.style) == draft.mirrors[at]
+      draft.mirrors[at]
+          == DraftMirror { number: mirror.number, cell: mirror.cell, style: mirror.style }
         and has_its_blank(mirror, draft.blanks)
     }
 
@@ -112,7 +113,7 @@ type Draft {
   cells: List<Text> = [""],
   blanks: List<Blank> = [],
   index_of: Map<Int, Size> = Map(),
-  mirrors: List<(Int, Size, Style?)> = [],
+  mirrors: List<DraftMirror> = [],
   exit: Size? = none,
 }
   claim @cells.size > 0 and if @exit is some(cell) { cell < @cells.size }
@@ -134,8 +135,12 @@ type Draft {
     index < @blanks.size and @blanks[index].number == number
   }
   claim every j, later in @mirrors {
-    is_lone(later.1, @blanks, @cells.size) and every i in 0..j { @mirrors[i].1 + 1 < later.1 }
+    is_lone(later.cell, @blanks, @cells.size)
+      and every i in 0..j { @mirrors[i].cell + 1 < later.cell }
   }
+
+// A mirror whose blank hasn't been looked up, since that may come later.
+data DraftMirror { number: Int, cell: Size, style: Style? }
 
 spec fn is_closed(blank: Blank) -> Bool { blank.cells.first < blank.cells.end }
 
@@ -173,8 +178,8 @@ fn Draft.of(parts: [Part]) -> Draft fails TemplateError {
         draft.add_text(first)
         draft.close_blank(index)
       }
-      :mirror(number) => draft.mirrors.push((number, draft.add_lone_cell(), none))
-      :styled(number, style) => draft.mirrors.push((number, draft.add_lone_cell(), style))
+      :mirror(number) => draft.add_mirror(number, none)
+      :styled(number, style) => draft.add_mirror(number, style)
       :exit => {
         if draft.exit is not none { fail TemplateError.second_exit }
         draft.exit = draft.add_lone_cell()
@@ -202,6 +207,11 @@ fn Draft.close_blank(edit self, index: Size) {
   proved require every later in index + 1..@blanks.size { is_closed(@blanks[later]) }
 
   @blanks[index].cells.end = @start_cell()
+}
+
+fn Draft.add_mirror(edit self, number: Int, style: Style?) {
+  cell = @add_lone_cell()
+  @mirrors.push(DraftMirror { number, cell, style })
 }
 
 // Adds a cell that the text after it won't join.
@@ -233,7 +243,9 @@ spec fn Draft.has_open(self, open: [OpenBlank]) -> Bool {
 spec fn Draft.leaves(self, rest: [Part], open: [OpenBlank], parts: [Part]) -> Bool {
   @blanks.map(blank => blank.number) + blank_numbers(rest) + later_blanks(open)
       == blank_numbers(parts)
-    and @mirrors.map(mirror => (mirror.0, mirror.2)) + mirror_links(rest) + later_mirrors(open)
+    and @mirrors.map(mirror => (mirror.number, mirror.style))
+        + mirror_links(rest)
+        + later_mirrors(open)
       == mirror_links(parts)
 }
 
