@@ -1,8 +1,8 @@
 import snippet { Range }
-import ./editor { Editor }
+import ./editor { snippet_at_1 }
 
 test "a click in a blank makes it active, and Tab goes on from there" {
-  var editor = Editor("[1:a] [2:bb] [3:c]")
+  var editor = snippet_at_1("[1:a] [2:bb] [3:c]")
   editor.click(4)
   expect editor.marks() == "1=a *2=bb 3=c" and editor.screen() == "<a b|b c>"
   editor.tab()
@@ -10,13 +10,13 @@ test "a click in a blank makes it active, and Tab goes on from there" {
 }
 
 test "a click in a mirror makes its blank active" {
-  var editor = Editor("[1:a] [2:bb] $2")
+  var editor = snippet_at_1("[1:a] [2:bb] $2")
   editor.click(7)
   expect editor.marks() == "1=a *2=bb *$2=bb"
 }
 
 test "a caret where two blanks touch stays with the one that it came from" {
-  var editor = Editor("[1:aa][2:bb]")
+  var editor = snippet_at_1("[1:aa][2:bb]")
   editor.click(3)
   expect editor.marks() == "*1=aa 2=bb"
   editor.click(4)
@@ -26,7 +26,7 @@ test "a caret where two blanks touch stays with the one that it came from" {
 }
 
 test "an editor may report the selection that it was just told to make" {
-  var editor = Editor("[1:[2:a]][3:][4:]")
+  var editor = snippet_at_1("[1:[2:a]][3:][4:]")
   for marks in ["*1=a 2=a 3= 4=", "1=a *2=a 3= 4=", "1=a 2=a *3= 4=", "1=a 2=a 3= *4="] {
     editor.select(editor.selection.start, editor.selection.end)
     expect editor.marks() == marks
@@ -35,14 +35,14 @@ test "an editor may report the selection that it was just told to make" {
 }
 
 test "a caret or a selection that's in no blank changes nothing" {
-  var editor = Editor("[1:a], [2:b]")
+  var editor = snippet_at_1("[1:a], [2:b]")
   (start, end) = each((0, 0), (3, 3), (1, 5), (0, 6))
   editor.select(start, end)
   expect editor.marks() == "*1=a 2=b"
 }
 
 test "a selection has to run forward, between characters" {
-  var editor = Editor("[1:é]")
+  var editor = snippet_at_1("[1:é]")
   expect editor.session.moved(Range { start: 3, end: 1 }) fails :impossible_range(_)
   expect editor.session.moved(Range { start: 1, end: 2 }) fails :splits_character(2)
 }

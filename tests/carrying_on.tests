@@ -1,9 +1,9 @@
 // Rewording the literal text carries on where it was, though the next key is at an edge.
 import snippet { Edit, Range }
-import ./editor { Editor, alone, template_of }
+import ./editor { Editor, snippet_at_0, template_of }
 
 test "rewording the text before a mirror leaves it and its blank alone" {
-  var editor = alone("Hi [1:Ann]. Bye $1")
+  var editor = snippet_at_0("Hi [1:Ann]. Bye $1")
   if each(false, true) {
     editor.select(8, 12)
   } else {
@@ -18,7 +18,7 @@ test "rewording the text before a mirror leaves it and its blank alone" {
 }
 
 test "the active blank only gets a key at its edge once the caret has moved" {
-  var editor = alone("Dear [1:Ann], thanks. Bye $1")
+  var editor = snippet_at_0("Dear [1:Ann], thanks. Bye $1")
   editor.click(9)
   editor.backspace()
   editor.type_in(":")
@@ -29,7 +29,7 @@ test "the active blank only gets a key at its edge once the caret has moved" {
 }
 
 test "the snippet's end counts as inside, until the rewording is over" {
-  var editor = alone("Dear [1:Ann], about [2:it]. Thanks")
+  var editor = snippet_at_0("Dear [1:Ann], about [2:it]. Thanks")
   editor.select(20, 26)
   editor.type_in("Cheers")
   editor.tab()
@@ -40,7 +40,7 @@ test "the snippet's end counts as inside, until the rewording is over" {
 }
 
 test "so does its start" {
-  var editor = alone("Hi [1:Ann], about [2:it].")
+  var editor = snippet_at_0("Hi [1:Ann], about [2:it].")
   editor.click(2)
   editor.backspace()
   editor.backspace()
@@ -50,7 +50,7 @@ test "so does its start" {
 }
 
 test "reporting the caret beside an empty blank doesn't make it active" {
-  var editor = alone("[1:a] re [2:], $2")
+  var editor = snippet_at_0("[1:a] re [2:], $2")
   editor.select(2, 5)
   editor.reports_keys = true
   editor.type_in("on ")
@@ -61,7 +61,7 @@ test "reporting the caret beside an empty blank doesn't make it active" {
 }
 
 test "an empty blank stays in front of what's typed in place of the text after it" {
-  var editor = alone("Dear [1:], thanks $1")
+  var editor = snippet_at_0("Dear [1:], thanks $1")
   editor.click(6)
   editor.backspace()
   editor.type_in(":")
@@ -71,7 +71,7 @@ test "an empty blank stays in front of what's typed in place of the text after i
 }
 
 test "a nested template can be reworded, and the outer mirrors keep up" {
-  var editor = alone("([1:x]) $1")
+  var editor = snippet_at_0("([1:x]) $1")
   editor.insert("Hi [1:Ann]. Bye $1")
   editor.select(9, 13)
   editor.type_in("Ciao ")
@@ -80,7 +80,7 @@ test "a nested template can be reworded, and the outer mirrors keep up" {
 }
 
 test "where two blanks touch, the active one still gets the key" {
-  var editor = alone("[1:a] [2:b] $1")
+  var editor = snippet_at_0("[1:a] [2:b] $1")
   editor.select(1, 2)
   editor.backspace()
   editor.type_in("-")
@@ -88,14 +88,14 @@ test "where two blanks touch, the active one still gets the key" {
 }
 
 test "a blank and one inside it don't count as touching" {
-  var editor = alone(each("[1:a[2:b]], $1", "[1:[2:ab]], $1", "[1:ab[2:]], $1"))
+  var editor = snippet_at_0(each("[1:a[2:b]], $1", "[1:[2:ab]], $1", "[1:ab[2:]], $1"))
   editor.replace(2, 3, "")
   editor.type_in(":")
   expect editor.document == "ab: ab"
 }
 
 test "nor do the blanks of a suspended template" {
-  var editor = alone("[1:x][2:y]")
+  var editor = snippet_at_0("[1:x][2:y]")
   editor.insert("[1:a].")
   editor.select(1, 2)
   editor.type_in("?!")
@@ -104,7 +104,7 @@ test "nor do the blanks of a suspended template" {
 
 test "an empty mirror and the exit stay on their own sides" {
   (notation, screen) = each(("[1:] $1$0x.", "A A|yz."), ("[1:] x$0$1.", "A yz|A."))
-  var editor = alone(notation)
+  var editor = snippet_at_0(notation)
   editor.select(1, 2)
   editor.backspace()
   editor.type_in("yz")
@@ -114,7 +114,7 @@ test "an empty mirror and the exit stay on their own sides" {
 }
 
 test "backspacing out of a blank starts a rewording" {
-  var editor = alone("Hi [1:A]. $1")
+  var editor = snippet_at_0("Hi [1:A]. $1")
   editor.click(4)
   editor.backspace()
   editor.backspace()
@@ -123,7 +123,7 @@ test "backspacing out of a blank starts a rewording" {
 }
 
 test "editing a default doesn't, so the next key goes in front of an empty blank there" {
-  var editor = alone("[1:a[2:]b]")
+  var editor = snippet_at_0("[1:a[2:]b]")
   editor.replace(1, 2, "")
   editor.type_in("x")
   editor.tab()
@@ -132,7 +132,7 @@ test "editing a default doesn't, so the next key goes in front of an empty blank
 
 // The user is rewording, with the caret at the edge of an empty choice that's active.
 fn after_choice() -> Editor {
-  var editor = alone("(1?,b), é $1")
+  var editor = snippet_at_0("(1?,b), é $1")
   editor.replace(0, 1, "")
   editor
 }
@@ -179,7 +179,7 @@ test "a template goes in the literal text, even if it has no text, and so does t
 }
 
 test "a rewording passes from a template that it finishes to the literal text around it" {
-  var editor = alone("[1:a] x")
+  var editor = snippet_at_0("[1:a] x")
   editor.select(2, 3)
   editor.insert("([1:b])")
   editor.replace(2, 5, "c")
@@ -189,7 +189,7 @@ test "a rewording passes from a template that it finishes to the literal text ar
 }
 
 test "an empty blank beside another counts as two that touch, and stops a rewording" {
-  var editor = alone("[1:Ann], bye [2:][3:you]")
+  var editor = snippet_at_0("[1:Ann], bye [2:][3:you]")
   editor.select(5, 9)
   editor.type_in("see ")
   expect editor.document == "Ann, see you" and editor.marks() == "1=Ann *2=ee  3=you"

@@ -1,8 +1,8 @@
 import snippet { Edit, Range, Session }
-import ./editor { Editor, template_of }
+import ./editor { snippet_at_1, template_of }
 
 test "a choice offers its options only while it's active" {
-  var editor = Editor("[1:a] (2?get,set)")
+  var editor = snippet_at_1("[1:a] (2?get,set)")
   expect editor.options.is_empty()
   editor.tab()
   expect editor.options == ["get", "set"] and editor.screen() == "<a [get]>"
@@ -11,7 +11,7 @@ test "a choice offers its options only while it's active" {
 }
 
 test "choosing replaces the blank and its mirrors, as often as the user likes" {
-  var editor = Editor("$1 (1?Hi,,Hello)[2:!]")
+  var editor = snippet_at_1("$1 (1?Hi,,Hello)[2:!]")
   editor.choose(1)
   expect editor.screen() == "< |!>"
   editor.choose(1)
@@ -20,7 +20,7 @@ test "choosing replaces the blank and its mirrors, as often as the user likes" {
 }
 
 test "the user may type something else, and then choose after all" {
-  var editor = Editor("(1?a,b) $1")
+  var editor = snippet_at_1("(1?a,b) $1")
   editor.type_in("xy")
   expect editor.screen() == "<xy| xy>"
   editor.choose(0)
@@ -29,7 +29,7 @@ test "the user may type something else, and then choose after all" {
 
 test "an option that isn't on offer is refused" {
   (notation, index) = each(("(1?a,b)", 2), ("(1?a,b)", -1), ("[1:a]", 0), ("a", 0))
-  var editor = Editor(notation)
+  var editor = snippet_at_1(notation)
   expect editor.session.choose(index) fails :no_such_option(index)
 }
 
@@ -41,7 +41,7 @@ test "a choice that runs past the largest offset that a caller may give can stil
 }
 
 test "there's nothing to choose once the active choice has been removed" {
-  var editor = Editor("[2:x] (1?a,b) [3:y]")
+  var editor = snippet_at_1("[2:x] (1?a,b) [3:y]")
   editor.replace(2, 5, "-")
   expect editor.marks() == "2=x 3=y" and editor.options.is_empty()
   expect editor.session.choose(0) fails :no_such_option(0)

@@ -14,15 +14,16 @@ pub data Editor {
   reports_keys: Bool = false,
 }
 
-// Starts with the template in an empty document.
-pub fn alone(notation: Str) -> Editor {
+// Inserts the template in an empty document, so that offsets count from its start.
+pub fn snippet_at_0(notation: Str) -> Editor {
   var editor = Editor { document: "", selection: Range.at(0) }
   editor.insert(notation)
   editor
 }
 
-// Starts with the template between two angle brackets, which stand for the rest of the document.
-pub fn Editor.new(notation: Str) -> Editor {
+// Inserts it between two angle brackets, which stand for the rest of the document. The first of
+// them makes every offset one higher.
+pub fn snippet_at_1(notation: Str) -> Editor {
   var editor = Editor { document: "<>", selection: Range.at(1) }
   editor.insert(notation)
   editor

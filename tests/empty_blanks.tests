@@ -1,9 +1,9 @@
 // Where an empty blank touches another blank or a mirror, the empty one is preferred.
 import snippet { Range }
-import ./editor { Editor, alone }
+import ./editor { Editor, snippet_at_0 }
 
 fn after_tabs(notation: Str, count: Int) -> Editor {
-  var editor = alone(notation)
+  var editor = snippet_at_0(notation)
   for _ in 0..count { editor.tab() }
   editor
 }
@@ -30,7 +30,7 @@ test "an edit that removes some of the neighbor goes to the neighbor" {
 }
 
 test "an empty blank is preferred to a mirror, even one of the active blank" {
-  var editor = alone("[1:Ann], bye $1[2:].")
+  var editor = snippet_at_0("[1:Ann], bye $1[2:].")
   if each(true, false) { editor.click(12) } else { editor.selection = Range.at(12) }
   editor.type_in(" Lee")
   expect editor.document == "Ann, bye Ann Lee." and editor.marks() == "1=Ann $1=Ann *2= Lee"
@@ -38,7 +38,7 @@ test "an empty blank is preferred to a mirror, even one of the active blank" {
 }
 
 test "a word that's begun in a mirror stays there, though an empty blank touches it" {
-  var editor = alone("[1:Ann], bye $1[2:].")
+  var editor = snippet_at_0("[1:Ann], bye $1[2:].")
   editor.select(9, 12)
   editor.type_in("Bo")
   expect editor.screen() == "Bo, bye Bo|." and editor.marks() == "*1=Bo *$1=Bo 2="
@@ -46,7 +46,7 @@ test "a word that's begun in a mirror stays there, though an empty blank touches
 
 test "so it does after a deletion at either end, or further in" {
   (start, screen) = each((4, "xbc x|bc"), (5, "axc ax|c"), (6, "abx abx|"))
-  var editor = alone("[1:abc] [2:]$1[3:]")
+  var editor = snippet_at_0("[1:abc] [2:]$1[3:]")
   editor.replace(start, start + 1, "")
   editor.type_in("x")
   expect editor.screen() == screen
@@ -73,7 +73,7 @@ test "and then the innermost one in that, on either side of the neighbor" {
     ("[1:a] [2:[3:]]$1", 2, "1=a 2=x *3=x $1=a"),
   )
 
-  var editor = alone(notation)
+  var editor = snippet_at_0(notation)
   editor.replace(at, at, "x")
   expect editor.marks() == marks
 }
@@ -95,20 +95,20 @@ test "an empty mirror or styled copy isn't preferred" {
 }
 
 test "nor is the spot where a mirror shows an empty blank" {
-  var editor = alone("[2:a[3:]] $2[4:b] [1:]")
+  var editor = snippet_at_0("[2:a[3:]] $2[4:b] [1:]")
   editor.replace(3, 3, "x")
   expect editor.marks() == "2=a 3= $2=a *4=xb 1="
 }
 
 test "the active blank keeps a key or a caret at an empty one that's nested in it" {
-  var editor = alone(each("[1:a[2:]]", "[1:a[2:]][3:b]", "[1:[3:a][2:]b]", "[1:a[2:]][3:]"))
+  var editor = snippet_at_0(each("[1:a[2:]]", "[1:a[2:]][3:b]", "[1:[3:a][2:]b]", "[1:a[2:]][3:]"))
   if each(false, true) { editor.click(1) }
   editor.replace(1, 1, "x")
   expect editor.active_number() == 1
 }
 
 test "an outer template's empty blank takes nothing from a nested template" {
-  var editor = alone("[1:a][2:]")
+  var editor = snippet_at_0("[1:a][2:]")
   editor.insert("[1:b] [2:c]")
   if each(false, true) { editor.click(3) }
   editor.replace(3, 3, "x")
@@ -116,7 +116,7 @@ test "an outer template's empty blank takes nothing from a nested template" {
 }
 
 test "a word that's begun in the active blank stays there, though an empty one touches it" {
-  var editor = alone("[1:Ann][2:]. Bye $1")
+  var editor = snippet_at_0("[1:Ann][2:]. Bye $1")
   editor.reports_keys = each(false, true)
   editor.type_in("Bob")
   expect editor.marks() == "*1=Bob 2= *$1=Bob"
@@ -125,7 +125,7 @@ test "a word that's begun in the active blank stays there, though an empty one t
 test "a click on an empty blank takes the caret from the active one too, on either side" {
   (notation, at, document) =
     each(("[1:Ann][2:] $1", 3, "Annxy Ann"), ("[2:][1:Ann] $1", 0, "xyAnn Ann"))
-  var editor = alone(notation)
+  var editor = snippet_at_0(notation)
   editor.click(5)
   for _ in 0..each(1, 2) { editor.click(at) }
   expect editor.active_number() == 2
@@ -134,7 +134,7 @@ test "a click on an empty blank takes the caret from the active one too, on eith
 }
 
 test "the Right arrow stays in the active blank, and a move from outside reaches the empty one" {
-  var editor = alone("[1:Ann][2:] $1")
+  var editor = snippet_at_0("[1:Ann][2:] $1")
   editor.reports_keys = each(false, true)
   editor.click(3)
   editor.type_in("a")
@@ -147,7 +147,7 @@ test "the Right arrow stays in the active blank, and a move from outside reaches
 
 test "a caret that leaves the spot and comes back only reaches it from outside the active blank" {
   (start, end, number) = each((0, 0, 1), (2, 2, 1), (1, 3, 1), (4, 4, 2), (2, 4, 2))
-  var editor = alone("[1:Ann][2:], hi")
+  var editor = snippet_at_0("[1:Ann][2:], hi")
   editor.type_in("Bob")
   editor.select(start, end)
   editor.click(3)
@@ -155,7 +155,7 @@ test "a caret that leaves the spot and comes back only reaches it from outside t
 }
 
 test "the Left arrow stays in the active blank too, and Tab reaches the empty one" {
-  var editor = alone("[2:][1:Ann] $1")
+  var editor = snippet_at_0("[2:][1:Ann] $1")
   editor.click(0)
   expect editor.active_number() == 1
   editor.tab()
@@ -163,14 +163,14 @@ test "the Left arrow stays in the active blank too, and Tab reaches the empty on
 }
 
 test "an arrow out of a nested template stays in the blank that it was inserted in" {
-  var editor = alone("[1:a][2:]")
+  var editor = snippet_at_0("[1:a][2:]")
   editor.insert("([1:x])")
   editor.click(3)
   expect editor.marks() == "*1=(x) 2="
 }
 
 test "reporting the caret after a choice or a nested template leaves their blank active" {
-  var editor = alone("(1?a,b)[2:]")
+  var editor = snippet_at_0("(1?a,b)[2:]")
   if each(false, true) {
     editor.choose(1)
   } else {
@@ -189,7 +189,7 @@ test "the empty blank that Tab reached gets a key or a template, though it isn't
 }
 
 test "a rewording carries on where an empty blank touches a mirror" {
-  var editor = alone("[1:Ann]. Bye [2:]$1")
+  var editor = snippet_at_0("[1:Ann]. Bye [2:]$1")
   editor.select(5, 9)
   editor.type_in("Ciao ")
   expect editor.document == "Ann. Ciao Ann" and editor.marks() == "*1=Ann 2= *$1=Ann"

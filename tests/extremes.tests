@@ -1,6 +1,6 @@
 // Sizes and offsets that random sessions don't reach.
 import snippet { Edit, Part, Range, Session, Template }
-import ./editor { Editor, template_of }
+import ./editor { Editor, snippet_at_1, template_of }
 
 test "a key reaches the end of a long chain of mirrors that runs backward" {
   var parts = List<Part>()
@@ -24,7 +24,7 @@ test "one key overwrites a thousand levels of defaults" {
 }
 
 test "templates nest deeply, and finish one at a time" {
-  var editor = Editor("([1:])")
+  var editor = snippet_at_1("([1:])")
   for _ in 1..200 { editor.insert("([1:])") }
   editor.type_in("x")
   for _ in 1..200 { editor.tab() }
@@ -34,7 +34,7 @@ test "templates nest deeply, and finish one at a time" {
 }
 
 test "a large paste is mirrored" {
-  var editor = Editor("[1:] $1")
+  var editor = snippet_at_1("[1:] $1")
   pasted = "é\r\n".repeat(250_000)
   editor.replace(1, 1, pasted)
   expect editor.document == "<{pasted} {pasted}>"
@@ -49,7 +49,7 @@ test "any offsets are taken or refused without a panic" (at: Int, change: Edit, 
 }
 
 test "a large paste is styled" {
-  var editor = Editor("[1:] <1 constant>")
+  var editor = snippet_at_1("[1:] <1 constant>")
   pasted = "straßeName ".repeat(50_000)
   editor.replace(1, 1, pasted)
   expect editor.document == "<{pasted} {"STRASSE_NAME_".repeat(50_000).trim_suffix("_")}>"

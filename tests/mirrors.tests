@@ -1,8 +1,8 @@
 import snippet { Range }
-import ./editor { Editor, alone }
+import ./editor { Editor, snippet_at_0, snippet_at_1 }
 
 test "typing in a mirror changes its blank and the other copies, and the caret stays there" {
-  var editor = Editor("[1:a] [2:div] $2 $2")
+  var editor = snippet_at_1("[1:a] [2:div] $2 $2")
   editor.replace(8, 8, "x")
   editor.type_in("y")
   expect editor.screen() == "<a dxyiv dxy|iv dxyiv>"
@@ -10,7 +10,7 @@ test "typing in a mirror changes its blank and the other copies, and the caret s
 }
 
 test "where a mirror and a blank touch, the active one gets the text" {
-  var editor = Editor("[1:a] $1[2:b]")
+  var editor = snippet_at_1("[1:a] $1[2:b]")
   editor.replace(4, 4, "x")
   expect editor.marks() == "*1=ax *$1=ax 2=b"
   editor.tab()
@@ -19,38 +19,38 @@ test "where a mirror and a blank touch, the active one gets the text" {
 }
 
 test "if neither is active, the blank gets it" {
-  var editor = Editor("[1:] [2:a] $2[3:b]")
+  var editor = snippet_at_1("[1:] [2:a] $2[3:b]")
   editor.replace(5, 5, "x")
   expect editor.marks() == "1= 2=a $2=a *3=xb"
 }
 
 test "overwriting a mirror overwrites its blank's default" {
-  var editor = Editor("[1:a[2:b]] $1")
+  var editor = snippet_at_1("[1:a[2:b]] $1")
   editor.replace(4, 6, "x")
   expect editor.screen() == "<x x|>" and editor.marks() == "*1=x *$1=x"
 }
 
 test "typing in a mirror can reach a blank nested in its source" {
-  var editor = Editor("[1:$2-[2:ab]] $1")
+  var editor = snippet_at_1("[1:$2-[2:ab]] $1")
   editor.replace(11, 12, "")
   editor.type_in("xy")
   expect editor.screen() == "<axy-axy axy-axy|>"
 }
 
 test "an edit across a mirror's edge unlinks only that mirror" {
-  var editor = Editor("[1:ab] $1 $1")
+  var editor = snippet_at_1("[1:ab] $1 $1")
   editor.replace(3, 5, "")
   expect editor.screen() == "<ab|b ab>" and editor.marks() == "*1=ab *$1=ab"
 }
 
 test "where two mirrors touch and neither is active, the left one gets the text" {
-  var editor = Editor("[1:] [2:a] [3:b] $3$2")
+  var editor = snippet_at_1("[1:] [2:a] [3:b] $3$2")
   editor.replace(7, 7, "x")
   expect editor.marks() == "1= 2=a *3=bx *$3=bx $2=a"
 }
 
 test "keys stay in order in a mirror that touches its own blank" {
-  var editor = Editor("$1[1:ab]")
+  var editor = snippet_at_1("$1[1:ab]")
   editor.select(1, 3)
   editor.type_in("hello")
   expect editor.document == "<hellohello>"
@@ -58,7 +58,7 @@ test "keys stay in order in a mirror that touches its own blank" {
 
 test "a key takes the place of the one just deleted, in a mirror that touches another copy" {
   (notation, caret, document) = each(("[1:ab]$1", 4, "<xbxb>"), ("[1:ab] $1$1", 7, "<xb xbxb>"))
-  var editor = Editor(notation)
+  var editor = snippet_at_1(notation)
   editor.click(caret)
   editor.backspace()
   editor.type_in("x")
@@ -66,7 +66,7 @@ test "a key takes the place of the one just deleted, in a mirror that touches an
 }
 
 test "Backspace stays in a mirror that an empty blank touches" {
-  var editor = alone("Dear [1:Ann], bye $1[2:].")
+  var editor = snippet_at_0("Dear [1:Ann], bye $1[2:].")
   editor.reports_keys = each(false, true)
   editor.click(17)
   for _ in 0..7 { editor.backspace() }
@@ -74,7 +74,7 @@ test "Backspace stays in a mirror that an empty blank touches" {
 }
 
 test "typing carries on in that mirror, until the caret moves" {
-  var editor = alone("Dear [1:Ann], bye $1[2:].")
+  var editor = snippet_at_0("Dear [1:Ann], bye $1[2:].")
   editor.reports_keys = each(false, true)
   editor.click(17)
   for _ in 0..3 { editor.backspace() }
@@ -88,7 +88,7 @@ test "typing carries on in that mirror, until the caret moves" {
 
 // The user has just deleted the end of a mirror, and an empty blank is at the caret.
 fn after_deletion() -> Editor {
-  var editor = alone("(1?ab,a) $1[2:].")
+  var editor = snippet_at_0("(1?ab,a) $1[2:].")
   editor.replace(4, 5, "")
   editor
 }
@@ -115,14 +115,14 @@ test "whatever ends a rewording ends typing in a mirror" {
 
 test "an empty blank between two copies makes no difference to the caret" {
   (start, screen) = each((4, "ax ax|ax"), (5, "x|b xbxb"))
-  var editor = alone(each("[1:ab] $1$1", "[1:ab] $1[2:]$1"))
+  var editor = snippet_at_0(each("[1:ab] $1$1", "[1:ab] $1[2:]$1"))
   editor.replace(start, start + 1, "")
   editor.type_in("x")
   expect editor.screen() == screen
 }
 
 test "typing just after a mirror that ends the snippet edits its blank" {
-  var editor = alone("Hi [1:Ann]. Bye $1")
+  var editor = snippet_at_0("Hi [1:Ann]. Bye $1")
   editor.click(15)
   editor.type_in("!")
   expect editor.document == "Hi Ann!. Bye Ann!" and editor.selection == Range.at(17)

@@ -1,8 +1,8 @@
 // A template that's inserted in the literal text is a way of rewording it.
-import ./editor { Editor, alone }
+import ./editor { Editor, snippet_at_0 }
 
 fn with_bye_selected() -> Editor {
-  var editor = alone("Hi [1:Ann]. Bye $1")
+  var editor = snippet_at_0("Hi [1:Ann]. Bye $1")
   editor.reports_keys = each(false, true)
   editor.select(8, 12)
   editor
@@ -34,7 +34,7 @@ test "a rewording starts at the template's end, whether Tab or a move finishes i
 }
 
 test "none starts if the caret is elsewhere in the template" {
-  var editor = alone("[1:Ann], bye $1")
+  var editor = snippet_at_0("[1:Ann], bye $1")
   editor.select(3, 4)
   editor.insert("$0([1:x])")
   if each(false, true) { editor.tab() } else { editor.replace(3, 5, "") }
@@ -43,7 +43,7 @@ test "none starts if the caret is elsewhere in the template" {
 }
 
 test "nor if the template stood in a blank" {
-  var editor = alone("[1:a]$1")
+  var editor = snippet_at_0("[1:a]$1")
   editor.insert(each("b", "[1:b]"))
   if editor.marks().has('~') { editor.tab() }
   editor.type_in("c")
@@ -51,7 +51,7 @@ test "nor if the template stood in a blank" {
 }
 
 test "a template carries a rewording on at the snippet's end" {
-  var editor = alone("[1:a] x")
+  var editor = snippet_at_0("[1:a] x")
   editor.replace(2, 3, "")
   editor.insert("([1:b])")
   expect editor.marks() == "~1=a *1=b"
@@ -61,14 +61,14 @@ test "a template carries a rewording on at the snippet's end" {
 }
 
 test "where two blanks touch, the active one gets a template, as it would a key" {
-  var editor = alone("[1:a] [2:b] $1")
+  var editor = snippet_at_0("[1:a] [2:b] $1")
   editor.replace(1, 2, "")
   editor.insert("-")
   expect editor.marks() == "*1=a- 2=b *$1=a-"
 }
 
 test "a move that finishes a template at its end starts a rewording, though a blank is there" {
-  var editor = alone("[1:Ann], re [2:] ($2)")
+  var editor = snippet_at_0("[1:Ann], re [2:] ($2)")
   editor.select(5, 8)
   editor.insert("[1:about] ")
   editor.click(11)

@@ -1,8 +1,8 @@
 import snippet { Edit, Range }
-import ./editor { Editor }
+import ./editor { snippet_at_1 }
 
 test "a nested template suspends the outer one, which then carries on" {
-  var editor = Editor("[1:x] = [2:y];")
+  var editor = snippet_at_1("[1:x] = [2:y];")
   editor.insert("f([1:a], [2:b])")
   expect editor.screen() == "<f([a], b) = y;>"
   expect editor.marks() == "~1=f(a, b) ~2=y *1=a 2=b"
@@ -17,7 +17,7 @@ test "a nested template suspends the outer one, which then carries on" {
 }
 
 test "the mirrors of every suspended template keep up" {
-  var editor = Editor("$1 [1:x] $1")
+  var editor = snippet_at_1("$1 [1:x] $1")
   editor.insert("$1+[1:y]")
   editor.insert("([1:z]$1)")
   editor.type_in("ab")
@@ -25,7 +25,7 @@ test "the mirrors of every suspended template keep up" {
 }
 
 test "a key in a nested template brings edits of the mirrors, and of no text around them" {
-  var editor = Editor("$1; [1:x];")
+  var editor = snippet_at_1("$1; [1:x];")
   editor.insert("([1:a], $1)")
   update = editor.session.edited(Edit { range: Range.at(11), text: "b" })
   expect update.edits == [
@@ -35,7 +35,7 @@ test "a key in a nested template brings edits of the mirrors, and of no text aro
 }
 
 test "inserting over a default removes the blanks in it, and inserting beside them doesn't" {
-  var editor = Editor("[1:a[2:b]]")
+  var editor = snippet_at_1("[1:a[2:b]]")
   is_beside = each(false, true)
   if is_beside { editor.click(1) }
   editor.insert("[1:x]")
@@ -43,21 +43,21 @@ test "inserting over a default removes the blanks in it, and inserting beside th
 }
 
 test "typing at the edge of a nested blank goes to it, and not to an outer one" {
-  var editor = Editor("[2:a][1:][3:b]")
+  var editor = snippet_at_1("[2:a][1:][3:b]")
   editor.insert("[1:]")
   editor.type_in("xy")
   expect editor.marks() == "~2=a ~1=xy ~3=b *1=xy"
 }
 
 test "typing just after a nested template ends it, and goes to the blank that it was in" {
-  var editor = Editor("[2:a][1:][3:b]")
+  var editor = snippet_at_1("[2:a][1:][3:b]")
   editor.insert("([1:x])")
   editor.replace(5, 5, "!")
   expect editor.marks() == "2=a *1=(x)! 3=b"
 }
 
 test "a click in an outer blank resumes its template, and one in literal text doesn't" {
-  var editor = Editor("[1:], [2:b]")
+  var editor = snippet_at_1("[1:], [2:b]")
   editor.insert("f([1:x])")
   editor.click(each(0, 2, 6))
   expect editor.marks() == "~1=f(x) ~2=b *1=x"
@@ -66,21 +66,21 @@ test "a click in an outer blank resumes its template, and one in literal text do
 }
 
 test "an edit outside the outermost snippet ends them all" {
-  var editor = Editor("[1:] $1")
+  var editor = snippet_at_1("[1:] $1")
   editor.insert("[1:x]")
   editor.replace(0, 1, "")
   expect editor.screen() == "|x x>" and not editor.session.is_active()
 }
 
 test "a template that's inserted outside the snippet takes its place" {
-  var editor = Editor("[1:a] $1")
+  var editor = snippet_at_1("[1:a] $1")
   editor.click(0)
   editor.insert("[1:b]")
   expect editor.screen() == "[b]<a a>" and editor.marks() == "*1=b"
 }
 
 test "a template that's inserted in a mirror is filled in at its blank" {
-  var editor = Editor("$1 [1:a]")
+  var editor = snippet_at_1("$1 [1:a]")
   editor.select(1, 2)
   editor.insert("f([1:x])")
   editor.type_in("yz")
@@ -88,13 +88,13 @@ test "a template that's inserted in a mirror is filled in at its blank" {
 }
 
 test "a template without blanks is just typed into the blank" {
-  var editor = Editor("[1:a] $1")
+  var editor = snippet_at_1("[1:a] $1")
   editor.insert("($0)")
   expect editor.screen() == "<(|) ()>" and editor.marks() == "*1=() *$1=()"
 }
 
 test "a nested choice hides the outer one's options" {
-  var editor = Editor("(1?a,b) $1")
+  var editor = snippet_at_1("(1?a,b) $1")
   editor.insert("-(1?c,d)")
   editor.choose(1)
   expect editor.screen() == "<-d| -d>" and editor.options == ["c", "d"]
@@ -103,7 +103,7 @@ test "a nested choice hides the outer one's options" {
 }
 
 test "a template that replaces all of another's blanks leaves nothing to resume" {
-  var editor = Editor("([1:a], [2:b])")
+  var editor = snippet_at_1("([1:a], [2:b])")
   editor.select(2, 6)
   editor.insert("[1:x]")
   editor.tab()

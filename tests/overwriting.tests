@@ -1,7 +1,7 @@
-import ./editor { Editor, alone }
+import ./editor { snippet_at_0, snippet_at_1 }
 
 test "overwriting a default takes the blanks in it out of the tab order" {
-  var editor = Editor("[1:new [2:Map<[3:K]>]] [4:end]")
+  var editor = snippet_at_1("[1:new [2:Map<[3:K]>]] [4:end]")
   editor.type_in("x")
   expect editor.marks() == "*1=x 4=end"
   editor.tab()
@@ -11,25 +11,25 @@ test "overwriting a default takes the blanks in it out of the tab order" {
 }
 
 test "that goes for blanks that are empty, at an edge, or as large as the default" {
-  var editor = Editor(each("[1:[2:]a[3:]]", "[1:[2:a]]", "[1:[2:[3:]]]"))
+  var editor = snippet_at_1(each("[1:[2:]a[3:]]", "[1:[2:a]]", "[1:[2:[3:]]]"))
   editor.replace(editor.selection.start, editor.selection.end, each("x", "longer"))
   expect editor.highlights.map(each => each.number) == [1]
 }
 
 test "deleting a default overwrites it too" {
-  var editor = Editor("[1:a[2:b]] [3:c]")
+  var editor = snippet_at_1("[1:a[2:b]] [3:c]")
   editor.replace(1, 3, "")
   expect editor.marks() == "*1= 3=c"
 }
 
 test "the mirrors of a removed blank keep their text" {
-  var editor = Editor("[1:int [2:i]]; $2++ $1")
+  var editor = snippet_at_1("[1:int [2:i]]; $2++ $1")
   editor.type_in("j")
   expect editor.screen() == "<j|; i++ j>" and editor.marks() == "*1=j *$1=j"
 }
 
 test "a mirror in an overwritten default doesn't come back" {
-  var editor = Editor("[1:$2] [2:a]")
+  var editor = snippet_at_1("[1:$2] [2:a]")
   editor.type_in("x")
   editor.tab()
   editor.type_in("y")
@@ -37,14 +37,14 @@ test "a mirror in an overwritten default doesn't come back" {
 }
 
 test "backspacing into a mirror in a default unlinks it, and spares its blank" {
-  var editor = Editor("[1:name] [2:get_$1]")
+  var editor = snippet_at_1("[1:name] [2:get_$1]")
   editor.tab()
   editor.replace(13, 14, "")
   expect editor.screen() == "<name get_nam|>" and editor.marks() == "1=name *2=get_nam"
 }
 
 test "adding to a default leaves the mirror in it linked" {
-  var editor = Editor("[1:a] [2:$1]")
+  var editor = snippet_at_1("[1:a] [2:$1]")
   editor.replace(4, 4, "s")
   editor.shift_tab()
   editor.type_in("cat")
@@ -52,14 +52,14 @@ test "adding to a default leaves the mirror in it linked" {
 }
 
 test "an edit of part of a default only removes the blanks that it swallows" {
-  var editor = Editor("[1:[2:ab]-[3:c[4:]]-[5:de]] $2 $5")
+  var editor = snippet_at_1("[1:[2:ab]-[3:c[4:]]-[5:de]] $2 $5")
   editor.replace(2, 7, "X")
   expect editor.screen() == "<aX|e a e>"
   expect editor.marks() == "*1=aXe 2=a 5=e $2=a $5=e"
 }
 
 test "if the active blank is removed, Tab goes on from where it was" {
-  var editor = Editor("[1:a] [2:b] [3:c]")
+  var editor = snippet_at_1("[1:a] [2:b] [3:c]")
   editor.tab()
   editor.replace(2, 5, "-")
   expect editor.marks() == "1=a 3=c"
@@ -68,14 +68,14 @@ test "if the active blank is removed, Tab goes on from where it was" {
 }
 
 test "an exit that's overwritten gives way to the snippet's end" {
-  var editor = Editor("([1:a$0b])")
+  var editor = snippet_at_1("([1:a$0b])")
   editor.type_in("x")
   editor.tab()
   expect editor.screen() == "<(x)|>"
 }
 
 test "so does one in the literal text, but not one that an edit only touches" {
-  var editor = Editor("[1:]ab$0cd")
+  var editor = snippet_at_1("[1:]ab$0cd")
   (start, end, screen) = each((2, 4, "<axd|>"), (2, 3, "<ax|cd>"), (3, 4, "<ab|xd>"))
   editor.replace(start, end, "x")
   editor.tab()
@@ -83,19 +83,19 @@ test "so does one in the literal text, but not one that an edit only touches" {
 }
 
 test "the session ends when no blank is left" {
-  var editor = Editor("[1:a] $1 [2:]")
+  var editor = snippet_at_1("[1:a] $1 [2:]")
   editor.replace(1, 5, "")
   expect editor.screen() == "<|>" and not editor.session.is_active()
 }
 
 test "replacing all of the snippet ends the session, even if all of it is literal text" {
-  var editor = alone("Dear [1:]")
+  var editor = snippet_at_0("Dear [1:]")
   editor.replace(0, 5, "Hi ")
   expect editor.document == "Hi " and not editor.session.is_active()
 }
 
 test "erasing a default key by key leaves a nested blank that gets the last key" {
-  var editor = alone("[1:x[2:ab]] [3:c]")
+  var editor = snippet_at_0("[1:x[2:ab]] [3:c]")
   editor.replace(0, 1, "")
   editor.tab()
   editor.click(2)

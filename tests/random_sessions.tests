@@ -197,14 +197,14 @@ test "a fix elsewhere and its reversal leave the user's place as it was" (seed: 
     var fixed = copy plain
     added_at = some_range_in(whole, plain.document, 0, edit rng)
     from_end = rng.below(2) == 0
-    end = fixed.fix(added_at, "é", from_end) else continue
+    end = fixed.try_edit_elsewhere(added_at, "é", from_end) else continue
     var is_ambiguous = false
     for done, change in fixed.changes {
       own = marked(plain.selection, fixed.changes[..done], from_end)
       if own.is_empty() and change.range == own { is_ambiguous = true }
     }
 
-    _ = fixed.fix(Range { start: end - "é".size, end }, "", from_end) else continue
+    _ = fixed.try_edit_elsewhere(Range { start: end - "é".size, end }, "", from_end) else continue
     if fixed.screen() != plain.screen() { continue }
 
     expect fixed.highlights == plain.highlights
@@ -219,7 +219,7 @@ test "a fix elsewhere and its reversal leave the user's place as it was" (seed: 
 
 // Makes an edit, reports the editor's own selection, and returns where the new text ends. Returns
 // none unless the edit was away from that selection, and cost no blank, link or template.
-fn Editor.fix(edit self, range: Range, text: Str, from_end: Bool) -> Int? {
+fn Editor.try_edit_elsewhere(edit self, range: Range, text: Str, from_end: Bool) -> Int? {
   before = copy self
   if range.start <= @selection.end and @selection.start <= range.end { return none }
   @replace(range.start, range.end, text)

@@ -1,9 +1,9 @@
 // An editor may report a caret that the user hasn't moved.
 import snippet { Range }
-import ./editor { Editor, alone }
+import ./editor { Editor, snippet_at_0, snippet_at_1 }
 
 test "reporting the caret after a nested template doesn't make Tab skip a blank" {
-  var editor = alone("[1:Ann], re [2:it] on [3:day]")
+  var editor = snippet_at_0("[1:Ann], re [2:it] on [3:day]")
   editor.select(5, 8)
   editor.insert("[1:about] ")
   editor.tab()
@@ -14,7 +14,7 @@ test "reporting the caret after a nested template doesn't make Tab skip a blank"
 }
 
 test "nor does it make Tab go back, if the exit touches an earlier blank" {
-  var editor = alone("[1:Ann], re [2:it] on [3:day]")
+  var editor = snippet_at_0("[1:Ann], re [2:it] on [3:day]")
   editor.tab()
   editor.select(3, 8)
   editor.insert("$0: [1:about] ")
@@ -26,13 +26,13 @@ test "nor does it make Tab go back, if the exit touches an earlier blank" {
 }
 
 // Corrects some text, and then reports the editor's own caret.
-fn Editor.fix(edit self, start: Int, end: Int, text: Str, caret: Int) {
+fn Editor.fix_and_report(edit self, start: Int, end: Int, text: Str, caret: Int) {
   @replace(start, end, text)
   for _ in 0..each(1, 2) { @click(caret) }
 }
 
 fn typed_in(notation: Str, keys: Str) -> Editor {
-  var editor = alone(notation)
+  var editor = snippet_at_0(notation)
   editor.reports_keys = each(false, true)
   editor.type_in(keys)
   editor
@@ -40,14 +40,14 @@ fn typed_in(notation: Str, keys: Str) -> Editor {
 
 test "after a spelling fix in a blank, the rest of the word goes there too" {
   var editor = typed_in("[1:Ann][2:]. Bye $1", "bo")
-  editor.fix(0, 1, "B", caret: 2)
+  editor.fix_and_report(0, 1, "B", caret: 2)
   editor.type_in("b")
   expect editor.document == "Bob. Bye Bob"
 }
 
 test "so it does after a fix in the literal text" {
   var editor = typed_in("Helo [1:Ann][2:]. Bye $1", "Bo")
-  editor.fix(0, 4, "Hello", caret: 8)
+  editor.fix_and_report(0, 4, "Hello", caret: 8)
   editor.type_in("b")
   expect editor.document == "Hello Bob. Bye Bob"
 }
@@ -55,7 +55,7 @@ test "so it does after a fix in the literal text" {
 test "the blank that was active before a fix is active again" {
   var editor = typed_in("[1:Ann][2:]. Bye $1", "bo")
   editor.tab()
-  editor.fix(0, 1, "B", caret: 2)
+  editor.fix_and_report(0, 1, "B", caret: 2)
   expect editor.marks() == "1=Bo *2= $1=Bo"
   editor.type_in(" Lee")
   expect editor.document == "Bo Lee. Bye Bo"
@@ -65,7 +65,7 @@ test "a rewording carries on after a fix" {
   var editor = typed_in("Hi [1:Ann]. Bye $1", "")
   editor.select(8, 12)
   editor.type_in("ci")
-  editor.fix(8, 9, "C", caret: 10)
+  editor.fix_and_report(8, 9, "C", caret: 10)
   editor.type_in("ao ")
   expect editor.document == "Hi Ann. Ciao Ann"
 }
@@ -75,22 +75,22 @@ test "so does typing in a mirror, whether the fix is there or in its blank" {
   editor.select(9, 12)
   editor.type_in("oe")
   (start, text, caret) = each((0, "Zo", 12), (8, "Zo", 12), (0, "O", 10), (8, "O", 10))
-  editor.fix(start, start + 1, text, caret)
+  editor.fix_and_report(start, start + 1, text, caret)
   editor.type_in("y")
   expect editor.screen() == "{text}ey, bye {text}ey|."
 }
 
 test "the caret may be inside a copy that the fix rewrites, on either side of the change" {
   (start, caret) = each((0, 10), (3, 9))
-  var editor = alone("[1:a[2:bc]d] $1")
+  var editor = snippet_at_0("[1:a[2:bc]d] $1")
   editor.tab()
   editor.click(8)
-  editor.fix(start, start + 1, "xy", caret)
+  editor.fix_and_report(start, start + 1, "xy", caret)
   expect editor.marks().contains("*2=bc")
 }
 
 test "a selection keeps its place too, and so does a caret outside the snippet" {
-  var editor = Editor("[1:a] $1 [2:bc][3:]")
+  var editor = snippet_at_1("[1:a] $1 [2:bc][3:]")
   editor.tab()
   (start, end) = each((5, 7), (8, 8))
   editor.select(start, end)
@@ -101,7 +101,7 @@ test "a selection keeps its place too, and so does a caret outside the snippet" 
 
 // Blank 2 was active at 2, and then the editor corrected blank 1.
 fn after_fix() -> Editor {
-  var editor = alone("(1?bo,Bo)[2:], [3:x]")
+  var editor = snippet_at_0("(1?bo,Bo)[2:], [3:x]")
   editor.tab()
   editor.replace(0, 1, "B")
   editor
@@ -130,7 +130,7 @@ test "after any other call, it's an ordinary move" {
 }
 
 test "so it is if the edit touched the selection" {
-  var editor = alone("[2:a][1:b] c")
+  var editor = snippet_at_0("[2:a][1:b] c")
   editor.select(1, 4)
   editor.replace(0, 1, "A")
   editor.select(1, 4)
@@ -138,59 +138,59 @@ test "so it is if the edit touched the selection" {
 }
 
 test "or removed the active blank" {
-  var editor = alone("[1:a] - x[2:b]")
+  var editor = snippet_at_0("[1:a] - x[2:b]")
   editor.replace(4, 5, "y")
-  editor.fix(0, 2, "", caret: 3)
+  editor.fix_and_report(0, 2, "", caret: 3)
   editor.type_in("z")
   expect editor.marks() == "*2=zb"
 }
 
 test "or finished its template" {
-  var editor = alone("[2:a] [1:][3:]")
+  var editor = snippet_at_0("[2:a] [1:][3:]")
   editor.insert("[1:b]")
   editor.click(3)
-  editor.fix(0, 1, "A", caret: 3)
+  editor.fix_and_report(0, 1, "A", caret: 3)
   expect editor.marks() == "2=A 1=b *3="
 }
 
 test "a fix in a nested template allows for the outer one's mirrors" {
-  var editor = alone("$1 [1:]")
+  var editor = snippet_at_0("$1 [1:]")
   editor.insert("[1:ab][2:]")
   editor.tab()
-  editor.fix(3, 4, "xy", caret: 7)
+  editor.fix_and_report(3, 4, "xy", caret: 7)
   expect editor.marks() == "~$1=xyb ~1=xyb 1=xyb *2="
 }
 
 test "where an empty copy gains text at the caret, a rewording carries on from its own side" {
   (caret, document) = each((5, "A Hi !A."), (6, "A! Hi A!."))
-  var editor = alone("[1:] Bye $1.")
+  var editor = snippet_at_0("[1:] Bye $1.")
   editor.replace(1, 5, "Hi ")
-  editor.fix(0, 0, "A", caret)
+  editor.fix_and_report(0, 0, "A", caret)
   editor.type_in("!")
   expect editor.document == document
 }
 
 test "so it does where a fix in a mirror adds text at the start of its blank" {
   (caret, document) = each((3, "xa !xa"), (4, "x!a x!a"))
-  var editor = alone("$1 -[1:[2:a]]")
+  var editor = snippet_at_0("$1 -[1:[2:a]]")
   editor.replace(2, 3, "")
-  editor.fix(0, 0, "x", caret)
+  editor.fix_and_report(0, 0, "x", caret)
   editor.type_in("!")
   expect editor.document == document
 }
 
 test "if no blank was active before a fix, none is after it, and Tab goes on from where it was" {
-  var editor = alone("[1:a], [2:b], [3:c]")
+  var editor = snippet_at_0("[1:a], [2:b], [3:c]")
   editor.tab()
   editor.replace(2, 5, "")
-  editor.fix(0, 1, "A", caret: 2)
+  editor.fix_and_report(0, 1, "A", caret: 2)
   expect editor.document == "A, c" and editor.marks() == "1=A 3=c"
   editor.tab()
   expect editor.screen() == "A, [c]"
 }
 
 test "a choice isn't a spelling fix, so a move back doesn't resume the rewording" {
-  var editor = alone("(1?Hi,Hello) [2:Ann]. Bye $2")
+  var editor = snippet_at_0("(1?Hi,Hello) [2:Ann]. Bye $2")
   editor.select(8, 12)
   editor.type_in("ci")
   editor.choose(1)

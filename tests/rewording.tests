@@ -1,8 +1,8 @@
 // What's empty takes up no room, but it's still on one side of the text that it touches.
-import ./editor { Editor }
+import ./editor { snippet_at_1 }
 
 test "rewording what follows an empty blank leaves the blank in front of it" {
-  var editor = Editor("[1:a] Dear [2:], thanks")
+  var editor = snippet_at_1("[1:a] Dear [2:], thanks")
   editor.replace(8, 9, ":")
   editor.tab()
   editor.type_in("Ann")
@@ -10,14 +10,14 @@ test "rewording what follows an empty blank leaves the blank in front of it" {
 }
 
 test "rewording what follows an empty mirror leaves the mirror in front of it" {
-  var editor = Editor(each("[1:] Bye $1.", "[1:] [2:Bye $1.]"))
+  var editor = snippet_at_1(each("[1:] Bye $1.", "[1:] [2:Bye $1.]"))
   editor.replace(6, 7, "!")
   editor.replace(1, 1, "Ann")
   expect editor.screen() == "<Ann| Bye Ann!>"
 }
 
 test "so does an edit that goes on to swallow or trim another blank" {
-  var editor = Editor(each("[1:a] [2:][3:bc]d.", "[1:a] [2:]b[3:cd.]"))
+  var editor = snippet_at_1(each("[1:a] [2:][3:bc]d.", "[1:a] [2:]b[3:cd.]"))
   editor.replace(3, 6, "!")
   editor.tab()
   editor.type_in("x")
@@ -25,7 +25,7 @@ test "so does an edit that goes on to swallow or trim another blank" {
 }
 
 test "so does a template that replaces the text" {
-  var editor = Editor("[1:a] [2:], thanks")
+  var editor = snippet_at_1("[1:a] [2:], thanks")
   editor.select(3, 4)
   editor.insert("([1:b])")
   editor.tab()
@@ -35,7 +35,7 @@ test "so does a template that replaces the text" {
 }
 
 test "rewording what comes before an empty blank leaves the blank after it" {
-  var editor = Editor("[1:a] Dear [2:], thanks")
+  var editor = snippet_at_1("[1:a] Dear [2:], thanks")
   editor.replace(3, 8, "Hi ")
   editor.tab()
   editor.type_in("Ann")

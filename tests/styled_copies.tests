@@ -1,9 +1,9 @@
 // A styled copy follows its blank, but an edit treats it as the text around it.
 import snippet { Highlight, Range, Style }
-import ./editor { Editor, alone, template_of }
+import ./editor { Editor, snippet_at_0, template_of }
 
 test "a styled copy follows what's typed, and Tab doesn't stop at it" {
-  var editor = alone("get<1 capitalized>() returns [1:name], or [2:null]")
+  var editor = snippet_at_0("get<1 capitalized>() returns [1:name], or [2:null]")
   expect editor.document == "getName() returns name, or null"
   editor.type_in("userId")
   expect editor.document == "getUserId() returns userId, or null"
@@ -22,14 +22,14 @@ test "a styled copy follows what's typed, and Tab doesn't stop at it" {
 }
 
 test "the example in README.md" {
-  var editor = alone("get<1 pascal>() returns [1:name]")
+  var editor = snippet_at_0("get<1 pascal>() returns [1:name]")
   expect editor.document == "getName() returns name"
   editor.type_in("userId")
   expect editor.document == "getUserId() returns userId"
 }
 
 fn in_each_style(keys: Str) -> Editor {
-  var editor = alone("[1:x]" + Style.all.map(style => "|<1 {style.name}>").join(""))
+  var editor = snippet_at_0("[1:x]" + Style.all.map(style => "|<1 {style.name}>").join(""))
   editor.type_in(keys)
   editor
 }
@@ -56,7 +56,7 @@ test "a copy that's empty, though its blank isn't, stays linked" {
 }
 
 test "typing inside a styled copy unlinks it, and leaves its blank alone" {
-  var editor = alone("[1:ab] <1 upper> $1.")
+  var editor = snippet_at_0("[1:ab] <1 upper> $1.")
   editor.click(4)
   editor.type_in("xy")
   expect editor.document == "ab AxyB ab." and editor.marks() == "*1=ab *$1=ab"
@@ -66,7 +66,7 @@ test "typing inside a styled copy unlinks it, and leaves its blank alone" {
 }
 
 test "typing at its edge leaves it linked, and is outside at the snippet's end" {
-  var editor = alone("[1:a]<1 upper>-[2:b]<2 upper>")
+  var editor = snippet_at_0("[1:a]<1 upper>-[2:b]<2 upper>")
   editor.type_in("xy")
   expect editor.document == "xyXY-bB"
   editor.click(4)
@@ -80,7 +80,7 @@ test "typing at its edge leaves it linked, and is outside at the snippet's end" 
 }
 
 test "a copy in a default is copied in turn, until that default is overwritten" {
-  var editor = alone("[1:id] [2:get<1 pascal>] <2 constant> $2")
+  var editor = snippet_at_0("[1:id] [2:get<1 pascal>] <2 constant> $2")
   editor.type_in("full name")
   expect editor.document == "full name getFullName GET_FULL_NAME getFullName"
   editor.tab()
@@ -91,7 +91,7 @@ test "a copy in a default is copied in turn, until that default is overwritten" 
 }
 
 test "a suspended template's copy follows the nested one" {
-  var editor = alone("[1:x] = <1 constant>;")
+  var editor = snippet_at_0("[1:x] = <1 constant>;")
   editor.insert("(1?max,min) [2:size]")
   expect editor.document == "max size = MAX_SIZE;"
   editor.choose(1)
@@ -102,7 +102,7 @@ test "a suspended template's copy follows the nested one" {
 }
 
 test "rewording the text before a styled copy leaves it linked" {
-  var editor = alone("[1:ann], bye <1 capitalized>")
+  var editor = snippet_at_0("[1:ann], bye <1 capitalized>")
   editor.select(5, 9)
   editor.type_in("ciao ")
   editor.click(3)
@@ -111,7 +111,7 @@ test "rewording the text before a styled copy leaves it linked" {
 }
 
 test "a removed blank's copy keeps its last text" {
-  var editor = alone("[1:a [2:b]] <2 upper>")
+  var editor = snippet_at_0("[1:a [2:b]] <2 upper>")
   editor.type_in("z")
   expect editor.document == "z B" and editor.marks() == "*1=z"
 }
@@ -123,7 +123,7 @@ test "a missing blank or a loop is refused, as it is with mirrors" {
 }
 
 test "a caret in a styled copy goes to the text around it, and not to its blank" {
-  var editor = alone("[1:a] [2:bc] <2 upper> [3:<2 upper>]")
+  var editor = snippet_at_0("[1:a] [2:bc] <2 upper> [3:<2 upper>]")
   editor.click(each(5, 6, 7))
   expect editor.marks() == "*1=a 2=bc $2:upper=BC 3=BC $2:upper=BC"
   editor.click(each(8, 9, 10))
@@ -132,21 +132,21 @@ test "a caret in a styled copy goes to the text around it, and not to its blank"
 
 test "removing any of a styled copy unlinks just that one, and starts a rewording" {
   (start, end, document) = each((3, 4, "ab xyB AB"), (3, 5, "ab xy AB"), (2, 4, "abxyB AB"))
-  var editor = alone("[1:ab] <1 upper> <1 upper>")
+  var editor = snippet_at_0("[1:ab] <1 upper> <1 upper>")
   editor.replace(start, end, "")
   editor.type_in("xy")
   expect editor.document == document and editor.marks() == "*1=ab *$1:upper=AB"
 }
 
 test "a styled copy in a default is unlinked by an edit there, or in that default's mirror" {
-  var editor = alone("[1:ab] [2:<1 upper>] $2")
+  var editor = snippet_at_0("[1:ab] [2:<1 upper>] $2")
   editor.click(each(4, 7))
   editor.type_in("xy")
   expect editor.document == "ab AxyB AxyB" and editor.marks() == "1=ab *2=AxyB *$2=AxyB"
 }
 
 test "a styled copy follows what's typed in a mirror" {
-  var editor = alone("<1 upper> [1:ab] $1")
+  var editor = snippet_at_0("<1 upper> [1:ab] $1")
   editor.click(7)
   editor.type_in("ßı")
   expect editor.screen() == "ASSIB aßıb aßı|b"
@@ -154,7 +154,7 @@ test "a styled copy follows what's typed in a mirror" {
 
 test "a template is filled in where it's inserted, and only unlinks a copy that it's inside" {
   (at, document) = each((3, "abc xyABC."), (4, "abc AxyB."), (5, "abc ABCxy."))
-  var editor = alone("[1:ab] <1 upper>.")
+  var editor = snippet_at_0("[1:ab] <1 upper>.")
   editor.click(at)
   editor.insert("[1:z]")
   editor.type_in("xy")
@@ -164,7 +164,7 @@ test "a template is filled in where it's inserted, and only unlinks a copy that 
 
 test "an empty styled copy stays on its own side" {
   (start, document) = each((2, "-a xyA."), (3, "-a (Axy"))
-  var editor = alone("[1:-] (<1 pascal>.")
+  var editor = snippet_at_0("[1:-] (<1 pascal>.")
   editor.replace(start, start + 1, "")
   editor.type_in("xy")
   editor.replace(1, 1, "a")
@@ -172,7 +172,7 @@ test "an empty styled copy stays on its own side" {
 }
 
 test "a template with no text adds none inside a styled copy, and so leaves it linked" {
-  var editor = alone(each("[1:ab] <1 upper>", "[1:ab] [2:<1 upper>]"))
+  var editor = snippet_at_0(each("[1:ab] <1 upper>", "[1:ab] [2:<1 upper>]"))
   editor.click(4)
   editor.insert(each("", "[1:]"))
   expect editor.screen() == "ab A|B"
@@ -182,7 +182,7 @@ test "a template with no text adds none inside a styled copy, and so leaves it l
 }
 
 test "the copy is unlinked once that template gets some text" {
-  var editor = alone("[1:ab] <1 upper> <1 upper>")
+  var editor = snippet_at_0("[1:ab] <1 upper> <1 upper>")
   editor.click(4)
   editor.insert("[1:]")
   editor.insert("[1:]<1 pascal>")
@@ -193,7 +193,7 @@ test "the copy is unlinked once that template gets some text" {
 }
 
 test "a mirror in a default is unlinked even by a template with no text" {
-  var editor = alone("[1:ab] [2:$1]")
+  var editor = snippet_at_0("[1:ab] [2:$1]")
   editor.click(4)
   editor.insert("")
   expect editor.marks() == "1=ab *2=ab"

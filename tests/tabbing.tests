@@ -1,8 +1,8 @@
 import snippet { Range, Session }
-import ./editor { Editor, template_of }
+import ./editor { Editor, snippet_at_1, template_of }
 
 test "Tab visits the blanks by number, and then the exit" {
-  var editor = Editor("[7:c] [1:a[2:b]]($0) $1")
+  var editor = snippet_at_1("[7:c] [1:a[2:b]]($0) $1")
   expect editor.screen() == "<c [ab]() ab>"
   expect editor.marks() == "7=c *1=ab 2=b *$1=ab"
   editor.tab()
@@ -15,7 +15,7 @@ test "Tab visits the blanks by number, and then the exit" {
 }
 
 test "Shift-Tab goes back, and stops at the first blank" {
-  var editor = Editor("[1:a] [2:b].")
+  var editor = snippet_at_1("[1:a] [2:b].")
   editor.tab()
   editor.shift_tab()
   expect editor.screen() == "<[a] b.>"
@@ -24,13 +24,13 @@ test "Shift-Tab goes back, and stops at the first blank" {
 }
 
 test "without an exit, the caret ends up after the snippet" {
-  var editor = Editor("[1:a].")
+  var editor = snippet_at_1("[1:a].")
   editor.tab()
   expect editor.screen() == "<a.|>"
 }
 
 test "a template without blanks is finished at once" {
-  editor = Editor("f($0)")
+  editor = snippet_at_1("f($0)")
   expect editor.screen() == "<f(|)>" and not editor.session.is_active()
 }
 
@@ -41,7 +41,7 @@ test "a template replaces the selection" {
 }
 
 test "Escape ends the session, and an idle one ignores every key" {
-  var editor = Editor("[1:a] [2:b]")
+  var editor = snippet_at_1("[1:a] [2:b]")
   editor.carry_out(editor.session.cancel())
   editor.tab()
   editor.shift_tab()

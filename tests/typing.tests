@@ -1,8 +1,8 @@
 import snippet { Edit, Range }
-import ./editor { Editor, alone }
+import ./editor { snippet_at_0, snippet_at_1 }
 
 test "mirrors before and after a blank follow each key" {
-  var editor = Editor("$1 [1:name], $1.")
+  var editor = snippet_at_1("$1 [1:name], $1.")
   editor.type_in("Z")
   expect editor.screen() == "<Z Z|, Z.>"
   editor.type_in("oë🙂")
@@ -11,7 +11,7 @@ test "mirrors before and after a blank follow each key" {
 }
 
 test "only the mirrors that changed get an edit" {
-  var editor = Editor("$1 [1:a] $1 [2:b] $2")
+  var editor = snippet_at_1("$1 [1:a] $1 [2:b] $2")
   update = editor.session.edited(Edit { range: Range.at(4), text: "xy" })
   expect update.edits == [
     Edit { range: Range { start: 1, end: 2 }, text: "axy" },
@@ -20,19 +20,19 @@ test "only the mirrors that changed get an edit" {
 }
 
 test "the caret stays in a blank that its own mirrors touch" {
-  var editor = Editor("$1[1:]$1")
+  var editor = snippet_at_1("$1[1:]$1")
   editor.type_in("ab")
   expect editor.screen() == "<abab|ab>"
 }
 
 test "an edit in a nested blank reaches mirrors of mirrors" {
-  var editor = Editor("$3 [3:get_$2] [2:my_[1:x]]")
+  var editor = snippet_at_1("$3 [3:get_$2] [2:my_[1:x]]")
   editor.type_in("id")
   expect editor.screen() == "<get_my_id get_my_id my_id|>"
 }
 
 test "typing where two blanks touch goes to the active one" {
-  var editor = Editor("[1:a][2:b]")
+  var editor = snippet_at_1("[1:a][2:b]")
   editor.replace(2, 2, "x")
   expect editor.marks() == "*1=ax 2=b"
   editor.tab()
@@ -41,7 +41,7 @@ test "typing where two blanks touch goes to the active one" {
 }
 
 test "empty blanks at one offset each get their own text" {
-  var editor = Editor("[2:][1:][3:]")
+  var editor = snippet_at_1("[2:][1:][3:]")
   for text in ["b", "a", "c"] {
     editor.type_in(text)
     editor.tab()
@@ -51,7 +51,7 @@ test "empty blanks at one offset each get their own text" {
 }
 
 test "typing where a blank and one inside it touch goes to the active one" {
-  var editor = Editor("[1:a[2:b]]")
+  var editor = snippet_at_1("[1:a[2:b]]")
   editor.replace(3, 3, "x")
   expect editor.marks() == "*1=abx 2=b"
   editor.tab()
@@ -60,26 +60,26 @@ test "typing where a blank and one inside it touch goes to the active one" {
 }
 
 test "an edit in another blank makes the innermost one active, or the left of two" {
-  var editor = Editor("[1:a] [2:b[3:c]][4:d]")
+  var editor = snippet_at_1("[1:a] [2:b[3:c]][4:d]")
   editor.replace(5, 5, "x")
   expect editor.marks() == "1=a 2=bcx *3=cx 4=d"
 }
 
 test "an edit that's really inside a nested blank goes to it" {
-  var editor = Editor("[1:f([2:ab])] $2")
+  var editor = snippet_at_1("[1:f([2:ab])] $2")
   editor.replace(4, 4, "x")
   expect editor.marks() == "1=f(axb) *2=axb *$2=axb"
 }
 
 test "literal text can be reworded" {
-  var editor = Editor("Hi [1:a], [2:b]")
+  var editor = snippet_at_1("Hi [1:a], [2:b]")
   editor.replace(2, 3, "ello")
   editor.tab()
   expect editor.screen() == "<Hello a, [b]>"
 }
 
 test "an edit that's outside the snippet, even partly, ends the session and stands as it is" {
-  var editor = Editor("([1:a] $1)")
+  var editor = snippet_at_1("([1:a] $1)")
   (start, end, screen) = each(
     (0, 0, "x|<(a a)>"),
     (1, 1, "<x|(a a)>"),
@@ -94,21 +94,21 @@ test "an edit that's outside the snippet, even partly, ends the session and stan
 }
 
 test "an edit that replaces nothing with nothing is ignored" {
-  var editor = Editor("[1:a] [2:b]")
+  var editor = snippet_at_1("[1:a] [2:b]")
   at = each(0, 3)
   editor.replace(at, at, "")
   expect editor.marks() == "*1=a 2=b"
 }
 
 test "a range that splits a character is refused, and the session carries on" {
-  var editor = Editor("[1:é] $1")
+  var editor = snippet_at_1("[1:é] $1")
   expect editor.session.edited(Edit { range: Range.at(2), text: "x" }) fails :splits_character(2)
   editor.type_in("e")
   expect editor.screen() == "<e| e>"
 }
 
 test "a copy of the session can be restored along with the text, for undo" {
-  var editor = Editor("[1:a[2:b]] $1")
+  var editor = snippet_at_1("[1:a[2:b]] $1")
   saved = editor
   editor.type_in("x")
   editor = copy saved
@@ -118,7 +118,7 @@ test "a copy of the session can be restored along with the text, for undo" {
 }
 
 test "a restored copy of the session carries its rewording on" {
-  var editor = alone("Hi [1:Ann]. Bye $1")
+  var editor = snippet_at_0("Hi [1:Ann]. Bye $1")
   editor.select(8, 12)
   editor.type_in("Ci")
   saved = editor
