@@ -17,7 +17,7 @@ test "rewording the text before a mirror leaves it and its blank alone" {
   expect editor.marks() == "*1=Ann *$1=Ann"
 }
 
-test "the active blank only gets a key at its edge once the caret has moved" {
+test "after a rewording, the active blank only gets a key at its edge once the caret has moved" {
   var editor = snippet_at_0("Dear [1:Ann], thanks. Bye $1")
   editor.click(9)
   editor.backspace()
@@ -39,7 +39,7 @@ test "the snippet's end counts as inside, until the rewording is over" {
   expect editor.document == "Dear Ann, about it. Cheers!" and not editor.session.is_active()
 }
 
-test "so does its start" {
+test "the snippet's start counts as inside during a rewording" {
   var editor = snippet_at_0("Hi [1:Ann], about [2:it].")
   editor.click(2)
   editor.backspace()
@@ -49,7 +49,7 @@ test "so does its start" {
   expect editor.screen() == "Yo Ann, about [it]."
 }
 
-test "reporting the caret beside an empty blank doesn't make it active" {
+test "reporting the caret during a rewording doesn't make an empty blank there active" {
   var editor = snippet_at_0("[1:a] re [2:], $2")
   editor.select(2, 5)
   editor.reports_keys = true
@@ -79,7 +79,7 @@ test "a nested template can be reworded, and the outer mirrors keep up" {
   expect editor.marks() == "~1=Hi Ann. Ciao Ann ~$1=Hi Ann. Ciao Ann *1=Ann *$1=Ann"
 }
 
-test "where two blanks touch, the active one still gets the key" {
+test "where two blanks touch at a rewording's caret, the active one gets the key" {
   var editor = snippet_at_0("[1:a] [2:b] $1")
   editor.select(1, 2)
   editor.backspace()
@@ -87,14 +87,14 @@ test "where two blanks touch, the active one still gets the key" {
   expect editor.document == "a-b a-" and editor.marks() == "*1=a- 2=b *$1=a-"
 }
 
-test "a blank and one inside it don't count as touching" {
+test "a blank and one inside it don't count as touching, and so don't stop a rewording" {
   var editor = snippet_at_0(each("[1:a[2:b]], $1", "[1:[2:ab]], $1", "[1:ab[2:]], $1"))
   editor.replace(2, 3, "")
   editor.type_in(":")
   expect editor.document == "ab: ab"
 }
 
-test "nor do the blanks of a suspended template" {
+test "blanks that touch in a suspended template don't stop a rewording" {
   var editor = snippet_at_0("[1:x][2:y]")
   editor.insert("[1:a].")
   editor.select(1, 2)
@@ -102,7 +102,7 @@ test "nor do the blanks of a suspended template" {
   expect editor.marks() == "~1=a?! ~2=y *1=a"
 }
 
-test "an empty mirror and the exit stay on their own sides" {
+test "an empty mirror and the exit stay on their own sides of a rewording" {
   (notation, screen) = each(("[1:] $1$0x.", "A A|yz."), ("[1:] x$0$1.", "A yz|A."))
   var editor = snippet_at_0(notation)
   editor.select(1, 2)
@@ -122,7 +122,7 @@ test "backspacing out of a blank starts a rewording" {
   expect editor.document == "Hi Bo. " and editor.marks() == "*1= *$1="
 }
 
-test "editing a default doesn't, so the next key goes in front of an empty blank there" {
+test "editing a default starts no rewording, so the next key goes in front of an empty blank" {
   var editor = snippet_at_0("[1:a[2:]b]")
   editor.replace(1, 2, "")
   editor.type_in("x")
@@ -149,7 +149,7 @@ test "a refused call or an ignored edit leaves the rewording as it was" {
   expect editor.document == ": é " and editor.marks() == "*1= *$1="
 }
 
-test "Shift-Tab, a choice or a move ends it, even if the caret ends up where it was" {
+test "Shift-Tab, a choice or a move ends a rewording, even if the caret ends up where it was" {
   var editor = after_choice()
   match each(0..3) {
     0 => editor.shift_tab()
@@ -164,13 +164,13 @@ test "Shift-Tab, a choice or a move ends it, even if the caret ends up where it 
   expect editor.document == "x é x"
 }
 
-test "an option goes in the blank at the caret, and not in the literal text" {
+test "during a rewording, an option goes in its blank and not in the literal text" {
   var editor = after_choice()
   editor.choose(1)
   expect editor.document == "b é b"
 }
 
-test "a template goes in the literal text, even if it has no text, and so does the next key" {
+test "a template carries a rewording on, even if it has no text, and so does the next key" {
   (notation, document) = each(("b", "bx é "), ("", "x é "))
   var editor = after_choice()
   editor.insert(notation)

@@ -19,7 +19,7 @@ test "choosing replaces the blank and its mirrors, as often as the user likes" {
   expect editor.screen() == "<Hello Hello|!>" and editor.marks() == "*$1=Hello *1=Hello 2=!"
 }
 
-test "the user may type something else, and then choose after all" {
+test "the user may type something else in a choice, and then choose after all" {
   var editor = snippet_at_1("(1?a,b) $1")
   editor.type_in("xy")
   expect editor.screen() == "<xy| xy>"

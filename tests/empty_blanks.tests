@@ -22,7 +22,7 @@ test "a click on an empty blank makes it active, and it gets what's typed" {
   expect editor.screen() == "Ann Lee, see [you]. Bye Ann"
 }
 
-test "an edit that removes some of the neighbor goes to the neighbor" {
+test "an edit that removes some of an empty blank's neighbor goes to the neighbor" {
   var editor = after_tabs("[1:Ann][2:], see [3:you]. Bye $1", 2)
   editor.select(2, 3)
   editor.type_in("a")
@@ -44,7 +44,7 @@ test "a word that's begun in a mirror stays there, though an empty blank touches
   expect editor.screen() == "Bo, bye Bo|." and editor.marks() == "*1=Bo *$1=Bo 2="
 }
 
-test "so it does after a deletion at either end, or further in" {
+test "typing carries on in a mirror after a deletion at either end, or further in" {
   (start, screen) = each((4, "xbc x|bc"), (5, "axc ax|c"), (6, "abx abx|"))
   var editor = snippet_at_0("[1:abc] [2:]$1[3:]")
   editor.replace(start, start + 1, "")
@@ -65,7 +65,7 @@ test "of several empty blanks, the leftmost gets the key" {
   expect editor.document == "ax x- d"
 }
 
-test "and then the innermost one in that, on either side of the neighbor" {
+test "within the leftmost empty blank, the innermost gets the key, on either side of a neighbor" {
   (notation, at, marks) = each(
     ("[2:a][3:[4:][5:]][6:] [1:]", 1, "2=a 3=x *4=x 5= 6= 1="),
     ("[2:a][3:[4:]b] [1:]", 1, "2=a 3=xb *4=x 1="),
@@ -94,7 +94,7 @@ test "an empty mirror or styled copy isn't preferred" {
   expect editor.document == "ax--c" and editor.active_number() == 1
 }
 
-test "nor is the spot where a mirror shows an empty blank" {
+test "the spot where a mirror shows an empty blank isn't preferred" {
   var editor = snippet_at_0("[2:a[3:]] $2[4:b] [1:]")
   editor.replace(3, 3, "x")
   expect editor.marks() == "2=a 3= $2=a *4=xb 1="
@@ -122,7 +122,7 @@ test "a word that's begun in the active blank stays there, though an empty one t
   expect editor.marks() == "*1=Bob 2= *$1=Bob"
 }
 
-test "a click on an empty blank takes the caret from the active one too, on either side" {
+test "a click on an empty blank takes the caret from the active one, on either side" {
   (notation, at, document) =
     each(("[1:Ann][2:] $1", 3, "Annxy Ann"), ("[2:][1:Ann] $1", 0, "xyAnn Ann"))
   var editor = snippet_at_0(notation)
@@ -145,7 +145,7 @@ test "the Right arrow stays in the active blank, and a move from outside reaches
   expect editor.document == "Anna Lee Anna" and editor.active_number() == 2
 }
 
-test "a caret that leaves the spot and comes back only reaches it from outside the active blank" {
+test "a caret that comes back to an empty blank only reaches it from outside the active one" {
   (start, end, number) = each((0, 0, 1), (2, 2, 1), (1, 3, 1), (4, 4, 2), (2, 4, 2))
   var editor = snippet_at_0("[1:Ann][2:], hi")
   editor.type_in("Bob")
@@ -154,7 +154,7 @@ test "a caret that leaves the spot and comes back only reaches it from outside t
   expect editor.active_number() == number
 }
 
-test "the Left arrow stays in the active blank too, and Tab reaches the empty one" {
+test "the Left arrow stays in the active blank, and Tab reaches the empty one" {
   var editor = snippet_at_0("[2:][1:Ann] $1")
   editor.click(0)
   expect editor.active_number() == 1

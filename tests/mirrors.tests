@@ -18,7 +18,7 @@ test "where a mirror and a blank touch, the active one gets the text" {
   expect editor.marks() == "1=ax $1=ax *2=yb"
 }
 
-test "if neither is active, the blank gets it" {
+test "where a mirror and a blank touch and neither is active, the blank gets the text" {
   var editor = snippet_at_1("[1:] [2:a] $2[3:b]")
   editor.replace(5, 5, "x")
   expect editor.marks() == "1= 2=a $2=a *3=xb"
@@ -73,7 +73,7 @@ test "Backspace stays in a mirror that an empty blank touches" {
   expect editor.screen() == "Dear , |."
 }
 
-test "typing carries on in that mirror, until the caret moves" {
+test "typing carries on in a mirror that an empty blank touches, until the caret moves" {
   var editor = snippet_at_0("Dear [1:Ann], bye $1[2:].")
   editor.reports_keys = each(false, true)
   editor.click(17)
@@ -93,7 +93,7 @@ fn after_deletion() -> Editor {
   editor
 }
 
-test "a paste or a template carries on in the mirror too" {
+test "a paste or a template carries on in a mirror, as a key does" {
   var editor = after_deletion()
   if each(false, true) { editor.replace(3, 3, "xy") } else { editor.insert(each("xy", "x[1:y]")) }
   expect editor.document == "axy axy."

@@ -16,7 +16,7 @@ test "typing over a template in the literal text doesn't spill into the name" {
   expect editor.document == "Hi Ann. Love Ann"
 }
 
-test "nor does a template at a rewording's caret, or what's typed after it" {
+test "neither a template at a rewording's caret nor what's typed after it spills into the name" {
   var editor = with_bye_selected()
   editor.replace(8, 12, "")
   editor.insert("Ciao ")
@@ -33,7 +33,7 @@ test "a rewording starts at the template's end, whether Tab or a move finishes i
   expect editor.document == "Hi Ann. Ciao dear Ann" and editor.marks() == "*1=Ann *$1=Ann"
 }
 
-test "none starts if the caret is elsewhere in the template" {
+test "no rewording starts if a template finishes with the caret away from its end" {
   var editor = snippet_at_0("[1:Ann], bye $1")
   editor.select(3, 4)
   editor.insert("$0([1:x])")
@@ -42,7 +42,7 @@ test "none starts if the caret is elsewhere in the template" {
   expect editor.marks() == "*1=Anne *$1=Anne"
 }
 
-test "nor if the template stood in a blank" {
+test "no rewording starts after a template that stood in a blank" {
   var editor = snippet_at_0("[1:a]$1")
   editor.insert(each("b", "[1:b]"))
   if editor.marks().has('~') { editor.tab() }
@@ -60,7 +60,7 @@ test "a template carries a rewording on at the snippet's end" {
   expect editor.document == "a (b)!" and editor.marks() == "*1=a"
 }
 
-test "where two blanks touch, the active one gets a template, as it would a key" {
+test "where two blanks touch at a rewording's caret, the active one gets a template" {
   var editor = snippet_at_0("[1:a] [2:b] $1")
   editor.replace(1, 2, "")
   editor.insert("-")

@@ -65,7 +65,7 @@ test "a click in an outer blank resumes its template, and one in literal text do
   expect editor.marks() == "1=f(x) *2=b"
 }
 
-test "an edit outside the outermost snippet ends them all" {
+test "an edit outside the outermost snippet ends every template" {
   var editor = snippet_at_1("[1:] $1")
   editor.insert("[1:x]")
   editor.replace(0, 1, "")

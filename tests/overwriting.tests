@@ -10,13 +10,13 @@ test "overwriting a default takes the blanks in it out of the tab order" {
   expect editor.screen() == "<[x] end>"
 }
 
-test "that goes for blanks that are empty, at an edge, or as large as the default" {
+test "overwriting a default removes blanks that are empty, at an edge, or as large as it is" {
   var editor = snippet_at_1(each("[1:[2:]a[3:]]", "[1:[2:a]]", "[1:[2:[3:]]]"))
   editor.replace(editor.selection.start, editor.selection.end, each("x", "longer"))
   expect editor.highlights.map(each => each.number) == [1]
 }
 
-test "deleting a default overwrites it too" {
+test "deleting a default overwrites it" {
   var editor = snippet_at_1("[1:a[2:b]] [3:c]")
   editor.replace(1, 3, "")
   expect editor.marks() == "*1= 3=c"
@@ -74,7 +74,7 @@ test "an exit that's overwritten gives way to the snippet's end" {
   expect editor.screen() == "<(x)|>"
 }
 
-test "so does one in the literal text, but not one that an edit only touches" {
+test "an exit in the literal text can be overwritten, but not by an edit that only touches it" {
   var editor = snippet_at_1("[1:]ab$0cd")
   (start, end, screen) = each((2, 4, "<axd|>"), (2, 3, "<ax|cd>"), (3, 4, "<ab|xd>"))
   editor.replace(start, end, "x")

@@ -51,7 +51,9 @@ test "in a blank or a mirror, the next key carries on from the last edit" (seed:
   }
 }
 
-test "so it does in the literal text, whether or not the caret is reported" (seed: u64) {
+test "in the literal text, a key carries on from the last edit, whether or not it's reported" (
+  seed: u64,
+) {
   var rng = random.new(seed)
   var editor = Editor { document: "<>", selection: Range.at(0) }, model = Model("<>")
   for _ in 0..10 {

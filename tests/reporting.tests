@@ -13,7 +13,7 @@ test "reporting the caret after a nested template doesn't make Tab skip a blank"
   expect editor.screen() == "Ann, about [it] on day"
 }
 
-test "nor does it make Tab go back, if the exit touches an earlier blank" {
+test "reporting the caret at an exit that touches an earlier blank doesn't make Tab go back" {
   var editor = snippet_at_0("[1:Ann], re [2:it] on [3:day]")
   editor.tab()
   editor.select(3, 8)
@@ -45,7 +45,7 @@ test "after a spelling fix in a blank, the rest of the word goes there too" {
   expect editor.document == "Bob. Bye Bob"
 }
 
-test "so it does after a fix in the literal text" {
+test "after a fix in the literal text, the rest of the word goes in the active blank" {
   var editor = typed_in("Helo [1:Ann][2:]. Bye $1", "Bo")
   editor.fix_and_report(0, 4, "Hello", caret: 8)
   editor.type_in("b")
@@ -70,7 +70,7 @@ test "a rewording carries on after a fix" {
   expect editor.document == "Hi Ann. Ciao Ann"
 }
 
-test "so does typing in a mirror, whether the fix is there or in its blank" {
+test "typing in a mirror carries on after a fix, whether that's there or in its blank" {
   var editor = typed_in("[1:Ann], bye $1[2:].", "")
   editor.select(9, 12)
   editor.type_in("oe")
@@ -80,7 +80,7 @@ test "so does typing in a mirror, whether the fix is there or in its blank" {
   expect editor.screen() == "{text}ey, bye {text}ey|."
 }
 
-test "the caret may be inside a copy that the fix rewrites, on either side of the change" {
+test "a caret inside a copy that a fix rewrites keeps its place, on either side of the change" {
   (start, caret) = each((0, 10), (3, 9))
   var editor = snippet_at_0("[1:a[2:bc]d] $1")
   editor.tab()
@@ -89,7 +89,7 @@ test "the caret may be inside a copy that the fix rewrites, on either side of th
   expect editor.marks().contains("*2=bc")
 }
 
-test "a selection keeps its place too, and so does a caret outside the snippet" {
+test "after a fix, a selection keeps its place, and so does a caret outside the snippet" {
   var editor = snippet_at_1("[1:a] $1 [2:bc][3:]")
   editor.tab()
   (start, end) = each((5, 7), (8, 8))
@@ -116,7 +116,7 @@ test "a call that changes nothing may come between the fix and the report" {
   expect editor.marks() == "1=Bo *2= 3=x"
 }
 
-test "after any other call, it's an ordinary move" {
+test "a report is an ordinary move if another call has changed something since the fix" {
   var editor = after_fix()
   match each(0..4) {
     0 => editor.click(0)
@@ -129,7 +129,7 @@ test "after any other call, it's an ordinary move" {
   expect editor.marks() == "*1=Bo 2= 3=x"
 }
 
-test "so it is if the edit touched the selection" {
+test "a report is an ordinary move if the fix touched the selection" {
   var editor = snippet_at_0("[2:a][1:b] c")
   editor.select(1, 4)
   editor.replace(0, 1, "A")
@@ -137,7 +137,7 @@ test "so it is if the edit touched the selection" {
   expect editor.marks() == "*2=A 1=b"
 }
 
-test "or removed the active blank" {
+test "a report is an ordinary move if the fix removed the active blank" {
   var editor = snippet_at_0("[1:a] - x[2:b]")
   editor.replace(4, 5, "y")
   editor.fix_and_report(0, 2, "", caret: 3)
@@ -145,7 +145,7 @@ test "or removed the active blank" {
   expect editor.marks() == "*2=zb"
 }
 
-test "or finished its template" {
+test "a report is an ordinary move if the fix finished the active blank's template" {
   var editor = snippet_at_0("[2:a] [1:][3:]")
   editor.insert("[1:b]")
   editor.click(3)
@@ -161,7 +161,7 @@ test "a fix in a nested template allows for the outer one's mirrors" {
   expect editor.marks() == "~$1=xyb ~1=xyb 1=xyb *2="
 }
 
-test "where an empty copy gains text at the caret, a rewording carries on from its own side" {
+test "where a fix fills an empty copy at the caret, a rewording carries on from its own side" {
   (caret, document) = each((5, "A Hi !A."), (6, "A! Hi A!."))
   var editor = snippet_at_0("[1:] Bye $1.")
   editor.replace(1, 5, "Hi ")
@@ -170,7 +170,7 @@ test "where an empty copy gains text at the caret, a rewording carries on from i
   expect editor.document == document
 }
 
-test "so it does where a fix in a mirror adds text at the start of its blank" {
+test "where a fix in a mirror adds text at the caret, a rewording carries on from its own side" {
   (caret, document) = each((3, "xa !xa"), (4, "x!a x!a"))
   var editor = snippet_at_0("$1 -[1:[2:a]]")
   editor.replace(2, 3, "")

@@ -16,7 +16,7 @@ test "rewording what follows an empty mirror leaves the mirror in front of it" {
   expect editor.screen() == "<Ann| Bye Ann!>"
 }
 
-test "so does an edit that goes on to swallow or trim another blank" {
+test "an empty blank stays in front of an edit that goes on to swallow or trim another blank" {
   var editor = snippet_at_1(each("[1:a] [2:][3:bc]d.", "[1:a] [2:]b[3:cd.]"))
   editor.replace(3, 6, "!")
   editor.tab()
@@ -24,7 +24,7 @@ test "so does an edit that goes on to swallow or trim another blank" {
   expect editor.screen() == "<a x|!.>"
 }
 
-test "so does a template that replaces the text" {
+test "an empty blank stays in front of a template that replaces the text after it" {
   var editor = snippet_at_1("[1:a] [2:], thanks")
   editor.select(3, 4)
   editor.insert("([1:b])")

@@ -21,7 +21,7 @@ test "a styled copy follows what's typed, and Tab doesn't stop at it" {
   expect editor.screen() == "getUserId() returns userId, or [null]"
 }
 
-test "the example in README.md" {
+test "the styled copy in README.md reads as it says" {
   var editor = snippet_at_0("get<1 pascal>() returns [1:name]")
   expect editor.document == "getName() returns name"
   editor.type_in("userId")
@@ -48,7 +48,7 @@ test "a blank may have a copy in each style" {
   ]
 }
 
-test "a copy that's empty, though its blank isn't, stays linked" {
+test "a styled copy that's empty, though its blank isn't, stays linked" {
   var editor = in_each_style("--")
   expect copies(editor) == ["--", "--", "--", "", "", "", "", ""]
   editor.type_in("a")
@@ -65,7 +65,7 @@ test "typing inside a styled copy unlinks it, and leaves its blank alone" {
   expect editor.document == "abc AxyB abc."
 }
 
-test "typing at its edge leaves it linked, and is outside at the snippet's end" {
+test "typing at a styled copy's edge leaves it linked, and is outside at the snippet's end" {
   var editor = snippet_at_0("[1:a]<1 upper>-[2:b]<2 upper>")
   editor.type_in("xy")
   expect editor.document == "xyXY-bB"
@@ -79,7 +79,7 @@ test "typing at its edge leaves it linked, and is outside at the snippet's end" 
   expect editor.document == "xyzXYZ!-bB." and not editor.session.is_active()
 }
 
-test "a copy in a default is copied in turn, until that default is overwritten" {
+test "a styled copy in a default is copied in turn, until that default is overwritten" {
   var editor = snippet_at_0("[1:id] [2:get<1 pascal>] <2 constant> $2")
   editor.type_in("full name")
   expect editor.document == "full name getFullName GET_FULL_NAME getFullName"
@@ -90,7 +90,7 @@ test "a copy in a default is copied in turn, until that default is overwritten" 
   expect editor.document == "x load LOAD load"
 }
 
-test "a suspended template's copy follows the nested one" {
+test "a suspended template's styled copy follows the nested one" {
   var editor = snippet_at_0("[1:x] = <1 constant>;")
   editor.insert("(1?max,min) [2:size]")
   expect editor.document == "max size = MAX_SIZE;"
@@ -110,13 +110,13 @@ test "rewording the text before a styled copy leaves it linked" {
   expect editor.document == "anne, ciao Anne"
 }
 
-test "a removed blank's copy keeps its last text" {
+test "a removed blank's styled copy keeps its last text" {
   var editor = snippet_at_0("[1:a [2:b]] <2 upper>")
   editor.type_in("z")
   expect editor.document == "z B" and editor.marks() == "*1=z"
 }
 
-test "a missing blank or a loop is refused, as it is with mirrors" {
+test "a styled copy with a missing blank or a loop is refused, as a mirror is" {
   expect template_of("[1:a] <3 upper>") fails :mirror_without_blank(3)
   expect template_of("[1:a<1 lower>]") fails :mirror_loop(1)
   expect template_of("[1:<2 upper>] [2:$1]") fails :mirror_loop(2)
@@ -152,7 +152,7 @@ test "a styled copy follows what's typed in a mirror" {
   expect editor.screen() == "ASSIB aßıb aßı|b"
 }
 
-test "a template is filled in where it's inserted, and only unlinks a copy that it's inside" {
+test "a template only unlinks a styled copy that it's inside, and is filled in right there" {
   (at, document) = each((3, "abc xyABC."), (4, "abc AxyB."), (5, "abc ABCxy."))
   var editor = snippet_at_0("[1:ab] <1 upper>.")
   editor.click(at)
@@ -181,7 +181,7 @@ test "a template with no text adds none inside a styled copy, and so leaves it l
   expect editor.document == "é É"
 }
 
-test "the copy is unlinked once that template gets some text" {
+test "a styled copy is unlinked once an empty template inside it gets some text" {
   var editor = snippet_at_0("[1:ab] <1 upper> <1 upper>")
   editor.click(4)
   editor.insert("[1:]")
