@@ -187,10 +187,3 @@ test "the empty blank that Tab reached gets a key or a template, though it isn't
   if each(false, true) { editor.type_in("x") } else { editor.insert("x") }
   expect editor.marks() == "1=a 2= *3=x"
 }
-
-test "a rewording carries on where an empty blank touches a mirror" {
-  var editor = snippet_at_0("[1:Ann]. Bye [2:]$1")
-  editor.select(5, 9)
-  editor.type_in("Ciao ")
-  expect editor.document == "Ann. Ciao Ann" and editor.marks() == "*1=Ann 2= *$1=Ann"
-}

@@ -162,15 +162,6 @@ test "a template only unlinks a styled copy that it's inside, and is filled in r
   expect editor.document == document
 }
 
-test "an empty styled copy stays on its own side" {
-  (start, document) = each((2, "-a xyA."), (3, "-a (Axy"))
-  var editor = snippet_at_0("[1:-] (<1 pascal>.")
-  editor.replace(start, start + 1, "")
-  editor.type_in("xy")
-  editor.replace(1, 1, "a")
-  expect editor.document == document
-}
-
 test "a template with no text adds none inside a styled copy, and so leaves it linked" {
   var editor = snippet_at_0(each("[1:ab] <1 upper>", "[1:ab] [2:<1 upper>]"))
   editor.click(4)

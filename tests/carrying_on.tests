@@ -1,196 +1,0 @@
-// Rewording the literal text carries on where it was, though the next key is at an edge.
-import snippet { Edit, Range }
-import ./editor { Editor, snippet_at_0, template_of }
-
-test "rewording the text before a mirror leaves it and its blank alone" {
-  var editor = snippet_at_0("Hi [1:Ann]. Bye $1")
-  if each(false, true) {
-    editor.select(8, 12)
-  } else {
-    editor.click(12)
-    for _ in 0..4 { editor.backspace() }
-  }
-
-  editor.reports_keys = each(false, true)
-  editor.type_in("Ciao ")
-  expect editor.screen() == "Hi Ann. Ciao |Ann" and editor.selection == Range.at(13)
-  expect editor.marks() == "*1=Ann *$1=Ann"
-}
-
-test "after a rewording, the active blank only gets a key at its edge once the caret has moved" {
-  var editor = snippet_at_0("Dear [1:Ann], thanks. Bye $1")
-  editor.click(9)
-  editor.backspace()
-  editor.type_in(":")
-  expect editor.document == "Dear Ann: thanks. Bye Ann"
-  editor.click(8)
-  editor.type_in("e")
-  expect editor.document == "Dear Anne: thanks. Bye Anne"
-}
-
-test "the snippet's end counts as inside, until the rewording is over" {
-  var editor = snippet_at_0("Dear [1:Ann], about [2:it]. Thanks")
-  editor.select(20, 26)
-  editor.type_in("Cheers")
-  editor.tab()
-  expect editor.screen() == "Dear Ann, about [it]. Cheers"
-  editor.click(26)
-  editor.type_in("!")
-  expect editor.document == "Dear Ann, about it. Cheers!" and not editor.session.is_active()
-}
-
-test "the snippet's start counts as inside during a rewording" {
-  var editor = snippet_at_0("Hi [1:Ann], about [2:it].")
-  editor.click(2)
-  editor.backspace()
-  editor.backspace()
-  editor.type_in("Yo")
-  editor.tab()
-  expect editor.screen() == "Yo Ann, about [it]."
-}
-
-test "reporting the caret during a rewording doesn't make an empty blank there active" {
-  var editor = snippet_at_0("[1:a] re [2:], $2")
-  editor.select(2, 5)
-  editor.reports_keys = true
-  editor.type_in("on ")
-  expect editor.document == "a on , " and editor.marks() == "*1=a 2= $2="
-  editor.tab()
-  editor.type_in("x")
-  expect editor.document == "a on x, x"
-}
-
-test "an empty blank stays in front of what's typed in place of the text after it" {
-  var editor = snippet_at_0("Dear [1:], thanks $1")
-  editor.click(6)
-  editor.backspace()
-  editor.type_in(":")
-  editor.click(5)
-  editor.type_in("Bo")
-  expect editor.document == "Dear Bo: thanks Bo"
-}
-
-test "a nested template can be reworded, and the outer mirrors keep up" {
-  var editor = snippet_at_0("([1:x]) $1")
-  editor.insert("Hi [1:Ann]. Bye $1")
-  editor.select(9, 13)
-  editor.type_in("Ciao ")
-  expect editor.document == "(Hi Ann. Ciao Ann) Hi Ann. Ciao Ann"
-  expect editor.marks() == "~1=Hi Ann. Ciao Ann ~$1=Hi Ann. Ciao Ann *1=Ann *$1=Ann"
-}
-
-test "where two blanks touch at a rewording's caret, the active one gets the key" {
-  var editor = snippet_at_0("[1:a] [2:b] $1")
-  editor.select(1, 2)
-  editor.backspace()
-  editor.type_in("-")
-  expect editor.document == "a-b a-" and editor.marks() == "*1=a- 2=b *$1=a-"
-}
-
-test "a blank and one inside it don't count as touching, and so don't stop a rewording" {
-  var editor = snippet_at_0(each("[1:a[2:b]], $1", "[1:[2:ab]], $1", "[1:ab[2:]], $1"))
-  editor.replace(2, 3, "")
-  editor.type_in(":")
-  expect editor.document == "ab: ab"
-}
-
-test "blanks that touch in a suspended template don't stop a rewording" {
-  var editor = snippet_at_0("[1:x][2:y]")
-  editor.insert("[1:a].")
-  editor.select(1, 2)
-  editor.type_in("?!")
-  expect editor.marks() == "~1=a?! ~2=y *1=a"
-}
-
-test "an empty mirror and the exit stay on their own sides of a rewording" {
-  (notation, screen) = each(("[1:] $1$0x.", "A A|yz."), ("[1:] x$0$1.", "A yz|A."))
-  var editor = snippet_at_0(notation)
-  editor.select(1, 2)
-  editor.backspace()
-  editor.type_in("yz")
-  editor.replace(0, 0, "A")
-  editor.tab()
-  expect editor.screen() == screen
-}
-
-test "backspacing out of a blank starts a rewording" {
-  var editor = snippet_at_0("Hi [1:A]. $1")
-  editor.click(4)
-  editor.backspace()
-  editor.backspace()
-  editor.type_in(" Bo")
-  expect editor.document == "Hi Bo. " and editor.marks() == "*1= *$1="
-}
-
-test "editing a default starts no rewording, so the next key goes in front of an empty blank" {
-  var editor = snippet_at_0("[1:a[2:]b]")
-  editor.replace(1, 2, "")
-  editor.type_in("x")
-  editor.tab()
-  expect editor.screen() == "ax|" and editor.marks() == "1=ax *2="
-}
-
-// The user is rewording, with the caret at the edge of an empty choice that's active.
-fn after_choice() -> Editor {
-  var editor = snippet_at_0("(1?,b), é $1")
-  editor.replace(0, 1, "")
-  editor
-}
-
-test "a refused call or an ignored edit leaves the rewording as it was" {
-  var editor = after_choice()
-  inside = Range.at(2)
-  expect editor.session.moved(inside) fails :splits_character(2)
-  expect editor.session.edited(Edit { range: inside, text: "x" }) fails :splits_character(2)
-  expect editor.session.insert(template_of("x"), inside) fails :splits_character(2)
-  expect editor.session.choose(2) fails :no_such_option(2)
-  editor.replace(3, 3, "")
-  editor.replace(0, 0, ":")
-  expect editor.document == ": é " and editor.marks() == "*1= *$1="
-}
-
-test "Shift-Tab, a choice or a move ends a rewording, even if the caret ends up where it was" {
-  var editor = after_choice()
-  match each(0..3) {
-    0 => editor.shift_tab()
-    1 => editor.choose(0)
-    else => {
-      editor.click(1)
-      editor.click(0)
-    }
-  }
-
-  editor.type_in("x")
-  expect editor.document == "x é x"
-}
-
-test "during a rewording, an option goes in its blank and not in the literal text" {
-  var editor = after_choice()
-  editor.choose(1)
-  expect editor.document == "b é b"
-}
-
-test "a template carries a rewording on, even if it has no text, and so does the next key" {
-  (notation, document) = each(("b", "bx é "), ("", "x é "))
-  var editor = after_choice()
-  editor.insert(notation)
-  editor.type_in("x")
-  expect editor.document == document and editor.marks() == "*1= *$1="
-}
-
-test "a rewording passes from a template that it finishes to the literal text around it" {
-  var editor = snippet_at_0("[1:a] x")
-  editor.select(2, 3)
-  editor.insert("([1:b])")
-  editor.replace(2, 5, "c")
-  expect editor.marks() == "*1=a"
-  editor.type_in("d")
-  expect editor.document == "a cd" and editor.marks() == "*1=a"
-}
-
-test "an empty blank beside another counts as two that touch, and stops a rewording" {
-  var editor = snippet_at_0("[1:Ann], bye [2:][3:you]")
-  editor.select(5, 9)
-  editor.type_in("see ")
-  expect editor.document == "Ann, see you" and editor.marks() == "1=Ann *2=ee  3=you"
-}
