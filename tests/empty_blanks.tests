@@ -37,21 +37,6 @@ test "an empty blank is preferred to a mirror, even one of the active blank" {
   expect editor.highlights[2].range == Range { start: 12, end: 16 }
 }
 
-test "a word that's begun in a mirror stays there, though an empty blank touches it" {
-  var editor = snippet_at_0("[1:Ann], bye $1[2:].")
-  editor.select(9, 12)
-  editor.type_in("Bo")
-  expect editor.screen() == "Bo, bye Bo|." and editor.marks() == "*1=Bo *$1=Bo 2="
-}
-
-test "typing carries on in a mirror after a deletion at either end, or further in" {
-  (start, screen) = each((4, "xbc x|bc"), (5, "axc ax|c"), (6, "abx abx|"))
-  var editor = snippet_at_0("[1:abc] [2:]$1[3:]")
-  editor.replace(start, start + 1, "")
-  editor.type_in("x")
-  expect editor.screen() == screen
-}
-
 test "a paste goes in an empty blank with no caret move" {
   var editor = after_tabs("[1:a][2:] $2 [3:c]", 2)
   editor.replace(1, 1, "xy")

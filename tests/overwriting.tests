@@ -1,3 +1,4 @@
+// What an edit removes: the blanks in a default, the links to them and the exit.
 import ./editor { snippet_at_0, snippet_at_1 }
 
 test "overwriting a default takes the blanks in it out of the tab order" {
@@ -34,21 +35,6 @@ test "a mirror in an overwritten default doesn't come back" {
   editor.tab()
   editor.type_in("y")
   expect editor.screen() == "<x y|>"
-}
-
-test "backspacing into a mirror in a default unlinks it, and spares its blank" {
-  var editor = snippet_at_1("[1:name] [2:get_$1]")
-  editor.tab()
-  editor.replace(13, 14, "")
-  expect editor.screen() == "<name get_nam|>" and editor.marks() == "1=name *2=get_nam"
-}
-
-test "adding to a default leaves the mirror in it linked" {
-  var editor = snippet_at_1("[1:a] [2:$1]")
-  editor.replace(4, 4, "s")
-  editor.shift_tab()
-  editor.type_in("cat")
-  expect editor.screen() == "<cat| cats>"
 }
 
 test "an edit of part of a default only removes the blanks that it swallows" {

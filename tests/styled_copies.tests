@@ -182,10 +182,3 @@ test "a styled copy is unlinked once an empty template inside it gets some text"
   expect editor.screen() == "ab Axy|XyB AB"
   expect editor.marks() == "~1=ab ~$1:upper=AB ~1=xyXy *1=xy *$1:pascal=Xy"
 }
-
-test "a mirror in a default is unlinked even by a template with no text" {
-  var editor = snippet_at_0("[1:ab] [2:$1]")
-  editor.click(4)
-  editor.insert("")
-  expect editor.marks() == "1=ab *2=ab"
-}

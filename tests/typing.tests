@@ -1,35 +1,6 @@
+// Which blank gets an edit. Empty blanks, mirrors and rewording have their own files.
 import snippet { Edit, Range }
 import ./editor { snippet_at_0, snippet_at_1 }
-
-test "mirrors before and after a blank follow each key" {
-  var editor = snippet_at_1("$1 [1:name], $1.")
-  editor.type_in("Z")
-  expect editor.screen() == "<Z Z|, Z.>"
-  editor.type_in("oë🙂")
-  expect editor.screen() == "<Zoë🙂 Zoë🙂|, Zoë🙂.>"
-  expect editor.marks() == "*$1=Zoë🙂 *1=Zoë🙂 *$1=Zoë🙂"
-}
-
-test "only the mirrors that changed get an edit" {
-  var editor = snippet_at_1("$1 [1:a] $1 [2:b] $2")
-  update = editor.session.edited(Edit { range: Range.at(4), text: "xy" })
-  expect update.edits == [
-    Edit { range: Range { start: 1, end: 2 }, text: "axy" },
-    Edit { range: Range { start: 9, end: 10 }, text: "axy" },
-  ]
-}
-
-test "the caret stays in a blank that its own mirrors touch" {
-  var editor = snippet_at_1("$1[1:]$1")
-  editor.type_in("ab")
-  expect editor.screen() == "<abab|ab>"
-}
-
-test "an edit in a nested blank reaches mirrors of mirrors" {
-  var editor = snippet_at_1("$3 [3:get_$2] [2:my_[1:x]]")
-  editor.type_in("id")
-  expect editor.screen() == "<get_my_id get_my_id my_id|>"
-}
 
 test "typing where two blanks touch goes to the active one" {
   var editor = snippet_at_1("[1:a][2:b]")
