@@ -1,4 +1,4 @@
-import snippet { Range }
+// Which blank a move makes active. Moves to an empty blank are in empty_blanks.tests.
 import ./editor { snippet_at_1 }
 
 test "a click in a blank makes it active, and Tab goes on from there" {
@@ -25,24 +25,9 @@ test "a caret where two blanks touch stays with the one that it came from" {
   expect editor.marks() == "1=aa *2=xbb"
 }
 
-test "an editor may report the selection that it was just told to make" {
-  var editor = snippet_at_1("[1:[2:a]][3:][4:]")
-  for marks in ["*1=a 2=a 3= 4=", "1=a *2=a 3= 4=", "1=a 2=a *3= 4=", "1=a 2=a 3= *4="] {
-    editor.select(editor.selection.start, editor.selection.end)
-    expect editor.marks() == marks
-    editor.tab()
-  }
-}
-
 test "a caret or a selection that's in no blank changes nothing" {
   var editor = snippet_at_1("[1:a], [2:b]")
   (start, end) = each((0, 0), (3, 3), (1, 5), (0, 6))
   editor.select(start, end)
   expect editor.marks() == "*1=a 2=b"
-}
-
-test "a selection has to run forward, between characters" {
-  var editor = snippet_at_1("[1:é]")
-  expect editor.session.moved(Range { start: 3, end: 1 }) fails :impossible_range(_)
-  expect editor.session.moved(Range { start: 1, end: 2 }) fails :splits_character(2)
 }

@@ -105,6 +105,10 @@ pub fn Editor.carry_out(edit self, update: Update) {
 
 pub fn Editor.text_in(self, range: Range) -> Str { @document[range.start..range.end] }
 
+pub fn Editor.active_number(self) -> Int? {
+  @highlights.first_where(each => each.state == :active)?.number
+}
+
 // The document, with a bar at the caret or brackets around the selection.
 pub fn Editor.screen(self) -> Text {
   selected = @text_in(@selection)

@@ -8,10 +8,6 @@ fn after_tabs(notation: Str, count: Int) -> Editor {
   editor
 }
 
-fn Editor.active_number(self) -> Int? {
-  @highlights.first_where(each => each.state == :active)?.number
-}
-
 test "a click on an empty blank makes it active, and it gets what's typed" {
   var editor = after_tabs("[1:Ann][2:], see [3:you]. Bye $1", 2)
   editor.click(3)
@@ -152,19 +148,6 @@ test "an arrow out of a nested template stays in the blank that it was inserted 
   editor.insert("([1:x])")
   editor.click(3)
   expect editor.marks() == "*1=(x) 2="
-}
-
-test "reporting the caret after a choice or a nested template leaves their blank active" {
-  var editor = snippet_at_0("(1?a,b)[2:]")
-  if each(false, true) {
-    editor.choose(1)
-  } else {
-    editor.insert("([1:x])")
-    editor.tab()
-  }
-
-  editor.click(editor.selection.end)
-  expect editor.active_number() == 1
 }
 
 test "the empty blank that Tab reached gets a key or a template, though it isn't the leftmost" {

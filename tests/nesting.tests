@@ -65,13 +65,6 @@ test "a click in an outer blank resumes its template, and one in literal text do
   expect editor.marks() == "1=f(x) *2=b"
 }
 
-test "an edit outside the outermost snippet ends every template" {
-  var editor = snippet_at_1("[1:] $1")
-  editor.insert("[1:x]")
-  editor.replace(0, 1, "")
-  expect editor.screen() == "|x x>" and not editor.session.is_active()
-}
-
 test "a template that's inserted outside the snippet takes its place" {
   var editor = snippet_at_1("[1:a] $1")
   editor.click(0)

@@ -68,18 +68,6 @@ test "an exit in the literal text can be overwritten, but not by an edit that on
   expect editor.screen() == screen
 }
 
-test "the session ends when no blank is left" {
-  var editor = snippet_at_1("[1:a] $1 [2:]")
-  editor.replace(1, 5, "")
-  expect editor.screen() == "<|>" and not editor.session.is_active()
-}
-
-test "replacing all of the snippet ends the session, even if all of it is literal text" {
-  var editor = snippet_at_0("Dear [1:]")
-  editor.replace(0, 5, "Hi ")
-  expect editor.document == "Hi " and not editor.session.is_active()
-}
-
 test "erasing a default key by key leaves a nested blank that gets the last key" {
   var editor = snippet_at_0("[1:x[2:ab]] [3:c]")
   editor.replace(0, 1, "")

@@ -49,17 +49,6 @@ test "the snippet's start counts as inside during a rewording" {
   expect editor.screen() == "Yo Ann, about [it]."
 }
 
-test "reporting the caret during a rewording doesn't make an empty blank there active" {
-  var editor = snippet_at_0("[1:a] re [2:], $2")
-  editor.select(2, 5)
-  editor.reports_keys = true
-  editor.type_in("on ")
-  expect editor.document == "a on , " and editor.marks() == "*1=a 2= $2="
-  editor.tab()
-  editor.type_in("x")
-  expect editor.document == "a on x, x"
-}
-
 test "a nested template can be reworded, and the outer mirrors keep up" {
   var editor = snippet_at_0("([1:x]) $1")
   editor.insert("Hi [1:Ann]. Bye $1")

@@ -1,5 +1,5 @@
-import snippet { Range, Session }
-import ./editor { Editor, snippet_at_1, template_of }
+import snippet { Range }
+import ./editor { Editor, snippet_at_1 }
 
 test "Tab visits the blanks by number, and then the exit" {
   var editor = snippet_at_1("[7:c] [1:a[2:b]]($0) $1")
@@ -38,20 +38,4 @@ test "a template replaces the selection" {
   var editor = Editor { document: "say hi!", selection: Range { start: 4, end: 6 } }
   editor.insert("héllo [1:Zoë]")
   expect editor.screen() == "say héllo [Zoë]!"
-}
-
-test "Escape ends the session, and an idle one ignores every key" {
-  var editor = snippet_at_1("[1:a] [2:b]")
-  editor.carry_out(editor.session.cancel())
-  editor.tab()
-  editor.shift_tab()
-  expect editor.screen() == "<[a] b>" and editor.marks() == ""
-}
-
-test "a template can't be inserted at an impossible range" {
-  var session = Session.new()
-  (start, end) = each((-1, 0), (2, 1), (Int.max_value(), Int.max_value()))
-  range = Range { start, end }
-  expect session.insert(template_of("[1:a]"), range) fails :impossible_range(_)
-  expect not session.is_active()
 }

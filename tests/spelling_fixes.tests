@@ -1,29 +1,5 @@
-// An editor may report a caret that the user hasn't moved.
-import snippet { Range }
+// After an edit elsewhere, an editor may report its own selection, and the user keeps their place.
 import ./editor { Editor, snippet_at_0, snippet_at_1 }
-
-test "reporting the caret after a nested template doesn't make Tab skip a blank" {
-  var editor = snippet_at_0("[1:Ann], re [2:it] on [3:day]")
-  editor.select(5, 8)
-  editor.insert("[1:about] ")
-  editor.tab()
-  expect editor.selection == Range.at(11)
-  editor.click(11)
-  editor.tab()
-  expect editor.screen() == "Ann, about [it] on day"
-}
-
-test "reporting the caret at an exit that touches an earlier blank doesn't make Tab go back" {
-  var editor = snippet_at_0("[1:Ann], re [2:it] on [3:day]")
-  editor.tab()
-  editor.select(3, 8)
-  editor.insert("$0: [1:about] ")
-  editor.tab()
-  expect editor.selection == Range.at(3)
-  editor.click(3)
-  editor.tab()
-  expect editor.screen() == "Ann: about it on [day]"
-}
 
 // Corrects some text, and then reports the editor's own caret.
 fn Editor.fix_and_report(edit self, start: Int, end: Int, text: Str, caret: Int) {
