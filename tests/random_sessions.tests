@@ -1,15 +1,11 @@
-// Drives the package and the model through the same random sessions. The templates are small and
-// full of empty and touching blanks, since that's where the rules meet.
-import random { Rng }
-import snippet { Highlight, Part, Range, Style, Template }
+// Drives the package and the model through the same random sessions.
+import random
+import snippet { Highlight, Range, Template }
 import ./editor { Editor, marked }
+import ./generators {
+  largest_document, some_editors, some_parts, some_range, some_range_in, some_text, take_step,
+}
 import ./model { Model }
-
-// Some styles drop the hyphen, and the dotless i is shorter in upper case.
-const texts: List<Text> = ["", "", "a", "b", "é", "xy", "🙂z", "-", "ıB"]
-
-// Nested mirrors multiply the text, and the model is slow.
-const largest_document = 150
 
 test "a session agrees with the model" (seed: u64) { run_session(seed) }
 
@@ -29,10 +25,7 @@ fn run_session(seed: u64) {
 
 test "in a blank or a mirror, the next key carries on from the last edit" (seed: u64) {
   var rng = random.new(seed)
-  var editor = Editor { document: "<>", selection: Range.at(0) }, model = Model("<>")
-  for _ in 0..10 {
-    take_step(edit editor, edit model, edit rng)
-    if editor.document.size > largest_document { return }
+  for editor in some_editors(10, edit rng) {
     for highlight in editor.highlights.filter(takes_keys) {
       range = some_range_in(highlight.range, editor.document, 6, edit rng)
       text = some_text(edit rng)
@@ -55,11 +48,8 @@ test "in the literal text, a key carries on from the last edit, whether or not i
   seed: u64,
 ) {
   var rng = random.new(seed)
-  var editor = Editor { document: "<>", selection: Range.at(0) }, model = Model("<>")
-  for _ in 0..10 {
-    take_step(edit editor, edit model, edit rng)
-    if editor.document.size > largest_document { return }
-    whole = editor.session.range() else continue
+  for editor in some_editors(10, edit rng) {
+    whole = editor.session.range() else never
     for _ in 0..5 {
       range = some_range_in(whole, editor.document, 3, edit rng)
       text = some_text(edit rng)
@@ -88,7 +78,7 @@ test "in the literal text, a key carries on from the last edit, whether or not i
 
 test "in the literal text, a template and the keys around it go where a paste would" (seed: u64) {
   var rng = random.new(seed)
-  for editor in some_editors(edit rng) {
+  for editor in some_editors(15, edit rng) {
     range = some_range_in(editor.session.range() else never, editor.document, 3, edit rng)
     if range.is_empty() or not innermost_at(editor, range).is_empty() { continue }
 
@@ -114,10 +104,7 @@ test "in the literal text, a template and the keys around it go where a paste wo
 
 test "what's typed inside a styled copy stays as typed, and its blank as it was" (seed: u64) {
   var rng = random.new(seed)
-  var editor = Editor { document: "<>", selection: Range.at(0) }, model = Model("<>")
-  for _ in 0..25 {
-    take_step(edit editor, edit model, edit rng)
-    if editor.document.size > largest_document { return }
+  for editor in some_editors(25, edit rng) {
     for styled in editor.highlights.filter(each => each.style is not none) {
       range = some_range_in(styled.range, editor.document, 2, edit rng)
       if not range.overlaps(styled.range) { continue }
@@ -146,7 +133,7 @@ test "reporting the selection that a call gave, or reporting it twice, changes n
   seed: u64,
 ) {
   var rng = random.new(seed)
-  for editor in some_editors(edit rng) {
+  for editor in some_editors(15, edit rng) {
     range = some_range(editor, edit rng)
     for call in 0..4 {
       var plain = copy editor
@@ -169,7 +156,7 @@ test "reporting the selection that a call gave, or reporting it twice, changes n
 
 test "an edit in a mirror leaves the caret there, and what's added at it carries on" (seed: u64) {
   var rng = random.new(seed)
-  for editor in some_editors(edit rng) {
+  for editor in some_editors(15, edit rng) {
     for mirror in editor.highlights.filter(each => each.is_mirror and takes_keys(each)) {
       range = some_range_in(mirror.range, editor.document, 3, edit rng)
       text = some_text(edit rng)
@@ -192,7 +179,7 @@ test "an edit in a mirror leaves the caret there, and what's added at it carries
 
 test "a fix elsewhere and its reversal leave the user's place as it was" (seed: u64) {
   var rng = random.new(seed)
-  for editor in some_editors(edit rng) {
+  for editor in some_editors(15, edit rng) {
     var plain = copy editor
     if rng.below(2) == 0 { plain.type_in("x") } else { plain.tab() }
     whole = plain.session.range() else continue
@@ -241,19 +228,6 @@ fn Editor.touches_a_copy(self, mirror: Highlight) -> Bool {
   })
 }
 
-// The editor after each step of a random session, whenever a template is running.
-fn some_editors(edit rng: Rng) -> List<Editor> {
-  var editor = Editor { document: "<>", selection: Range.at(0) }, model = Model("<>")
-  var editors = List<Editor>()
-  for _ in 0..15 {
-    take_step(edit editor, edit model, edit rng)
-    if editor.document.size > largest_document { break }
-    if editor.session.is_active() { editors.push(editor) }
-  }
-
-  editors
-}
-
 fn Editor.source_of(self, styled: Highlight) -> Text? {
   blank = try @highlights.first_where(each => {
     not each.is_mirror and (each.depth, each.number) == (styled.depth, styled.number)
@@ -283,104 +257,3 @@ fn innermost_at(editor: Editor, range: Range) -> List<Highlight> {
 fn takes_keys(highlight: Highlight) -> Bool {
   highlight.state != :suspended and highlight.style is none
 }
-
-fn take_step(edit editor: Editor, edit model: Model, edit rng: Rng) {
-  // After an edit elsewhere, an editor often reports its own selection.
-  if rng.choice(model.earlier?.selections else []) is some(own) and rng.below(2) == 0 {
-    if own.start <= own.end and [own.start, own.end].all(at => editor.document.is_boundary(at)) {
-      editor.select(own.start, own.end)
-      model.select(own)
-    }
-  }
-
-  range = some_range(editor, edit rng)
-  match if editor.session.is_active() { rng.below(40) } else { 0 } {
-    0..=4 => {
-      parts = some_parts(edit rng)
-      editor.carry_out(editor.session.insert(Template(parts), range))
-      model.insert(parts, range)
-    }
-    5..=9 => {
-      editor.select(range.start, range.end)
-      model.select(range)
-    }
-    10..=13 => {
-      editor.tab()
-      model.next()
-    }
-    14..=15 => {
-      editor.shift_tab()
-      model.previous()
-    }
-    16 => {
-      editor.carry_out(editor.session.cancel())
-      model.cancel()
-    }
-    17..=24 if not editor.options.is_empty() => {
-      index = rng.below(editor.options.size)
-      editor.choose(index)
-      model.choose(index)
-    }
-    else => {
-      text = some_text(edit rng)
-      editor.replace(range.start, range.end, text)
-      model.replace(range, text, editor.changes)
-    }
-  }
-}
-
-// The selection, a highlight, a caret, or any other range, mostly within the snippet.
-fn some_range(editor: Editor, edit rng: Rng) -> Range {
-  kind = rng.below(10)
-  if kind < 2 { return editor.selection }
-  if kind < 4 and rng.choice(editor.highlights) is some(highlight) { return highlight.range }
-
-  var area = Range { start: 0, end: editor.document.size }
-  if rng.below(10) > 0 { area = editor.session.range() else area }
-  some_range_in(area, editor.document, if kind < 7 { 0 } else { 6 }, edit rng)
-}
-
-fn some_range_in(area: Range, document: Str, most_chars: Int, edit rng: Rng) -> Range {
-  var offsets = List<Int>()
-  for offset in area.start..=area.end {
-    if document.is_boundary(offset) { offsets.push(offset) }
-  }
-
-  first = rng.below(offsets.size)
-  length = rng.below(min(offsets.size - first, most_chars + 1))
-  Range { start: offsets[first], end: offsets[first + length] }
-}
-
-fn some_parts(edit rng: Rng) -> List<Part> {
-  loop {
-    var numbers: List<Int> = [1, 2, 3, 5]
-    rng.shuffle(edit numbers)
-    parts = parts_from(edit numbers, 7, edit rng)
-    _ = Template(parts) catch _ { continue }
-    if parts.size > 1 or rng.below(10) == 0 { return parts }
-  }
-}
-
-fn parts_from(edit numbers: List<Int>, most: Int, edit rng: Rng) -> List<Part> {
-  var parts = List<Part>()
-  for _ in 0..rng.below(most + 1) {
-    kind = rng.below(19)
-    if kind < 6 and numbers.pop() is some(number) {
-      if kind == 0 {
-        parts.push(:choice(number, [some_text(edit rng), some_text(edit rng)]))
-      } else {
-        parts.push(:blank(number, parts_from(edit numbers, 3, edit rng)))
-      }
-    } else if 6 <= kind < 11 {
-      parts.push(:mirror(1 + rng.below(3)))
-    } else if kind >= 16 {
-      parts.push(:styled(1 + rng.below(3), Style.all[rng.below(Style.all.size)]))
-    } else {
-      parts.push(if kind == 11 { :exit } else { :text(some_text(edit rng)) })
-    }
-  }
-
-  parts
-}
-
-fn some_text(edit rng: Rng) -> Text { texts[rng.below(texts.size)] }
