@@ -134,6 +134,28 @@ pub fn Editor.marks(self) -> Text {
     .join(" ")
 }
 
+// Tabs to the end, so as to compare the exits too.
+pub fn expect_alike(take left: Editor, take right: Editor) {
+  loop {
+    expect left.screen() == right.screen() and left.highlights == right.highlights
+    if not left.session.is_active() { return }
+    left.tab()
+    right.tab()
+  }
+}
+
+pub fn depth_of(editor: Editor) -> Int? { editor.highlights.last()?.depth }
+
+// The innermost template's blanks and mirrors that hold a range.
+pub fn innermost_at(editor: Editor, range: Range) -> List<Highlight> {
+  editor.highlights.filter(each => takes_keys(each) and each.range.holds(range))
+}
+
+// A styled copy counts as the text around it.
+pub fn takes_keys(highlight: Highlight) -> Bool {
+  highlight.state != :suspended and highlight.style is none
+}
+
 // Reads a short notation, in which [1:text] is a blank, (1?a,b) is a choice, $1 is a mirror,
 // <1 upper> is a styled copy and $0 is the exit.
 pub fn template_of(notation: Str) -> Template {

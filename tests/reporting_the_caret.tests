@@ -1,6 +1,8 @@
 // An editor may report a caret that the user hasn't moved, and that changes nothing.
-import snippet { Range }
-import ./editor { snippet_at_0, snippet_at_1 }
+import random
+import snippet { Range, Template }
+import ./editor { expect_alike, snippet_at_0, snippet_at_1 }
+import ./generators { some_editors, some_parts, some_range }
 
 test "an editor may report the selection that it was just told to make" {
   var editor = snippet_at_1("[1:[2:a]][3:][4:]")
@@ -56,4 +58,29 @@ test "reporting the caret during a rewording doesn't make an empty blank there a
   editor.tab()
   editor.type_in("x")
   expect editor.document == "a on x, x"
+}
+
+test "reporting the selection that a call gave, or reporting it twice, changes nothing" (
+  seed: u64,
+) {
+  var rng = random.new(seed)
+  for editor in some_editors(15, edit rng) {
+    range = some_range(editor, edit rng)
+    for call in 0..4 {
+      var plain = copy editor
+      match call {
+        0 => plain.tab()
+        1 => plain.carry_out(plain.session.insert(Template(some_parts(edit rng)), range))
+        2 => plain.replace(range.start, range.end, "x")
+        else => plain.select(range.start, range.end)
+      }
+
+      var reported = copy plain
+      reported.select(plain.selection.start, plain.selection.end)
+      expect reported.highlights == plain.highlights
+      reported.type_in("!")
+      plain.type_in("!")
+      expect_alike(reported, plain)
+    }
+  }
 }

@@ -1,6 +1,8 @@
 // Rewording the literal text carries on where it was, though the next key is at an edge.
+import random
 import snippet { Edit, Range }
-import ./editor { Editor, snippet_at_0, template_of }
+import ./editor { Editor, depth_of, expect_alike, innermost_at, snippet_at_0, template_of }
+import ./generators { some_editors, some_range_in, some_text }
 
 test "rewording the text before a mirror leaves it and its blank alone" {
   var editor = snippet_at_0("Hi [1:Ann]. Bye $1")
@@ -152,6 +154,38 @@ test "an empty blank beside another counts as two that touch, and stops a reword
   expect editor.document == "Ann, see you" and editor.marks() == "1=Ann *2=ee  3=you"
 }
 
+test "in the literal text, a key carries on from the last edit, whether or not it's reported" (
+  seed: u64,
+) {
+  var rng = random.new(seed)
+  for editor in some_editors(10, edit rng) {
+    whole = editor.session.range() else never
+    for _ in 0..5 {
+      range = some_range_in(whole, editor.document, 3, edit rng)
+      text = some_text(edit rng)
+      if range.is_empty() and text.is_empty() { continue }
+      if not innermost_at(editor, range).is_empty() { continue }
+
+      var one_by_one = copy editor, together = copy editor
+      one_by_one.replace(range.start, range.end, text)
+      if depth_of(one_by_one) != depth_of(editor) { continue }
+
+      // Two blanks that touch get the key instead. The model tells those from nested ones.
+      if innermost_at(one_by_one, one_by_one.selection).count(each => not each.is_mirror) > 1 {
+        continue
+      }
+
+      for key in ["!", "é"] {
+        if rng.below(2) == 0 { one_by_one.click(one_by_one.selection.end) }
+        one_by_one.type_in(key)
+      }
+
+      together.replace(range.start, range.end, "{text}!é")
+      expect_alike(one_by_one, together)
+    }
+  }
+}
+
 // ---- A template that's inserted in the literal text is a way of rewording it ----
 
 test "a template carries a rewording on, even if it has no text, and so does the next key" {
@@ -250,4 +284,30 @@ test "a move that finishes a template at its end starts a rewording, though a bl
   editor.click(15)
   editor.type_in("plan")
   expect editor.document == "Ann, about our plan (plan)"
+}
+
+test "in the literal text, a template and the keys around it go where a paste would" (seed: u64) {
+  var rng = random.new(seed)
+  for editor in some_editors(15, edit rng) {
+    range = some_range_in(editor.session.range() else never, editor.document, 3, edit rng)
+    if range.is_empty() or not innermost_at(editor, range).is_empty() { continue }
+
+    var pasted = copy editor, inserted = copy editor
+    text = some_text(edit rng)
+    inserted.replace(range.start, range.end, text)
+    if depth_of(inserted) != depth_of(editor) { continue }
+    if innermost_at(inserted, inserted.selection).count(each => not each.is_mirror) > 1 { continue }
+
+    // The template finishes at once, by Tab, or by losing its blank.
+    way = rng.below(3)
+    inserted.insert(["a.", "[1:a].", "([1:])"][way])
+    if way == 1 { inserted.tab() }
+    if way == 2 {
+      inserted.replace(inserted.selection.end - 1, inserted.selection.end + 1, "a.")
+    }
+
+    inserted.type_in("!é")
+    pasted.replace(range.start, range.end, "{text}a.!é")
+    expect_alike(inserted, pasted)
+  }
 }

@@ -1,5 +1,8 @@
 // After an edit elsewhere, an editor may report its own selection, and the user keeps their place.
-import ./editor { Editor, snippet_at_0, snippet_at_1 }
+import random
+import snippet { Range }
+import ./editor { Editor, marked, snippet_at_0, snippet_at_1 }
+import ./generators { some_editors, some_range_in }
 
 // Corrects some text, and then reports the editor's own caret.
 fn Editor.fix_and_report(edit self, start: Int, end: Int, text: Str, caret: Int) {
@@ -173,4 +176,47 @@ test "a choice isn't a spelling fix, so a move back doesn't resume the rewording
   editor.click(13)
   editor.type_in("a")
   expect editor.document == "Hello aAnn. ciaAnn"
+}
+
+test "a fix elsewhere and its reversal leave the user's place as it was" (seed: u64) {
+  var rng = random.new(seed)
+  for editor in some_editors(15, edit rng) {
+    var plain = copy editor
+    if rng.below(2) == 0 { plain.type_in("x") } else { plain.tab() }
+    whole = plain.session.range() else continue
+    var fixed = copy plain
+    added_at = some_range_in(whole, plain.document, 0, edit rng)
+    from_end = rng.below(2) == 0
+    end = fixed.try_edit_elsewhere(added_at, "é", from_end) else continue
+    var is_ambiguous = false
+    for done, change in fixed.changes {
+      own = marked(plain.selection, fixed.changes[..done], from_end)
+      if own.is_empty() and change.range == own { is_ambiguous = true }
+    }
+
+    _ = fixed.try_edit_elsewhere(Range { start: end - "é".size, end }, "", from_end) else continue
+    if fixed.screen() != plain.screen() { continue }
+
+    expect fixed.highlights == plain.highlights
+
+    // If a follow-up added text right at the caret, the editor may have carried it past that.
+    if is_ambiguous { continue }
+    fixed.type_in("!")
+    plain.type_in("!")
+    expect fixed.screen() == plain.screen() and fixed.highlights == plain.highlights
+  }
+}
+
+// Makes an edit, reports the editor's own selection, and returns where the new text ends. Returns
+// none unless the edit was away from that selection, and cost no blank, link or template.
+fn Editor.try_edit_elsewhere(edit self, range: Range, text: Str, from_end: Bool) -> Int? {
+  before = copy self
+  if range.start <= @selection.end and @selection.start <= range.end { return none }
+  @replace(range.start, range.end, text)
+  end = @selection.end
+  own = marked(before.selection, @changes, from_end)
+  if @highlights.size != before.highlights.size or own == @selection { return none }
+  if not (@document.is_boundary(own.start) and @document.is_boundary(own.end)) { return none }
+  @select(own.start, own.end)
+  end
 }

@@ -1,6 +1,8 @@
 // A styled copy follows its blank, but an edit treats it as the text around it.
+import random
 import snippet { Highlight, Range, Style }
 import ./editor { Editor, snippet_at_0, template_of }
+import ./generators { some_editors, some_range_in }
 
 test "a styled copy follows what's typed, and Tab doesn't stop at it" {
   var editor = snippet_at_0("get<1 capitalized>() returns [1:name], or [2:null]")
@@ -181,4 +183,39 @@ test "a styled copy is unlinked once an empty template inside it gets some text"
   editor.type_in("xy")
   expect editor.screen() == "ab Axy|XyB AB"
   expect editor.marks() == "~1=ab ~$1:upper=AB ~1=xyXy *1=xy *$1:pascal=Xy"
+}
+
+test "what's typed inside a styled copy stays as typed, and its blank as it was" (seed: u64) {
+  var rng = random.new(seed)
+  for editor in some_editors(25, edit rng) {
+    for styled in editor.highlights.filter(each => each.style is not none) {
+      range = some_range_in(styled.range, editor.document, 2, edit rng)
+      if not range.overlaps(styled.range) { continue }
+
+      var typed = copy editor
+      typed.replace(range.start, range.end, "q_Ü")
+      var added = Range { start: typed.selection.end - "q_Ü".size, end: typed.selection.end }
+      expect typed.text_in(added) == "q_Ü"
+
+      // If an empty template was waiting there, its own copies have gained the text too.
+      for nested in typed.highlights.filter(each => each.depth > styled.depth) {
+        added.start = min(added.start, nested.range.start)
+        added.end = max(added.end, nested.range.end)
+      }
+
+      expect typed.document[..added.start].ends_with(
+        editor.document[styled.range.start..range.start]
+      )
+      expect typed.document[added.end..].starts_with(editor.document[range.end..styled.range.end])
+      expect typed.source_of(styled) == editor.source_of(styled)
+    }
+  }
+}
+
+fn Editor.source_of(self, styled: Highlight) -> Text? {
+  blank = try @highlights.first_where(each => {
+    not each.is_mirror and (each.depth, each.number) == (styled.depth, styled.number)
+  })
+
+  @text_in(blank.range)
 }

@@ -1,5 +1,7 @@
 // Which blank gets an edit. Empty blanks, mirrors and rewording have their own files.
-import ./editor { snippet_at_1 }
+import random
+import ./editor { snippet_at_1, takes_keys }
+import ./generators { some_editors, some_range_in, some_text }
 
 test "typing where two blanks touch goes to the active one" {
   var editor = snippet_at_1("[1:a][2:b]")
@@ -53,4 +55,25 @@ test "an edit that replaces nothing with nothing is ignored" {
   at = each(0, 3)
   editor.replace(at, at, "")
   expect editor.marks() == "*1=a 2=b"
+}
+
+test "in a blank or a mirror, the next key carries on from the last edit" (seed: u64) {
+  var rng = random.new(seed)
+  for editor in some_editors(10, edit rng) {
+    for highlight in editor.highlights.filter(takes_keys) {
+      range = some_range_in(highlight.range, editor.document, 6, edit rng)
+      text = some_text(edit rng)
+      if range.is_empty() and text.is_empty() { continue }
+
+      var one_by_one = copy editor, together = copy editor
+      one_by_one.replace(range.start, range.end, text)
+      var reported = copy one_by_one
+      reported.click(reported.selection.end)
+      reported.type_in("!")
+      one_by_one.type_in("!")
+      together.replace(range.start, range.end, "{text}!")
+      expect one_by_one.document == together.document
+      expect reported.document == together.document
+    }
+  }
 }

@@ -1,6 +1,8 @@
 // An edit in a mirror goes to its blank, and typing carries on in that mirror.
-import snippet { Range }
-import ./editor { Editor, snippet_at_0, snippet_at_1 }
+import random
+import snippet { Highlight, Range }
+import ./editor { Editor, innermost_at, snippet_at_0, snippet_at_1, takes_keys }
+import ./generators { some_editors, some_range_in, some_text }
 
 test "typing in a mirror changes its blank and the other copies, and the caret stays there" {
   var editor = snippet_at_1("[1:a] [2:div] $2 $2")
@@ -136,4 +138,35 @@ test "an empty blank between two copies makes no difference to the caret" {
   editor.replace(start, start + 1, "")
   editor.type_in("x")
   expect editor.screen() == screen
+}
+
+test "an edit in a mirror leaves the caret there, and what's added at it carries on" (seed: u64) {
+  var rng = random.new(seed)
+  for editor in some_editors(15, edit rng) {
+    for mirror in editor.highlights.filter(each => each.is_mirror and takes_keys(each)) {
+      range = some_range_in(mirror.range, editor.document, 3, edit rng)
+      text = some_text(edit rng)
+      if not range.overlaps(mirror.range) or range.is_empty() and text.is_empty() { continue }
+      if innermost_at(editor, range).any(each => not each.is_mirror) { continue }
+
+      var edited = copy editor, together = copy editor
+      edited.replace(range.start, range.end, text)
+      copies = edited.highlights.filter(each => takes_keys(each) and each.number == mirror.number)
+      if not copies.any(each => each.is_mirror and edited.touches_a_copy(each)) {
+        expect copies.any(each => each.is_mirror and each.range.holds(edited.selection))
+      }
+
+      if rng.below(2) == 0 { edited.type_in("!é") } else { edited.insert("![1:é]") }
+      together.replace(range.start, range.end, "{text}!é")
+      expect edited.document == together.document
+    }
+  }
+}
+
+// Whether a mirror touches its own blank, or another mirror.
+fn Editor.touches_a_copy(self, mirror: Highlight) -> Bool {
+  [mirror.range.start, mirror.range.end].any(edge => {
+    there = innermost_at(self, Range.at(edge))
+    there.count(each => each.is_mirror or each.number == mirror.number) > 1
+  })
 }
