@@ -27,7 +27,7 @@ pub fn some_editors(step_count: Int, edit rng: Rng) -> List<Editor> {
 // Makes one random call of both the editor and the model.
 pub fn take_step(edit editor: Editor, edit model: Model, edit rng: Rng) {
   // After an edit elsewhere, an editor often reports its own selection.
-  if rng.choice(model.earlier?.selections else []) is some(own) and rng.below(2) == 0 {
+  if rng.choice(model.before_fix?.selections else []) is some(own) and rng.below(2) == 0 {
     if own.start <= own.end and [own.start, own.end].all(at => editor.document.is_boundary(at)) {
       editor.select(own.start, own.end)
       model.select(own)

@@ -14,12 +14,22 @@ data Field {
   style: Style? = none,
 }
 
-// The caret only stays among the tokens during a rewording. After an edit elsewhere, an old caret
-// stands in for it until the next call.
+// The model has five ways to say where the user is, since the rules tell them apart.
+// - `selection` is what the editor shows.
+// - `known_selection` is what the session last gave or heard of. The two only differ after an edit
+//   that's ignored, and it's this one that a move has to differ from.
+// - A `caret` token marks where a rewording carries on. Its place among the brackets says which
+//   side of an empty field it's on. At other times there's none, except while an edit is being
+//   made.
+// - An `old_caret` token is that one after a fix elsewhere. It moves with the text until the next
+//   call, and is the caret again if that call reports it.
+// - `mirror_caret` is where typing carries on in a mirror. It's an offset, since the tokens in a
+//   mirror are replaced at every change.
 type Token = byte(u8) | open(Field) | close(Int) | caret | old_caret
 
-// How things stood before an edit elsewhere, and where the selection may be now.
-pub data Earlier { active: List<Int>, was_in_mirror: Bool, selections: List<Range> }
+// How things stood before a fix, which is any edit away from the selection, and where that
+// selection may be now.
+pub data BeforeFix { active: List<Int>, was_in_mirror: Bool, selections: List<Range> }
 
 // A field, with the positions of its two brackets and its range in the document.
 data Found { field: Field, open: Int, close: Int, range: Range }
@@ -33,11 +43,9 @@ pub type Model {
   active: List<Int> = [],
   ids_used: Int = 0,
   pub readonly selection: Range = Range { start: 0, end: 0 },
-  // The selection as the session knows it, since it takes no notice of an edit that does nothing.
-  known: Range? = none,
-  // The caret that an edit in a mirror left, while typing carries on there.
-  in_mirror: Range? = none,
-  pub readonly earlier: Earlier? = none,
+  known_selection: Range? = none,
+  mirror_caret: Range? = none,
+  pub readonly before_fix: BeforeFix? = none,
 }
 
 pub fn Model.new(document: Str) -> Model { Model { tokens: tokens_of(document.bytes) } }
@@ -61,15 +69,15 @@ pub fn Model.replace(edit self, range: Range, text: Str, changes: [Edit]) {
   before = copy self
   @take_in(range, text)
   if range.is_empty() and text.is_empty() { return }
-  known = before.known else return
+  known = before.known_selection else return
   if range.start <= known.end and known.start <= range.end or @top() != before.top() { return }
   if before.active_blank(@top()) is some(was) {
     if not @fields().any(each => each.field == was.field) { return }
   }
 
-  @earlier = Earlier {
+  @before_fix = BeforeFix {
     active: before.active,
-    was_in_mirror: before.in_mirror is not none,
+    was_in_mirror: before.mirror_caret is not none,
     selections: [marked(known, changes, false), marked(known, changes, true)],
   }
 }
@@ -79,19 +87,22 @@ fn Model.take_in(edit self, range: Range, text: Str) {
   if range.start == range.end and text.is_empty() { return }
   if @is_carried_on_at(range) { return @carry_on(tokens_of(text.bytes)) }
 
-  is_in_mirror = @in_mirror == range
+  carries_on_in_mirror = @mirror_caret == range
   @tokens.retain(token => token is not :old_caret)
   if @tokens.find(:caret) is some(at) { @tokens[at] = :old_caret }
-  @in_mirror = none
-  @earlier = none
-  found = @target(range, is_in_mirror)
+  @mirror_caret = none
+  @before_fix = none
+  found = @target(range, carries_on_in_mirror)
   owner = found?.owner.field
   @splice(found, range, tokens_of(text.bytes) + [Token.caret])
   var caret = @caret()?.start else panic("the caret was lost")
   if found?.via?.field.id is some(id) {
     mirror = @fields().first_where(each => each.field.id == id) else panic("the mirror was lost")
-    in_mirror = caret + mirror.range.start - @source(mirror).range.start
-    if @target(Range.at(in_mirror), is_in_mirror: true)?.range.start == caret { caret = in_mirror }
+    shown_at = caret + mirror.range.start - @source(mirror).range.start
+
+    // The caret stays in the mirror, if the next key there would go to the same spot in the blank.
+    next_key = @target(Range.at(shown_at), carries_on_in_mirror: true)
+    if next_key?.range.start == caret { caret = shown_at }
   }
 
   @set_selection(Range.at(caret))
@@ -100,16 +111,16 @@ fn Model.take_in(edit self, range: Range, text: Str) {
   }
 
   @finish_from(@active.size)
-  if found?.via is not none { @in_mirror = @selection }
+  if found?.via is not none { @mirror_caret = @selection }
 }
 
 pub fn Model.insert(edit self, parts: [Part], range: Range) {
   if @is_carried_on_at(range) {
     @carry_on(@template(parts, @active.size))
   } else {
-    is_in_mirror = @in_mirror == range
+    carries_on_in_mirror = @mirror_caret == range
     @stop_typing()
-    found = @target(range, is_in_mirror)
+    found = @target(range, carries_on_in_mirror)
     depth = if found is some(target) { target.owner.field.depth + 1 } else { 0 }
     @splice(found, range, @template(parts, depth))
   }
@@ -125,16 +136,16 @@ fn Model.template(edit self, parts: [Part], depth: Int) -> List<Token> {
 }
 
 pub fn Model.select(edit self, range: Range) {
-  from = @known
+  from = @known_selection
   @set_selection(range)
   if range == from { return }
-  if @earlier is some(earlier) and earlier.selections.has(range) { return @return_to(earlier) }
+  if @before_fix is some(before) and before.selections.has(range) { return @return_to(before) }
   @stop_typing()
   var owner = @target(range)?.owner else return
   is_inside_active = @active_blank(owner.field.depth) is some(active)
     and within(range, active.range)
-    and from is some(earlier)
-    and within(earlier, active.range)
+    and from is some(origin)
+    and within(origin, active.range)
   if not is_inside_active and @preferred(range, owner.field.depth) is some(empty) {
     if not nested(empty, owner) { owner = empty }
   }
@@ -144,20 +155,20 @@ pub fn Model.select(edit self, range: Range) {
   @enter(owner.field)
 }
 
-fn Model.return_to(edit self, take earlier: Earlier) {
+fn Model.return_to(edit self, take before: BeforeFix) {
   @tokens.retain(token => token is not :caret)
   if @tokens.find(:old_caret) is some(at) { @tokens[at] = :caret }
   if @caret() != @selection { @stop_typing() }
-  @active = earlier.active
-  @in_mirror = if earlier.was_in_mirror { @selection } else { none }
-  @earlier = none
+  @active = before.active
+  @mirror_caret = if before.was_in_mirror { @selection } else { none }
+  @before_fix = none
 }
 
 pub fn Model.next(edit self) {
   @stop_typing()
   if @active.is_empty() { return }
-  later = @of_kind(:blank, @top()).filter(each => each.field.number > @active[@top()])
-  if later.min_by(each => each.field.number) is some(blank) { return @select_blank(blank) }
+  higher = @of_kind(:blank, @top()).filter(each => each.field.number > @active[@top()])
+  if higher.min_by(each => each.field.number) is some(blank) { return @select_blank(blank) }
   end = @of_kind(:template, @top())[0].range.end
   @set_selection(@of_kind(:exit, @top()).first()?.range else Range.at(end))
   @finish_from(@top())
@@ -165,8 +176,8 @@ pub fn Model.next(edit self) {
 
 pub fn Model.previous(edit self) {
   @stop_typing()
-  earlier = @of_kind(:blank, @top()).filter(each => each.field.number < @active[@top()])
-  if earlier.max_by(each => each.field.number) is some(blank) { @select_blank(blank) }
+  lower = @of_kind(:blank, @top()).filter(each => each.field.number < @active[@top()])
+  if lower.max_by(each => each.field.number) is some(blank) { @select_blank(blank) }
 }
 
 pub fn Model.choose(edit self, index: Int) {
@@ -188,8 +199,8 @@ fn Model.caret(self) -> Range? { Range.at(bytes_of(@tokens[..try @tokens.find(:c
 
 fn Model.stop_typing(edit self) {
   @tokens.retain(token => token is not :caret | :old_caret)
-  @in_mirror = none
-  @earlier = none
+  @mirror_caret = none
+  @before_fix = none
 }
 
 fn Model.is_carried_on_at(self, range: Range) -> Bool {
@@ -198,7 +209,7 @@ fn Model.is_carried_on_at(self, range: Range) -> Bool {
 
 fn Model.carry_on(edit self, added: [Token]) {
   @tokens.retain(token => token is not :old_caret)
-  @earlier = none
+  @before_fix = none
   at = @tokens.find(:caret) else panic("there's no rewording")
   @tokens = @tokens[..at] + added + @tokens[at..]
   @refresh_mirrors()
@@ -210,42 +221,60 @@ fn Model.blanks_touch(self, caret: Range) -> Bool {
   there.any(left => there.any(right => left.close < right.open))
 }
 
-fn Model.target(self, range: Range, is_in_mirror: Bool = false) -> Target? {
+// The innermost template that has a place for a range gets it.
+fn Model.target(self, range: Range, carries_on_in_mirror: Bool = false) -> Target? {
   for depth in reverse 0..@active.size {
-    whole = @of_kind(:template, depth)[0]
-    blanks = @of_kind(:blank, depth)
-    in_mirrors = @of_kind(:mirror, depth)
-      .filter(mirror => within(range, mirror.range) and not blanks.any(b => nested(mirror, b)))
-      .map(mirror => {
-        owner = @source(mirror)
-        shift = owner.range.start - mirror.range.start
-        Target {
-          owner,
-          range: Range { start: range.start + shift, end: range.end + shift },
-          via: mirror,
-        }
-      })
+    if @target_in(depth, range, carries_on_in_mirror) is some(target) { return target }
+  }
 
-    if @active_blank(depth) is some(active) and within(range, active.range) {
-      return deepest(Target { owner: active, range }, blanks)
-    }
+  none
+}
 
-    empty = @preferred(range, depth)
-    if not is_in_mirror and empty is some(owner) { return Target { owner, range } }
-    if @active_blank(depth) is some(active) {
-      for target in in_mirrors {
-        shows_active = target.owner == active or nested(active, target.owner)
-        if shows_active and within(target.range, active.range) {
-          return deepest(Target { ..target, owner: active }, blanks)
-        }
+// The first of these that holds all of a range gets it: the active blank, an empty blank, a mirror
+// that shows the active blank there, the innermost other blank, another mirror, the literal text.
+fn Model.target_in(self, depth: Int, range: Range, carries_on_in_mirror: Bool) -> Target? {
+  blanks = @of_kind(:blank, depth)
+  if @active_blank(depth) is some(active) and within(range, active.range) {
+    return deepest(Target { owner: active, range }, blanks)
+  }
+
+  // The one exception to that order: typing that carries on in a mirror passes an empty blank by.
+  shows_active = @via_mirror_of_active(depth, range)
+  keeps_to_mirror = carries_on_in_mirror and shows_active is not none
+  if not keeps_to_mirror and @preferred(range, depth) is some(owner) {
+    return Target { owner, range }
+  }
+
+  if shows_active is some(target) { return deepest(target, blanks) }
+
+  holders = blanks.filter(blank => within(range, blank.range))
+  if holders.min_by(blank => blank.close) is some(owner) { return Target { owner, range } }
+  if @via_mirrors(depth, range).first() is some(target) { return deepest(target, blanks) }
+  whole = @of_kind(:template, depth)[0]
+  if inside(range, whole.range) { Target { owner: whole, range } } else { none }
+}
+
+// Where each mirror that holds a range would pass it on to. One in a default passes nothing on.
+fn Model.via_mirrors(self, depth: Int, range: Range) -> List<Target> {
+  blanks = @of_kind(:blank, depth)
+  @of_kind(:mirror, depth)
+    .filter(mirror => within(range, mirror.range) and not blanks.any(b => nested(mirror, b)))
+    .map(mirror => {
+      owner = @source(mirror)
+      shift = owner.range.start - mirror.range.start
+      Target {
+        owner,
+        range: Range { start: range.start + shift, end: range.end + shift },
+        via: mirror,
       }
-    }
+    })
+}
 
-    if empty is some(owner) { return Target { owner, range } }
-    holders = blanks.filter(blank => within(range, blank.range))
-    if holders.min_by(blank => blank.close) is some(owner) { return Target { owner, range } }
-    if in_mirrors.first() is some(target) { return deepest(target, blanks) }
-    if inside(range, whole.range) { return Target { owner: whole, range } }
+fn Model.via_mirror_of_active(self, depth: Int, range: Range) -> Target? {
+  active = try @active_blank(depth)
+  for target in @via_mirrors(depth, range) {
+    is_shown = target.owner == active or nested(active, target.owner)
+    if is_shown and within(target.range, active.range) { return Target { ..target, owner: active } }
   }
 
   none
@@ -375,7 +404,7 @@ fn Model.select_blank(edit self, blank: Found) {
 
 fn Model.set_selection(edit self, range: Range) {
   @selection = range
-  @known = range
+  @known_selection = range
 }
 
 fn Model.end_from(edit self, depth: Int) {
