@@ -23,7 +23,7 @@ test "a styled copy follows what's typed, and Tab doesn't stop at it" {
   expect editor.screen() == "getUserId() returns userId, or [null]"
 }
 
-test "the styled copy in README.md reads as it says" {
+test "a styled copy in front of its blank shows the default, and then what's typed" {
   var editor = snippet_at_0("get<1 pascal>() returns [1:name]")
   expect editor.document == "getName() returns name"
   editor.type_in("userId")
