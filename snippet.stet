@@ -17,8 +17,8 @@ import ./core/edits {
 }
 import ./core/cells { edge_is_between_characters, run_in_whole }
 import ./core/form {
-  Form, edit_stays_in_copies, has_blanks, only_literal_text_grows, rewording_has_place,
-  span_in_document, typed_text_is_in_blank, written_is_in_text,
+  Form, edit_stays_in_copies, has_blanks, only_literal_text_grows, span_in_document,
+  typed_text_is_in_blank, written_is_in_text,
 }
 import ./core/layout { has_its_blank }
 import ./core/markers { selections_after }

@@ -280,7 +280,6 @@ pub fn Form.ends_literal_text(self, caret: Range) -> Bool {
   claim result == (@wrote_literal_text() and caret == @after_written())
   claim if result { @has_literal_text_at(@written_cell(), caret) }
 
-  proof run_in_whole(@sheet.cells, @written.cell, @written.cell + 1)
   @is_literal(@written.cell) and caret == Range.at(@written_range().end)
 }
 

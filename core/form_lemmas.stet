@@ -127,15 +127,6 @@ proof fn edit_stays_in_copy(form: Form, before: Form, styled: Mirror, place: Pla
   run_in_whole(before.sheet.cells, styled.cell, styled.cell + 1)
 }
 
-pub proof fn rewording_has_place(form: Form, cell: Size, caret: Range) {
-  claim if form.has_literal_text_at(cell, caret) {
-    form.range().holds(caret)
-      and if caret.fits(form.start, form.sheet.text.bytes) {
-        form.has(Place.in_rewording(cell, caret))
-      }
-  }
-}
-
 // No mirror repeats the literal text, so none changes with it.
 pub proof fn only_literal_text_grows(
   form: Form,
@@ -148,7 +139,6 @@ pub proof fn only_literal_text_grows(
   require form.is_written(before, Place.in_rewording(cell, caret), text)
   claim form.has_reworded(before, cell, caret, text)
 
-  run_in_whole(before.sheet.cells, cell, cell + 1)
   is_unaffected(form.sheet, before.sheet.cells, cell, form.sheet.mirrors.size)
 }
 

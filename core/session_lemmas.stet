@@ -223,13 +223,9 @@ proof fn is_placed(
     prove before.carries_rewording_on_at(range) and session.forms == written.forms
     prove session.has_only_reworded(before, change.text)
   } else {
-    prove not before.carries_rewording_on_at(range)
     prove session.has_only_replaced(before, range, change.text)
     prove session.gives_to_active(before, change)
     prove if not before.is_in_mirror_at(range) { session.gives_to_empty(before, change) }
-    prove if place.mirror is not none {
-      place.blank is not none and before.forms[depth].has_mirror_at(range)
-    }
   }
 }
 

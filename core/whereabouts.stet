@@ -51,7 +51,6 @@ fn Session.place_to_carry_on(self, range: Range) -> Place? {
 
   if @selection != range { return none }
   current = try @forms.last()
-  proof if @typing is :rewording(cell) { rewording_has_place(current, cell, range) }
   proof fits_if_held(self, @forms.size - 1, range)
   match @typing {
     :afresh => none
