@@ -176,7 +176,11 @@ pub fn Form.enter(edit self, place: Place) {
 pub fn Form.written_cell(self) -> Size { @written.cell }
 
 // Goes back to an earlier position in the tab order, whether or not it has a blank.
-pub fn Form.return_to(edit self, active: Int) { @active = active }
+pub fn Form.return_to(edit self, active: Int) {
+  claim @has_returned(old self, active)
+
+  @active = active
+}
 
 // Takes in an edit that the document already has, and returns the edits that update the mirrors.
 pub fn Form.write(edit self, place: Place, text: Str) -> List<Edit> {
